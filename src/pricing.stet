@@ -1,0 +1,53 @@
+// What a day's fills cost, their average price, and each fund's part of that cost.
+import ./amounts { Money, PerShare, Price, Quantity, max_shares }
+
+pub data Fill { shares: Quantity, price: Price, executed_at: Moment }
+
+pub data Totals { shares: Quantity, cost: Money, average_price: PerShare }
+
+// What the fills are worth before any rounding, in millionths.
+pub spec fn exact_value(fills: [Fill]) -> Int { fills.sum(fill => fill.shares * fill.price.units) }
+
+// The cost is rounded once for the day, so it doesn't depend on how the broker split the fills.
+pub fn totals(fills: [Fill]) -> Totals {
+  require 1 <= fills.sum(fill => fill.shares) <= max_shares
+  claim result.shares == fills.sum(fill => fill.shares)
+
+  // Both are the nearest to the exact figure, and a half goes up.
+  claim -5000 < result.cost.units * 10_000 - exact_value(fills) <= 5000
+  claim -result.shares
+    < 2 * (result.average_price.units * result.shares - exact_value(fills))
+    <= result.shares
+
+  shares = fills.sum(fill => fill.shares)
+  var value: i128 = 0
+  for at, fill in fills {
+    invariant value == exact_value(fills[..at]) and value >= 0
+
+    value += i128(fill.shares) * fill.price.units
+  }
+
+  Totals {
+    shares,
+    cost: Money.units(nearest(value, 10_000)),
+    average_price: PerShare.units(nearest(value, shares)),
+  }
+}
+
+fn nearest(value: i128, divisor: Int) -> Int {
+  Int(value.div_round(divisor, :half_up) else panic("the divisor is positive"))
+}
+
+// Returns what each fund pays for its shares. The odd cents go to those whose cost was rounded down
+// most.
+pub fn split_cost(day: Totals, shares: [Int]) -> List<Money> {
+  claim result.size == shares.size
+  claim result.sum(cost => cost.units) == day.cost.units
+
+  // Each is less than a cent from its shares' part of the day's cost.
+  claim every i, cost in result {
+    (cost.units * shares.sum() - day.cost.units * shares[i]).abs() < shares.sum()
+  }
+
+  day.cost.split_by_weights(shares) else panic("a day's shares all go to some fund")
+}
