@@ -18,25 +18,77 @@ pub data Position { asks: List<Ask>, allocated: Int = 0, today: Int = 0, shorted
 
 pub type Ledger { lot: Quantity, pub readonly positions: List<Position> }
 
+pub spec fn asked_by(asks: [Ask], moment: Moment) -> Int {
+  asks.sum(ask => if ask.asked_at <= moment { ask.shares } else { 0 })
+}
+
+// The shares that funds hold, but hadn't yet asked for at this moment.
+pub spec fn not_asked_by(positions: [Position], moment: Moment) -> Int {
+  positions.sum(position => max(position.allocated - asked_by(position.asks, moment), 0))
+}
+
+pub spec fn filled_after(fills: [Fill], moment: Moment) -> Int {
+  fills.sum(fill => if fill.executed_at > moment { fill.shares } else { 0 })
+}
+
+// True if each fund has been given just its own `today` since `before`.
+spec fn has_added_today(before: [Position], after: [Position]) -> Bool {
+  after.size == before.size and every i, position in after {
+    position.asks == before[i].asks
+      and position.today >= 0
+      and position.allocated == before[i].allocated + position.today
+  }
+}
+
 // Takes a list of asks for each fund. Ties go to the fund that's listed first.
 pub fn Ledger.new(lot: Quantity, funds: [List<Ask>]) -> Ledger {
   require funds.sum(asks => asks.sum(ask => ask.shares)) <= max_shares
+  claim result.positions.size == funds.size
+  claim every i, position in result.positions {
+    position.asks == funds[i] and position.allocated == 0
+  }
 
   Ledger { lot, positions: funds.map(asks => Position { asks }) }
 }
 
 fn Position.claimant_at(self, moment: Moment) -> Claimant {
+  claim result.wanted == asked_by(@asks, moment) - @allocated
+
   asked = @asks.sum(ask => if ask.asked_at <= moment { ask.shares } else { 0 })
   Claimant { wanted: asked - @allocated, today: @today, shorted: @shorted }
 }
 
+// True if `shares` have gone to funds that had asked for them by `moment`.
+spec fn has_divided(before: [Position], after: [Position], shares: Int, moment: Moment) -> Bool {
+  after.size == before.size
+    and after.sum(position => position.today) == before.sum(position => position.today) + shares
+    and every i, position in after {
+      position.asks == before[i].asks
+        and before[i].allocated <= position.allocated <= asked_by(position.asks, moment)
+        and position.today - before[i].today == position.allocated - before[i].allocated
+    }
+}
+
 fn Ledger.divide_round(edit self, shares: Int, began_at: Moment) {
+  claim if succeeds { has_divided(old @positions, @positions, shares, began_at) }
+
   claimants = @positions.map(position => position.claimant_at(began_at))
   demand = claimants.sum(claimant => claimant.wanted)
   if shares > demand { fail Overfilled {} }
 
   parts = lots.divide(shares, @lot, claimants)
+  spec before = @positions
   for index, edit position in @positions {
+    invariant @positions.size == before.size
+    invariant @positions.sum(each => each.today)
+      == before.sum(each => each.today) + parts[..index].sum()
+    invariant every i in index..before.size { @positions[i] == before[i] }
+    invariant every i in 0..index {
+      @positions[i].asks == before[i].asks
+        and @positions[i].allocated == before[i].allocated + parts[i]
+        and @positions[i].today == before[i].today + parts[i]
+    }
+
     exact = lots.proportion(shares, claimants[index].wanted, demand)
     position.shorted += exact - parts[index] * per_share
     position.allocated += parts[index]
@@ -57,12 +109,76 @@ pub fn Ledger.allocate_day(edit self, fills: [Fill]) -> List<Allocation> {
   require fills.size > 0
   require every i in 1..fills.size { fills[i - 1].executed_at <= fills[i].executed_at }
 
+  // The shares and the costs add up to the fills', and all pay one price.
+  claim if succeeds {
+    day = pricing.totals(fills)
+    result.sum(allocation => allocation.shares) == fills.sum(fill => fill.shares)
+      and result.sum(allocation => allocation.cost.units) == day.cost.units
+      and every allocation in result {
+        allocation.price == day.average_price
+          and (allocation.cost.units * day.shares - day.cost.units * allocation.shares).abs()
+            < day.shares
+      }
+  }
+
+  // The ledger counts just what was returned, and no fund ends up with more than it asked for.
+  claim if succeeds {
+    result.size == @positions.size == (old @positions).size and every i, position in @positions {
+      position.asks == (old @positions)[i].asks
+        and result[i].shares >= 0
+        and position.allocated == (old @positions)[i].allocated + result[i].shares
+        and position.allocated <= position.asks.sum(ask => ask.shares)
+    }
+  }
+
+  // Pick any moment. The shares that the day gives out against later requests all fit in the fills
+  // that came later, so nobody has any from a fill that happened before they asked.
+  claim if succeeds {
+    every moment: Moment {
+      not_asked_by(@positions, moment)
+        <= not_asked_by(old @positions, moment) + filled_after(fills, moment)
+    }
+  }
+
   for edit position in @positions { position.today = 0 }
 
   var start = 0
+  prove every moment: Moment {
+    not_asked_by(@positions, moment) == not_asked_by(old @positions, moment)
+  }
+
   while start < fills.size {
+    invariant 0 <= start <= fills.size
+    invariant has_added_today(old @positions, @positions)
+    invariant @positions.sum(position => position.today) == fills[..start].sum(fill => fill.shares)
+    invariant start == 0
+      or every position in @positions { position.allocated <= position.asks.sum(ask => ask.shares) }
+    invariant every moment: Moment {
+      not_asked_by(@positions, moment)
+        <= not_asked_by(old @positions, moment) + filled_after(fills[..start], moment)
+    }
+
     end = start + @round_size(fills[start..])
-    @divide_round(fills[start..end].sum(fill => fill.shares), fills[start].executed_at)
+    round = fills[start..end]
+    spec before = @positions
+    @divide_round(round.sum(fill => fill.shares), round[0].executed_at)
+    prove every fill in round { fill.executed_at >= round[0].executed_at }
+    prove fills[..end] == fills[..start] + round
+    prove every moment: Moment {
+      not_asked_by(@positions, moment) <= not_asked_by(before, moment) + filled_after(round, moment)
+    } by {
+      round_is_timely(before, @positions, round, round[0].executed_at, moment)
+    }
+
+    prove every moment: Moment {
+      filled_after(fills[..end], moment)
+        == filled_after(fills[..start], moment) + filled_after(round, moment)
+    }
+
+    prove every position in @positions {
+      position.allocated <= position.asks.sum(ask => ask.shares)
+    }
+
     start = end
   }
 
@@ -72,4 +188,30 @@ pub fn Ledger.allocate_day(edit self, fills: [Fill]) -> List<Allocation> {
   List.filled_by(shares.size, index => {
     Allocation { shares: shares[index], price: day.average_price, cost: costs[index] }
   })
+}
+
+// A round that began by `moment` only meets demand from by then, and a later one has only later
+// fills.
+proof fn round_is_timely(
+  before: [Position],
+  after: [Position],
+  round: [Fill],
+  began_at: Moment,
+  moment: Moment,
+) {
+  require has_divided(before, after, round.sum(fill => fill.shares), began_at)
+  require every fill in round { fill.executed_at >= began_at }
+  claim not_asked_by(after, moment) <= not_asked_by(before, moment) + filled_after(round, moment)
+
+  if began_at <= moment {
+    prove every position in after {
+      asked_by(position.asks, began_at) <= asked_by(position.asks, moment)
+    }
+
+    prove not_asked_by(after, moment) == 0
+  } else {
+    prove filled_after(round, moment) == round.sum(fill => fill.shares)
+    prove not_asked_by(after, moment) - after.sum(position => position.today)
+      <= not_asked_by(before, moment) - before.sum(position => position.today)
+  }
 }
