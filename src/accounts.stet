@@ -3,17 +3,19 @@ import error
 import json { Json }
 import sql { Row }
 import server/auth
-import server/db { Tx }
+import server/db { Page, Tx }
 import server/http
 import server/verbs { Verbs }
 import ./access { Admin, Role }
+import ./inputs { Name, Paging }
 
 pub fn add_routes(edit router: http.Router<Text>) {
   // A token is never stored, so a retry can't be sent the same one.
   router.change("POST /accounts", add_account, key: :ignored)
+  router.change("POST /accounts/:id/token", replace_token, key: :ignored)
+  router.change("DELETE /accounts/:id/token", revoke_token)
+  router.read("GET /accounts", list_accounts)
 }
-
-type Name = Text where 1 <= it.char_count() <= 100
 
 data NewAccount is Json { name: Name, role: Role }
 data Account is Json, Row { id: Int, name: Text, role: Role }
@@ -28,4 +30,22 @@ fn add_account(admin: Admin, edit tx: Tx, new: NewAccount) -> http.Response {
     else fail error.conflict("That name is taken.", code: "name_taken")
 
   http.json(201, json.encode(account)).with_token("token", token)
+}
+
+// The account's last token stops working.
+fn replace_token(admin: Admin, edit tx: Tx, id: Int) -> http.Response {
+  token = auth.new_token()
+  tx.must_change(
+    "update {access.accounts_for(admin)} set token_hash = {token.hash} where id = {id}"
+  )
+  http.json_with_token(201, "token", token)
+}
+
+// For someone who has left. The account stays, since the records of what they did refer to it.
+fn revoke_token(admin: Admin, edit tx: Tx, id: Int) {
+  tx.must_change("update {access.accounts_for(admin)} set token_hash = null where id = {id}")
+}
+
+fn list_accounts(admin: Admin, paging: Paging) -> Page<Account> {
+  db.page<Account>(access.accounts_for(admin), "id", paging.page())
 }

@@ -1,6 +1,6 @@
 import keys
 import server/scenarios { anonymous }
-import ./main { admin, hire, test_keys, with_server }
+import ./main { admin, hire, test_keys, with_server, with_token }
 
 with scenarios, Keys, keys.KeyChecks = test_keys()
 
@@ -11,5 +11,19 @@ test "only an admin adds an account, and each has its own name" {
     expect hire("ann", "operations").post("/accounts", body).status() == 403
     expect hire("cy", "admin").post("/accounts", body).text_at("role") == "trader"
     expect admin().post("/accounts", body).text_at("code") == "name_taken"
+  })
+}
+
+test "a token stops working once it's replaced or revoked" {
+  with_server(() => {
+    ann = hire("ann", "admin")
+    expect ann.get("/accounts").text_at("items.1.name") == "ann"
+
+    ann_again = with_token("ann", admin().post("/accounts/2/token", "").text_at("token"))
+    expect ann.get("/accounts").status() == 401 and ann_again.get("/accounts").status() == 200
+
+    expect admin().delete("/accounts/2/token").status() == 204
+    expect ann_again.get("/accounts").status() == 401
+    expect admin().delete("/accounts/3/token").status() == 404
   })
 }

@@ -1,0 +1,7 @@
+// Types that several routes read from a request.
+import server/owned
+
+pub type Name = Text where 1 <= it.char_count() <= 100
+
+// A list's `after` and `limit`, from the query string.
+pub type Paging = owned.Wanted<1000>
