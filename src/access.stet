@@ -6,6 +6,7 @@ import keys
 import sql { Row }
 import server/auth
 import server/http { Staff }
+import server/row_ids
 import server/tables
 
 // ## Callers
@@ -44,3 +45,18 @@ pub type Accounts {}
 Accounts is tables.Shared { name = "account" }
 
 pub fn accounts_for(_: Admin) -> sql.Writable<Accounts, sql.Everyone> { Accounts.rows() }
+
+pub type Funds {}
+
+Funds is tables.Shared {
+  name = "fund"
+  fixed = ["code"]
+}
+
+// This allows an `Id<Funds>`. A change's reply needs the Id of each row whose text it shows.
+pub Funds is row_ids.Table {
+  fn column() -> row_ids.Column { Funds.whole().ids_in("code") }
+}
+
+pub fn funds() -> sql.Rows<Funds> { Funds.rows().read_only() }
+pub fn funds_for(_: Admin) -> sql.Writable<Funds, sql.Everyone> { Funds.rows() }

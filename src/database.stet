@@ -21,5 +21,14 @@ pub Migrations is db.Schema {
         insert into account (name, role) values ('admin', 'admin')
         """,
     ),
+    db.step(
+      "create_fund",
+      """
+        create table fund (
+          code text primary key,
+          name text not null,
+          manager_id bigint not null references account)
+        """,
+    ),
   ]
 }
