@@ -1,13 +1,15 @@
 // Who is calling, and which rows they may change. A statement takes each table from one of these
 // functions, and those for writing ask for a caller in the right role.
 
+import error
 import json { Json }
 import keys
 import sql { Row }
 import server/auth
-import server/http { Staff }
+import server/http { SignedIn, Staff }
 import server/row_ids
 import server/tables
+import server/verbs { NoDatabase }
 
 // ## Callers
 
@@ -17,6 +19,21 @@ pub Role is Json
 pub Role is Row
 
 pub type Admin = Staff<Text>
+
+pub check Manager { pub id: Int }
+
+pub Manager is verbs.Caller<Text> {
+  checks = ["manager"]
+  fn admit(take by: SignedIn<Text>, _given: (), edit _tx: NoDatabase) -> Manager {
+    Manager { id: id_in_role(by, :manager) }
+  }
+}
+
+// The roles aren't ranked, so that an admin can't trade. An account's role never changes.
+fn id_in_role(caller: SignedIn<Text>, role: Role) -> Int {
+  if caller.role != Int(role) { fail error.forbidden() }
+  caller.id.to_int() else panic("sign_in gives an account's number")
+}
 
 // The first migration adds this account.
 const first_admin_id: Str = "1"
@@ -60,3 +77,23 @@ pub Funds is row_ids.Table {
 
 pub fn funds() -> sql.Rows<Funds> { Funds.rows().read_only() }
 pub fn funds_for(_: Admin) -> sql.Writable<Funds, sql.Everyone> { Funds.rows() }
+
+pub type Requests {}
+
+Requests is tables.Shared {
+  name = "request"
+  fixed = ["fund", "symbol", "side", "shares", "asked_at"]
+}
+
+pub Requests is row_ids.Table {
+  Key = Int
+  fn column() -> row_ids.Column { Requests.whole().ids_in("id") }
+}
+
+pub fn requests() -> sql.Rows<Requests> { Requests.rows().read_only() }
+
+// Those of the manager's own funds. Adding one for another fund fails with 403.
+pub fn own_requests(manager: Manager) -> sql.Writable<Requests, sql.Everyone> {
+  Requests.rows()
+    .restrict_to("fund in (select fund.code from {funds()} where fund.manager_id = {manager.id})")
+}

@@ -30,5 +30,22 @@ pub Migrations is db.Schema {
           manager_id bigint not null references account)
         """,
     ),
+    db.step(
+      "create_request",
+      """
+        create table request (
+          id bigserial primary key,
+          fund text not null references fund,
+          symbol text not null,
+          side text not null check (side in ('buy', 'sell')),
+          shares bigint not null check (shares > 0),
+          asked_at timestamptz not null,
+          asked_by bigint not null references account,
+          withdrawn_at timestamptz,
+          withdrawn_by bigint references account);
+        create index request_by_stock on request (symbol, side);
+        create index request_by_fund on request (fund, id)
+        """,
+    ),
   ]
 }

@@ -1,4 +1,6 @@
 // Types that several routes read from a request.
+import json { Json }
+import sql { Row }
 import server/owned
 
 pub type Name = Text where 1 <= it.char_count() <= 100
@@ -13,6 +15,10 @@ fn is_code(text: Str) -> Bool {
 // Names a fund, a stock or a broker. It has only one spelling, so that "acme" and "ACME" can't end
 // up as two orders.
 pub type Code = Text where is_code(it), "must be 1 to 32 capital letters, digits or . - _ &"
+
+pub type Side = buy | sell
+pub Side is Json
+pub Side is Row
 
 // A list's `after` and `limit`, from the query string.
 pub type Paging = owned.Wanted<1000>

@@ -3,7 +3,7 @@
 import json
 import keys { FakeKeys }
 import server/db { Schema }
-import server/scenarios { TestClient, as_user }
+import server/scenarios { Reply, TestClient, as_user }
 import server/test_db
 
 const admin_token: Str = "the admin's token for tests"
@@ -24,4 +24,29 @@ pub fn admin() -> TestClient { with_token("admin", admin_token) }
 pub fn hire(name: Str, role: Str) -> TestClient {
   body = json.object().put("name", name).put("role", role).finish()
   with_token(name, admin().post("/accounts", body).text_at("token"))
+}
+
+// One manager runs the funds A, B and C.
+pub data Firm { manager: TestClient, trader: TestClient, operations: TestClient }
+
+pub fn with_firm(scene: fn(Firm)) {
+  with_server(() => {
+    firm = Firm {
+      manager: hire("ann", "manager"),
+      trader: hire("tom", "trader"),
+      operations: hire("olga", "operations"),
+    }
+
+    for code in ["A", "B", "C"] {
+      fund = json.object().put("code", code).put("name", "Fund {code}").put("manager_id", 2)
+      expect admin().post("/funds", fund.finish()).status() == 201
+    }
+
+    scene(firm)
+  })
+}
+
+pub fn Firm.ask(self, fund: Str, shares: Int, side: Str = "buy", symbol: Str = "ACME") -> Reply {
+  body = json.object().put("fund", fund).put("symbol", symbol).put("side", side)
+  @manager.post("/requests", body.put("shares", shares).finish())
 }

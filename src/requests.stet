@@ -1,0 +1,79 @@
+// Portfolio managers ask for shares on behalf of their funds.
+import error
+import json { Json }
+import sql { Row }
+import server/db { Page, Tx }
+import server/http { Created, SignedIn }
+import server/row
+import server/row_ids { Id }
+import server/verbs { Verbs }
+import ./access { Manager, Requests }
+import ./amounts { Quantity, max_shares }
+import ./inputs { Code, Paging, Side }
+
+pub fn add_routes(edit router: http.Router<Text>) {
+  router.change("POST /requests", ask)
+  router.change("POST /requests/:id/withdraw", withdraw)
+  router.read("GET /requests", list_requests)
+}
+
+const max_requests_per_order = 1000
+
+data Request is Json, Row {
+  id: Id<Requests>,
+  fund: Text,
+  symbol: Text,
+  side: Side,
+  shares: Int,
+  asked_at: Moment,
+  asked_by: Int,
+  withdrawn_at: Moment?,
+}
+
+// It has no time. That comes from the database's clock, so that a request can't be backdated to
+// get in on a good fill.
+data NewRequest is Json { fund: Code, symbol: Code, side: Side, shares: Quantity }
+
+data Combined is Row { requests: Int, shares: Int }
+
+// Refuses a request that would make the combined order too large.
+fn check_room(edit tx: Tx, new: NewRequest) {
+  combined = row.required(tx.one<Combined>("""
+    select count(*) as requests, coalesce(sum(shares), 0)::bigint as shares from {access.requests()}
+    where symbol = {new.symbol} and side = {new.side} and withdrawn_at is null
+    """))
+  if combined.requests >= max_requests_per_order or combined.shares + new.shares > max_shares {
+    fail error.conflict(
+      "An order holds at most 1,000 requests and a billion shares.",
+      code: "order_full",
+    )
+  }
+}
+
+fn ask(manager: Manager, edit tx: Tx, new: NewRequest) -> Created<Request> {
+  check_room(edit tx, new)
+  Created(row.required(tx.execute_one<Request>("""
+    insert into {access.own_requests(manager)} (fund, symbol, side, shares, asked_at, asked_by)
+    values ({new.fund}, {new.symbol}, {new.side}, {new.shares}, now(), {manager.id})
+    returning *
+    """)))
+}
+
+fn withdraw(manager: Manager, edit tx: Tx, id: Int) -> Request {
+  own = access.own_requests(manager)
+  request = error.found(tx.find<Request>(own, id))
+  if request.withdrawn_at is not none { return request }
+
+  row.required(tx.execute_one<Request>("""
+    update {own} set withdrawn_at = now(), withdrawn_by = {manager.id} where id = {id} returning *
+    """))
+}
+
+data Filter is http.Query { fund: Code? = none, symbol: Code? = none }
+
+fn list_requests(_: SignedIn<Text>, filter: Filter, paging: Paging) -> Page<Request> {
+  var rows = access.requests()
+  if filter.fund is some(fund) { rows = rows.where("fund = {fund}") }
+  if filter.symbol is some(symbol) { rows = rows.where("symbol = {symbol}") }
+  db.page<Request>(rows, "id", paging.page())
+}

@@ -1,0 +1,49 @@
+import keys
+import server/scenarios
+import ./main { Firm, admin, hire, test_keys, with_firm }
+
+with scenarios, Keys, keys.KeyChecks = test_keys()
+
+test "a manager asks and withdraws only for their own funds" {
+  with_firm(firm => {
+    other = Firm { ..firm, manager: hire("bo", "manager") }
+    expect firm.ask("A", 500).status() == 201
+    expect other.ask("A", 500).status() == 403 and firm.ask("NOSUCH", 500).status() == 403
+    expect other.manager.post("/requests/1/withdraw", "").status() == 404
+
+    // The fund's requests go with it to its new manager.
+    expect admin().put("/funds/A/manager", `{"manager_id":5}`).status() == 200
+    expect firm.manager.post("/requests/1/withdraw", "").status() == 404
+    expect other.manager.post("/requests/1/withdraw", "").is_time_near("withdrawn_at", 0s)
+  })
+}
+
+test "a request can't be backdated" {
+  with_firm(firm => {
+    body = `{"fund":"A","symbol":"ACME","side":"buy","shares":1,"asked_at":"2027-01-01T00:00:00Z"}`
+    expect firm.manager.post("/requests", body).status() == 400
+    expect firm.ask("A", 1).is_time_near("asked_at", 0s)
+  })
+}
+
+test "the requests for one order come to at most a billion shares" {
+  with_firm(firm => {
+    for shares in [0, -100, 1_000_000_001] { expect firm.ask("A", shares).status() == 400 }
+    expect firm.ask("A", 1_000_000_000).status() == 201
+    expect firm.ask("B", 1).text_at("code") == "order_full"
+    expect firm.ask("B", 1, "sell").status() == 201
+
+    _ = firm.manager.post("/requests/1/withdraw", "")
+    expect firm.ask("B", 1).status() == 201
+    expect firm.trader.get("/requests?fund=B&symbol=ACME").int_at("items.size") == 2
+  })
+}
+
+test "a retry doesn't ask twice, even if a reply is lost" {
+  with_firm(firm => {
+    retrying = Firm { ..firm, manager: firm.manager.with_header("idempotency-key", "k") }
+    _ = simulate(only: [:lost_reply], () => retrying.ask("A", 500))
+    expect retrying.ask("A", 500).status() == 201
+    expect firm.trader.get("/requests").int_at("items.size") == 1
+  })
+}
