@@ -29,6 +29,15 @@ pub Manager is verbs.Caller<Text> {
   }
 }
 
+pub check Trader { pub id: Int }
+
+pub Trader is verbs.Caller<Text> {
+  checks = ["trader"]
+  fn admit(take by: SignedIn<Text>, _given: (), edit _tx: NoDatabase) -> Trader {
+    Trader { id: id_in_role(by, :trader) }
+  }
+}
+
 // The roles aren't ranked, so that an admin can't trade. An account's role never changes.
 fn id_in_role(caller: SignedIn<Text>, role: Role) -> Int {
   if caller.role != Int(role) { fail error.forbidden() }
@@ -97,3 +106,20 @@ pub fn own_requests(manager: Manager) -> sql.Writable<Requests, sql.Everyone> {
   Requests.rows()
     .restrict_to("fund in (select fund.code from {funds()} where fund.manager_id = {manager.id})")
 }
+
+pub fn requests_for(_: Trader) -> sql.Writable<Requests, sql.Everyone> { Requests.rows() }
+
+pub type Orders {}
+
+Orders is tables.Shared {
+  name = "block_order"
+  fixed = ["symbol", "side", "broker", "lot_size", "time_zone"]
+}
+
+pub Orders is row_ids.Table {
+  Key = Int
+  fn column() -> row_ids.Column { Orders.whole().ids_in("id") }
+}
+
+pub fn orders() -> sql.Rows<Orders> { Orders.rows().read_only() }
+pub fn orders_for(_: Trader) -> sql.Writable<Orders, sql.Everyone> { Orders.rows() }

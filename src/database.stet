@@ -47,5 +47,24 @@ pub Migrations is db.Schema {
         create index request_by_fund on request (fund, id)
         """,
     ),
+    db.step(
+      "create_block_order",
+      """
+        create table block_order (
+          id bigserial primary key,
+          symbol text not null,
+          side text not null check (side in ('buy', 'sell')),
+          broker text not null,
+          lot_size bigint not null check (lot_size > 0),
+          time_zone text not null,
+          placed_at timestamptz not null,
+          placed_by bigint not null references account,
+          closed_at timestamptz,
+          closed_by bigint references account);
+        create unique index one_open_order on block_order (symbol, side) where closed_at is null;
+        alter table request add order_id bigint references block_order;
+        create index request_by_order on request (order_id, id)
+        """,
+    ),
   ]
 }

@@ -13,12 +13,14 @@ import ./access { Role }
 import ./accounts
 import ./database
 import ./funds
+import ./orders
 import ./requests
 
 fn add_routes(edit router: http.Router<Text>) {
   accounts.add_routes(edit router)
   funds.add_routes(edit router)
   requests.add_routes(edit router)
+  orders.add_routes(edit router)
   router.health("/healthz", () => true)
 }
 

@@ -50,3 +50,9 @@ pub fn Firm.ask(self, fund: Str, shares: Int, side: Str = "buy", symbol: Str = "
   body = json.object().put("fund", fund).put("symbol", symbol).put("side", side)
   @manager.post("/requests", body.put("shares", shares).finish())
 }
+
+// Places an order to buy ACME in lots of 100.
+pub fn Firm.place(self, time_zone: Str = "UTC") -> Reply {
+  body = json.object().put("symbol", "ACME").put("side", "buy").put("broker", "BRK")
+  @trader.post("/orders", body.put("lot_size", 100).put("time_zone", time_zone).finish())
+}

@@ -25,6 +25,7 @@ data Request is Json, Row {
   symbol: Text,
   side: Side,
   shares: Int,
+  order_id: Int?,  // It's none while the request waits for a trader.
   asked_at: Moment,
   asked_by: Int,
   withdrawn_at: Moment?,
@@ -37,10 +38,11 @@ data NewRequest is Json { fund: Code, symbol: Code, side: Side, shares: Quantity
 data Combined is Row { requests: Int, shares: Int }
 
 // Refuses a request that would make the combined order too large.
-fn check_room(edit tx: Tx, new: NewRequest) {
+fn check_room(edit tx: Tx, new: NewRequest, order_id: Int?) {
   combined = row.required(tx.one<Combined>("""
     select count(*) as requests, coalesce(sum(shares), 0)::bigint as shares from {access.requests()}
     where symbol = {new.symbol} and side = {new.side} and withdrawn_at is null
+      and order_id is not distinct from {order_id}
     """))
   if combined.requests >= max_requests_per_order or combined.shares + new.shares > max_shares {
     fail error.conflict(
@@ -50,11 +52,16 @@ fn check_room(edit tx: Tx, new: NewRequest) {
   }
 }
 
+// It joins the stock's open order, if there is one.
 fn ask(manager: Manager, edit tx: Tx, new: NewRequest) -> Created<Request> {
-  check_room(edit tx, new)
+  order_id = tx.one<Int>("""
+    select id from {access.orders()}
+    where symbol = {new.symbol} and side = {new.side} and closed_at is null
+    """)
+  check_room(edit tx, new, order_id)
   Created(row.required(tx.execute_one<Request>("""
-    insert into {access.own_requests(manager)} (fund, symbol, side, shares, asked_at, asked_by)
-    values ({new.fund}, {new.symbol}, {new.side}, {new.shares}, now(), {manager.id})
+    insert into {access.own_requests(manager)} (fund, symbol, side, shares, order_id, asked_at, asked_by)
+    values ({new.fund}, {new.symbol}, {new.side}, {new.shares}, {order_id}, now(), {manager.id})
     returning *
     """)))
 }
@@ -63,17 +70,21 @@ fn withdraw(manager: Manager, edit tx: Tx, id: Int) -> Request {
   own = access.own_requests(manager)
   request = error.found(tx.find<Request>(own, id))
   if request.withdrawn_at is not none { return request }
+  if request.order_id is not none {
+    fail error.conflict("A trader is already working on that request.", code: "in_order")
+  }
 
   row.required(tx.execute_one<Request>("""
     update {own} set withdrawn_at = now(), withdrawn_by = {manager.id} where id = {id} returning *
     """))
 }
 
-data Filter is http.Query { fund: Code? = none, symbol: Code? = none }
+data Filter is http.Query { fund: Code? = none, symbol: Code? = none, order_id: Int? = none }
 
 fn list_requests(_: SignedIn<Text>, filter: Filter, paging: Paging) -> Page<Request> {
   var rows = access.requests()
   if filter.fund is some(fund) { rows = rows.where("fund = {fund}") }
   if filter.symbol is some(symbol) { rows = rows.where("symbol = {symbol}") }
+  if filter.order_id is some(order_id) { rows = rows.where("order_id = {order_id}") }
   db.page<Request>(rows, "id", paging.page())
 }
