@@ -123,3 +123,23 @@ pub Orders is row_ids.Table {
 
 pub fn orders() -> sql.Rows<Orders> { Orders.rows().read_only() }
 pub fn orders_for(_: Trader) -> sql.Writable<Orders, sql.Everyone> { Orders.rows() }
+
+pub type Days {}
+Days is tables.Shared { name = "trading_day" }
+
+pub fn days_for(_: Trader) -> sql.Writable<Days, sql.Everyone> { Days.rows() }
+
+pub type Fills {}
+
+Fills is tables.Shared {
+  name = "fill"
+  fixed = ["order_id", "reference", "shares", "price", "executed_at", "trade_date"]
+}
+
+pub Fills is row_ids.Table {
+  Key = Int
+  fn column() -> row_ids.Column { Fills.whole().ids_in("id") }
+}
+
+pub fn fills() -> sql.Rows<Fills> { Fills.rows().read_only() }
+pub fn fills_for(_: Trader) -> sql.Writable<Fills, sql.Everyone> { Fills.rows() }

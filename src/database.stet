@@ -66,5 +66,28 @@ pub Migrations is db.Schema {
         create index request_by_order on request (order_id, id)
         """,
     ),
+    db.step(
+      "create_fill",
+      """
+        create table trading_day (
+          order_id bigint references block_order,
+          trade_date date,
+          primary key (order_id, trade_date));
+        create table fill (
+          id bigserial primary key,
+          order_id bigint not null,
+          reference text not null,
+          shares bigint not null check (shares > 0),
+          price numeric(14, 6) not null check (price > 0),
+          executed_at timestamptz not null,
+          trade_date date not null,
+          recorded_at timestamptz not null default now(),
+          recorded_by bigint not null references account,
+          foreign key (order_id, trade_date) references trading_day,
+          constraint recorded_once unique (order_id, reference));
+        create index fill_by_day on fill (order_id, trade_date);
+        create index fill_by_time on fill (order_id, executed_at)
+        """,
+    ),
   ]
 }

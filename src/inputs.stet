@@ -16,6 +16,9 @@ fn is_code(text: Str) -> Bool {
 // up as two orders.
 pub type Code = Text where is_code(it), "must be 1 to 32 capital letters, digits or . - _ &"
 
+// A broker's own name for a fill or a confirmation.
+pub type Reference = Text where 1 <= it.char_count() <= 100
+
 pub type Side = buy | sell
 pub Side is Json
 pub Side is Row

@@ -12,6 +12,7 @@ import server/http
 import ./access { Role }
 import ./accounts
 import ./database
+import ./fills
 import ./funds
 import ./orders
 import ./requests
@@ -21,6 +22,7 @@ fn add_routes(edit router: http.Router<Text>) {
   funds.add_routes(edit router)
   requests.add_routes(edit router)
   orders.add_routes(edit router)
+  fills.add_routes(edit router)
   router.health("/healthz", () => true)
 }
 

@@ -56,3 +56,18 @@ pub fn Firm.place(self, time_zone: Str = "UTC") -> Reply {
   body = json.object().put("symbol", "ACME").put("side", "buy").put("broker", "BRK")
   @trader.post("/orders", body.put("lot_size", 100).put("time_zone", time_zone).finish())
 }
+
+// Records a fill of the first order, which by default has only just happened.
+pub fn Firm.fill(
+  self,
+  reference: Str,
+  shares: Int,
+  price: Str = "10",
+  at: Moment? = none,
+) -> Reply {
+  executed_at = at else Clock.now()
+  @trader.post(
+    "/orders/1/fills",
+    "\{\"reference\":\"{reference}\",\"shares\":{shares},\"price\":{price},\"executed_at\":\"{executed_at}\"}",
+  )
+}

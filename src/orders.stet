@@ -28,6 +28,7 @@ pub data Order {
   placed_at: Moment,
   closed_at: Moment?,
   requested: Int,
+  filled: Int,
 }
 
 Order is Json
@@ -37,7 +38,9 @@ fn with_totals() -> sql.Rows<Order> {
   """
     select block_order.*,
       (select coalesce(sum(shares), 0)::bigint from {access.requests()}
-        where order_id = block_order.id and withdrawn_at is null) as requested
+        where order_id = block_order.id and withdrawn_at is null) as requested,
+      (select coalesce(sum(shares), 0)::bigint from {access.fills()}
+        where order_id = block_order.id) as filled
     from {access.orders()}
     """
 }

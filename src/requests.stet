@@ -52,6 +52,15 @@ fn check_room(edit tx: Tx, new: NewRequest, order_id: Int?) {
   }
 }
 
+// A request counts as later than every fill that's already recorded, even if it raced with one or
+// the clock has been set back. So asking never changes what has been allocated.
+fn time_of_asking(edit tx: Tx, order_id: Int?) -> Moment {
+  row.required(tx.one<Moment>("""
+    select greatest(now(), max(executed_at) + interval '1 microsecond') from {access.fills()}
+    where order_id = {order_id}
+    """))
+}
+
 // It joins the stock's open order, if there is one.
 fn ask(manager: Manager, edit tx: Tx, new: NewRequest) -> Created<Request> {
   order_id = tx.one<Int>("""
@@ -59,9 +68,10 @@ fn ask(manager: Manager, edit tx: Tx, new: NewRequest) -> Created<Request> {
     where symbol = {new.symbol} and side = {new.side} and closed_at is null
     """)
   check_room(edit tx, new, order_id)
+  asked_at = time_of_asking(edit tx, order_id)
   Created(row.required(tx.execute_one<Request>("""
     insert into {access.own_requests(manager)} (fund, symbol, side, shares, order_id, asked_at, asked_by)
-    values ({new.fund}, {new.symbol}, {new.side}, {new.shares}, {order_id}, now(), {manager.id})
+    values ({new.fund}, {new.symbol}, {new.side}, {new.shares}, {order_id}, {asked_at}, {manager.id})
     returning *
     """)))
 }

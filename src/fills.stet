@@ -1,0 +1,102 @@
+// Traders record the pieces in which an order fills.
+import error
+import json { Json }
+import sql { Row }
+import time { Date }
+import tzdata
+import server/db { Page, Tx }
+import server/http { Created, SignedIn }
+import server/row
+import server/row_ids { Id }
+import server/verbs { Verbs }
+import ./access { Fills, Trader }
+import ./amounts { Price, Quantity }
+import ./inputs { Paging, Reference }
+import ./orders { Order }
+import ./replay
+
+pub fn add_routes(edit router: http.Router<Text>) {
+  router.with(http.Options { cpu: 5s }, group => group.change("POST /orders/:id/fills", record))
+  router.query("GET /orders/:id/fills", list_fills)
+}
+
+const max_fills_per_order = 50_000
+
+data Fill is Json, Row {
+  id: Id<Fills>,
+  order_id: Int,
+  reference: Text,
+  shares: Int,
+  price: Price,
+  executed_at: Moment,
+  trade_date: Date,
+  recorded_at: Moment,
+  recorded_by: Int,
+}
+
+// The time has no default, since a fill that's recorded late would then go to later requests.
+data NewFill is Json { reference: Reference, shares: Quantity, price: Price, executed_at: Moment }
+
+data Bounds is Row { now: Moment, first_asked_at: Moment?, fills: Int }
+
+fn check_fits(edit tx: Tx, order: Order, executed_at: Moment) {
+  bounds = row.required(tx.one<Bounds>("""
+    select now(),
+      (select min(asked_at) from {access.requests()} where order_id = {order.id}) as first_asked_at,
+      (select count(*) from {access.fills()} where order_id = {order.id}) as fills
+    """))
+
+  if executed_at > bounds.now {
+    fail error.bad_request("executed_at is in the future.", code: "in_future")
+  }
+
+  if order.closed_at is some(closed_at) and executed_at > closed_at {
+    fail error.conflict("The order had been closed by then.", code: "closed")
+  }
+
+  first_asked_at = bounds.first_asked_at else fail replay.overfilled()
+  if executed_at < first_asked_at { fail replay.overfilled() }
+  if bounds.fills >= max_fills_per_order {
+    fail error.conflict("An order holds at most 50,000 fills.", code: "order_full")
+  }
+}
+
+fn trade_date_of(order: Order, executed_at: Moment) -> Date {
+  market = tzdata.load(order.time_zone) else panic("the zone was found when the order was placed")
+  market.to_local(executed_at).date
+}
+
+fn record(trader: Trader, edit tx: Tx, id: Int, new: NewFill) -> Created<Fill> {
+  order = orders.get(edit tx, id)
+  check_fits(edit tx, order, new.executed_at)
+
+  trade_date = trade_date_of(order, new.executed_at)
+  tx.execute("""
+    insert into {access.days_for(trader)} (order_id, trade_date) values ({id}, {trade_date})
+    on conflict do nothing
+    """)
+  fill = tx.execute_one<Fill>("""
+    insert into {access.fills_for(trader)} (order_id, reference, shares, price, executed_at, trade_date, recorded_by)
+    values ({id}, {new.reference}, {new.shares}, {new.price}, {new.executed_at}, {trade_date}, {trader.id})
+    on conflict (order_id, reference) do nothing returning *
+    """)
+    else fail error.conflict("The order has a fill with that reference.", code: "already_recorded")
+
+  // A fill that can't be allocated is refused now, and not at the end of the day.
+  _ = replay.allocations(edit tx, order)
+  Created(fill)
+}
+
+data Filter is http.Query { trade_date: Date? = none }
+
+fn list_fills(
+  _: SignedIn<Text>,
+  edit tx: Tx,
+  id: Int,
+  filter: Filter,
+  paging: Paging,
+) -> Page<Fill> {
+  var rows = access.fills().where("order_id = {orders.get(edit tx, id).id}")
+  if filter.trade_date is some(trade_date) { rows = rows.where("trade_date = {trade_date}") }
+  tx.page<Fill>(rows, "executed_at, id", paging.page())
+}
