@@ -6,12 +6,10 @@ import time { Date }
 import server/db { Tx }
 import ./access
 import ./amounts { Price, Quantity }
+import ./changes { Slot }
 import ./ledger { Allocation, Ask, Ledger }
 import ./orders { Order }
 import ./pricing { Fill }
-
-// What an allocation is for, within its order.
-pub data Slot { trade_date: Date, fund: Text }
 
 data StoredAsk is Row { fund: Text, shares: Quantity, asked_at: Moment }
 data StoredFill is Row { trade_date: Date, shares: Quantity, price: Price, executed_at: Moment }
