@@ -143,3 +143,9 @@ pub Fills is row_ids.Table {
 
 pub fn fills() -> sql.Rows<Fills> { Fills.rows().read_only() }
 pub fn fills_for(_: Trader) -> sql.Writable<Fills, sql.Everyone> { Fills.rows() }
+
+pub type Allocations {}
+Allocations is tables.Shared { name = "allocation" }
+
+pub fn allocations() -> sql.Rows<Allocations> { Allocations.rows().read_only() }
+pub fn allocations_for(_: Trader) -> sql.Writable<Allocations, sql.Everyone> { Allocations.rows() }

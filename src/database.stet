@@ -89,5 +89,21 @@ pub Migrations is db.Schema {
         create index fill_by_time on fill (order_id, executed_at)
         """,
     ),
+    db.step(
+      "create_allocation",
+      """
+        alter table block_order add allocated_through date;
+        create table allocation (
+          order_id bigint,
+          trade_date date,
+          fund text references fund,
+          shares bigint not null check (shares > 0),
+          price numeric(14, 6) not null check (price > 0),
+          cost numeric(19, 2) not null check (cost >= 0),
+          primary key (order_id, trade_date, fund),
+          foreign key (order_id, trade_date) references trading_day);
+        create index allocation_by_fund on allocation (fund, order_id)
+        """,
+    ),
   ]
 }

@@ -3,20 +3,20 @@ import error
 import json { Json }
 import sql { Row }
 import time { Date }
-import tzdata
 import server/db { Page, Tx }
 import server/http { Created, SignedIn }
 import server/row
 import server/row_ids { Id }
 import server/verbs { Verbs }
 import ./access { Fills, Trader }
+import ./allocations
 import ./amounts { Price, Quantity }
 import ./inputs { Paging, Reference }
 import ./orders { Order }
 import ./replay
 
 pub fn add_routes(edit router: http.Router<Text>) {
-  router.with(http.Options { cpu: 5s }, group => group.change("POST /orders/:id/fills", record))
+  router.with(replay.limits, group => group.change("POST /orders/:id/fills", record))
   router.query("GET /orders/:id/fills", list_fills)
 }
 
@@ -61,16 +61,11 @@ fn check_fits(edit tx: Tx, order: Order, executed_at: Moment) {
   }
 }
 
-fn trade_date_of(order: Order, executed_at: Moment) -> Date {
-  market = tzdata.load(order.time_zone) else panic("the zone was found when the order was placed")
-  market.to_local(executed_at).date
-}
-
 fn record(trader: Trader, edit tx: Tx, id: Int, new: NewFill) -> Created<Fill> {
   order = orders.get(edit tx, id)
   check_fits(edit tx, order, new.executed_at)
 
-  trade_date = trade_date_of(order, new.executed_at)
+  trade_date = order.trade_date_at(new.executed_at)
   tx.execute("""
     insert into {access.days_for(trader)} (order_id, trade_date) values ({id}, {trade_date})
     on conflict do nothing
@@ -82,8 +77,8 @@ fn record(trader: Trader, edit tx: Tx, id: Int, new: NewFill) -> Created<Fill> {
     """)
     else fail error.conflict("The order has a fill with that reference.", code: "already_recorded")
 
-  // A fill that can't be allocated is refused now, and not at the end of the day.
-  _ = replay.allocations(edit tx, order)
+  // This also refuses a fill that can't be allocated, without waiting for the end of its day.
+  _ = allocations.bring_up_to_date(edit tx, trader, order, since: trade_date)
   Created(fill)
 }
 

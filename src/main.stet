@@ -11,6 +11,7 @@ import server/db { Db, Tx }
 import server/http
 import ./access { Role }
 import ./accounts
+import ./allocations
 import ./database
 import ./fills
 import ./funds
@@ -23,6 +24,7 @@ fn add_routes(edit router: http.Router<Text>) {
   requests.add_routes(edit router)
   orders.add_routes(edit router)
   fills.add_routes(edit router)
+  allocations.add_routes(edit router)
   router.health("/healthz", () => true)
 }
 

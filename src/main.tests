@@ -71,3 +71,21 @@ pub fn Firm.fill(
     "\{\"reference\":\"{reference}\",\"shares\":{shares},\"price\":{price},\"executed_at\":\"{executed_at}\"}",
   )
 }
+
+// Allocates the first order's fills up to the end of a day in March.
+pub fn Firm.allocate(self, day_of_month: Int) -> Reply {
+  through = "2027-03-{day_of_month.zero_pad(2)}"
+  @trader.post("/orders/1/allocate", json.object().put("through", through).finish())
+}
+
+// Returns a line for each of a list's items, with the values of some of its fields.
+pub fn Firm.lines(self, path: Str, fields: Str) -> List<Text> {
+  reply = @operations.get(path)
+  List.filled_by(reply.int_at("items.size"), index => {
+    fields.words().map(field => reply.json_at("items.{index}.{field}").replace("\"", "")).join(" ")
+  })
+}
+
+pub fn Firm.allocations(self) -> List<Text> {
+  @lines("/allocations", "trade_date fund shares price cost")
+}

@@ -2,6 +2,7 @@
 import error
 import json { Json }
 import sql { Row }
+import time { Date }
 import tzdata
 import server/db { Page, Tx }
 import server/http { Created, SignedIn }
@@ -29,10 +30,21 @@ pub data Order {
   closed_at: Moment?,
   requested: Int,
   filled: Int,
+  allocated: Int,
+  allocated_through: Date?,
 }
 
 Order is Json
 pub Order is Row
+
+pub fn Order.trade_date_at(self, moment: Moment) -> Date {
+  market = tzdata.load(@time_zone) else panic("the zone was found when the order was placed")
+  market.to_local(moment).date
+}
+
+pub fn Order.has_allocated(self, trade_date: Date) -> Bool {
+  @allocated_through is some(last) and trade_date <= last
+}
 
 fn with_totals() -> sql.Rows<Order> {
   """
@@ -40,7 +52,9 @@ fn with_totals() -> sql.Rows<Order> {
       (select coalesce(sum(shares), 0)::bigint from {access.requests()}
         where order_id = block_order.id and withdrawn_at is null) as requested,
       (select coalesce(sum(shares), 0)::bigint from {access.fills()}
-        where order_id = block_order.id) as filled
+        where order_id = block_order.id) as filled,
+      (select coalesce(sum(shares), 0)::bigint from {access.allocations()}
+        where order_id = block_order.id) as allocated
     from {access.orders()}
     """
 }
