@@ -149,3 +149,9 @@ Allocations is tables.Shared { name = "allocation" }
 
 pub fn allocations() -> sql.Rows<Allocations> { Allocations.rows().read_only() }
 pub fn allocations_for(_: Trader) -> sql.Writable<Allocations, sql.Everyone> { Allocations.rows() }
+
+pub type Corrections {}
+Corrections is tables.Shared { name = "correction" }
+
+pub fn corrections() -> sql.Rows<Corrections> { Corrections.rows().read_only() }
+pub fn corrections_for(_: Trader) -> sql.Writable<Corrections, sql.Everyone> { Corrections.rows() }

@@ -105,5 +105,26 @@ pub Migrations is db.Schema {
         create index allocation_by_fund on allocation (fund, order_id)
         """,
     ),
+    db.step(
+      "create_correction",
+      """
+        create table correction (
+          id bigserial primary key,
+          order_id bigint not null references block_order,
+          trade_date date not null,
+          fund text not null references fund,
+          fill_id bigint not null references fill,
+          reason text not null,
+          old_shares bigint not null,
+          old_price numeric(14, 6),
+          old_cost numeric(19, 2) not null,
+          new_shares bigint not null,
+          new_price numeric(14, 6),
+          new_cost numeric(19, 2) not null,
+          made_at timestamptz not null default now());
+        create index correction_by_allocation on correction (order_id, trade_date, fund);
+        create index correction_by_fill on correction (fill_id, id)
+        """,
+    ),
   ]
 }

@@ -1,5 +1,6 @@
 // Traders record the pieces in which an order fills.
 import error
+import format { Flat }
 import json { Json }
 import sql { Row }
 import time { Date }
@@ -9,8 +10,8 @@ import server/row
 import server/row_ids { Id }
 import server/verbs { Verbs }
 import ./access { Fills, Trader }
-import ./allocations
 import ./amounts { Price, Quantity }
+import ./corrections
 import ./inputs { Paging, Reference }
 import ./orders { Order }
 import ./replay
@@ -33,6 +34,9 @@ data Fill is Json, Row {
   recorded_at: Moment,
   recorded_by: Int,
 }
+
+// A fill, and the number of corrections that it has just called for.
+data Outcome is Json { fill: Flat<Fill>, corrections: Int }
 
 // The time has no default, since a fill that's recorded late would then go to later requests.
 data NewFill is Json { reference: Reference, shares: Quantity, price: Price, executed_at: Moment }
@@ -61,7 +65,7 @@ fn check_fits(edit tx: Tx, order: Order, executed_at: Moment) {
   }
 }
 
-fn record(trader: Trader, edit tx: Tx, id: Int, new: NewFill) -> Created<Fill> {
+fn record(trader: Trader, edit tx: Tx, id: Int, new: NewFill) -> Created<Outcome> {
   order = orders.get(edit tx, id)
   check_fits(edit tx, order, new.executed_at)
 
@@ -78,8 +82,9 @@ fn record(trader: Trader, edit tx: Tx, id: Int, new: NewFill) -> Created<Fill> {
     else fail error.conflict("The order has a fill with that reference.", code: "already_recorded")
 
   // This also refuses a fill that can't be allocated, without waiting for the end of its day.
-  _ = allocations.bring_up_to_date(edit tx, trader, order, since: trade_date)
-  Created(fill)
+  cause = corrections.Cause { fill_id: fill.id.value, trade_date, reason: :late_fill }
+  count = corrections.reallocate(edit tx, trader, order, cause)
+  Created(Outcome { fill: Flat(fill), corrections: count })
 }
 
 data Filter is http.Query { trade_date: Date? = none }

@@ -12,6 +12,7 @@ import server/http
 import ./access { Role }
 import ./accounts
 import ./allocations
+import ./corrections
 import ./database
 import ./fills
 import ./funds
@@ -25,6 +26,7 @@ fn add_routes(edit router: http.Router<Text>) {
   orders.add_routes(edit router)
   fills.add_routes(edit router)
   allocations.add_routes(edit router)
+  corrections.add_routes(edit router)
   router.health("/healthz", () => true)
 }
 

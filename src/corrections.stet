@@ -1,0 +1,87 @@
+// When the fills of an allocated day change, so do the allocations of that day and perhaps of later
+// ones. Each change is recorded as a correction, for operations staff to pass on.
+import format
+import json { Json }
+import sql { Row }
+import time { Date }
+import server/db { Page, Tx }
+import server/http { SignedIn }
+import server/verbs { Verbs }
+import ./access { Trader }
+import ./allocations
+import ./amounts { Money, PerShare }
+import ./changes { Change, Slot }
+import ./inputs { Code, Paging }
+import ./orders { Order }
+
+pub fn add_routes(edit router: http.Router<Text>) {
+  router.read("GET /reports/corrections", list_corrections)
+}
+
+pub type Reason = late_fill
+Reason is Json
+Reason is Row
+
+// The fill that has changed, and its day.
+pub data Cause { fill_id: Int, trade_date: Date, reason: Reason }
+
+// A fund with no allocation has 0 shares, at no price.
+data Correction is Json, Row {
+  order_id: Int,
+  trade_date: Date,
+  fund: Text,
+  fill_id: Int,
+  reason: Reason,
+  old_shares: Int,
+  old_price: PerShare?,
+  old_cost: Money,
+  new_shares: Int,
+  new_price: PerShare?,
+  new_cost: Money,
+}
+
+fn correction_for(order: Order, cause: Cause, slot: Slot, change: Change) -> Correction {
+  Correction {
+    order_id: order.id.value,
+    trade_date: slot.trade_date,
+    fund: slot.fund,
+    fill_id: cause.fill_id,
+    reason: cause.reason,
+    old_shares: change.before?.shares else 0,
+    old_price: change.before?.price,
+    old_cost: change.before?.cost else 0,
+    new_shares: change.after?.shares else 0,
+    new_price: change.after?.price,
+    new_cost: change.after?.cost else 0,
+  }
+}
+
+// Call this after any change to an order's fills. Returns how many corrections that called for.
+pub fn reallocate(edit tx: Tx, trader: Trader, order: Order, cause: Cause) -> Int {
+  changed = allocations.bring_up_to_date(edit tx, trader, order, since: cause.trade_date)
+  needed = changed
+    .map((slot, change) => correction_for(order, cause, slot, change))
+    .sorted_by(correction => (correction.trade_date, correction.fund[..]))
+  tx.insert_all(access.corrections_for(trader), needed)
+}
+
+data Listed is Json, Row {
+  id: Int,
+  correction: format.Flat<Correction>,
+  shares_change: Int,
+  cost_change: Money,
+  made_at: Moment,
+}
+
+data Filter is http.Query { order_id: Int? = none, fill_id: Int? = none, fund: Code? = none }
+
+fn list_corrections(_: SignedIn<Text>, filter: Filter, paging: Paging) -> Page<Listed> {
+  var rows: sql.Rows<Listed> = """
+    select *, new_shares - old_shares as shares_change, new_cost - old_cost as cost_change
+    from {access.corrections()}
+    """
+  if filter.order_id is some(order_id) { rows = rows.where("order_id = {order_id}") }
+  if filter.fill_id is some(fill_id) { rows = rows.where("fill_id = {fill_id}") }
+  if filter.fund is some(fund) { rows = rows.where("fund = {fund}") }
+  db.page<Listed>(rows, "id", paging.page())
+}
