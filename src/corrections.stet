@@ -18,7 +18,7 @@ pub fn add_routes(edit router: http.Router<Text>) {
   router.read("GET /reports/corrections", list_corrections)
 }
 
-pub type Reason = late_fill
+pub type Reason = cancelled_fill | late_fill
 Reason is Json
 Reason is Row
 

@@ -1,4 +1,5 @@
 import keys
+import tasks
 import server/scenarios { move_clock }
 import ./main { Firm, test_keys, with_firm }
 
@@ -25,5 +26,75 @@ test "a fill that's recorded late corrects its own day and the days after" {
       "late_fill 2027-03-02 B 0 100 100 1100.00",
     ]
     expect corrections(firm, "?order_id=1&fill_id=2&fund=B").size == 1
+  })
+}
+
+test "a cancelled fill takes back shares, and reprices those that are left" {
+  with_firm(firm => {
+    _ = (firm.ask("A", 600), firm.ask("B", 300), firm.place())
+    _ = (firm.fill("x1", 200, "10"), firm.fill("x2", 100, "13"), firm.allocate(1))
+    expect firm.cancel(2).int_at("corrections") == 2
+    expect corrections(firm) == [
+      "cancelled_fill 2027-03-01 A 200 100 -100 -1200.00",
+      "cancelled_fill 2027-03-01 B 100 100 0 -100.00",
+    ]
+    expect firm.lines("/reports/corrections?fund=B", "old_price new_price")
+      == ["11.000000 10.000000"]
+
+    expect firm.cancel(2).text_at("code") == "already_cancelled" and firm.cancel(3).status() == 404
+    expect firm.cancel(1).int_at("corrections") == 2
+    expect firm.allocations() == [] and firm.trader.get("/orders/1").int_at("filled") == 0
+  })
+}
+
+test "a cancellation corrects later days, but not earlier ones, even once the order is closed" {
+  with_firm(firm => {
+    _ = (firm.ask("A", 500), firm.ask("B", 500), firm.ask("C", 500), firm.place())
+    for day in 1..=3 {
+      _ = (firm.fill("x{day}", 100), firm.allocate(day))
+      move_clock(24h)
+    }
+
+    _ = (firm.trader.post("/orders/1/close", ""), firm.cancel(2))
+    expect corrections(firm) == [
+      "cancelled_fill 2027-03-02 B 100 0 -100 -1000.00",
+      "cancelled_fill 2027-03-03 B 0 100 100 1000.00",
+      "cancelled_fill 2027-03-03 C 100 0 -100 -1000.00",
+    ]
+  })
+}
+
+test "a fill that's cancelled before it's allocated needs no corrections, and frees its demand" {
+  with_firm(firm => {
+    _ = (firm.ask("A", 100), firm.place(), firm.fill("x1", 100, "99"))
+    expect firm.cancel(1).int_at("corrections") == 0
+    expect firm.fill("x1", 100).text_at("code") == "already_recorded"
+    _ = (firm.fill("x2", 100), firm.allocate(1))
+    expect firm.allocations() == ["2027-03-01 A 100 10.000000 1000.00"]
+  })
+}
+
+test "cancelling, filling and allocating at the same time come to the same result" {
+  with_firm(firm => {
+    _ = (firm.ask("A", 500), firm.ask("B", 500), firm.place(), firm.fill("x1", 300, "99"))
+    statuses = simulate(only: [], () => tasks.map_index(4, i => match i {
+      0 => firm.allocate(1).status()
+      1 => firm.fill("x2", 200).status()
+      else => firm.cancel(1).status()
+    }))
+
+    expect statuses.sorted() == [200, 200, 201, 409]
+    expect firm.lines("/allocations", "fund shares cost") == ["A 100 1000.00", "B 100 1000.00"]
+  })
+}
+
+test "a cancellation and its corrections are saved together, whatever fails" {
+  set_time_limit(5m)
+  with_firm(firm => {
+    _ = (firm.ask("A", 500), firm.place(), firm.fill("x1", 300), firm.allocate(1))
+    _ = simulate(() => firm.cancel(1))
+    is_cancelled = firm.trader.get("/orders/1").int_at("filled") == 0
+    expect corrections(firm).size == if is_cancelled { 1 } else { 0 }
+    expect firm.allocations().size == if is_cancelled { 0 } else { 1 }
   })
 }

@@ -126,5 +126,9 @@ pub Migrations is db.Schema {
         create index correction_by_fill on correction (fill_id, id)
         """,
     ),
+    db.step(
+      "cancel_fills",
+      "alter table fill add cancelled_at timestamptz, add cancelled_by bigint references account",
+    ),
   ]
 }

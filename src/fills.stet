@@ -1,4 +1,4 @@
-// Traders record the pieces in which an order fills.
+// Traders record the pieces in which an order fills, and those that the broker takes back.
 import error
 import format { Flat }
 import json { Json }
@@ -17,7 +17,11 @@ import ./orders { Order }
 import ./replay
 
 pub fn add_routes(edit router: http.Router<Text>) {
-  router.with(replay.limits, group => group.change("POST /orders/:id/fills", record))
+  router.with(replay.limits, group => {
+    group.change("POST /orders/:id/fills", record)
+    group.change("POST /fills/:id/cancel", cancel)
+  })
+
   router.query("GET /orders/:id/fills", list_fills)
 }
 
@@ -33,6 +37,7 @@ data Fill is Json, Row {
   trade_date: Date,
   recorded_at: Moment,
   recorded_by: Int,
+  cancelled_at: Moment?,
 }
 
 // A fill, and the number of corrections that it has just called for.
@@ -85,6 +90,22 @@ fn record(trader: Trader, edit tx: Tx, id: Int, new: NewFill) -> Created<Outcome
   cause = corrections.Cause { fill_id: fill.id.value, trade_date, reason: :late_fill }
   count = corrections.reallocate(edit tx, trader, order, cause)
   Created(Outcome { fill: Flat(fill), corrections: count })
+}
+
+// The order is allocated again as if the fill had never happened, even if it has been closed.
+fn cancel(trader: Trader, edit tx: Tx, id: Int) -> Outcome {
+  if error.found(tx.find<Fill>(access.fills(), id)).cancelled_at is not none {
+    fail error.conflict("That fill is already cancelled.", code: "already_cancelled")
+  }
+
+  fill = row.required(tx.execute_one<Fill>("""
+    update {access.fills_for(trader)} set cancelled_at = now(), cancelled_by = {trader.id}
+    where id = {id} returning *
+    """))
+  order = orders.get(edit tx, fill.order_id)
+  cause = corrections.Cause { fill_id: id, trade_date: fill.trade_date, reason: :cancelled_fill }
+  count = corrections.reallocate(edit tx, trader, order, cause)
+  Outcome { fill: Flat(fill), corrections: count }
 }
 
 data Filter is http.Query { trade_date: Date? = none }

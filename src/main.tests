@@ -89,3 +89,5 @@ pub fn Firm.lines(self, path: Str, fields: Str) -> List<Text> {
 pub fn Firm.allocations(self) -> List<Text> {
   @lines("/allocations", "trade_date fund shares price cost")
 }
+
+pub fn Firm.cancel(self, fill_id: Int) -> Reply { @trader.post("/fills/{fill_id}/cancel", "") }

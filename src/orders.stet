@@ -52,7 +52,7 @@ fn with_totals() -> sql.Rows<Order> {
       (select coalesce(sum(shares), 0)::bigint from {access.requests()}
         where order_id = block_order.id and withdrawn_at is null) as requested,
       (select coalesce(sum(shares), 0)::bigint from {access.fills()}
-        where order_id = block_order.id) as filled,
+        where order_id = block_order.id and cancelled_at is null) as filled,
       (select coalesce(sum(shares), 0)::bigint from {access.allocations()}
         where order_id = block_order.id) as allocated
     from {access.orders()}

@@ -34,7 +34,7 @@ pub fn allocations(edit tx: Tx, order: Order, since: Date) -> Map<Slot, Allocati
     """)
   fills = tx.all<StoredFill>("""
     select trade_date, shares, price, executed_at from {access.fills()}
-    where order_id = {order.id} order by executed_at
+    where order_id = {order.id} and cancelled_at is null order by executed_at
     """)
   allocate(
     order.lot_size,
