@@ -1,5 +1,6 @@
 // The tables, and the rules that the database enforces whichever route writes to them.
 import server/db
+import server/db_rules
 import server/idempotency_sql
 
 pub type Migrations {}
@@ -130,5 +131,42 @@ pub Migrations is db.Schema {
       "cancel_fills",
       "alter table fill add cancelled_at timestamptz, add cancelled_by bigint references account",
     ),
+    // An allocated day's shares and costs are those of its standing fills. Any other day has none.
+    db_rules.always(
+      "day_adds_up",
+      "trading_day",
+      """
+        (select array[coalesce(sum(a.shares), 0), coalesce(sum(a.cost), 0)]
+          from allocation a
+          where a.order_id = trading_day.order_id and a.trade_date = trading_day.trade_date)
+        = (select array[coalesce(sum(f.shares), 0), round(coalesce(sum(f.shares * f.price), 0), 2)]
+          from fill f
+          where f.order_id = trading_day.order_id and f.trade_date = trading_day.trade_date
+            and f.cancelled_at is null
+            and f.trade_date <= (select o.allocated_through from block_order o where o.id = trading_day.order_id))
+        """,
+    ),
+    db_rules.on_update(
+      "changed_with_correction",
+      "allocation",
+      """
+        exists (select 1 from correction c
+          where c.order_id = old.order_id and c.trade_date = old.trade_date and c.fund = old.fund
+            and (c.old_shares, c.old_price, c.old_cost) = (old.shares, old.price, old.cost)
+            and (c.new_shares, c.new_price, c.new_cost) = (new.shares, new.price, new.cost))
+        """,
+    ),
+    db_rules.on_delete(
+      "dropped_with_correction",
+      "allocation",
+      """
+        exists (select 1 from correction c
+          where c.order_id = old.order_id and c.trade_date = old.trade_date and c.fund = old.fund
+            and (c.old_shares, c.old_price, c.old_cost) = (old.shares, old.price, old.cost)
+            and c.new_shares = 0)
+        """,
+    ),
+    db_rules.on_update("correction_is_final", "correction", "false"),
+    db_rules.on_delete("correction_is_kept", "correction", "false"),
   ]
 }
