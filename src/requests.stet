@@ -7,13 +7,14 @@ import server/http { Created, SignedIn }
 import server/row
 import server/row_ids { Id }
 import server/verbs { Verbs }
-import ./access { Manager, Requests }
+import ./access { Manager, Requests, Trader }
 import ./amounts { Quantity, max_shares }
 import ./inputs { Code, Paging, Side }
 
 pub fn add_routes(edit router: http.Router<Text>) {
   router.change("POST /requests", ask)
   router.change("POST /requests/:id/withdraw", withdraw)
+  router.change("POST /orders/:order_id/requests/:id/withdraw", withdraw_from_order)
   router.read("GET /requests", list_requests)
 }
 
@@ -84,8 +85,36 @@ fn withdraw(manager: Manager, edit tx: Tx, id: Int) -> Request {
     fail error.conflict("A trader is already working on that request.", code: "in_order")
   }
 
+  mark_withdrawn(edit tx, own, id, manager.id)
+}
+
+// This is for traders, since only they know of fills that aren't yet recorded. A request that's
+// already in on a fill has to stay, or a fund could walk away from a bad price.
+fn withdraw_from_order(trader: Trader, edit tx: Tx, order_id: Int, id: Int) -> Request {
+  in_order = access.requests_for(trader).where("order_id = {order_id}")
+  request = error.found(tx.find<Request>(in_order, id))
+  if request.withdrawn_at is not none { return request }
+
+  later_fill = tx.one<Int>("""
+    select id from {access.fills()}
+    where order_id = {order_id} and executed_at >= {request.asked_at} and cancelled_at is null
+    limit 1
+    """)
+  if later_fill is not none {
+    fail error.conflict("The order has had a fill since that request.", code: "has_fills")
+  }
+
+  mark_withdrawn(edit tx, in_order, id, trader.id)
+}
+
+fn mark_withdrawn(
+  edit tx: Tx,
+  rows: sql.Writable<Requests, sql.Everyone>,
+  id: Int,
+  account_id: Int,
+) -> Request {
   row.required(tx.execute_one<Request>("""
-    update {own} set withdrawn_at = now(), withdrawn_by = {manager.id} where id = {id} returning *
+    update {rows} set withdrawn_at = now(), withdrawn_by = {account_id} where id = {id} returning *
     """))
 }
 

@@ -18,6 +18,19 @@ test "a manager asks and withdraws only for their own funds" {
   })
 }
 
+test "a trader takes a request out of an order, unless there has been a fill since" {
+  with_firm(firm => {
+    _ = (firm.ask("A", 500), firm.place(), firm.fill("x1", 100), firm.ask("B", 50_000))
+    expect firm.trader.post("/orders/1/requests/1/withdraw", "").text_at("code") == "has_fills"
+    expect firm.trader.post("/orders/2/requests/2/withdraw", "").status() == 404
+    expect firm.trader.post("/orders/1/requests/2/withdraw", "").status() == 200
+
+    expect firm.fill("x2", 401).text_at("code") == "overfilled"
+    _ = (firm.fill("x2", 400), firm.allocate(1))
+    expect firm.lines("/allocations", "fund shares") == ["A 500"]
+  })
+}
+
 test "a request can't be backdated" {
   with_firm(firm => {
     body = `{"fund":"A","symbol":"ACME","side":"buy","shares":1,"asked_at":"2027-01-01T00:00:00Z"}`
