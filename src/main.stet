@@ -18,6 +18,7 @@ import ./fills
 import ./funds
 import ./orders
 import ./requests
+import ./unfilled
 
 fn add_routes(edit router: http.Router<Text>) {
   accounts.add_routes(edit router)
@@ -27,6 +28,7 @@ fn add_routes(edit router: http.Router<Text>) {
   fills.add_routes(edit router)
   allocations.add_routes(edit router)
   corrections.add_routes(edit router)
+  unfilled.add_routes(edit router)
   router.health("/healthz", () => true)
 }
 

@@ -1,0 +1,39 @@
+import keys
+import server/scenarios
+import ./main { Firm, test_keys, with_firm }
+
+with scenarios, Keys, keys.KeyChecks = test_keys()
+
+fn unfilled(firm: Firm, filter: Str = "") -> List<Text> {
+  firm.lines("/reports/unfilled{filter}", "request_id status allocated unfilled")
+}
+
+test "a request is reported until it's filled, and again if the fill is cancelled" {
+  with_firm(firm => {
+    _ = (firm.ask("A", 200), firm.ask("B", 300), firm.manager.post("/requests/2/withdraw", ""))
+    expect unfilled(firm) == ["1 waiting 0 200"]
+
+    _ = (firm.place(), firm.fill("x1", 150), firm.allocate(1))
+    expect unfilled(firm) == ["1 working 150 50"]
+
+    _ = (firm.fill("x2", 50), firm.trader.post("/orders/1/close", ""))
+    expect unfilled(firm) == []
+
+    _ = firm.cancel(1)
+    expect unfilled(firm) == ["1 closed 50 150"]
+  })
+}
+
+test "a fund's oldest request is filled first" {
+  with_firm(firm => {
+    for shares in [100, 200, 300] { _ = firm.ask("A", shares) }
+    _ = (firm.ask("B", 50, "sell"), firm.ask("A", 70, symbol: "OTHER"))
+    _ = (firm.place(), firm.fill("x1", 200), firm.allocate(1))
+    expect unfilled(firm, "?order_id=1") == ["2 working 100 100", "3 working 0 300"]
+    expect unfilled(firm, "?fund=A&status=waiting") == ["5 waiting 0 70"]
+    expect unfilled(firm, "?symbol=ACME&status=waiting") == ["4 waiting 0 50"]
+
+    next = firm.manager.get("/reports/unfilled?limit=1").text_at("next")
+    expect unfilled(firm, "?limit=1&after={next}") == ["3 working 0 300"]
+  })
+}
