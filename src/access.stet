@@ -38,6 +38,15 @@ pub Trader is verbs.Caller<Text> {
   }
 }
 
+pub check Operations { pub id: Int }
+
+pub Operations is verbs.Caller<Text> {
+  checks = ["operations"]
+  fn admit(take by: SignedIn<Text>, _given: (), edit _tx: NoDatabase) -> Operations {
+    Operations { id: id_in_role(by, :operations) }
+  }
+}
+
 // The roles aren't ranked, so that an admin can't trade. An account's role never changes.
 fn id_in_role(caller: SignedIn<Text>, role: Role) -> Int {
   if caller.role != Int(role) { fail error.forbidden() }
@@ -155,3 +164,12 @@ Corrections is tables.Shared { name = "correction" }
 
 pub fn corrections() -> sql.Rows<Corrections> { Corrections.rows().read_only() }
 pub fn corrections_for(_: Trader) -> sql.Writable<Corrections, sql.Everyone> { Corrections.rows() }
+
+pub type Confirmations {}
+Confirmations is tables.Shared { name = "confirmation" }
+
+pub fn confirmations() -> sql.Rows<Confirmations> { Confirmations.rows().read_only() }
+
+pub fn confirmations_for(_: Operations) -> sql.Writable<Confirmations, sql.Everyone> {
+  Confirmations.rows()
+}

@@ -168,5 +168,29 @@ pub Migrations is db.Schema {
     ),
     db_rules.on_update("correction_is_final", "correction", "false"),
     db_rules.on_delete("correction_is_kept", "correction", "false"),
+    // A confirmation is kept as the broker sent it, even if its order or fund doesn't exist.
+    db.step(
+      "create_confirmation",
+      """
+        create table confirmation (
+          id bigserial primary key,
+          broker text not null,
+          reference text not null,
+          order_id bigint not null,
+          trade_date date not null,
+          fund text not null,
+          symbol text not null,
+          side text not null check (side in ('buy', 'sell')),
+          shares bigint not null,
+          price numeric(14, 6) not null,
+          cost numeric(19, 2) not null,
+          loaded_at timestamptz not null default now(),
+          loaded_by bigint not null references account,
+          voided_at timestamptz,
+          voided_by bigint references account);
+        create unique index loaded_once on confirmation (broker, reference) where voided_at is null;
+        create index confirmation_by_allocation on confirmation (order_id, trade_date, fund)
+        """,
+    ),
   ]
 }

@@ -12,6 +12,7 @@ import server/http
 import ./access { Role }
 import ./accounts
 import ./allocations
+import ./confirmations
 import ./corrections
 import ./database
 import ./fills
@@ -29,6 +30,7 @@ fn add_routes(edit router: http.Router<Text>) {
   allocations.add_routes(edit router)
   corrections.add_routes(edit router)
   unfilled.add_routes(edit router)
+  confirmations.add_routes(edit router)
   router.health("/healthz", () => true)
 }
 

@@ -91,3 +91,14 @@ pub fn Firm.allocations(self) -> List<Text> {
 }
 
 pub fn Firm.cancel(self, fill_id: Int) -> Reply { @trader.post("/fills/{fill_id}/cancel", "") }
+
+// A confirmation of 100 shares at 10.00, from the first order's first day.
+pub fn confirmation(reference: Str, fund: Str) -> Text {
+  template = `{"broker":"BRK","reference":"REF","order_id":1,"trade_date":"2027-03-01",`
+    + `"fund":"FUND","symbol":"ACME","side":"buy","shares":100,"price":10.00,"cost":1000.00}`
+  template.replace("REF", reference).replace("FUND", fund)
+}
+
+pub fn Firm.load(self, confirmations: [Text]) -> Reply {
+  @operations.post("/confirmations", "\{\"confirmations\":[{confirmations.join(",")}]}")
+}

@@ -1,0 +1,115 @@
+// Operations staff load what brokers say that each fund has traded.
+import error
+import format { Flat }
+import json { Json }
+import sql { Row }
+import time { Date }
+import server/db { Page, Tx }
+import server/http { SignedIn }
+import server/verbs { Verbs }
+import ./access { Operations }
+import ./amounts { Money, Price, Quantity }
+import ./inputs { Code, Paging, Reference, Side }
+
+pub fn add_routes(edit router: http.Router<Text>) {
+  router.with(http.Options { max_body: 8 << 20, cpu: 5s }, group => {
+    group.change("POST /confirmations", load)
+  })
+
+  router.change("POST /confirmations/:id/void", void)
+  router.read("GET /confirmations", list_confirmations)
+}
+
+// The most is the largest order at the highest price.
+type Cost = Money where 0 <= it <= 10_000_000_000_000_000
+
+// One fund's trade in one order on one day.
+pub data Confirmation {
+  broker: Code,
+  reference: Reference,
+  order_id: Int,
+  trade_date: Date,
+  fund: Code,
+  symbol: Code,
+  side: Side,
+  shares: Quantity,
+  price: Price,
+  cost: Cost,
+}
+
+pub Confirmation is Json
+pub Confirmation is Row
+
+fn Confirmation.key(self) -> (Text, Text) { (@broker, @reference) }
+
+type Batch = List<Confirmation> where it.size <= 10_000, "may have at most 10,000 confirmations"
+
+data Upload is Json { confirmations: Batch }
+data Loaded is Json { added: Int, replaced: Int, unchanged: Int }
+
+data Stored is Json, Row {
+  id: Int,
+  confirmation: Flat<Confirmation>,
+  loaded_at: Moment,
+  voided_at: Moment?,
+}
+
+data NewRow is Row { confirmation: Confirmation, loaded_by: Int }
+
+// The confirmations in force that have the same broker and reference as one of these.
+fn earlier_versions(edit tx: Tx, batch: [Confirmation]) -> Map<(Text, Text), Stored> {
+  brokers: List<Text> = batch.map(confirmation => confirmation.broker)
+  references: List<Text> = batch.map(confirmation => confirmation.reference)
+  found = tx.all<Stored>("""
+    select * from {access.confirmations()} where voided_at is null
+      and (broker, reference) in (select * from unnest({brokers}::text[], {references}::text[]))
+    """)
+  Map.of(found, stored => (stored.confirmation.value.key(), stored))
+}
+
+// Loading a file again changes nothing. An amended confirmation voids the one that it replaces.
+fn load(staff: Operations, edit tx: Tx, upload: Upload) -> Loaded {
+  batch = upload.confirmations
+  if Set.of(batch.map(confirmation => confirmation.key())).size < batch.size {
+    fail error.bad_request(
+      "Two confirmations have the same broker and reference.",
+      code: "repeated_reference",
+    )
+  }
+
+  earlier = earlier_versions(edit tx, batch)
+  var new_rows = List<NewRow>(), replaced = List<Int>()
+  for confirmation in batch {
+    if earlier.get(confirmation.key()) is some(stored) {
+      if stored.confirmation.value == confirmation { continue }
+      replaced.push(stored.id)
+    }
+
+    new_rows.push(NewRow { confirmation, loaded_by: staff.id })
+  }
+
+  rows = access.confirmations_for(staff)
+  tx.execute(
+    "update {rows} set voided_at = now(), voided_by = {staff.id} where id = any({replaced})"
+  )
+  saved = tx.insert_all(rows, new_rows)
+  Loaded { added: saved - replaced.size, replaced: replaced.size, unchanged: batch.size - saved }
+}
+
+// For one that the broker has withdrawn. It's kept, but no longer compared with anything.
+fn void(staff: Operations, edit tx: Tx, id: Int) {
+  tx.must_change("""
+    update {access.confirmations_for(staff)}
+    set voided_at = coalesce(voided_at, now()), voided_by = coalesce(voided_by, {staff.id})
+    where id = {id}
+    """)
+}
+
+data Filter is http.Query { order_id: Int? = none, trade_date: Date? = none }
+
+fn list_confirmations(_: SignedIn<Text>, filter: Filter, paging: Paging) -> Page<Stored> {
+  var rows = access.confirmations()
+  if filter.order_id is some(order_id) { rows = rows.where("order_id = {order_id}") }
+  if filter.trade_date is some(trade_date) { rows = rows.where("trade_date = {trade_date}") }
+  db.page<Stored>(rows, "id", paging.page())
+}

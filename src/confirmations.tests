@@ -1,0 +1,46 @@
+import keys
+import tasks
+import server/scenarios
+import ./main { confirmation, test_keys, with_firm }
+
+with scenarios, Keys, keys.KeyChecks = test_keys()
+
+test "a file can be loaded again, and an amended confirmation replaces the earlier one" {
+  with_firm(firm => {
+    (first, second) = (confirmation("c1", "A"), confirmation("c2", "B"))
+    expect firm.load([first, second]).body == `{"added":2,"replaced":0,"unchanged":0}`
+
+    again = [first, second.replace("1000.00", "999"), first.replace("BRK", "OTHER")]
+    expect firm.load(again).body == `{"added":1,"replaced":1,"unchanged":1}`
+    expect firm.lines("/confirmations?order_id=1&trade_date=2027-03-01", "broker reference cost")
+      == ["BRK c1 1000.00", "BRK c2 1000.00", "BRK c2 999.00", "OTHER c1 1000.00"]
+    expect firm.operations.get("/confirmations").is_time_near("items.1.voided_at", 0s)
+  })
+}
+
+test "a file with a bad or a repeated confirmation isn't loaded at all" {
+  with_firm(firm => {
+    good = confirmation("c1", "A")
+    expect firm.load([good, confirmation("c1", "B")]).text_at("code") == "repeated_reference"
+    bad = confirmation("c2", "B").replace("1000.00", "1000.001")
+    expect firm.load([good, bad]).text_at("field") == "confirmations[1].cost"
+    expect firm.lines("/confirmations", "id") == [] and firm.load([]).int_at("added") == 0
+  })
+}
+
+test "a voided confirmation's reference can be used again" {
+  with_firm(firm => {
+    _ = firm.load([confirmation("c1", "A")])
+    expect firm.operations.post("/confirmations/1/void", "").status() == 204
+    expect firm.operations.post("/confirmations/2/void", "").status() == 404
+    expect firm.load([confirmation("c1", "A")]).int_at("added") == 1
+  })
+}
+
+test "a file that two people load at once is loaded once" {
+  with_firm(firm => {
+    file = [confirmation("c1", "A"), confirmation("c2", "B")]
+    added = simulate(only: [], () => tasks.map_index(2, _ => firm.load(file).int_at("added")))
+    expect added.sorted() == [0, 2]
+  })
+}
