@@ -21,7 +21,7 @@ pub fn add_routes(edit router: http.Router<Text>) {
   router.read("GET /allocations", list_allocations)
 }
 
-data Stored is Json, Row {
+pub data Stored {
   order_id: Int,
   trade_date: Date,
   fund: Text,
@@ -29,6 +29,9 @@ data Stored is Json, Row {
   price: PerShare,
   cost: Money,
 }
+
+pub Stored is Json
+pub Stored is Row
 
 fn load(edit tx: Tx, order_id: Int, since: Date) -> Map<Slot, Allocation> {
   rows = tx.all<Stored>("""

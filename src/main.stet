@@ -18,6 +18,7 @@ import ./database
 import ./fills
 import ./funds
 import ./orders
+import ./reconciliation
 import ./requests
 import ./unfilled
 
@@ -31,6 +32,7 @@ fn add_routes(edit router: http.Router<Text>) {
   corrections.add_routes(edit router)
   unfilled.add_routes(edit router)
   confirmations.add_routes(edit router)
+  reconciliation.add_routes(edit router)
   router.health("/healthz", () => true)
 }
 

@@ -1,0 +1,85 @@
+// Compares confirmations with allocations. No verdict is stored, so a confirmation that used to
+// agree is reported as soon as a correction changes its allocation.
+import format { Flat }
+import json { Json }
+import sql { Row }
+import time { Date }
+import server/db { Page }
+import server/http { SignedIn }
+import server/verbs { Verbs }
+import ./access
+import ./allocations
+import ./amounts { Money, PerShare }
+import ./confirmations { Confirmation }
+import ./inputs { Paging }
+
+pub fn add_routes(edit router: http.Router<Text>) {
+  router.read("GET /reports/disagreements", list_disagreements)
+  router.read("GET /reports/unconfirmed", list_unconfirmed)
+}
+
+// From `broker` on, these name a field that differs from the order's or the allocation's.
+type Problem = no_allocation | duplicate | broker | symbol | side | shares | price | cost
+Problem is Json
+Problem is Row
+
+data Disagreement is Json, Row {
+  id: Int,
+  confirmation: Flat<Confirmation>,
+  problems: List<Problem>,
+  allocated_shares: Int?,
+  allocated_price: PerShare?,
+  allocated_cost: Money?,
+}
+
+fn compared() -> sql.Rows<Disagreement> {
+  """
+    select said.*,
+      allocation.shares as allocated_shares,
+      allocation.price as allocated_price,
+      allocation.cost as allocated_cost,
+      array_remove(array[
+        case when allocation.fund is null then 'no_allocation' end,
+        case when twin.is_found then 'duplicate' end,
+        case when said.broker <> block_order.broker then 'broker' end,
+        case when said.symbol <> block_order.symbol then 'symbol' end,
+        case when said.side <> block_order.side then 'side' end,
+        case when said.shares <> allocation.shares then 'shares' end,
+        case when said.price <> allocation.price then 'price' end,
+        case when said.cost <> allocation.cost then 'cost' end
+      ], null) as problems
+    from {access.confirmations()} said
+    left join {access.orders()} on block_order.id = said.order_id
+    left join {access.allocations()} on allocation.order_id = said.order_id
+      and allocation.trade_date = said.trade_date and allocation.fund = said.fund
+    cross join lateral (
+      select exists (
+        select 1 from {access.confirmations()} other
+        where other.order_id = said.order_id and other.trade_date = said.trade_date
+          and other.fund = said.fund and other.id <> said.id and other.voided_at is null
+      ) as is_found) twin
+    where said.voided_at is null
+    """
+}
+
+data Filter is http.Query { order_id: Int? = none, trade_date: Date? = none }
+
+fn list_disagreements(_: SignedIn<Text>, filter: Filter, paging: Paging) -> Page<Disagreement> {
+  var rows = compared().where("cardinality(problems) > 0")
+  if filter.order_id is some(order_id) { rows = rows.where("order_id = {order_id}") }
+  if filter.trade_date is some(trade_date) { rows = rows.where("trade_date = {trade_date}") }
+  db.page<Disagreement>(rows, "id", paging.page())
+}
+
+// The allocations that the broker has said nothing about.
+fn list_unconfirmed(_: SignedIn<Text>, filter: Filter, paging: Paging) -> Page<allocations.Stored> {
+  var rows = access.allocations().where("""
+    not exists (
+      select 1 from {access.confirmations()} said
+      where said.order_id = allocation.order_id and said.trade_date = allocation.trade_date
+        and said.fund = allocation.fund and said.voided_at is null)
+    """)
+  if filter.order_id is some(order_id) { rows = rows.where("order_id = {order_id}") }
+  if filter.trade_date is some(trade_date) { rows = rows.where("trade_date = {trade_date}") }
+  db.page<allocations.Stored>(rows, "order_id, trade_date, fund", paging.page())
+}
