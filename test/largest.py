@@ -1,0 +1,161 @@
+#!/usr/bin/env python3
+"""Takes the largest order that the limits allow through the built server.
+
+It has 1,000 funds, a billion shares and 50,000 fills, and the funds ask one at a time between the
+fills. Set DAYS to spread it over more days.
+"""
+import json
+import os
+import subprocess
+import time
+import urllib.error
+import urllib.request
+from collections import Counter
+from concurrent.futures import ThreadPoolExecutor
+from datetime import datetime, timedelta, timezone
+from decimal import Decimal
+
+ADMIN = "the-admin-token-for-this-script"
+FUNDS, FILLS, RACING = 1000, 50_000, 20
+DAYS = int(os.environ.get("DAYS", 20))
+START = datetime.now(timezone.utc).replace(hour=0, minute=0, second=0) - timedelta(days=DAYS + 1)
+
+
+def call(token, path, body=None, status=(200, 201)):
+    data = None if body is None else json.dumps(body, default=float).encode()
+    headers = {"authorization": f"Bearer {token}", "content-type": "application/json"}
+    try:
+        reply = urllib.request.urlopen(urllib.request.Request(os.environ["URL"] + path, data, headers))
+    except urllib.error.HTTPError as refusal:
+        reply = refusal
+    answer = json.load(reply, parse_float=Decimal)
+    assert reply.status in status, (path, reply.status, answer)
+    return answer
+
+
+def timed(token, path, body=None):
+    began = time.monotonic()
+    answer = call(token, path, body)
+    print(f"{time.monotonic() - began:6.2f} s  {path}", flush=True)
+    return answer
+
+
+def every_item(token, path):
+    page = timed(token, path)
+    items = page["items"]
+    while page.get("next"):
+        page = call(token, f"{path}?after={page['next']}")
+        items += page["items"]
+    return items
+
+
+def backdate_and_fill():
+    """The server won't backdate a request, so the order's history is written straight to SQL."""
+    subprocess.run(["psql", os.environ["DATABASE_URL"], "-q", "-v", "ON_ERROR_STOP=1", "-c", f"""
+        update request set asked_at = '{START}'::timestamptz + (id - 1) * interval '{DAYS} days' / {FUNDS};
+        create temporary table history as
+          select n, at, (at at time zone 'UTC')::date as day
+          from generate_series(1, {FILLS - RACING}) n,
+            lateral (select '{START}'::timestamptz + n * interval '{DAYS} days' / {FILLS} as at) moment;
+        insert into trading_day select distinct 1, day from history;
+        insert into fill (order_id, reference, shares, price, executed_at, trade_date, recorded_by)
+          select 1, n, 9000 + n % 997, 40 + n % 1009 * 0.010001, at, day, 3 from history order by n
+        """], check=True)
+
+
+def shares_and_costs(rows, shares, cost):
+    totals = Counter()
+    for row in rows:
+        totals[row["trade_date"], row["fund"], "shares"] += row[shares]
+        totals[row["trade_date"], row["fund"], "cost"] += row[cost]
+    return totals
+
+
+def check_adds_up(allocations, fills):
+    shares, value, cost = Counter(), Counter(), Counter()
+    for fill in fills:
+        if "cancelled_at" not in fill:
+            shares[fill["trade_date"]] += fill["shares"]
+            value[fill["trade_date"]] += fill["shares"] * fill["price"]
+    for allocation in allocations:
+        shares[allocation["trade_date"]] -= allocation["shares"]
+        cost[allocation["trade_date"]] += allocation["cost"]
+    assert not any(shares.values())
+    assert all(abs(cost[day] - value[day]) <= Decimal("0.005") for day in value)
+
+
+def run():
+    manager, trader, operations = (
+        call(ADMIN, "/accounts", {"name": role, "role": role})["token"]
+        for role in ("manager", "trader", "operations"))
+    stock = {"symbol": "ACME", "side": "buy"}
+    for n in range(FUNDS):
+        call(ADMIN, "/funds", {"code": f"F{n}", "name": f"Fund {n}", "manager_id": 2})
+        call(manager, "/requests", {**stock, "fund": f"F{n}", "shares": 999_000 + n})
+    one_more = call(manager, "/requests", {**stock, "fund": "F0", "shares": 1}, status=[409])
+    assert one_more["code"] == "order_full"
+    timed(trader, "/orders", {**stock, "broker": "BRK", "lot_size": 100})
+    backdate_and_fill()
+
+    now = datetime.now(timezone.utc)
+    fill = {"shares": 137, "price": 45, "executed_at": now.isoformat()}
+    timed(trader, "/orders/1/fills", {**fill, "reference": "alone"})
+    with ThreadPoolExecutor(4) as traders:
+        list(traders.map(
+            lambda n: call(trader, "/orders/1/fills", {**fill, "reference": f"racing {n}"}),
+            range(RACING - 1)))
+    one_more = call(trader, "/orders/1/fills", {**fill, "reference": "extra"}, status=[409])
+    assert one_more["code"] == "order_full"
+
+    order = timed(trader, "/orders/1/allocate", {"through": str(now.date())})
+    assert order["allocated"] == order["filled"]
+    before = every_item(operations, "/allocations")
+    check_adds_up(before, every_item(operations, "/orders/1/fills"))
+
+    file = [{**allocation, **stock, "broker": "BRK", "reference": str(n).zfill(100)}
+            for n, allocation in enumerate(before[:10_000])]
+    assert timed(operations, "/confirmations", {"confirmations": file})["added"] == 10_000
+    assert timed(operations, "/confirmations", {"confirmations": file})["unchanged"] == 10_000
+    assert every_item(operations, "/reports/disagreements") == []
+    assert len(every_item(operations, "/reports/unconfirmed")) == len(before) - 10_000
+
+    # Cancelling the very first fill disturbs the most days.
+    count = timed(trader, "/fills/1/cancel", {})["corrections"]
+    after = every_item(operations, "/allocations")
+    corrections = every_item(operations, "/reports/corrections")
+    check_adds_up(after, every_item(operations, "/orders/1/fills"))
+    corrected = shares_and_costs(before, "shares", "cost")
+    corrected.update(shares_and_costs(corrections, "shares_change", "cost_change"))
+    assert len(corrections) == count and +corrected == +shares_and_costs(after, "shares", "cost")
+    print(f"{len(after)} allocations, {count} corrections")
+
+    changed = {(row["trade_date"], row["fund"]) for row in corrections}
+    confirmed = {(row["trade_date"], row["fund"]) for row in file}
+    disagreeing = every_item(operations, "/reports/disagreements")
+    assert {(row["trade_date"], row["fund"]) for row in disagreeing} == changed & confirmed
+
+    order = timed(operations, "/orders/1")
+    unfilled = sum(row["unfilled"] for row in every_item(operations, "/reports/unfilled"))
+    assert unfilled == order["requested"] - order["allocated"]
+
+
+def wait_until_up():
+    for _ in range(300):
+        try:
+            return urllib.request.urlopen(os.environ["URL"] + "/healthz")
+        except OSError:
+            time.sleep(0.1)
+    raise TimeoutError("the server didn't start")
+
+
+server = subprocess.Popen([os.environ["PROGRAM"]], env={**os.environ, "ADMIN_TOKEN": ADMIN},
+                          stderr=open("server.log", "w"))
+try:
+    wait_until_up()
+    run()
+except BaseException:
+    subprocess.run(["tail", "-n", "5", "server.log"])
+    raise
+finally:
+    server.terminate()
+    server.wait()
