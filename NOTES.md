@@ -17,10 +17,36 @@
 ## What must always hold
 1. A day's allocated shares and costs add up exactly to that day's fills.
 2. A fund never gets shares from a fill that happened before it asked, or more than it asked for.
-3. Each fund gets its proportion of the shares to within a lot, and leftover lots go first to the
-   funds that rounding has shorted most.
+3. Whenever shares are divided, each fund gets its proportion to within a lot, and leftover lots go
+   first to the funds that rounding has shorted most.
 4. Every fund pays the day's one average price, to the cent.
 5. An allocation never changes without a correction that says what it was and what it is now.
 6. A confirmation that disagrees with the allocation as it now stands is always reported.
 7. Only a fund's own manager asks for it, only traders record fills, and only operations staff load
    confirmations.
+
+## Other rules
+- A request's time is the server's, and is later than every fill already recorded for its order. A
+  request shares in a fill at the very same instant that's recorded afterward.
+- A stock has one open order for each side. Placing it gathers the waiting requests, and later ones join
+  it. Buys and sells aren't crossed.
+- Requests and fills needn't be whole lots. A fund that's handed part of a lot has it completed first if
+  the same day is divided again, but not on a later day.
+- A fund's requests in one order count as one demand, and its oldest is filled first. Of two funds that
+  were shorted equally, the one that asked first wins. Shortfalls are kept to a billionth of a share.
+- A trader may take a request out of an order only if no standing fill has happened since it was made.
+- A fill is refused if it's in the future, is after its order closed, or would mean that more had been
+  bought or sold by some moment than had been asked for by then.
+- A fill's reference is used once in an order, even if the fill is cancelled. Its replacement needs another.
+- Nothing is allocated until a trader says so, and until then the unfilled report doesn't count a fill.
+  A fill for a day that's already allocated is allocated at once, with `late_fill` corrections.
+- Cancelling a fill on a day that isn't yet allocated needs no corrections. A closed order's fills can
+  still be cancelled and allocated, but its unfilled requests don't move to the next order.
+- A confirmation is matched by its order, day and fund. With no such allocation, it's reported as
+  `no_allocation`. If several match, each is a `duplicate`.
+- A confirmation with the broker and reference of an earlier one replaces it, whichever was issued first.
+  A file with a malformed or a repeated confirmation is refused whole.
+- Prices have up to six decimal places, and costs two. A half rounds up. A sale's cost is its proceeds.
+- An order holds at most 1,000 requests, a billion shares and 50,000 fills, a price is at most ten
+  million, and a file has at most 10,000 confirmations.
+- Codes for funds, stocks and brokers are in capitals. An account has one role, and an admin can't trade.

@@ -1,4 +1,104 @@
 # Block Order Allocations
 
 An HTTP service on Postgres that divides the partial fills of a combined order among a firm's funds,
-and checks brokers' confirmations against the result.
+and checks brokers' confirmations against the result. NOTES.md has the open questions and finer rules.
+
+## Running it
+Build it with `stet build`, which writes tmp/main (or `stet release`, to ship it). Then:
+
+    export ADMIN_TOKEN=$(openssl rand -hex 16)
+    kit/bin/with-database tmp/main &
+
+That serves http://127.0.0.1:8080 on a development database, and needs Postgres 14 or later to be
+installed. In production, set `DATABASE_URL` and run the program itself. `HOST` and `PORT` say where it
+listens, and `HOSTS` lists the names that it answers to. It creates its own tables.
+
+Once it's up, this takes an order from the requests to a correction:
+
+    api() { curl -s "127.0.0.1:8080$2" -H "Authorization: Bearer $1" ${3:+--json "$3"}; echo; }
+    hire() { api $ADMIN_TOKEN /accounts "{\"name\":\"$1\",\"role\":\"$2\"}" | sed 's/.*"token":"\([^"]*\)".*/\1/'; }
+    ANN=$(hire ann manager); TOM=$(hire tom trader); OLGA=$(hire olga operations)
+    api $ADMIN_TOKEN /funds '{"code":"GROWTH","name":"Growth Fund","manager_id":2}'
+    api $ADMIN_TOKEN /funds '{"code":"VALUE","name":"Value Fund","manager_id":2}'
+
+    api $ANN /requests '{"fund":"GROWTH","symbol":"ACME","side":"buy","shares":7000}'
+    api $ANN /requests '{"fund":"VALUE","symbol":"ACME","side":"buy","shares":3000}'
+    api $TOM /orders '{"symbol":"ACME","side":"buy","broker":"BRK","lot_size":100}'
+    sleep 1; NOW=$(date -u +%FT%TZ); TODAY=${NOW%T*}
+    api $TOM /orders/1/fills '{"reference":"x1","shares":500,"price":10.00,"executed_at":"'$NOW'"}'
+    api $TOM /orders/1/fills '{"reference":"x2","shares":400,"price":10.09,"executed_at":"'$NOW'"}'
+    api $TOM /orders/1/allocate '{"through":"'$TODAY'"}'
+    api $ANN /allocations    # GROWTH has 600 and VALUE 300, both at 10.04
+
+    api $OLGA /confirmations '{"confirmations":[{"broker":"BRK","reference":"c1","order_id":1,
+      "trade_date":"'$TODAY'","fund":"VALUE","symbol":"ACME","side":"buy","shares":300,"price":10.04,"cost":3012}]}'
+    api $TOM /fills/2/cancel '{}'
+    api $OLGA /reports/corrections      # GROWTH goes down to 400 and VALUE to 100, at 10.00
+    api $OLGA /reports/disagreements    # c1 now has the wrong shares, price and cost
+
+## How a day is divided
+1. The day's fills are pooled. If a request arrives between two fills, the pool is cut there, and each
+   part is divided only by the demand that was open when it happened.
+2. Each fund's exact proportion is rounded down to whole lots.
+3. The leftover lots go one each to the funds that rounding has shorted most over the order so far.
+   Shares that don't make a lot go to the next in line.
+4. Everyone pays the day's average price. The day's cost is rounded to the cent once, and then split.
+
+## Routes
+Send `Authorization: Bearer TOKEN`. A write that's sent again with the same `Idempotency-Key` header is
+done once, unless it makes a token. A refusal has an `error`, and often a `code` or the bad `field`.
+
+| Role | Route | Body |
+|-|-|-|
+| admin | `POST /accounts`, `GET /accounts` | `name`, `role`. The reply has the `token` |
+| | `POST /accounts/:id/token`, `DELETE /accounts/:id/token` | |
+| | `POST /funds` | `code`, `name`, `manager_id` |
+| | `PUT /funds/:code/manager` | `manager_id` |
+| manager | `POST /requests` | `fund`, `symbol`, `side` (`buy` or `sell`), `shares` |
+| | `POST /requests/:id/withdraw`, while it waits for an order | |
+| trader | `POST /orders` | `symbol`, `side`, `broker`, `lot_size`, and the market's `time_zone`, such as `America/New_York` (UTC if left out) |
+| | `POST /orders/:id/fills` | `reference`, `shares`, `price`, `executed_at` |
+| | `POST /orders/:id/allocate` | `through`, the last day to allocate |
+| | `POST /fills/:id/cancel`, `POST /orders/:id/close` | |
+| | `POST /orders/:order_id/requests/:id/withdraw` | |
+| operations | `POST /confirmations` | `confirmations`, as above |
+| | `POST /confirmations/:id/void` | |
+
+Anyone who's signed in may read the rest. A list is `{"items", "next"}`, and takes `limit` (up to 1,000)
+and `after`, which is the last page's `next`. A field with no value is left out.
+
+| `GET` | Filters |
+|-|-|
+| `/funds`, `/orders/:id` | |
+| `/requests` | `fund`, `symbol`, `order_id` |
+| `/orders` | `symbol`, `open` |
+| `/orders/:id/fills` | `trade_date` |
+| `/allocations` | `order_id`, `fund`, `trade_date` |
+| `/confirmations`, `/reports/disagreements`, `/reports/unconfirmed` | `order_id`, `trade_date` |
+| `/reports/unfilled` | `fund`, `symbol`, `order_id`, `status` (`waiting`, `working` or `closed`) |
+| `/reports/corrections` | `order_id`, `fill_id`, `fund` |
+
+A report with no filter reads the firm's whole history. With a million confirmations, the disagreements
+took 8 s, against 0.1 s for one day's.
+
+## What's proved, checked and tested
+**Proved,** for any requests and fills that the allocator is given and doesn't refuse:
+- A day's shares add up to its fills, and its costs to their value, rounded to the nearest cent. Each
+  fund has the same price, and pays its shares' part of that cost to within a cent (src/ledger.stet,
+  src/pricing.stet).
+- No fund gets more than it asked for. The shares that a day gives against requests made after any
+  moment all fit in its fills after that moment (src/ledger.stet).
+- In one division, each fund is within a lot of its proportion, and at most one that wants more is given
+  shares that leave its day short of a whole lot. No fund begins a leftover lot while one that was
+  shorted more, and still wants shares, goes without (src/lots.stet). Where a day is cut, and carrying the
+  shortfalls from one division to the next, are only tested.
+- The comparison behind corrections finds just the allocations that differ (src/changes.stet).
+
+**Checked by the database at every commit:** each allocated day's shares and costs equal those of its
+standing fills, an allocation is changed or removed only if a correction matches, and a correction is
+never altered (src/database.stet).
+
+**Only tested:** that a fill is refused only if the demand was too small; ties; loading the right
+requests and fills, and saving the results; the reports, including the checks of confirmations; the
+roles; and races and crashes. The allocator is also compared with a slow model, and test/largest.py runs
+the largest order through the built server.
