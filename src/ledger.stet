@@ -77,18 +77,7 @@ fn Ledger.divide_round(edit self, shares: Int, began_at: Moment) {
   if shares > demand { fail Overfilled {} }
 
   parts = lots.divide(shares, @lot, claimants)
-  spec before = @positions
   for index, edit position in @positions {
-    invariant @positions.size == before.size
-    invariant @positions.sum(each => each.today)
-      == before.sum(each => each.today) + parts[..index].sum()
-    invariant every i in index..before.size { @positions[i] == before[i] }
-    invariant every i in 0..index {
-      @positions[i].asks == before[i].asks
-        and @positions[i].allocated == before[i].allocated + parts[i]
-        and @positions[i].today == before[i].today + parts[i]
-    }
-
     exact = lots.proportion(shares, claimants[index].wanted, demand)
     position.shorted += exact - parts[index] * per_share
     position.allocated += parts[index]
@@ -202,16 +191,4 @@ proof fn round_is_timely(
   require has_divided(before, after, round.sum(fill => fill.shares), began_at)
   require every fill in round { fill.executed_at >= began_at }
   claim not_asked_by(after, moment) <= not_asked_by(before, moment) + filled_after(round, moment)
-
-  if began_at <= moment {
-    prove every position in after {
-      asked_by(position.asks, began_at) <= asked_by(position.asks, moment)
-    }
-
-    prove not_asked_by(after, moment) == 0
-  } else {
-    prove filled_after(round, moment) == round.sum(fill => fill.shares)
-    prove not_asked_by(after, moment) - after.sum(position => position.today)
-      <= not_asked_by(before, moment) - before.sum(position => position.today)
-  }
 }

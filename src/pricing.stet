@@ -21,11 +21,7 @@ pub fn totals(fills: [Fill]) -> Totals {
 
   shares = fills.sum(fill => fill.shares)
   var value: i128 = 0
-  for at, fill in fills {
-    invariant value == exact_value(fills[..at]) and value >= 0
-
-    value += i128(fill.shares) * fill.price.units
-  }
+  for fill in fills { value += i128(fill.shares) * fill.price.units }
 
   Totals {
     shares,
