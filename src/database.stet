@@ -192,5 +192,78 @@ pub Migrations is db.Schema {
         create index confirmation_by_allocation on confirmation (order_id, trade_date, fund)
         """,
     ),
+    // A transaction's new corrections have to account for just the changes that it makes. Triggers
+    // add up fingerprints of both, with opposite signs, and these have to cancel by the commit.
+    // They run once for each statement, since a rule for each row doubles a large order's time.
+    db.step(
+      "tally_changes",
+      """
+        create table change_tally (
+          order_id bigint primary key references block_order,
+          unmatched numeric not null default 0,
+          allocated_before date,
+          allocated_in xid8);
+
+        -- Having no allocation counts as 0.
+        create function fingerprint(day date, fund text, shares bigint, price numeric, cost numeric)
+        returns numeric language sql stable
+        return case when shares = 0 and price is null and cost = 0 then 0
+          else hashtextextended(row(day, fund, shares, price, cost)::text, 0) end;
+
+        -- Notes which transaction last allocated more days, and the last day before those.
+        create function note_new_days() returns trigger language plpgsql as $$ begin
+          insert into change_tally (order_id, allocated_before, allocated_in)
+          values (new.id, old.allocated_through, pg_current_xact_id())
+          on conflict (order_id) do update
+          set allocated_before = excluded.allocated_before, allocated_in = excluded.allocated_in;
+          return null;
+        end $$;
+        create trigger note_new_days after update on block_order for each row
+          when (new.allocated_through is distinct from old.allocated_through)
+          execute function note_new_days();
+
+        -- Leaves out the days that this transaction is allocating for the first time.
+        create function tally_allocations() returns trigger language plpgsql as $$ begin
+          insert into change_tally (order_id, unmatched)
+          select order_id, tg_argv[0]::int * sum(fingerprint(trade_date, fund, shares, price, cost))
+          from changed
+          where not exists (select 1 from change_tally t
+            where t.order_id = changed.order_id and t.allocated_in = pg_current_xact_id()
+              and changed.trade_date > coalesce(t.allocated_before, '-infinity'))
+          group by order_id
+          on conflict (order_id) do update set unmatched = change_tally.unmatched + excluded.unmatched;
+          return null;
+        end $$;
+        create trigger tally_added after insert on allocation
+          referencing new table as changed execute function tally_allocations('1');
+        create trigger tally_dropped after delete on allocation
+          referencing old table as changed execute function tally_allocations('-1');
+        create trigger tally_changed_to after update on allocation
+          referencing new table as changed execute function tally_allocations('1');
+        create trigger tally_changed_from after update on allocation
+          referencing old table as changed execute function tally_allocations('-1');
+
+        create function tally_corrections() returns trigger language plpgsql as $$ begin
+          insert into change_tally (order_id, unmatched)
+          select order_id, sum(fingerprint(trade_date, fund, old_shares, old_price, old_cost)
+            - fingerprint(trade_date, fund, new_shares, new_price, new_cost))
+          from added
+          group by order_id
+          on conflict (order_id) do update set unmatched = change_tally.unmatched + excluded.unmatched;
+          return null;
+        end $$;
+        create trigger tally_corrections after insert on correction
+          referencing new table as added execute function tally_corrections()
+        """,
+    ).ignorable(),
+    db_rules.always("changes_match_corrections", "change_tally", "unmatched = 0").ignorable(),
+    db_rules.drop("changed_with_correction").ignorable(),
+    db_rules.drop("dropped_with_correction").ignorable(),
+    // Otherwise a day could be allocated for the first time twice.
+    db_rules.on_update(
+      "days_stay_allocated",
+      "block_order",
+      "old.allocated_through is null or new.allocated_through >= old.allocated_through",
+    ).ignorable(),
   ]
 }

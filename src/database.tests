@@ -7,34 +7,138 @@ import ./main { test_keys, with_firm }
 
 with scenarios, Keys, keys.KeyChecks = test_keys()
 
-fn is_refused(rule: Str, statement: Sql) -> Bool {
+// Runs the statements in one transaction, and returns why it was refused, if it was.
+fn refusal(statements: [Sql]) -> Text? {
   with db.Pool = db.new_pool(), db.Db = test_db.of_scene() {
-    _ = db.execute(db.unchecked(statement)) catch e { return e.operator_message().contains(rule) }
+    db.transaction(tx => {
+      for statement in statements { tx.execute(db.unchecked(statement)) }
+    }) catch e {
+      return e.operator_message()
+    }
   }
 
-  false
+  none
 }
+
+fn is_refused(rule: Str, statements: [Sql]) -> Bool {
+  refusal(statements) is some(reason) and reason.contains(rule)
+}
+
+fn is_unmatched(statements: [Sql]) -> Bool { is_refused("changes_match_corrections", statements) }
+
+const cancel_all: Sql = "update fill set cancelled_at = now()"
+const restore_all: Sql = "update fill set cancelled_at = null"
 
 test "the database refuses a day that doesn't add up, and a change with no correction" {
   with_firm(firm => {
     _ = (firm.ask("A", 600), firm.ask("B", 300), firm.place())
     _ = (firm.fill("x1", 300), firm.allocate(1), firm.fill("x2", 300))
 
-    expect is_refused("day_adds_up", "update fill set shares = 301, price = 9.966777 where id = 1")
-    expect is_refused("day_adds_up", "update fill set price = 10.0001")
-    expect is_refused("day_adds_up", "update fill set cancelled_at = now() where id = 1")
-    expect is_refused("day_adds_up", "update block_order set allocated_through = null")
-    expect is_refused(
-      "day_adds_up",
+    expect is_refused("day_adds_up", [
+      "update fill set shares = 301, price = 9.966777 where id = 1",
+    ])
+    expect is_refused("day_adds_up", ["update fill set price = 10.0001"])
+    expect is_refused("day_adds_up", ["update fill set cancelled_at = now() where id = 1"])
+    expect is_refused("day_adds_up", ["update block_order set allocated_through = null"])
+    expect is_refused("day_adds_up", [
       "insert into allocation values (1, '2027-03-01', 'C', 1, 10, 0)",
-    )
+    ])
 
-    expect is_refused("changed_with_correction", "update allocation set shares = 600 - shares")
-    expect is_refused(
-      "dropped_with_correction",
+    expect is_unmatched(["update allocation set shares = 600 - shares"])
+    expect is_unmatched([cancel_all, "delete from allocation"])
+    expect is_unmatched([
       "with gone as (delete from allocation) update block_order set allocated_through = null",
-    )
-    expect is_refused("correction_is_final", "update correction set reason = 'cancelled_fill'")
-    expect is_refused("correction_is_kept", "delete from correction")
+    ])
+    expect is_refused("correction_is_final", ["update correction set reason = 'cancelled_fill'"])
+    expect is_refused("correction_is_kept", ["delete from correction"])
+
+    // The tally wouldn't see this, but a table that a rule reads can't be truncated.
+    expect refusal(["truncate allocation", cancel_all]) is not none
+  })
+}
+
+// These two are for the first order's first day, at a price of 10.
+fn give(fund: Str, shares: Int) -> Sql {
+  """
+    insert into allocation values (1, '2027-03-01', {fund}, {shares}, 10, {shares * 10})
+    on conflict (order_id, trade_date, fund)
+    do update set shares = excluded.shares, cost = excluded.cost
+    """
+}
+
+fn correct(fund: Str, before: Int, after: Int) -> Sql {
+  """
+    insert into correction (order_id, trade_date, fund, fill_id, reason,
+      old_shares, old_price, old_cost, new_shares, new_price, new_cost)
+    select 1, '2027-03-01', {fund}, 1, 'late_fill',
+      was, case when was > 0 then 10 end, was * 10, becomes, case when becomes > 0 then 10 end, becomes * 10
+    from (select {before}::bigint as was, {after}::bigint as becomes) shares
+    """
+}
+
+test "an earlier correction doesn't cover a second change with the same figures" {
+  with_firm(firm => {
+    _ = (firm.ask("A", 600), firm.place(), firm.fill("x1", 100), firm.allocate(1))
+    _ = (firm.fill("x2", 200), firm.cancel(2))
+    expect is_unmatched([restore_all, give("A", 300)])
+    expect refusal([restore_all, give("A", 300), correct("A", 100, 300)]) is none
+  })
+}
+
+test "nor does it cover adding or dropping an allocation again" {
+  with_firm(firm => {
+    _ = (firm.ask("A", 600), firm.place(), firm.allocate(1), firm.fill("x1", 100), firm.cancel(1))
+    expect is_unmatched([restore_all, give("A", 100)])
+    expect refusal([restore_all, give("A", 100), correct("A", 0, 100)]) is none
+
+    expect is_unmatched([cancel_all, "delete from allocation"])
+    expect refusal([cancel_all, "delete from allocation", correct("A", 100, 0)]) is none
+  })
+}
+
+test "adding to a day that's already allocated takes a correction" {
+  with_firm(firm => {
+    _ = (firm.ask("A", 100), firm.ask("B", 100), firm.place(), firm.fill("x1", 100))
+    _ = (firm.fill("x2", 100), firm.cancel(2), firm.allocate(1))
+    expect is_unmatched([restore_all, give("B", 100)])
+
+    // It doesn't help to allocate a later day at the same time.
+    next_day: Sql = "update block_order set allocated_through = '2027-03-02'"
+    expect is_unmatched([next_day, restore_all, give("B", 100)])
+    expect refusal([restore_all, give("B", 100), correct("B", 0, 100)]) is none
+  })
+}
+
+test "a correction has to say what the allocation was, and what it is now" {
+  with_firm(firm => {
+    _ = (firm.ask("A", 600), firm.place(), firm.fill("x1", 100), firm.fill("x2", 200))
+    _ = (firm.cancel(2), firm.allocate(1))
+    expect is_unmatched([restore_all, give("A", 300), correct("A", 99, 300)])
+    expect is_unmatched([correct("A", 100, 300)])
+    expect is_unmatched([correct("B", 0, 300)])
+
+    _ = firm.fill("x3", 100)
+    expect is_unmatched([correct("A", 100, 200)])
+  })
+}
+
+test "funds can't swap their allocations without new corrections" {
+  with_firm(firm => {
+    _ = (firm.ask("A", 600), firm.ask("B", 300), firm.place(), firm.fill("x1", 300))
+    _ = firm.allocate(1)
+    (there, back) = ([give("A", 100), give("B", 200)], [give("A", 200), give("B", 100)])
+    expect refusal(there + [correct("A", 200, 100), correct("B", 100, 200)]) is none
+    expect refusal(back + [correct("A", 100, 200), correct("B", 200, 100)]) is none
+    expect is_unmatched(there)
+  })
+}
+
+test "an allocated day stays allocated" {
+  with_firm(firm => {
+    _ = (firm.place(), firm.allocate(1))
+    expect is_refused("days_stay_allocated", ["update block_order set allocated_through = null"])
+    expect is_refused("days_stay_allocated", [
+      "update block_order set allocated_through = '2027-02-28'",
+    ])
   })
 }
