@@ -265,5 +265,22 @@ pub Migrations is db.Schema {
       "block_order",
       "old.allocated_through is null or new.allocated_through >= old.allocated_through",
     ).ignorable(),
+    // Every fund has the day's average price, to the nearest millionth, and a cost that's within a
+    // cent of its shares' part of the day's. Both are multiplied out, so that nothing is rounded.
+    db_rules.always(
+      "day_has_one_price",
+      "trading_day",
+      """
+        (select not exists (select 1 from allocation a
+            where a.order_id = trading_day.order_id and a.trade_date = trading_day.trade_date
+              and not (2 * (a.price * filled.shares - filled.value) > -0.000001 * filled.shares
+                and 2 * (a.price * filled.shares - filled.value) <= 0.000001 * filled.shares
+                and abs(a.cost * filled.shares - round(filled.value, 2) * a.shares) < 0.01 * filled.shares))
+          from (select sum(f.shares) as shares, sum(f.shares * f.price) as value
+            from fill f
+            where f.order_id = trading_day.order_id and f.trade_date = trading_day.trade_date
+              and f.cancelled_at is null) filled)
+        """,
+    ).ignorable(),
   ]
 }

@@ -142,3 +142,46 @@ test "an allocated day stays allocated" {
     ])
   })
 }
+
+// Allocates the first order's first day by hand. Each row is a fund, its shares, price and cost.
+fn first_day(rows: [(Str, Int, Str, Str)]) -> List<Sql> {
+  var statements: List<Sql> = ["update block_order set allocated_through = '2027-03-01'"]
+  for (fund, shares, price, cost) in rows {
+    statements.push("""
+      insert into allocation
+      values (1, '2027-03-01', {fund}, {shares}, {price}::text::numeric, {cost}::text::numeric)
+      """)
+  }
+
+  statements
+}
+
+test "every fund has the day's average price, and its part of the cost" {
+  with_firm(firm => {
+    _ = (firm.ask("A", 600), firm.ask("B", 300), firm.place())
+    _ = (firm.fill("x1", 100, "10"), firm.fill("x2", 200, "10.01"))
+    for rows in [
+      [("A", 200, "77", "2001.33"), ("B", 100, "10.006667", "1000.67")],
+      [("A", 200, "10.006666", "2001.33"), ("B", 100, "10.006666", "1000.67")],
+      [("A", 200, "10.006668", "2001.33"), ("B", 100, "10.006668", "1000.67")],
+      [("A", 200, "10.006667", "2001.32"), ("B", 100, "10.006667", "1000.68")],
+    ] {
+      expect is_refused("day_has_one_price", first_day(rows))
+    }
+
+    right = [("A", 200, "10.006667", "2001.33"), ("B", 100, "10.006667", "1000.67")]
+    expect refusal(first_day(right)) is none
+
+    // The day's cost is still the same to the cent, but its average price isn't.
+    expect is_refused("day_has_one_price", ["update fill set price = price + 0.00001"])
+  })
+}
+
+test "a price that's halfway between two millionths goes up" {
+  with_firm(firm => {
+    _ = (firm.ask("A", 2), firm.place(), firm.fill("x1", 1, "10"), firm.fill("x2", 1, "10.000001"))
+    expect is_refused("day_has_one_price", first_day([("A", 2, "10", "20")]))
+    expect firm.allocate(1).status() == 200
+    expect firm.allocations() == ["2027-03-01 A 2 10.000001 20.00"]
+  })
+}
