@@ -1,9 +1,9 @@
 // No route should be able to break these rules, so the statements go straight to the database.
 import keys
 import sql
-import server/scenarios
+import server/scenarios { move_clock }
 import server/test_db
-import ./main { test_keys, with_firm }
+import ./main { hire, test_keys, with_firm, with_upgraded_server }
 
 with scenarios, Keys, keys.KeyChecks = test_keys()
 
@@ -183,5 +183,76 @@ test "a price that's halfway between two millionths goes up" {
     expect is_refused("day_has_one_price", first_day([("A", 2, "10", "20")]))
     expect firm.allocate(1).status() == 200
     expect firm.allocations() == ["2027-03-01 A 2 10.000001 20.00"]
+  })
+}
+
+fn was_not_asked_for(statements: [Sql]) -> Bool { is_refused("shares_were_asked_for", statements) }
+
+test "a fund has no more than it asked for in that order" {
+  with_firm(firm => {
+    _ = (firm.ask("A", 100), firm.ask("B", 300), firm.ask("C", 200, "sell"), firm.place())
+    _ = firm.trader.post("/orders/1/requests/{firm.ask("C", 200).int_at("id")}/withdraw", "")
+    _ = firm.fill("x1", 200)
+    expect was_not_asked_for(first_day([("C", 200, "10", "2000")]))
+    expect was_not_asked_for(first_day([("A", 101, "10", "1010"), ("B", 99, "10", "990")]))
+    expect refusal(first_day([("A", 100, "10", "1000"), ("B", 100, "10", "1000")])) is none
+
+    // Nor can the request be changed afterward.
+    expect was_not_asked_for(["update request set shares = 99 where id = 1"])
+    expect was_not_asked_for(["update request set withdrawn_at = now() where id = 1"])
+    expect was_not_asked_for(["update request set order_id = null where id = 1"])
+    expect was_not_asked_for(["update request set side = 'sell' where id = 1"])
+    expect was_not_asked_for(["update request set asked_at = now() where id = 1"])
+    expect was_not_asked_for(["delete from request where id = 1"])
+  })
+}
+
+test "funds that asked during the day have no more between them than the later fills" {
+  with_firm(firm => {
+    _ = (firm.ask("A", 900), firm.place(), firm.fill("x1", 300), firm.ask("B", 900))
+    _ = (firm.ask("C", 900), firm.fill("x2", 200), firm.fill("x3", 100), firm.cancel(3))
+    move_clock(24h)
+    _ = firm.fill("x4", 500)
+    b = ("B", 100, "10", "1000")
+    c = ("C", 100, "10", "1000")
+    expect was_not_asked_for(first_day([("A", 299, "10", "2990"), ("B", 101, "10", "1010"), c]))
+    expect refusal(first_day([("A", 300, "10", "3000"), b, c])) is none
+
+    // A request shares in a fill at the same instant, but not in one just before.
+    asked_at: Sql = "(select asked_at from request where id = 3)"
+    expect was_not_asked_for([
+      "update fill set executed_at = {asked_at} - interval '1 microsecond' where id = 2",
+    ])
+    expect refusal(["update fill set executed_at = {asked_at} where id = 2"]) is none
+  })
+}
+
+test "a fund's second request doesn't cover shares from before it was made" {
+  with_firm(firm => {
+    _ = (firm.ask("A", 100), firm.ask("B", 900), firm.place(), firm.fill("x1", 200))
+    move_clock(24h)
+    _ = (firm.ask("A", 900), firm.fill("x2", 500))
+    expect was_not_asked_for(first_day([("A", 200, "10", "2000")]))
+    expect refusal(first_day([("A", 100, "10", "1000"), ("B", 100, "10", "1000")])) is none
+  })
+}
+
+test "a database from before these rules takes them on, and its allocations can be corrected" {
+  first_release = Migrations.steps[..16]
+  history: Sql = """
+    insert into fund values ('A', 'Fund A', 1);
+    insert into block_order (symbol, side, broker, lot_size, time_zone, placed_at, placed_by)
+    values ('ACME', 'buy', 'BRK', 100, 'UTC', '2027-02-26Z', 1);
+    insert into request (fund, symbol, side, shares, asked_at, asked_by, order_id)
+    values ('A', 'ACME', 'buy', 500, '2027-02-26Z', 1, 1);
+    insert into trading_day values (1, '2027-02-26');
+    insert into fill (order_id, reference, shares, price, executed_at, trade_date, recorded_by)
+    select 1, n, 100, 10, '2027-02-26 12:00Z', '2027-02-26', 1 from generate_series(1, 2) n;
+    with allocated as (update block_order set allocated_through = '2027-02-26')
+    insert into allocation values (1, '2027-02-26', 'A', 200, 10, 2000)
+    """
+  with_upgraded_server(first_release, history, () => {
+    expect is_unmatched([cancel_all, "delete from allocation"])
+    expect hire("tom", "trader").post("/fills/2/cancel", "").int_at("corrections") == 1
   })
 }

@@ -2,6 +2,7 @@
 // network and clock. The clock starts on Monday 2027-03-01, just after 09:00 UTC.
 import json
 import keys { FakeKeys }
+import sql
 import server/db { Schema }
 import server/scenarios { Reply, TestClient, as_user }
 import server/test_db
@@ -14,6 +15,11 @@ pub fn test_keys() -> FakeKeys {
 }
 
 pub fn with_server(scene: fn()) { test_db.run(main, database.Migrations.steps, scene) }
+
+// The server starts on a database that has had only some of its migrations, and has rows already.
+pub fn with_upgraded_server(migrated: [db.Step], rows: Sql, scene: fn()) {
+  test_db.run(main, migrated, inserts: [rows], scene)
+}
 
 pub fn with_token(name: Str, token: Str) -> TestClient {
   as_user(name).with_header("authorization", "Bearer {token}")
