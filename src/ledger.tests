@@ -63,8 +63,8 @@ type FillSize = Int where 1 <= it <= 25
 type LotSize = Int where 1 <= it <= 10
 type Step = ask(FundNumber, AskSize) | fill(FillSize) | next_day
 
-data ModelFund { open: Int = 0, today: Int = 0, shorted: Int = 0 }
-data Model { lot: Int, funds: List<ModelFund>, undivided: Int = 0 }
+pub data ModelFund { open: Int = 0, today: Int = 0, shorted: Int = 0 }
+pub data Model { lot: Int, funds: List<ModelFund>, undivided: Int = 0 }
 
 fn Model.give_one(edit self, fund: Int) {
   @funds[fund].open -= 1
@@ -73,7 +73,7 @@ fn Model.give_one(edit self, fund: Int) {
   @undivided -= 1
 }
 
-fn Model.divide(edit self) {
+pub fn Model.divide(edit self) {
   if @undivided == 0 { return }
   (shares, demand) = (@undivided, @funds.sum(fund => fund.open))
   for index in 0..@funds.size {

@@ -1,0 +1,244 @@
+// Takes drawn histories through the routes, and compares every reply and report with the model's.
+import json { Json }
+import keys
+import random
+import time
+import server/scenarios { Reply, move_clock }
+import ./main { Firm, test_keys, with_firm }
+import ./model { Books, Fill, Millionths, Order, Request, Stock }
+
+with scenarios, Keys, keys.KeyChecks = test_keys()
+
+// `seen` names the things that have happened, to show that the histories reach them.
+data History { firm: Firm, rng: random.Rng, books: Books = Books {}, seen: Set<Text> = Set() }
+
+fn History.pick<T: Copy + Owned>(edit self, choices: [T]) -> T? {
+  if choices.is_empty() { none } else { choices[@rng.below(choices.size)] }
+}
+
+// Most of the activity is in one stock.
+fn History.pick_stock(edit self) -> Stock {
+  match @rng.below(8) {
+    0 => Stock { symbol: "ACME", side: "sell" }
+    1 => Stock { symbol: "OTHER", side: "buy" }
+    else => Stock { symbol: "ACME", side: "buy" }
+  }
+}
+
+// Half of the time, it's the one with the most requests.
+fn History.pick_order(edit self) -> Int? {
+  orders = @books.orders
+  if @rng.below(2) == 0 {
+    return orders.find_max_by(order => @books.requests_in(order.id).size)
+  }
+
+  @pick(List.filled_by(orders.size, index => index))
+}
+
+// Expects a refusal with this code, or if there's none, success. Returns true on success.
+fn History.is_accepted(edit self, reply: Reply, refusal: Str?) -> Bool {
+  code = refusal else {
+    expect reply.status() is 200 | 201 | 204
+    return true
+  }
+
+  expect reply.text_at("code") == code
+  @seen.add(code)
+  false
+}
+
+fn time_at(reply: Reply, field: Str) -> Moment {
+  time.parse(reply.text_at(field)) else panic("{field} isn't a time")
+}
+
+// ## Steps
+
+fn History.ask(edit self) {
+  fund = ["A", "B", "C"][@rng.below(3)]
+  stock = @pick_stock()
+  shares = if @rng.below(2) == 0 { 30 } else { 1 + @rng.below(60) }  // Equal ones make ties.
+  sent_at = Clock.now()
+  reply = @firm.ask(fund, shares, stock.side, stock.symbol)
+  asked_at = time_at(reply, "asked_at")
+  expect sent_at <= asked_at <= Clock.now()
+  open = @books.orders.first_where(order => order.stock == stock and order.closed_at is none)
+  request = Request { id: reply.int_at("id"), fund, stock, shares, asked_at, order_id: open?.id }
+  @books.requests.push(request)
+}
+
+fn History.withdraw(edit self) {
+  if @books.requests.is_empty() { return }
+  index = max(@books.requests.size - 1 - @rng.below(4), 0)
+  request = copy @books.requests[index]
+  var path = "/requests/{request.id}/withdraw", client = copy @firm.manager, refusal: Str? = none
+  if request.order_id is some(order_id) {
+    refusal = "in_order"
+    if @rng.below(4) > 0 {
+      (path, client) = ("/orders/{order_id}{path}", @firm.trader)
+      has_fills = @books.fills_in(order_id).any(fill => fill.executed_at >= request.asked_at)
+      refusal = if has_fills { "has_fills" } else { none }
+    }
+  }
+
+  if not @is_accepted(client.post(path, ""), if request.is_withdrawn { none } else { refusal }) {
+    return
+  }
+
+  @books.requests[index].is_withdrawn = true
+  if request.order_id is not none { @seen.add("withdrawn from an order") }
+}
+
+fn History.place(edit self) {
+  stock = @pick_stock()
+  lot = [1, 5, 10, 10][@rng.below(4)]
+  (zone, ahead_of_utc) = if @rng.below(2) == 0 { ("UTC", 0h) } else { ("Asia/Tokyo", 9h) }
+  body = json.object().put("symbol", stock.symbol).put("side", stock.side).put("broker", "BRK")
+  reply = @firm.trader.post("/orders", body.put("lot_size", lot).put("time_zone", zone).finish())
+  is_open = @books.orders.any(order => order.stock == stock and order.closed_at is none)
+  if not @is_accepted(reply, if is_open { "already_open" } else { none }) { return }
+
+  id = reply.int_at("id")
+  @books.orders.push(Order { id, stock, lot, ahead_of_utc })
+  for edit request in @books.requests {
+    if request.stock == stock and request.order_id is none and not request.is_withdrawn {
+      request.order_id = id
+    }
+  }
+}
+
+fn History.close(edit self) {
+  if @books.orders.is_empty() { return }
+  edit order = @books.orders[@rng.below(@books.orders.size)]
+  reply = @firm.trader.post("/orders/{order.id}/close", "")
+  order.closed_at = order.closed_at else time_at(reply, "closed_at")
+}
+
+data NewFill is Json { reference: Text, shares: Int, price: Millionths, executed_at: Moment }
+
+// A late fill is at the very instant of one of the order's requests, just before it, or after it.
+fn History.fill(edit self, is_late: Bool) {
+  order = copy @books.orders[@pick_order() else return]
+  requests = @books.requests_in(order.id)
+  var executed_at = Clock.now()
+  if is_late and @pick(requests) is some(request) {
+    executed_at = min(request.asked_at + [0us, -1us, 2h, 24h][@rng.below(4)], executed_at)
+  }
+
+  (shares, price) = (1 + @rng.below(25), Millionths.units(9_000_000 + @rng.below(2_000_000)))
+  new = NewFill { reference: "x{@books.fills.size}", shares, price, executed_at }
+  reply = @firm.trader.post("/orders/{order.id}/fills", json.encode(new))
+  fill = Fill { id: 0, order_id: order.id, shares, price, executed_at }
+  refusal: Str? = if order.closed_at is some(closed_at) and executed_at > closed_at {
+    "closed"
+  } else if model.is_overfilled(requests, @books.fills_in(order.id) + [fill]) {
+    "overfilled"
+  } else {
+    none
+  }
+
+  if not @is_accepted(reply, refusal) { return }
+  (before, id) = (@books.allocations(), reply.int_at("id"))
+  @books.fills.push(Fill { ..fill, id })
+  @expect_corrections(reply, before, "late_fill")
+}
+
+fn History.cancel(edit self) {
+  if @books.fills.is_empty() { return }
+  index = @rng.below(@books.fills.size)
+  reply = @firm.cancel(@books.fills[index].id)
+  refusal: Str? = if @books.fills[index].is_cancelled { "already_cancelled" } else { none }
+  if not @is_accepted(reply, refusal) { return }
+  before = @books.allocations()
+  @books.fills[index].is_cancelled = true
+  @expect_corrections(reply, before, "cancelled_fill")
+}
+
+fn History.expect_corrections(edit self, reply: Reply, before: [model.Allocation], reason: Str) {
+  count = @books.correct(before, reply.int_at("id"), reason)
+  expect reply.int_at("corrections") == count
+  for correction in @books.corrections.last_items(count) {
+    is_same_day = "{correction.trade_date}" == reply.text_at("trade_date")
+    @seen.add(if is_same_day { reason } else { "{reason} on an earlier day" })
+  }
+}
+
+fn History.allocate(edit self) {
+  index = @pick_order() else return
+  edit order = @books.orders[index]
+  through = order.date_at(Clock.now() - 24h * [0, 0, 1, 2][@rng.below(4)])
+  body = json.object().put("through", "{through}").finish()
+  expect @firm.trader.post("/orders/{order.id}/allocate", body).status() == 200
+  order.through = max(order.through else through, through)
+}
+
+fn History.take_step(edit self) {
+  match @rng.below(40) {
+    0..=7 => @ask()
+    8..=10 => @withdraw()
+    11..=12 => @place()
+    13 => if @rng.below(2) == 0 { @close() }
+    14..=22 => @fill(is_late: false)
+    23..=27 => @fill(is_late: true)
+    28..=30 => @cancel()
+    31..=34 => @allocate()
+    else => move_clock([7h, 24h][@rng.below(2)])
+  }
+}
+
+// ## Reports
+
+data Listing<T> { items: List<T> }
+
+Listing<T: Json> is Json
+
+fn History.listed<T: Json + Owned>(self, path: Str) -> List<T> {
+  json.decode<Listing<T>>(@firm.operations.get("{path}?limit=1000").body).items
+}
+
+fn History.compare(edit self) {
+  expect @listed<model.Allocation>("/allocations") == @books.allocations()
+  expect @listed<model.Correction>("/reports/corrections") == @books.corrections
+  expect @listed<model.Unfilled>("/reports/unfilled") == @books.unfilled()
+}
+
+// Returns the names of what happened.
+fn run_history(seed: u64, steps: Int) -> Set<Text> {
+  var seen = Set<Text>()
+  with_firm(firm => {
+    var history = History { firm, rng: random.new(seed) }
+    history.ask()
+    history.place()
+    for _ in 0..steps {
+      history.take_step()
+      history.compare()
+    }
+
+    seen = history.seen
+  })
+
+  seen
+}
+
+test "the server agrees with the model after each step of a history" (seed: u64) {
+  set_time_limit(10m)
+  _ = run_history(seed, steps: 60)
+}
+
+test "longer histories agree too, and reach each kind of refusal and correction" {
+  set_time_limit(10m)
+  var seen = Set<Text>()
+  for seed in 1..=3 { seen.add_all(run_history(u64(seed), steps: 150)) }
+  expect seen.keys().sorted() == [
+    "already_cancelled",
+    "already_open",
+    "cancelled_fill",
+    "cancelled_fill on an earlier day",
+    "closed",
+    "has_fills",
+    "in_order",
+    "late_fill",
+    "late_fill on an earlier day",
+    "overfilled",
+    "withdrawn from an order",
+  ]
+}

@@ -1,0 +1,203 @@
+// A slow model of the whole service, written from SPEC.md and NOTES.md. It keeps plain lists, and
+// works every answer out afresh. history.tests compares the server with it.
+import json { Json }
+import time { Date }
+import ./ledger { Model, ModelFund }
+
+pub type Millionths = Decimal(6)
+pub type Cents = Decimal(2)
+
+pub data Stock { symbol: Text, side: Text }
+
+pub data Request {
+  id: Int,
+  fund: Text,
+  stock: Stock,
+  shares: Int,
+  asked_at: Moment,
+  order_id: Int?,
+  is_withdrawn: Bool = false,
+}
+
+pub data Order {
+  id: Int,
+  stock: Stock,
+  lot: Int,
+  ahead_of_utc: Duration,
+  closed_at: Moment? = none,
+  through: Date? = none,
+}
+
+pub data Fill {
+  id: Int,
+  order_id: Int,
+  shares: Int,
+  price: Millionths,
+  executed_at: Moment,
+  is_cancelled: Bool = false,
+}
+
+// These have the fields of the server's replies.
+pub data Allocation is Json {
+  order_id: Int,
+  trade_date: Date,
+  fund: Text,
+  shares: Int,
+  price: Millionths,
+  cost: Cents,
+}
+
+pub data Correction is Json {
+  order_id: Int,
+  trade_date: Date,
+  fund: Text,
+  fill_id: Int,
+  reason: Text,
+  old_shares: Int,
+  old_price: Millionths?,
+  old_cost: Cents,
+  new_shares: Int,
+  new_price: Millionths?,
+  new_cost: Cents,
+}
+
+pub data Unfilled is Json { request_id: Int, status: Text, allocated: Int, unfilled: Int }
+
+pub data Books {
+  requests: List<Request> = [],
+  orders: List<Order> = [],
+  fills: List<Fill> = [],
+  corrections: List<Correction> = [],
+}
+
+pub type Place = (Int, Date, Text)
+
+pub fn Allocation.place(self) -> Place { (@order_id, @trade_date, @fund) }
+
+pub fn Order.date_at(self, moment: Moment) -> Date {
+  Date.parse("{moment + @ahead_of_utc}"[..10]) else panic("a time begins with its date")
+}
+
+pub fn Books.requests_in(self, order_id: Int) -> List<Request> {
+  @requests.filter(request => request.order_id == order_id and not request.is_withdrawn)
+}
+
+pub fn Books.fills_in(self, order_id: Int) -> List<Fill> {
+  @fills.filter(fill => fill.order_id == order_id and not fill.is_cancelled)
+}
+
+// True if by some moment more had been filled than had been asked for.
+pub fn is_overfilled(requests: [Request], fills: [Fill]) -> Bool {
+  fills.any(last => {
+    filled = fills.filter(fill => fill.executed_at <= last.executed_at).sum(fill => fill.shares)
+    asked = requests.filter(request => request.asked_at <= last.executed_at)
+    filled > asked.sum(request => request.shares)
+  })
+}
+
+// The cents that rounding down leaves over go to those who lost most by it.
+fn split_cents(cents: Int, shares: [Int]) -> List<Int> {
+  var parts = shares.map(own => cents * own / shares.sum())
+  indexes = List.filled_by(shares.size, index => index)
+  line = indexes.sorted_by(index => -(cents * shares[index] % shares.sum()))
+  for index in line[..cents - parts.sum()] { parts[index] += 1 }
+  parts
+}
+
+// Goes through the order's requests and fills as they happened.
+fn Books.allocations_in(self, order: Order) -> List<Allocation> {
+  var waiting = @requests_in(order.id).sorted_by(request => request.asked_at)
+  var funds = List<Text>(), allocations = List<Allocation>()
+  var division = Model { lot: order.lot, funds: List.filled(4, ModelFund {}) }
+  fills = @fills_in(order.id).sorted_by(fill => fill.executed_at)
+  for trade_date, day in fills.group_by(fill => order.date_at(fill.executed_at)) {
+    if trade_date > (order.through else break) { break }
+    for fill in day {
+      while not waiting.is_empty() and waiting[0].asked_at <= fill.executed_at {
+        division.divide()
+        request = waiting.remove(0)
+        funds.push_unique(request.fund)
+        division.funds[funds.find(request.fund) else panic("just added")].open += request.shares
+      }
+
+      division.undivided += fill.shares
+    }
+
+    division.divide()
+    shares = division.funds.map(fund => fund.today)
+    for edit fund in division.funds { fund.today = 0 }
+
+    value = day.sum(fill => fill.shares * fill.price.units)
+    price = Millionths.units((2 * value + shares.sum()) / (2 * shares.sum()))
+    cents = split_cents((value + 5000) / 10_000, shares)
+    for index, fund in funds {
+      if shares[index] == 0 { continue }
+      allocations.push(Allocation {
+        order_id: order.id,
+        trade_date,
+        fund,
+        shares: shares[index],
+        price,
+        cost: Cents.units(cents[index]),
+      })
+    }
+  }
+
+  allocations
+}
+
+pub fn Books.allocations(self) -> List<Allocation> {
+  @orders.flat_map(order => @allocations_in(order)).sorted_by(allocation => allocation.place())
+}
+
+// Records a correction for each allocation that differs from `before`, and returns how many.
+pub fn Books.correct(edit self, before: [Allocation], fill_id: Int, reason: Str) -> Int {
+  after = @allocations()
+  places = Set.of((before + after).map(allocation => allocation.place())).keys().sorted()
+  var count = 0
+  for place in places {
+    was = before.first_where(allocation => allocation.place() == place)
+    now = after.first_where(allocation => allocation.place() == place)
+    if was == now { continue }
+    count += 1
+    @corrections.push(Correction {
+      order_id: place.0,
+      trade_date: place.1,
+      fund: place.2,
+      fill_id,
+      reason,
+      old_shares: was?.shares else 0,
+      old_price: was?.price,
+      old_cost: was?.cost else 0,
+      new_shares: now?.shares else 0,
+      new_price: now?.price,
+      new_cost: now?.cost else 0,
+    })
+  }
+
+  count
+}
+
+pub fn Books.unfilled(self) -> List<Unfilled> {
+  var held = Map<(Int, Text), Int>(), report = List<Unfilled>()
+  for allocation in @allocations() {
+    held.get_or_insert((allocation.order_id, allocation.fund), 0) += allocation.shares
+  }
+
+  for request in @requests {
+    if request.is_withdrawn { continue }
+    edit left = held.get_or_insert((request.order_id else 0, request.fund), 0)
+    allocated = min(left, request.shares)
+    left -= allocated
+    if allocated == request.shares { continue }
+    status = match @orders.first_where(order => request.order_id == order.id) {
+      none => "waiting"
+      some(order) => if order.closed_at is none { "working" } else { "closed" }
+    }
+
+    unfilled = request.shares - allocated
+    report.push(Unfilled { request_id: request.id, status, allocated, unfilled })
+  }
+
+  report
+}
