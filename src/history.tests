@@ -5,7 +5,9 @@ import random
 import time
 import server/scenarios { Reply, move_clock }
 import ./main { Firm, test_keys, with_firm }
-import ./model { Books, Fill, Millionths, Order, Request, Stock }
+import ./model {
+  Allocation, Books, Cents, Confirmation, Disagreement, Fill, Millionths, Order, Request, Stock,
+}
 
 with scenarios, Keys, keys.KeyChecks = test_keys()
 
@@ -85,7 +87,7 @@ fn History.withdraw(edit self) {
   }
 
   @books.requests[index].is_withdrawn = true
-  if request.order_id is not none { @seen.add("withdrawn from an order") }
+  if request.order_id is not none { @seen.add("withdrawn_from_order") }
 }
 
 fn History.place(edit self) {
@@ -153,12 +155,12 @@ fn History.cancel(edit self) {
   @expect_corrections(reply, before, "cancelled_fill")
 }
 
-fn History.expect_corrections(edit self, reply: Reply, before: [model.Allocation], reason: Str) {
+fn History.expect_corrections(edit self, reply: Reply, before: [Allocation], reason: Str) {
   count = @books.correct(before, reply.int_at("id"), reason)
   expect reply.int_at("corrections") == count
   for correction in @books.corrections.last_items(count) {
     is_same_day = "{correction.trade_date}" == reply.text_at("trade_date")
-    @seen.add(if is_same_day { reason } else { "{reason} on an earlier day" })
+    @seen.add(if is_same_day { reason } else { "{reason}_later_day" })
   }
 }
 
@@ -171,8 +173,65 @@ fn History.allocate(edit self) {
   order.through = max(order.through else through, through)
 }
 
+// Confirms an allocation as it now stands, and half of the time gets one thing wrong.
+fn History.draw_confirmation(edit self) -> Confirmation? {
+  Allocation { order_id, trade_date, fund, shares, price, cost } = try @pick(@books.allocations())
+  Stock { symbol, side } = copy (try @books.orders.first_where(order => order.id == order_id)).stock
+  reference = "c{@rng.below(10)}"
+  var said = Confirmation {
+    broker: "BRK",
+    reference,
+    order_id,
+    trade_date,
+    fund,
+    symbol,
+    side,
+    shares,
+    price,
+    cost,
+  }
+
+  off_by = [-1, 1][@rng.below(2)]
+  match @rng.below(18) {
+    0 => said.broker = "RIVAL"
+    1 => said.order_id += off_by
+    2 => said.trade_date = try trade_date.plus_days(off_by)
+    3 => said.fund = ["A", "NOSUCH"][@rng.below(2)]
+    4 => said.symbol = "ACNE"
+    5 => said.side = if said.side == "buy" { "sell" } else { "buy" }
+    6 => said.shares = max(shares + off_by, 1)
+    7 => said.price = Millionths.units(price.units + off_by)
+    8 => said.cost = Cents.units(cost.units + off_by)
+    else => {}
+  }
+
+  said
+}
+
+// A file may have one that was loaded before.
+fn History.confirm(edit self) {
+  var file = List<Confirmation>()
+  if @rng.below(3) == 0 and @pick(copy @books.confirmations) is some(again) { file.push(again) }
+  for _ in 0..2 { file.push(@draw_confirmation() else continue) }
+  reply = @firm.load(file.map(said => json.encode(said)))
+  is_repeated = file.any(said => file.count(other => other.key() == said.key()) > 1)
+  if not @is_accepted(reply, if is_repeated { "repeated_reference" } else { none }) { return }
+  expect json.decode<model.Loaded>(reply.body) == @books.load(file)
+}
+
+data Numbered is Json { id: Int, broker: Text, reference: Text }
+
+fn History.void(edit self) {
+  if @books.confirmations.is_empty() { return }
+  said = @books.confirmations.remove(@rng.below(@books.confirmations.size))
+  versions =
+    @listed<Numbered>("/confirmations").filter(row => (row.broker, row.reference) == said.key())
+  latest = versions.last() else panic("a confirmation was lost")
+  expect @firm.operations.post("/confirmations/{latest.id}/void", "").status() == 204
+}
+
 fn History.take_step(edit self) {
-  match @rng.below(40) {
+  match @rng.below(46) {
     0..=7 => @ask()
     8..=10 => @withdraw()
     11..=12 => @place()
@@ -181,24 +240,52 @@ fn History.take_step(edit self) {
     23..=27 => @fill(is_late: true)
     28..=30 => @cancel()
     31..=34 => @allocate()
+    35..=39 => @confirm()
+    40 => @void()
     else => move_clock([7h, 24h][@rng.below(2)])
   }
 }
 
 // ## Reports
 
-data Listing<T> { items: List<T> }
+data Listing<T> { items: List<T>, next: Text? }
 
 Listing<T: Json> is Json
 
-fn History.listed<T: Json + Owned>(self, path: Str) -> List<T> {
-  json.decode<Listing<T>>(@firm.operations.get("{path}?limit=1000").body).items
+// Follows the pages to the end of a list.
+fn History.listed<T: Json + Owned>(self, path: Str, query: Str = "limit=1000") -> List<T> {
+  var items = List<T>(), after = ""
+  loop {
+    page = json.decode<Listing<T>>(@firm.operations.get("{path}?{query}&after={after}").body)
+    items.append(page.items)
+    after = page.next else return items
+  }
 }
 
-fn History.compare(edit self) {
-  expect @listed<model.Allocation>("/allocations") == @books.allocations()
-  expect @listed<model.Correction>("/reports/corrections") == @books.corrections
-  expect @listed<model.Unfilled>("/reports/unfilled") == @books.unfilled()
+fn History.compare(edit self, query: Str) {
+  expect @listed<Allocation>("/allocations", query) == @books.allocations()
+  expect @listed<model.Correction>("/reports/corrections", query) == @books.corrections
+  expect @listed<model.Unfilled>("/reports/unfilled", query) == @books.unfilled()
+  expect @listed<Allocation>("/reports/unconfirmed", query) == @books.unconfirmed()
+
+  disagreements = @books.disagreements()
+  expect @listed<Disagreement>("/reports/disagreements", query) == disagreements
+  for disagreement in disagreements { @seen.extend(disagreement.problems) }
+  if disagreements.size < @books.confirmations.size { @seen.add("agreement") }
+}
+
+// Operations staff go through the reports one order and day at a time.
+fn History.compare_by_day(self) {
+  disagreements = @books.disagreements()
+  for (order_id, trade_date), file in @books.confirmations.group_by(
+    said => (said.order_id, said.trade_date)
+  ) {
+    query = "order_id={order_id}&trade_date={trade_date}"
+    expect @listed<Disagreement>("/reports/disagreements", query)
+      == disagreements.filter(row => file.any(said => said.key() == (row.broker, row.reference)))
+    expect @listed<Allocation>("/reports/unconfirmed", query) == @books.unconfirmed()
+      .filter(row => row.order_id == order_id and row.trade_date == trade_date)
+  }
 }
 
 // Returns the names of what happened.
@@ -210,9 +297,11 @@ fn run_history(seed: u64, steps: Int) -> Set<Text> {
     history.place()
     for _ in 0..steps {
       history.take_step()
-      history.compare()
+      history.compare("limit=1000")
     }
 
+    history.compare("limit=2")
+    history.compare_by_day()
     seen = history.seen
   })
 
@@ -224,21 +313,15 @@ test "the server agrees with the model after each step of a history" (seed: u64)
   _ = run_history(seed, steps: 60)
 }
 
-test "longer histories agree too, and reach each kind of refusal and correction" {
+test "longer histories agree too, and reach each kind of refusal, correction and disagreement" {
   set_time_limit(10m)
   var seen = Set<Text>()
   for seed in 1..=3 { seen.add_all(run_history(u64(seed), steps: 150)) }
-  expect seen.keys().sorted() == [
-    "already_cancelled",
-    "already_open",
-    "cancelled_fill",
-    "cancelled_fill on an earlier day",
-    "closed",
-    "has_fills",
-    "in_order",
-    "late_fill",
-    "late_fill on an earlier day",
-    "overfilled",
-    "withdrawn from an order",
-  ]
+  for names in [
+    "already_cancelled already_open closed has_fills in_order overfilled repeated_reference",
+    "late_fill late_fill_later_day cancelled_fill cancelled_fill_later_day withdrawn_from_order",
+    "agreement no_allocation duplicate broker symbol side shares price cost",
+  ] {
+    for name in names.words() { expect seen.has(name) }
+  }
 }

@@ -63,16 +63,43 @@ pub data Correction is Json {
 
 pub data Unfilled is Json { request_id: Int, status: Text, allocated: Int, unfilled: Int }
 
+pub data Confirmation is Json {
+  broker: Text,
+  reference: Text,
+  order_id: Int,
+  trade_date: Date,
+  fund: Text,
+  symbol: Text,
+  side: Text,
+  shares: Int,
+  price: Millionths,
+  cost: Cents,
+}
+
+pub data Disagreement is Json {
+  broker: Text,
+  reference: Text,
+  problems: List<Text>,
+  allocated_shares: Int?,
+  allocated_price: Millionths?,
+  allocated_cost: Cents?,
+}
+
+pub data Loaded is Json { added: Int = 0, replaced: Int = 0, unchanged: Int = 0 }
+
 pub data Books {
   requests: List<Request> = [],
   orders: List<Order> = [],
   fills: List<Fill> = [],
   corrections: List<Correction> = [],
+  confirmations: List<Confirmation> = [],  // Those in force, oldest first.
 }
 
 pub type Place = (Int, Date, Text)
 
 pub fn Allocation.place(self) -> Place { (@order_id, @trade_date, @fund) }
+fn Confirmation.place(self) -> Place { (@order_id, @trade_date, @fund) }
+pub fn Confirmation.key(self) -> (Text, Text) { (@broker, @reference) }
 
 pub fn Order.date_at(self, moment: Moment) -> Date {
   Date.parse("{moment + @ahead_of_utc}"[..10]) else panic("a time begins with its date")
@@ -200,4 +227,65 @@ pub fn Books.unfilled(self) -> List<Unfilled> {
   }
 
   report
+}
+
+pub fn Books.load(edit self, file: [Confirmation]) -> Loaded {
+  var loaded = Loaded {}
+  for new in file {
+    if @confirmations.has(new) {
+      loaded.unchanged += 1
+      continue
+    }
+
+    is_amended = @confirmations.any(earlier => earlier.key() == new.key())
+    if is_amended { loaded.replaced += 1 } else { loaded.added += 1 }
+    @confirmations.retain(earlier => earlier.key() != new.key())
+    @confirmations.push(new)
+  }
+
+  loaded
+}
+
+// Every order is with the broker BRK.
+pub fn Books.disagreements(self) -> List<Disagreement> {
+  allocations = @allocations()
+  var report = List<Disagreement>()
+  for said in @confirmations {
+    found = allocations.first_where(allocation => allocation.place() == said.place())
+    var problems = List<Text>()
+    if found is none { problems.push("no_allocation") }
+    if @confirmations.count(other => other.place() == said.place()) > 1 {
+      problems.push("duplicate")
+    }
+
+    if @orders.first_where(order => order.id == said.order_id) is some(order) {
+      if said.broker != "BRK" { problems.push("broker") }
+      if said.symbol != order.stock.symbol { problems.push("symbol") }
+      if said.side != order.stock.side { problems.push("side") }
+    }
+
+    if found is some(allocation) {
+      if said.shares != allocation.shares { problems.push("shares") }
+      if said.price != allocation.price { problems.push("price") }
+      if said.cost != allocation.cost { problems.push("cost") }
+    }
+
+    if problems.is_empty() { continue }
+    report.push(Disagreement {
+      broker: said.broker,
+      reference: said.reference,
+      problems,
+      allocated_shares: found?.shares,
+      allocated_price: found?.price,
+      allocated_cost: found?.cost,
+    })
+  }
+
+  report
+}
+
+pub fn Books.unconfirmed(self) -> List<Allocation> {
+  @allocations().filter(allocation => {
+    not @confirmations.any(said => said.place() == allocation.place())
+  })
 }
