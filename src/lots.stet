@@ -104,29 +104,86 @@ fn top_up(parts: [Part], leftover: Int) -> List<Int> {
   totals
 }
 
+// A Claimant as claims see it, with no limit on its numbers.
+pub spec data Demand { wanted: Int, today: Int, shorted: Int }
+
+pub spec fn demands_of(claimants: [Claimant]) -> [Demand] {
+  claimants.map(fund => Demand { wanted: fund.wanted, today: fund.today, shorted: fund.shorted })
+}
+
+// A fund's exact proportion, in billionths of a share.
+pub spec fn entitlement(wanted: Int, shares: Int, total: Int) -> Int {
+  if total <= 0 { 0 } else { shares * wanted * per_share / total }
+}
+
 // What a fund gets before any leftovers: the most that's within its exact proportion and leaves its
 // day in whole lots, or else nothing.
-pub spec fn assured(claimant: Claimant, shares: Int, demand: Int, lot: Int) -> Int {
-  if demand <= 0 or lot <= 0 { return 0 }
-  max((claimant.today + shares * claimant.wanted / demand) / lot * lot - claimant.today, 0)
+spec fn assured(fund: Demand, shares: Int, total: Int, lot: Int) -> Int {
+  if total <= 0 or lot <= 0 { return 0 }
+  max((fund.today + shares * fund.wanted / total) / lot * lot - fund.today, 0)
 }
 
 // How far that leaves it behind its exact proportions, this time and earlier.
-pub spec fn shortfall(claimant: Claimant, shares: Int, demand: Int, lot: Int) -> Int {
-  if demand <= 0 { return 0 }
-  exact = shares * claimant.wanted * per_share / demand
-  claimant.shorted + exact - assured(claimant, shares, demand, lot) * per_share
+spec fn shortfall(fund: Demand, shares: Int, total: Int, lot: Int) -> Int {
+  fund.shorted
+    + entitlement(fund.wanted, shares, total)
+    - assured(fund, shares, total, lot) * per_share
 }
 
 // True if a fund still wants shares, and yet is left with part of a lot for the day.
-pub spec fn is_left_odd(claimant: Claimant, got: Int, lot: Int) -> Bool {
-  lot > 0 and got < claimant.wanted and (claimant.today + got) % lot != 0
+spec fn is_left_odd(fund: Demand, got: Int, lot: Int) -> Bool {
+  lot > 0 and got < fund.wanted and (fund.today + got) % lot != 0
+}
+
+// What a fund is assured of, and its case for more. It has room for the rest of a lot, if it wants
+// that much.
+spec data Turn { assured: Int, room: Int, has_begun_lot: Bool, shortfall: Int }
+
+spec fn turn_of(fund: Demand, shares: Int, total: Int, lot: Int) -> Turn {
+  least = assured(fund, shares, total, lot)
+  begun = if lot > 0 { (fund.today + least) % lot } else { 0 }
+  Turn {
+    assured: least,
+    room: min(lot - begun, fund.wanted - least),
+    has_begun_lot: begun != 0,
+    shortfall: shortfall(fund, shares, total, lot),
+  }
+}
+
+// Lots that were begun come first, then the most shorted, and then the earlier in the list.
+spec fn is_ahead(one: Turn, one_index: Int, other: Turn, other_index: Int) -> Bool {
+  if one.has_begun_lot != other.has_begun_lot { return one.has_begun_lot }
+  if one.shortfall != other.shortfall { return one.shortfall > other.shortfall }
+  one_index < other_index
+}
+
+spec fn room_ahead_of(turns: [Turn], i: Int) -> Int {
+  if not (0 <= i < turns.size) { return 0 }
+  range_list(0, turns.size)
+    .sum(j => if is_ahead(turns[j], j, turns[i], i) { turns[j].room } else { 0 })
+}
+
+// The whole rule for one division. Each fund has what it's assured of, and as much as it has room
+// for of what those ahead of it have left.
+pub spec fn fair_parts(shares: Int, lot: Int, funds: [Demand]) -> [Int] {
+  opaque
+
+  claim result.size == funds.size
+
+  total = funds.sum(fund => fund.wanted)
+  turns = funds.map(fund => turn_of(fund, shares, total, lot))
+  leftover = shares - turns.sum(turn => turn.assured)
+  range_list(0, funds.size).map(i => {
+    turns[i].assured + min(max(leftover - room_ahead_of(turns, i), 0), turns[i].room)
+  })
 }
 
 // Returns each claimant's shares. Of two that were shorted equally, the earlier in the list wins.
 pub fn divide(shares: Quantity, lot: Quantity, claimants: [Claimant]) -> List<Int> {
   require shares <= claimants.sum(claimant => claimant.wanted) <= max_shares
   spec total = claimants.sum(claimant => claimant.wanted)
+  spec funds = demands_of(claimants)
+  claim result == fair_parts(shares, lot, funds)
 
   // Every share is given out, and nobody gets more than they want.
   claim result.size == claimants.size and result.sum() == shares
@@ -137,24 +194,26 @@ pub fn divide(shares: Quantity, lot: Quantity, claimants: [Claimant]) -> List<In
     (result[i] - lot) * total <= shares * claimant.wanted < (result[i] + lot) * total
   }
 
-  claim every i, claimant in claimants { result[i] >= assured(claimant, shares, total, lot) }
+  claim every i, fund in funds { result[i] >= assured(fund, shares, total, lot) }
 
   // At most one is given shares that leave it with part of a lot.
-  claim every i, one in claimants {
-    every j, other in claimants {
+  claim every i, one in funds {
+    every j, other in funds {
       if i != j and result[i] > 0 and is_left_odd(one, result[i], lot) {
         result[j] == 0 or not is_left_odd(other, result[j], lot)
       }
     }
   }
 
-  // Nobody begins a leftover lot while a fund that was shorted more goes without.
-  claim every i, one in claimants {
-    every j, other in claimants {
+  // Nobody begins a leftover lot while a fund goes without that was shorted more, or was shorted
+  // as much and is earlier in the list.
+  claim every i, one in funds {
+    every j, other in funds {
       least = assured(one, shares, total, lot)
+      lead = shortfall(other, shares, total, lot) - shortfall(one, shares, total, lot)
       if result[i] > least
           and (one.today + least) % lot == 0
-          and shortfall(other, shares, total, lot) > shortfall(one, shares, total, lot) {
+          and (lead > 0 or (lead == 0 and j < i)) {
         result[j] == other.wanted
           or (result[j] > assured(other, shares, total, lot)
             and not is_left_odd(other, result[j], lot))
@@ -165,7 +224,58 @@ pub fn divide(shares: Quantity, lot: Quantity, claimants: [Claimant]) -> List<In
   demand = claimants.sum(claimant => claimant.wanted)
   parts = claimants.map(claimant => round_down(claimant, shares, demand, lot))
   proof parts_cover(claimants, parts, shares, demand)
-  top_up(parts, shares - parts.sum(part => part.rounded))
+  given = top_up(parts, shares - parts.sum(part => part.rounded))
+
+  prove funds.sum(fund => fund.wanted) == demand
+  spec turns = funds.map(fund => turn_of(fund, shares, demand, lot))
+  prove every i, part in parts {
+    turns[i].assured == part.rounded
+      and turns[i].room == part.room
+      and turns[i].has_begun_lot == part.has_odd_lot
+      and turns[i].shortfall == part.shorted
+  }
+
+  prove every i in 0..turns.size {
+    given[i]
+      == turns[i].assured + min(
+        max(shares - turns.sum(turn => turn.assured) - room_ahead_of(turns, i), 0),
+        turns[i].room,
+      )
+  } by {
+    served_in_turn(turns, given, i)
+  }
+
+  given
+}
+
+// If nobody is served before those ahead are full, then each gets what those leave.
+proof fn served_in_turn(turns: [Turn], given: [Int], i: Int) {
+  require given.size == turns.size and 0 <= i < turns.size
+  require every j, turn in turns { turn.assured <= given[j] <= turn.assured + turn.room }
+  require every j, turn in turns {
+    every k, ahead in turns {
+      if given[j] > turn.assured and is_ahead(ahead, k, turn, j) {
+        given[k] == ahead.assured + ahead.room
+      }
+    }
+  }
+
+  spec leftover = given.sum() - turns.sum(turn => turn.assured)
+  claim given[i]
+    == turns[i].assured + min(max(leftover - room_ahead_of(turns, i), 0), turns[i].room)
+
+  indexes = range_list(0, turns.size)
+  extra = given[i] - turns[i].assured
+  prove indexes.map(j => given[j]) == given
+  prove indexes.map(j => turns[j].assured) == turns.map(turn => turn.assured)
+  prove leftover == indexes.sum(j => given[j] - turns[j].assured)
+  prove indexes.sum(j => if j == i { extra } else { 0 }) == extra
+  prove room_ahead_of(turns, i) + extra == indexes.sum(
+    j => (if is_ahead(turns[j], j, turns[i], i) { turns[j].room } else { 0 })
+      + (if j == i { extra } else { 0 })
+  )
+  prove if extra > 0 { room_ahead_of(turns, i) + extra <= leftover }
+  prove if extra < turns[i].room { leftover <= room_ahead_of(turns, i) + extra }
 }
 
 // Bounds on each part add up to bounds on them all.
