@@ -31,6 +31,18 @@ pub spec fn filled_after(fills: [Fill], moment: Moment) -> Int {
   fills.sum(fill => if fill.executed_at > moment { fill.shares } else { 0 })
 }
 
+pub spec fn demand_by(positions: [Position], moment: Moment) -> Int {
+  positions.sum(position => asked_by(position.asks, moment))
+}
+
+// True if by the time of some fill, the order has had more shares than had been asked for.
+pub spec fn overfills(positions: [Position], fills: [Fill]) -> Bool {
+  earlier = positions.sum(position => position.allocated)
+  any i in 0..fills.size {
+    earlier + fills[..i + 1].sum(fill => fill.shares) > demand_by(positions, fills[i].executed_at)
+  }
+}
+
 // True if each fund has been given just its own `today` since `before`.
 spec fn has_added_today(before: [Position], after: [Position]) -> Bool {
   after.size == before.size and every i, position in after {
@@ -71,6 +83,9 @@ spec fn has_divided(before: [Position], after: [Position], shares: Int, moment: 
 
 fn Ledger.divide_round(edit self, shares: Int, began_at: Moment) {
   claim if succeeds { has_divided(old @positions, @positions, shares, began_at) }
+  claim fails
+    == ((old @positions).sum(position => position.allocated) + shares
+      > demand_by(old @positions, began_at))
 
   claimants = @positions.map(position => position.claimant_at(began_at))
   demand = claimants.sum(claimant => claimant.wanted)
@@ -85,8 +100,30 @@ fn Ledger.divide_round(edit self, shares: Int, began_at: Moment) {
   }
 }
 
+spec fn has_request(positions: [Position], after: Moment, by: Moment) -> Bool {
+  any position in positions {
+    any ask in position.asks { after < ask.asked_at <= by }
+  }
+}
+
+proof fn demand_is_steady(positions: [Position], after: Moment, by: Moment) {
+  require after <= by and not has_request(positions, after, by)
+  claim demand_by(positions, by) == demand_by(positions, after)
+  prove every position in positions {
+    asked_by(position.asks, by) == asked_by(position.asks, after)
+  }
+}
+
 // How many of the first fills happened before the demand next changed.
 fn Ledger.round_size(self, fills: [Fill]) -> Int {
+  claim 1 <= result <= fills.size
+  claim every i in 0..result {
+    not has_request(@positions, fills[0].executed_at, fills[i].executed_at)
+  }
+
+  claim result == fills.size
+    or has_request(@positions, fills[0].executed_at, fills[result].executed_at)
+
   began_at = fills[0].executed_at
   later_asks = @positions.flat_map(position => position.asks.map(ask => ask.asked_at))
   next_ask = later_asks.filter(asked_at => asked_at > began_at).min() else return fills.size
@@ -97,6 +134,9 @@ fn Ledger.round_size(self, fills: [Fill]) -> Int {
 pub fn Ledger.allocate_day(edit self, fills: [Fill]) -> List<Allocation> {
   require fills.size > 0
   require every i in 1..fills.size { fills[i - 1].executed_at <= fills[i].executed_at }
+
+  // A day is refused only if there wasn't the demand for it.
+  claim fails == overfills(old @positions, fills)
 
   // The shares and the costs add up to the fills', and all pay one price.
   claim if succeeds {
@@ -140,6 +180,14 @@ pub fn Ledger.allocate_day(edit self, fills: [Fill]) -> List<Allocation> {
     invariant 0 <= start <= fills.size
     invariant has_added_today(old @positions, @positions)
     invariant @positions.sum(position => position.today) == fills[..start].sum(fill => fill.shares)
+    invariant @positions.sum(position => position.allocated)
+      == (old @positions).sum(position => position.allocated)
+        + fills[..start].sum(fill => fill.shares)
+    invariant every i in 0..start {
+      (old @positions).sum(position => position.allocated) + fills[..i + 1].sum(fill => fill.shares)
+        <= demand_by(old @positions, fills[i].executed_at)
+    }
+
     invariant start == 0
       or every position in @positions { position.allocated <= position.asks.sum(ask => ask.shares) }
     invariant every moment: Moment {
@@ -150,6 +198,26 @@ pub fn Ledger.allocate_day(edit self, fills: [Fill]) -> List<Allocation> {
     end = start + @round_size(fills[start..])
     round = fills[start..end]
     spec before = @positions
+    prove every moment: Moment {
+      demand_by(before, moment) == demand_by(old @positions, moment)
+    }
+
+    prove every i in start..end { fills[start].executed_at <= fills[i].executed_at }
+    prove every i in start..end {
+      demand_by(before, fills[i].executed_at) == demand_by(before, fills[start].executed_at)
+    } by {
+      prove fills[start..][i - start] == fills[i]
+      demand_is_steady(before, fills[start].executed_at, fills[i].executed_at)
+    }
+
+    prove fills[..end].sum(fill => fill.shares)
+      == fills[..start].sum(fill => fill.shares) + round.sum(fill => fill.shares)
+    prove every i in start..end {
+      fills[..i + 1].sum(fill => fill.shares) <= fills[..end].sum(fill => fill.shares)
+    }
+
+    prove demand_by(old @positions, fills[end - 1].executed_at)
+      == demand_by(before, round[0].executed_at)
     @divide_round(round.sum(fill => fill.shares), round[0].executed_at)
     prove every fill in round { fill.executed_at >= round[0].executed_at }
     prove fills[..end] == fills[..start] + round
