@@ -6,6 +6,7 @@
 import ./amounts { Money, PerShare, Quantity, max_shares }
 import ./lots { Claimant, per_share }
 import ./pricing { Fill }
+import ./standings { Standing, after_day, after_fills, after_round, has_request, pool_size }
 
 pub data Ask { shares: Quantity, asked_at: Moment }
 pub data Allocation { shares: Int, price: PerShare, cost: Money }
@@ -16,7 +17,16 @@ pub data Overfilled {}
 // What a fund has had from the order so far. `today` and `shorted` are as in a Claimant.
 pub data Position { asks: List<Ask>, allocated: Int = 0, today: Int = 0, shorted: Int = 0 }
 
-pub type Ledger { lot: Quantity, pub readonly positions: List<Position> }
+pub type Ledger { pub readonly lot: Quantity, pub readonly positions: List<Position> }
+
+pub spec fn standings_of(positions: [Position]) -> [Standing] {
+  positions.map(position => Standing {
+    asks: position.asks,
+    allocated: position.allocated,
+    today: position.today,
+    entitled: position.shorted + position.allocated * per_share,
+  })
+}
 
 pub spec fn asked_by(asks: [Ask], moment: Moment) -> Int {
   asks.sum(ask => if ask.asked_at <= moment { ask.shares } else { 0 })
@@ -55,6 +65,7 @@ spec fn has_added_today(before: [Position], after: [Position]) -> Bool {
 // Takes a list of asks for each fund. Ties go to the fund that's listed first.
 pub fn Ledger.new(lot: Quantity, funds: [List<Ask>]) -> Ledger {
   require funds.sum(asks => asks.sum(ask => ask.shares)) <= max_shares
+  claim result.lot == lot and standings_of(result.positions) == funds.map(asks => Standing { asks })
   claim result.positions.size == funds.size
   claim every i, position in result.positions {
     position.asks == funds[i] and position.allocated == 0
@@ -83,6 +94,10 @@ spec fn has_divided(before: [Position], after: [Position], shares: Int, moment: 
 
 fn Ledger.divide_round(edit self, shares: Int, began_at: Moment) {
   claim if succeeds { has_divided(old @positions, @positions, shares, began_at) }
+  claim if succeeds {
+    standings_of(@positions) == after_round(standings_of(old @positions), @lot, shares, began_at)
+  }
+
   claim fails
     == ((old @positions).sum(position => position.allocated) + shares
       > demand_by(old @positions, began_at))
@@ -92,6 +107,9 @@ fn Ledger.divide_round(edit self, shares: Int, began_at: Moment) {
   if shares > demand { fail Overfilled {} }
 
   parts = lots.divide(shares, @lot, claimants)
+  prove lots.demands_of(claimants)
+    == standings_of(@positions).map(fund => standings.demand_at(fund, began_at))
+  prove lots.demands_of(claimants).sum(fund => fund.wanted) == demand
   for index, edit position in @positions {
     exact = lots.proportion(shares, claimants[index].wanted, demand)
     position.shorted += exact - parts[index] * per_share
@@ -100,14 +118,8 @@ fn Ledger.divide_round(edit self, shares: Int, began_at: Moment) {
   }
 }
 
-spec fn has_request(positions: [Position], after: Moment, by: Moment) -> Bool {
-  any position in positions {
-    any ask in position.asks { after < ask.asked_at <= by }
-  }
-}
-
 proof fn demand_is_steady(positions: [Position], after: Moment, by: Moment) {
-  require after <= by and not has_request(positions, after, by)
+  require after <= by and not has_request(standings_of(positions), after, by)
   claim demand_by(positions, by) == demand_by(positions, after)
   prove every position in positions {
     asked_by(position.asks, by) == asked_by(position.asks, after)
@@ -116,13 +128,13 @@ proof fn demand_is_steady(positions: [Position], after: Moment, by: Moment) {
 
 // How many of the first fills happened before the demand next changed.
 fn Ledger.round_size(self, fills: [Fill]) -> Int {
-  claim 1 <= result <= fills.size
+  claim 1 <= result <= fills.size and result == pool_size(standings_of(@positions), fills)
   claim every i in 0..result {
-    not has_request(@positions, fills[0].executed_at, fills[i].executed_at)
+    not has_request(standings_of(@positions), fills[0].executed_at, fills[i].executed_at)
   }
 
   claim result == fills.size
-    or has_request(@positions, fills[0].executed_at, fills[result].executed_at)
+    or has_request(standings_of(@positions), fills[0].executed_at, fills[result].executed_at)
 
   began_at = fills[0].executed_at
   later_asks = @positions.flat_map(position => position.asks.map(ask => ask.asked_at))
@@ -137,6 +149,12 @@ pub fn Ledger.allocate_day(edit self, fills: [Fill]) -> List<Allocation> {
 
   // A day is refused only if there wasn't the demand for it.
   claim fails == overfills(old @positions, fills)
+
+  // It's cut only where a request arrives, and each division counts the shortfalls of all before.
+  claim if succeeds {
+    standings_of(@positions) == after_day(standings_of(old @positions), @lot, fills)
+      and result.map(allocation => allocation.shares) == @positions.map(position => position.today)
+  }
 
   // The shares and the costs add up to the fills', and all pay one price.
   claim if succeeds {
@@ -172,12 +190,16 @@ pub fn Ledger.allocate_day(edit self, fills: [Fill]) -> List<Allocation> {
   for edit position in @positions { position.today = 0 }
 
   var start = 0
+  prove standings_of(@positions)
+    == standings_of(old @positions).map(fund => Standing { ..fund, today: 0 })
   prove every moment: Moment {
     not_asked_by(@positions, moment) == not_asked_by(old @positions, moment)
   }
 
   while start < fills.size {
     invariant 0 <= start <= fills.size
+    invariant after_fills(standings_of(@positions), @lot, fills[start..])
+      == after_day(standings_of(old @positions), @lot, fills)
     invariant has_added_today(old @positions, @positions)
     invariant @positions.sum(position => position.today) == fills[..start].sum(fill => fill.shares)
     invariant @positions.sum(position => position.allocated)
@@ -236,6 +258,9 @@ pub fn Ledger.allocate_day(edit self, fills: [Fill]) -> List<Allocation> {
       position.allocated <= position.asks.sum(ask => ask.shares)
     }
 
+    prove fills[start..][..end - start] == round and fills[start..][end - start..] == fills[end..]
+    prove after_fills(standings_of(before), @lot, fills[start..])
+      == after_fills(standings_of(@positions), @lot, fills[end..])
     start = end
   }
 

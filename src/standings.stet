@@ -1,0 +1,59 @@
+// The rule for dividing an order's fills, in the form that claims use. None of it is built, and it
+// shares no code with the ledger, which is proved to follow it.
+import ./ledger { Ask, asked_by }
+import ./lots { Demand, per_share }
+import ./pricing { Fill }
+
+// `entitled` adds up the fund's exact proportions over the whole order, in billionths of a share.
+pub spec data Standing { asks: List<Ask>, allocated: Int = 0, today: Int = 0, entitled: Int = 0 }
+
+// Rounding has shorted a fund by all that it has been entitled to, less all that it has had.
+pub spec fn demand_at(fund: Standing, moment: Moment) -> Demand {
+  Demand {
+    wanted: asked_by(fund.asks, moment) - fund.allocated,
+    today: fund.today,
+    shorted: fund.entitled - fund.allocated * per_share,
+  }
+}
+
+// Divides some shares by the demand that's open at `moment`.
+pub spec fn after_round(funds: [Standing], lot: Int, shares: Int, moment: Moment) -> [Standing] {
+  demands = funds.map(fund => demand_at(fund, moment))
+  total = demands.sum(demand => demand.wanted)
+  parts = lots.fair_parts(shares, lot, demands)
+  range_list(0, funds.size).map(i => Standing {
+    asks: funds[i].asks,
+    allocated: funds[i].allocated + parts[i],
+    today: funds[i].today + parts[i],
+    entitled: funds[i].entitled + lots.entitlement(demands[i].wanted, shares, total),
+  })
+}
+
+pub spec fn has_request(funds: [Standing], after: Moment, by: Moment) -> Bool {
+  any fund in funds {
+    any ask in fund.asks { after < ask.asked_at <= by }
+  }
+}
+
+// Fills are pooled until a request arrives.
+pub spec fn pool_size(funds: [Standing], fills: [Fill]) -> Int {
+  claim if fills.size > 0 { 1 <= result <= fills.size }
+
+  first = fills.first() else return 0
+  fills.find_where(fill => has_request(funds, first.executed_at, fill.executed_at)) else fills.size
+}
+
+pub spec fn after_fills(funds: [Standing], lot: Int, fills: [Fill]) -> [Standing] {
+  decreases fills.size
+  claim result.size == funds.size
+
+  first = fills.first() else return funds
+  size = pool_size(funds, fills)
+  pooled = fills[..size].sum(fill => fill.shares)
+  after_fills(after_round(funds, lot, pooled, first.executed_at), lot, fills[size..])
+}
+
+// Only `today` starts again each day.
+pub spec fn after_day(funds: [Standing], lot: Int, fills: [Fill]) -> [Standing] {
+  after_fills(funds.map(fund => Standing { ..fund, today: 0 }), lot, fills)
+}
