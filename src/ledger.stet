@@ -53,6 +53,13 @@ pub spec fn overfills(positions: [Position], fills: [Fill]) -> Bool {
   }
 }
 
+// True if it's at the fills' average price, and within a cent of its shares' part of their cost.
+pub spec fn pays_its_part(allocation: Allocation, fills: [Fill], cents: Int) -> Bool {
+  shares = fills.sum(fill => fill.shares)
+  pricing.is_average_of(fills, allocation.price)
+    and (allocation.cost.units * shares - cents * allocation.shares).abs() < shares
+}
+
 // True if each fund has been given just its own `today` since `before`.
 spec fn has_added_today(before: [Position], after: [Position]) -> Bool {
   after.size == before.size and every i, position in after {
@@ -158,14 +165,10 @@ pub fn Ledger.allocate_day(edit self, fills: [Fill]) -> List<Allocation> {
 
   // The shares and the costs add up to the fills', and all pay one price.
   claim if succeeds {
-    day = pricing.totals(fills)
+    cents = result.sum(allocation => allocation.cost.units)
     result.sum(allocation => allocation.shares) == fills.sum(fill => fill.shares)
-      and result.sum(allocation => allocation.cost.units) == day.cost.units
-      and every allocation in result {
-        allocation.price == day.average_price
-          and (allocation.cost.units * day.shares - day.cost.units * allocation.shares).abs()
-            < day.shares
-      }
+      and pricing.is_cost_of(fills, cents)
+      and every allocation in result { pays_its_part(allocation, fills, cents) }
   }
 
   // The ledger counts just what was returned, and no fund ends up with more than it asked for.

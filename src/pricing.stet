@@ -8,16 +8,21 @@ pub data Totals { shares: Quantity, cost: Money, average_price: PerShare }
 // What the fills are worth before any rounding, in millionths.
 pub spec fn exact_value(fills: [Fill]) -> Int { fills.sum(fill => fill.shares * fill.price.units) }
 
+// Both of these are the nearest to the exact figure, and a half goes up.
+pub spec fn is_cost_of(fills: [Fill], cents: Int) -> Bool {
+  -5000 < cents * 10_000 - exact_value(fills) <= 5000
+}
+
+pub spec fn is_average_of(fills: [Fill], price: PerShare) -> Bool {
+  shares = fills.sum(fill => fill.shares)
+  -shares < 2 * (price.units * shares - exact_value(fills)) <= shares
+}
+
 // The cost is rounded once for the day, so it doesn't depend on how the broker split the fills.
 pub fn totals(fills: [Fill]) -> Totals {
   require 1 <= fills.sum(fill => fill.shares) <= max_shares
   claim result.shares == fills.sum(fill => fill.shares)
-
-  // Both are the nearest to the exact figure, and a half goes up.
-  claim -5000 < result.cost.units * 10_000 - exact_value(fills) <= 5000
-  claim -result.shares
-    < 2 * (result.average_price.units * result.shares - exact_value(fills))
-    <= result.shares
+  claim is_cost_of(fills, result.cost.units) and is_average_of(fills, result.average_price)
 
   shares = fills.sum(fill => fill.shares)
   var value: i128 = 0
