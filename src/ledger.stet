@@ -60,6 +60,13 @@ pub spec fn pays_its_part(allocation: Allocation, fills: [Fill], cents: Int) -> 
     and (allocation.cost.units * shares - cents * allocation.shares).abs() < shares
 }
 
+pub spec fn adds_up(day: [Allocation], fills: [Fill]) -> Bool {
+  cents = day.sum(allocation => allocation.cost.units)
+  day.sum(allocation => allocation.shares) == fills.sum(fill => fill.shares)
+    and pricing.is_cost_of(fills, cents)
+    and every allocation in day { pays_its_part(allocation, fills, cents) }
+}
+
 // True if each fund has been given just its own `today` since `before`.
 spec fn has_added_today(before: [Position], after: [Position]) -> Bool {
   after.size == before.size and every i, position in after {
@@ -164,12 +171,7 @@ pub fn Ledger.allocate_day(edit self, fills: [Fill]) -> List<Allocation> {
   }
 
   // The shares and the costs add up to the fills', and all pay one price.
-  claim if succeeds {
-    cents = result.sum(allocation => allocation.cost.units)
-    result.sum(allocation => allocation.shares) == fills.sum(fill => fill.shares)
-      and pricing.is_cost_of(fills, cents)
-      and every allocation in result { pays_its_part(allocation, fills, cents) }
-  }
+  claim if succeeds { adds_up(result, fills) }
 
   // The ledger counts just what was returned, and no fund ends up with more than it asked for.
   claim if succeeds {

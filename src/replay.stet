@@ -1,5 +1,7 @@
 // Works out an order's allocations from its stored requests and fills. It always starts from the
 // first day, so the answer doesn't depend on the order in which the fills were recorded.
+part proofs/replay
+
 import error
 import sql { Row }
 import time { Date }
@@ -47,6 +49,238 @@ pub fn allocations(edit tx: Tx, order: Order, since: Date) -> Map<Slot, Allocati
   }
 }
 
+// ## From rows to the ledger, and back
+
+fn allocate(
+  lot: Quantity,
+  asks: [StoredAsk],
+  fills: [StoredFill],
+  is_wanted: fn(Date) -> Bool,
+) -> Map<Slot, Allocation> {
+  require every i in 1..fills.size { fills[i - 1].trade_date <= fills[i].trade_date }
+  spec days = fills.chunks_by(fill => fill.trade_date)
+  spec funds = funds_in(asks)
+
+  // An order is refused only if at some point more had been filled than asked for.
+  claim succeeds == every count in 1..=fills.size { fits(asks, fills, count) }
+
+  // There's an allocation only for a fund that asked, on a wanted day that had fills.
+  claim if succeeds {
+    every slot, allocation in result {
+      allocation.shares != 0
+        and funds.has(slot.fund)
+        and is_wanted(slot.trade_date)
+        and days.any(day => day[0].trade_date == slot.trade_date)
+    }
+  }
+
+  // Each fund has, under its own name, just what the rule gives it.
+  claim if succeeds {
+    every k, day in days {
+      every i, fund in funds {
+        if is_wanted(day[0].trade_date) {
+          shares_in(result, day[0].trade_date, fund)
+            == standings_after(lot, asks, days[..k + 1])[i].today
+        }
+      }
+    }
+  }
+
+  // No share or cent of a day is lost on the way, and all of its funds pay one price.
+  claim if succeeds {
+    every day in days {
+      if is_wanted(day[0].trade_date) {
+        is_whole_day(on_day(result, day[0].trade_date, funds), as_fills(day))
+      }
+    }
+  }
+
+  // By the end of any day, no fund has more than it asked for, or has any shares from a fill that
+  // happened before it asked.
+  claim if succeeds {
+    every k in 0..days.size { is_asked_for(result, asks, days[..k + 1]) }
+  }
+
+  by_position = allocate_days(lot, asks, fills)
+  dates = fills.chunks_by(fill => fill.trade_date).map(day => day[0].trade_date)
+  proof days_ascend(fills)
+  prove every k in 0..days.size { by_position[k].size == funds.size }
+  allocated = by_slot(dates, asks_by_fund(asks).keys(), by_position, is_wanted)
+  prove every k, day in days {
+    if is_wanted(day[0].trade_date) {
+      is_whole_day(on_day(allocated, day[0].trade_date, funds), as_fills(day))
+    }
+  } by {
+    empty_parts_add_nothing(
+      by_position[k],
+      on_day(allocated, day[0].trade_date, funds),
+      as_fills(day),
+    )
+  }
+
+  prove every k in 0..days.size { is_asked_for(allocated, asks, days[..k + 1]) } by {
+    asked_for_by_name(lot, asks, days, by_position, allocated, k)
+  }
+
+  allocated
+}
+
+// The map is in the order in which the funds first asked.
+fn asks_by_fund(asks: [StoredAsk]) -> Map<Text, List<Ask>> {
+  claim result.keys() == funds_in(asks)
+  claim every fund, own in result { own == asks_of(asks, fund) }
+
+  var by_fund = Map<Text, List<Ask>>()
+  for at, ask in asks {
+    invariant by_fund.keys() == funds_in(asks[..at])
+    invariant every fund: Text { (by_fund.get(fund) else []) == asks_of(asks[..at], fund) }
+
+    prove asks[..at + 1][..at] == asks[..at]
+    by_fund.get_or_insert(ask.fund, []).push(Ask { shares: ask.shares, asked_at: ask.asked_at })
+  }
+
+  by_fund
+}
+
+// Returns each day's allocations, with the funds in the order in which they first asked.
+fn allocate_days(lot: Quantity, asks: [StoredAsk], fills: [StoredFill]) -> List<List<Allocation>> {
+  spec days = fills.chunks_by(fill => fill.trade_date)
+  claim succeeds == every count in 1..=fills.size { fits(asks, fills, count) }
+  claim if succeeds {
+    result.size == days.size and every k in 0..days.size { is_day(lot, asks, days, k, result[k]) }
+  }
+
+  by_fund = asks_by_fund(asks)
+  var book = Ledger(lot, by_fund.values()), allocations = List<List<Allocation>>()
+  prove by_fund.values() == funds_in(asks).map(fund => asks_of(asks, fund))
+  spec var done = 0
+  for at, day in fills.chunks_by(fill => fill.trade_date) {
+    invariant 0 <= done <= fills.size
+      and days[at..] == fills[done..].chunks_by(fill => fill.trade_date)
+    invariant book.lot == lot
+      and standings_of(book.positions) == standings_after(lot, asks, days[..at])
+    invariant book.positions.map(position => position.asks)
+      == funds_in(asks).map(fund => asks_of(asks, fund))
+    invariant book.positions.sum(position => position.allocated)
+      == fills[..done].sum(fill => fill.shares)
+    invariant every count in 1..=done { fits(asks, fills, count) }
+    invariant every moment: Moment {
+      ledger.not_asked_by(book.positions, moment)
+        <= days[..at].sum(earlier => ledger.filled_after(as_fills(earlier), moment))
+    }
+
+    invariant allocations.size == at
+      and every k in 0..at { is_day(lot, asks, days, k, allocations[k]) }
+
+    days_fills = day.map(fill => Fill {
+      shares: fill.shares,
+      price: fill.price,
+      executed_at: fill.executed_at,
+    })
+
+    prove days_fills == as_fills(days[at]) and days[..at + 1][..at] == days[..at]
+    prove done + day.size <= fills.size and day == fills[done..done + day.size]
+    prove days[at + 1..] == fills[done + day.size..].chunks_by(fill => fill.trade_date)
+    proof day_fits(asks, fills, done, day.size, book.positions)
+    spec opening = book.positions
+    days_allocations = book.allocate_day(days_fills)
+    prove standings_of(book.positions) == standings_after(lot, asks, days[..at + 1])
+    prove book.positions.map(position => position.asks) == opening.map(position => position.asks)
+    prove book.positions.sum(position => position.allocated)
+      == opening.sum(position => position.allocated)
+        + days_allocations.sum(allocation => allocation.shares)
+    prove days_fills.sum(fill => fill.shares) == day.sum(fill => fill.shares)
+    prove fills[..done + day.size] == fills[..done] + day
+    prove days[..at + 1] == days[..at] + [days[at]]
+    prove every moment: Moment {
+      ledger.not_asked_by(book.positions, moment)
+        <= days[..at + 1].sum(earlier => ledger.filled_after(as_fills(earlier), moment))
+    }
+
+    prove is_within_demand(standings_of(book.positions), days[..at + 1])
+    prove leads_to(standings_of(opening), days_allocations, standings_of(book.positions))
+    prove is_day(lot, asks, days, at, days_allocations)
+    allocations.push(days_allocations)
+    spec done += day.size
+  }
+
+  allocations
+}
+
+// Files the wanted days' allocations under the names of the funds that got any shares.
+fn by_slot(
+  dates: [Date],
+  funds: [Text],
+  days: [List<Allocation>],
+  is_wanted: fn(Date) -> Bool,
+) -> Map<Slot, Allocation> {
+  proved require days.size == dates.size and every day in days { day.size == funds.size }
+  proved require are_distinct(dates) and are_distinct(funds)
+  claim every slot, allocation in result {
+    allocation.shares != 0
+      and funds.has(slot.fund)
+      and dates.has(slot.trade_date)
+      and is_wanted(slot.trade_date)
+  }
+
+  claim every k, trade_date in dates {
+    every i, fund in funds {
+      result.get(Slot { trade_date, fund })
+        == if is_wanted(trade_date) and days[k][i].shares != 0 { some(days[k][i]) } else { none }
+    }
+  }
+
+  var allocated = Map<Slot, Allocation>()
+  for at, date in dates {
+    invariant every slot, allocation in allocated {
+      allocation.shares != 0
+        and funds.has(slot.fund)
+        and dates.has(slot.trade_date)
+        and is_wanted(slot.trade_date)
+    }
+
+    invariant every k, trade_date in dates {
+      every i, fund in funds {
+        allocated.get(Slot { trade_date, fund })
+          == if k < at and is_wanted(trade_date) and days[k][i].shares != 0 {
+            some(days[k][i])
+          } else {
+            none
+          }
+      }
+    }
+
+    if not is_wanted(date) { continue }
+    for index, allocation in days[at] {
+      invariant every slot, filed in allocated {
+        filed.shares != 0
+          and funds.has(slot.fund)
+          and dates.has(slot.trade_date)
+          and is_wanted(slot.trade_date)
+      }
+
+      invariant every k, trade_date in dates {
+        every i, fund in funds {
+          allocated.get(Slot { trade_date, fund })
+            == if (k < at or (k == at and i < index))
+                and is_wanted(trade_date)
+                and days[k][i].shares != 0 {
+                  some(days[k][i])
+                } else {
+                  none
+                }
+        }
+      }
+
+      if allocation.shares != 0 {
+        allocated[Slot { trade_date: date, fund: funds[index] }] = allocation
+      }
+    }
+  }
+
+  allocated
+}
+
 // ## Terms for the claims
 
 // The funds, in the order in which they first asked.
@@ -88,7 +322,7 @@ spec fn on_day(allocated: Map<Slot, Allocation>, trade_date: Date, funds: [Text]
 }
 
 // True if the shares and costs add up to the fills', and each fund is at their average price.
-spec fn adds_up(parts: [Allocation?], fills: [Fill]) -> Bool {
+spec fn is_whole_day(parts: [Allocation?], fills: [Fill]) -> Bool {
   cents = parts.sum(part => part?.cost.units else 0)
   parts.sum(part => part?.shares else 0) == fills.sum(fill => fill.shares)
     and pricing.is_cost_of(fills, cents)
@@ -97,193 +331,41 @@ spec fn adds_up(parts: [Allocation?], fills: [Fill]) -> Bool {
     }
 }
 
-// ## From rows to the ledger, and back
-
-// The map is in the order in which the funds first asked.
-fn asks_by_fund(asks: [StoredAsk]) -> Map<Text, List<Ask>> {
-  claim result.keys() == funds_in(asks)
-  claim every fund, own in result { own == asks_of(asks, fund) }
-
-  var by_fund = Map<Text, List<Ask>>()
-  for at, ask in asks {
-    invariant by_fund.keys() == funds_in(asks[..at])
-    invariant every fund: Text { (by_fund.get(fund) else []) == asks_of(asks[..at], fund) }
-
-    prove asks[..at + 1][..at] == asks[..at]
-    by_fund.get_or_insert(ask.fund, []).push(Ask { shares: ask.shares, asked_at: ask.asked_at })
-  }
-
-  by_fund
+spec fn asked_in_all(asks: [StoredAsk], moment: Moment) -> Int {
+  asks.sum(ask => if ask.asked_at <= moment { ask.shares } else { 0 })
 }
 
-// Files a day's allocations under the names of the funds that got any shares.
-fn add_day(
-  edit allocated: Map<Slot, Allocation>,
-  trade_date: Date,
-  funds: [Text],
-  day: [Allocation],
-) {
-  proved require day.size == funds.size
-  proved require every i, fund in funds {
-    every j in 0..i { funds[j] != fund }
-  }
+// True if the first `count` fills come to no more than had been asked for by the last of them.
+spec fn fits(asks: [StoredAsk], fills: [StoredFill], count: Int) -> Bool {
+  not (1 <= count <= fills.size)
+    or fills[..count].sum(fill => fill.shares) <= asked_in_all(asks, fills[count - 1].executed_at)
+}
 
-  claim every i, fund in funds {
-    slot = Slot { trade_date, fund }
-    allocated.get(slot) == if day[i].shares == 0 { (old allocated).get(slot) } else { some(day[i]) }
-  }
+spec fn held_after(allocated: Map<Slot, Allocation>, days: [List<StoredFill>], fund: Text) -> Int {
+  days.sum(day => if day.size > 0 { shares_in(allocated, day[0].trade_date, fund) } else { 0 })
+}
 
-  claim every slot: Slot {
-    (slot.trade_date == trade_date and funds.has(slot.fund))
-      or allocated.get(slot) == (old allocated).get(slot)
-  }
-
-  for index, allocation in day {
-    invariant every i, fund in funds {
-      slot = Slot { trade_date, fund }
-      allocated.get(slot)
-        == if i >= index or day[i].shares == 0 { (old allocated).get(slot) } else { some(day[i]) }
+// True if no fund holds more than it asked for, and the shares that they hadn't yet asked for at
+// any moment all fit in these days' later fills.
+spec fn is_within_demand(funds: [Standing], days: [List<StoredFill>]) -> Bool {
+  (every fund in funds { fund.allocated <= fund.asks.sum(ask => ask.shares) })
+    and every moment: Moment {
+      funds.sum(fund => max(fund.allocated - ledger.asked_by(fund.asks, moment), 0))
+        <= days.sum(day => ledger.filled_after(as_fills(day), moment))
     }
-
-    invariant every slot: Slot {
-      (slot.trade_date == trade_date and funds.has(slot.fund))
-        or allocated.get(slot) == (old allocated).get(slot)
-    }
-
-    if allocation.shares == 0 { continue }
-    allocated[Slot { trade_date, fund: funds[index] }] = allocation
-  }
 }
 
-// Each run of one date is a whole day, since the dates never go back.
-proof fn days_ascend(fills: [StoredFill]) {
-  decreases fills.size
-  require every i in 1..fills.size { fills[i - 1].trade_date <= fills[i].trade_date }
-
-  spec days = fills.chunks_by(fill => fill.trade_date)
-  claim every day in days { fills[0].trade_date <= day[0].trade_date }
-  claim every k, day in days {
-    every j in 0..k { days[j][0].trade_date < day[0].trade_date }
-  }
-
-  if fills.size > 0 { days_ascend(fills[days[0].size..]) }
-}
-
-fn allocate(
-  lot: Quantity,
+// The same, of the allocations that are filed under each fund's name.
+spec fn is_asked_for(
+  allocated: Map<Slot, Allocation>,
   asks: [StoredAsk],
-  fills: [StoredFill],
-  is_wanted: fn(Date) -> Bool,
-) -> Map<Slot, Allocation> {
-  require every i in 1..fills.size { fills[i - 1].trade_date <= fills[i].trade_date }
-  spec days = fills.chunks_by(fill => fill.trade_date)
-  spec names = funds_in(asks)
-
-  // There's an allocation only for a fund that asked, on a wanted day that had fills.
-  claim if succeeds {
-    every slot, allocation in result {
-      allocation.shares > 0
-        and names.has(slot.fund)
-        and is_wanted(slot.trade_date)
-        and days.any(day => day[0].trade_date == slot.trade_date)
-    }
-  }
-
-  // Each fund has, under its own name, just what the rule gives it.
-  claim if succeeds {
-    every k, day in days {
-      every i, fund in names {
-        if is_wanted(day[0].trade_date) {
-          shares_in(result, day[0].trade_date, fund)
-            == standings_after(lot, asks, days[..k + 1])[i].today
-        }
-      }
-    }
-  }
-
-  // No share or cent of a day is lost on the way, and all of its funds pay one price.
-  claim if succeeds {
-    every day in days {
-      if is_wanted(day[0].trade_date) {
-        adds_up(on_day(result, day[0].trade_date, names), as_fills(day))
-      }
-    }
-  }
-
-  by_fund = asks_by_fund(asks)
-  funds = by_fund.keys()
-  var book = Ledger(lot, by_fund.values()), allocated = Map<Slot, Allocation>()
-  proof days_ascend(fills)
-  prove by_fund.values() == names.map(fund => asks_of(asks, fund))
-  for at, day in fills.chunks_by(fill => fill.trade_date) {
-    invariant book.lot == lot
-      and standings_of(book.positions) == standings_after(lot, asks, days[..at])
-    invariant every slot, allocation in allocated {
-      allocation.shares > 0
-        and names.has(slot.fund)
-        and is_wanted(slot.trade_date)
-        and days[..at].any(earlier => earlier[0].trade_date == slot.trade_date)
-    }
-
-    invariant every k in 0..at {
-      every i, fund in names {
-        if is_wanted(days[k][0].trade_date) {
-          shares_in(allocated, days[k][0].trade_date, fund)
-            == standings_after(lot, asks, days[..k + 1])[i].today
-        }
-      }
-    }
-
-    invariant every k in 0..at {
-      if is_wanted(days[k][0].trade_date) {
-        adds_up(on_day(allocated, days[k][0].trade_date, names), as_fills(days[k]))
-      }
-    }
-
-    spec before = allocated
-    days_fills = day.map(fill => Fill {
-      shares: fill.shares,
-      price: fill.price,
-      executed_at: fill.executed_at,
-    })
-
-    prove days_fills == as_fills(days[at]) and days[..at + 1][..at] == days[..at]
-    prove every fund in names {
-      not allocated.has(Slot { trade_date: day[0].trade_date, fund })
-    }
-
-    days_allocations = book.allocate_day(days_fills)
-    prove standings_of(book.positions) == standings_after(lot, asks, days[..at + 1])
-    prove every i, allocation in days_allocations {
-      allocation.shares == standings_after(lot, asks, days[..at + 1])[i].today
-    }
-
-    if is_wanted(day[0].trade_date) {
-      add_day(edit allocated, day[0].trade_date, funds, days_allocations)
-    }
-
-    prove every k in 0..at {
-      on_day(allocated, days[k][0].trade_date, names)
-        == on_day(before, days[k][0].trade_date, names)
-    }
-
-    spec parts = days_allocations.map(allocation => if allocation.shares == 0 {
-      none
-    } else {
-      some(allocation)
-    })
-
-    prove if is_wanted(day[0].trade_date) { on_day(allocated, day[0].trade_date, names) == parts }
-    prove every allocation in days_allocations {
-      allocation.shares != 0 or allocation.cost.units == 0
-    }
-
-    prove parts.sum(part => part?.cost.units else 0)
-      == days_allocations.sum(allocation => allocation.cost.units)
-    prove parts.sum(part => part?.shares else 0)
-      == days_allocations.sum(allocation => allocation.shares)
-    prove adds_up(parts, days_fills)
-  }
-
-  allocated
+  days: [List<StoredFill>],
+) -> Bool {
+  is_within_demand(
+    funds_in(asks).map(fund => Standing {
+      asks: asks_of(asks, fund),
+      allocated: held_after(allocated, days, fund),
+    }),
+    days,
+  )
 }
