@@ -98,3 +98,14 @@ test "a cancellation and its corrections are saved together, whatever fails" {
     expect firm.allocations().size == if is_cancelled { 0 } else { 1 }
   })
 }
+
+test "fills that are cancelled at the same time are corrected one after the other" {
+  with_firm(firm => {
+    _ = (firm.ask("A", 900), firm.place(), firm.allocate(1))
+    for reference in ["x1", "x2", "x3"] { _ = firm.fill(reference, 100) }
+    statuses = simulate(only: [], () => tasks.map_index(3, i => firm.cancel(i + 1).status()))
+    expect statuses == [200, 200, 200]
+    expect firm.lines("/reports/corrections", "old_shares new_shares")
+      == ["0 100", "100 200", "200 300", "300 200", "200 100", "100 0"]
+  })
+}

@@ -135,9 +135,6 @@ fn Ledger.divide_round(edit self, shares: Int, began_at: Moment) {
 proof fn demand_is_steady(positions: [Position], after: Moment, by: Moment) {
   require after <= by and not has_request(standings_of(positions), after, by)
   claim demand_by(positions, by) == demand_by(positions, after)
-  prove every position in positions {
-    asked_by(position.asks, by) == asked_by(position.asks, after)
-  }
 }
 
 // How many of the first fills happened before the demand next changed.

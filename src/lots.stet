@@ -265,15 +265,10 @@ proof fn served_in_turn(turns: [Turn], given: [Int], i: Int) {
     == turns[i].assured + min(max(leftover - room_ahead_of(turns, i), 0), turns[i].room)
 
   indexes = range_list(0, turns.size)
-  extra = given[i] - turns[i].assured
   prove indexes.map(j => given[j]) == given
-  prove indexes.map(j => turns[j].assured) == turns.map(turn => turn.assured)
-  prove leftover == indexes.sum(j => given[j] - turns[j].assured)
-  prove indexes.sum(j => if j == i { extra } else { 0 }) == extra
-  prove room_ahead_of(turns, i) + extra == indexes.sum(
-    j => (if is_ahead(turns[j], j, turns[i], i) { turns[j].room } else { 0 })
-      + (if j == i { extra } else { 0 })
-  )
+
+  // If it got any, then all ahead are full. If it isn't full, then those behind got none.
+  extra = given[i] - turns[i].assured
   prove if extra > 0 { room_ahead_of(turns, i) + extra <= leftover }
   prove if extra < turns[i].room { leftover <= room_ahead_of(turns, i) + extra }
 }

@@ -232,13 +232,6 @@ fn by_slot(
 
   var allocated = Map<Slot, Allocation>()
   for at, date in dates {
-    invariant every slot, allocation in allocated {
-      allocation.shares != 0
-        and funds.has(slot.fund)
-        and dates.has(slot.trade_date)
-        and is_wanted(slot.trade_date)
-    }
-
     invariant every k, trade_date in dates {
       every i, fund in funds {
         allocated.get(Slot { trade_date, fund })

@@ -1,4 +1,5 @@
 import keys
+import tasks
 import server/scenarios
 import ./main { Firm, admin, hire, test_keys, with_firm }
 
@@ -58,5 +59,33 @@ test "a retry doesn't ask twice, even if a reply is lost" {
     _ = simulate(only: [:lost_reply], () => retrying.ask("A", 500))
     expect retrying.ask("A", 500).status() == 201
     expect firm.trader.get("/requests").int_at("items.size") == 1
+  })
+}
+
+test "a request that's withdrawn as a fill comes in either shares in it or is out of the order" {
+  with_firm(firm => {
+    _ = (firm.ask("A", 500), firm.ask("B", 500), firm.place(), firm.allocate(1))
+    statuses = simulate(only: [], () => tasks.map_index(2, i => match i {
+      0 => firm.trader.post("/orders/1/requests/2/withdraw", "").status()
+      else => firm.fill("x1", 200).status()
+    }))
+
+    is_withdrawn = firm.trader.get("/orders/1").int_at("requested") == 500
+    expect statuses == [if is_withdrawn { 200 } else { 409 }, 201]
+    expect firm.lines("/allocations", "fund shares")
+      == if is_withdrawn { ["A 200"] } else { ["A 100", "B 100"] }
+  })
+}
+
+test "a request that's made as a fill comes in has no part in it" {
+  with_firm(firm => {
+    _ = (firm.ask("A", 500), firm.place(), firm.allocate(1))
+    executed_at = Clock.now()
+    statuses = simulate(only: [], () => tasks.map_index(2, i => match i {
+      0 => firm.ask("B", 500).status()
+      else => firm.fill("x1", 200, at: executed_at).status()
+    }))
+
+    expect statuses == [201, 201] and firm.lines("/allocations", "fund shares") == ["A 200"]
   })
 }

@@ -54,8 +54,6 @@ proof fn demand_is_kept(asks: [StoredAsk], positions: [ledger.Position], moment:
 
   funds = funds_in(asks)
   prove every i, position in positions { position.asks == asks_of(asks, funds[i]) }
-  prove positions.map(position => ledger.asked_by(position.asks, moment))
-    == funds.map(fund => ledger.asked_by(asks_of(asks, fund), moment))
   each_is_counted_once(asks, funds, moment)
 }
 
@@ -73,15 +71,11 @@ proof fn each_is_counted_once(asks: [StoredAsk], funds: [Text], moment: Moment) 
     earlier = asks[..asks.size - 1]
     each_is_counted_once(earlier, funds, moment)
     shares = if last.asked_at <= moment { last.shares } else { 0 }
-    prove asks == earlier + [last]
     prove every fund in funds {
       ledger.asked_by(asks_of(asks, fund), moment)
         == ledger.asked_by(asks_of(earlier, fund), moment)
           + (if fund == last.fund { shares } else { 0 })
     }
-
-    prove funds.count(fund => fund == last.fund) == 1
-    prove funds.sum(fund => if fund == last.fund { shares } else { 0 }) == shares
   }
 }
 
@@ -112,20 +106,6 @@ proof fn day_fits(
     fits(asks, fills, done + i + 1)
       == (positions.sum(position => position.allocated) + day[..i + 1].sum(fill => fill.shares)
         <= ledger.demand_by(positions, day[i].executed_at))
-  } by {
-    prove fills[..done + i + 1] == fills[..done] + fills[done..done + i + 1]
-    prove day[..i + 1] == as_fills(fills[done..done + i + 1])
-    prove day[..i + 1].sum(fill => fill.shares)
-      == fills[done..done + i + 1].sum(fill => fill.shares)
-  }
-
-  prove every count in done + 1..=done + size {
-    fits(asks, fills, count) or ledger.overfills(positions, day)
-  } by {
-    prove fits(asks, fills, count)
-      == (positions.sum(position => position.allocated)
-          + day[..count - done - 1 + 1].sum(fill => fill.shares)
-        <= ledger.demand_by(positions, day[count - done - 1].executed_at))
   }
 }
 
@@ -139,9 +119,6 @@ proof fn empty_parts_add_nothing(day: [Allocation], parts: [Allocation?], fills:
   claim is_whole_day(parts, fills)
 
   prove every allocation in day { allocation.shares != 0 or allocation.cost.units == 0 }
-  prove parts.map(part => part?.cost.units else 0) == day.map(allocation => allocation.cost.units)
-  prove parts.map(part => part?.shares else 0) == day.map(allocation => allocation.shares)
-  prove parts.sum(part => part?.cost.units else 0) == day.sum(allocation => allocation.cost.units)
 }
 
 // What's true of the ledger's positions is true of the funds that they stand for.
@@ -185,35 +162,4 @@ proof fn asked_for_by_name(
 
   before = standings_after(lot, asks, days[..last])
   prove leads_to(before, by_position[last], after) and is_within_demand(after, days[..last + 1])
-  prove days[..last + 1] == days[..last] + [days[last]]
-  prove every i, fund in funds {
-    held_after(allocated, days[..last], fund) <= before[i].allocated
-      and before[i].asks == asks_of(asks, fund)
-  }
-
-  prove every i, fund in funds {
-    held_after(allocated, days[..last + 1], fund) <= after[i].allocated
-      and after[i].asks == asks_of(asks, fund)
-  }
-
-  named = funds.map(fund => Standing {
-    asks: asks_of(asks, fund),
-    allocated: held_after(allocated, days[..last + 1], fund),
-  })
-
-  less_is_within_demand(named, after, days[..last + 1])
-}
-
-proof fn less_is_within_demand(less: [Standing], more: [Standing], days: [List<StoredFill>]) {
-  require is_within_demand(more, days) and less.size == more.size
-  require every i, fund in less {
-    fund.asks == more[i].asks and fund.allocated <= more[i].allocated
-  }
-
-  claim is_within_demand(less, days)
-
-  prove every moment: Moment {
-    less.sum(fund => max(fund.allocated - ledger.asked_by(fund.asks, moment), 0))
-      <= more.sum(fund => max(fund.allocated - ledger.asked_by(fund.asks, moment), 0))
-  }
 }
