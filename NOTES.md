@@ -20,7 +20,8 @@
 3. Whenever shares are divided, each fund gets its proportion to within a lot, and leftover lots go
    first to the funds that rounding has shorted most.
 4. Every fund pays the day's one average price, to the cent.
-5. An allocation never changes without a correction that says what it was and what it is now.
+5. Once a day is allocated it stays so, and none of its allocations is added, changed or removed without
+   a new correction that says what it was and what it is now.
 6. A confirmation that disagrees with the allocation as it now stands is always reported.
 7. Only a fund's own manager asks for it, only traders record fills, and only operations staff load
    confirmations.
@@ -47,6 +48,7 @@
 - A confirmation with the broker and reference of an earlier one replaces it, whichever was issued first.
   A file with a malformed or a repeated confirmation is refused whole.
 - Prices have up to six decimal places, and costs two. A half rounds up. A sale's cost is its proceeds.
+- A day's odd cents go to the funds whose cost was rounded down most, and in a tie to the first that asked.
 - An order holds at most 1,000 requests, a billion shares and 50,000 fills, a price is at most ten
   million, and a file has at most 10,000 confirmations.
 - Codes for funds, stocks and brokers are in capitals. An account has one role, and an admin can't trade.

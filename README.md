@@ -40,8 +40,9 @@ Once it's up, this takes an order from the requests to a correction:
 1. The day's fills are pooled. If a request arrives between two fills, the pool is cut there, and each
    part is divided only by the demand that was open when it happened.
 2. Each fund's exact proportion is rounded down to whole lots.
-3. The leftover lots go one each to the funds that rounding has shorted most over the order so far.
-   Shares that don't make a lot go to the next in line.
+3. The leftover lots go one each to the funds that rounding has shorted most over the order so far, once
+   any lot that was begun earlier in the day is complete. Shares that don't make a lot go to the next in
+   line, and a tie goes to the fund that asked first.
 4. Everyone pays the day's average price. The day's cost is rounded to the cent once, and then split.
 
 ## Routes
@@ -82,23 +83,42 @@ A report with no filter reads the firm's whole history. With a million confirmat
 took 8 s, against 0.1 s for one day's.
 
 ## What's proved, checked and tested
-**Proved,** for any requests and fills that the allocator is given and doesn't refuse:
+**Proved,** from an order's requests and fills as they're loaded to each fund's allocations by name,
+over any number of days (`allocate` in src/replay.stet):
+- The fills are refused if, and only if, by some fill more had been filled than had been asked for.
 - A day's shares add up to its fills, and its costs to their value, rounded to the nearest cent. Each
-  fund has the same price, and pays its shares' part of that cost to within a cent (src/ledger.stet,
-  src/pricing.stet).
-- No fund gets more than it asked for. The shares that a day gives against requests made after any
-  moment all fit in its fills after that moment (src/ledger.stet).
-- In one division, each fund is within a lot of its proportion, and at most one that wants more is given
-  shares that leave its day short of a whole lot. No fund begins a leftover lot while one that was
-  shorted more, and still wants shares, goes without (src/lots.stet). Where a day is cut, and carrying the
-  shortfalls from one division to the next, are only tested.
-- The comparison behind corrections finds just the allocations that differ (src/changes.stet).
+  fund has the day's average price, and pays its shares' part of that cost to within a cent.
+- By the end of any day, no fund has more than it asked for, and the shares that funds have against
+  requests made after any moment all fit in the fills after that moment.
+- Each fund gets exactly the shares that steps 1 to 3 above give it. So a day is cut only where a request
+  arrives, and "shorted most" counts every earlier division of the order (src/standings.stet).
+- In each division, every fund is within a lot of its proportion, and at most one that wants more is
+  given shares that leave its day short of a whole lot. No fund begins a leftover lot while one that
+  still wants shares goes without, if that one was shorted more, or as much and asked first
+  (src/lots.stet).
 
-**Checked by the database at every commit:** each allocated day's shares and costs equal those of its
-standing fills, an allocation is changed or removed only if a correction matches, and a correction is
-never altered (src/database.stet).
+It's also proved that the comparison behind corrections finds just the allocations that differ
+(src/changes.stet). The proofs say nothing of a call that panics, which fails with 500 and saves nothing.
+That the fills are loaded in order is checked on every call. No proof covers the SQL.
 
-**Only tested:** that a fill is refused only if the demand was too small; ties; loading the right
-requests and fills, and saving the results; the reports, including the checks of confirmations; the
-roles; and races and crashes. The allocator is also compared with a slow model, and test/largest.py runs
-the largest order through the built server.
+**Checked by the database at every commit,** whatever wrote the rows (src/database.stet):
+- Each allocated day's shares and costs equal those of its standing fills. Each fund has their average
+  price, and its part of the cost to within a cent.
+- No fund has more than its standing requests in the order, or shares that can only have come from a fill
+  before it asked.
+- Once a day is allocated, it stays so. A transaction that adds, changes or removes one of its
+  allocations has to add corrections that lead from what that was to what it is, and a transaction's
+  corrections can't come to a change that it didn't make. The two are compared by 64-bit fingerprints,
+  kept in change_tally, so this guards against mistakes, and not against someone who edits that table.
+- A correction is never altered or removed.
+
+The database doesn't check proportions, lots, or who gets the leftovers. For an order at every limit, its
+checks bring a cancellation to about 0.5 s if the order spans 20 days, and 8 s if it spans two years.
+
+**Only tested:** loading the right requests and fills, with the requests oldest first; which day a fill
+belongs to; saving the results; who gets a day's odd cents; the fill and the reason that a correction
+names; the reports, including the checks of confirmations; the roles; and races and crashes.
+src/history.tests takes drawn histories through the routes, with several orders and days, midday requests,
+withdrawals, late and cancelled fills, and confirmations. After each step it compares the allocations and
+all four reports with a slow model (src/model.tests). test/largest.py runs the largest order through the
+built server.
