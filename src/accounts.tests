@@ -27,3 +27,11 @@ test "a token stops working once it's replaced or revoked" {
     expect admin().delete("/accounts/3/token").status() == 404
   })
 }
+
+test "the first admin's token is a setting, so the routes refuse to replace or revoke it" {
+  with_server(() => {
+    for reply in [admin().delete("/accounts/1/token"), admin().post("/accounts/1/token", "")] {
+      expect reply.status() == 409 and reply.text_at("code") == "token_is_setting"
+    }
+  })
+}
