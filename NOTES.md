@@ -51,4 +51,5 @@
 - A day's odd cents go to the funds whose cost was rounded down most, and in a tie to the first that asked.
 - An order holds at most 1,000 requests, a billion shares and 50,000 fills, a price is at most ten
   million, and a file has at most 10,000 confirmations.
+- The first admin's only token is the `ADMIN_TOKEN` setting, so the routes refuse to replace or revoke it.
 - Codes for funds, stocks and brokers are in capitals. An account has one role, and an admin can't trade.

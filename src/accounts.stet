@@ -32,8 +32,18 @@ fn add_account(admin: Admin, edit tx: Tx, new: NewAccount) -> http.Response {
   http.json(201, json.encode(account)).with_token("token", token)
 }
 
+fn check_token_is_stored(id: Int) {
+  if id == access.first_admin_id {
+    fail error.conflict(
+      "That account's token is the server's ADMIN_TOKEN setting, so change it there.",
+      code: "token_is_setting",
+    )
+  }
+}
+
 // The account's last token stops working.
 fn replace_token(admin: Admin, edit tx: Tx, id: Int) -> http.Response {
+  check_token_is_stored(id)
   token = auth.new_token()
   tx.must_change(
     "update {access.accounts_for(admin)} set token_hash = {token.hash} where id = {id}"
@@ -43,6 +53,7 @@ fn replace_token(admin: Admin, edit tx: Tx, id: Int) -> http.Response {
 
 // For someone who has left. The account stays, since the records of what they did refer to it.
 fn revoke_token(admin: Admin, edit tx: Tx, id: Int) {
+  check_token_is_stored(id)
   tx.must_change("update {access.accounts_for(admin)} set token_hash = null where id = {id}")
 }
 

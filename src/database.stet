@@ -327,5 +327,13 @@ pub Migrations is db.Schema {
           select 1 from checked c where c.is_too_many or c.is_too_early or c.spare < 0)
         """,
     ).ignorable(),
+    // A stored token would outlive a change of ADMIN_TOKEN.
+    db.step(
+      "first_admin_has_no_stored_token",
+      """
+        update account set token_hash = null where id = 1;
+        alter table account add constraint token_is_setting check (id <> 1 or token_hash is null)
+        """,
+    ).ignorable(),
   ]
 }

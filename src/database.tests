@@ -256,3 +256,10 @@ test "a database from before these rules takes them on, and its allocations can 
     expect hire("tom", "trader").post("/fills/2/cancel", "").int_at("corrections") == 1
   })
 }
+
+test "the first admin loses a stored token, and can't be given another" {
+  give_token: Sql = "update account set token_hash = sha256('token') where id = 1"
+  with_upgraded_server(Migrations.steps[..16], give_token, () => {
+    expect is_refused("token_is_setting", [give_token])
+  })
+}
