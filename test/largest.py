@@ -4,54 +4,22 @@
 It has 1,000 funds, a billion shares and 50,000 fills, and the funds ask one at a time between the
 fills. Set DAYS to spread it over more days.
 """
-import json
 import os
-import subprocess
-import time
-import urllib.error
-import urllib.request
 from collections import Counter
 from concurrent.futures import ThreadPoolExecutor
 from datetime import datetime, timedelta, timezone
 from decimal import Decimal
 
-ADMIN = "the-admin-token-for-this-script"
+from service import ADMIN, call, every_item, hire, running, sql, timed
+
 FUNDS, FILLS, RACING = 1000, 50_000, 20
 DAYS = int(os.environ.get("DAYS", 20))
 START = datetime.now(timezone.utc).replace(hour=0, minute=0, second=0) - timedelta(days=DAYS + 1)
 
 
-def call(token, path, body=None, status=(200, 201)):
-    data = None if body is None else json.dumps(body, default=float).encode()
-    headers = {"authorization": f"Bearer {token}", "content-type": "application/json"}
-    try:
-        reply = urllib.request.urlopen(urllib.request.Request(os.environ["URL"] + path, data, headers))
-    except urllib.error.HTTPError as refusal:
-        reply = refusal
-    answer = json.load(reply, parse_float=Decimal)
-    assert reply.status in status, (path, reply.status, answer)
-    return answer
-
-
-def timed(token, path, body=None):
-    began = time.monotonic()
-    answer = call(token, path, body)
-    print(f"{time.monotonic() - began:6.2f} s  {path}", flush=True)
-    return answer
-
-
-def every_item(token, path):
-    page = timed(token, path)
-    items = page["items"]
-    while page.get("next"):
-        page = call(token, f"{path}?after={page['next']}")
-        items += page["items"]
-    return items
-
-
 def backdate_and_fill():
     """The server won't backdate a request, so the order's history is written straight to SQL."""
-    subprocess.run(["psql", os.environ["DATABASE_URL"], "-q", "-v", "ON_ERROR_STOP=1", "-c", f"""
+    sql(f"""
         update request set asked_at = '{START}'::timestamptz + (id - 1) * interval '{DAYS} days' / {FUNDS};
         create temporary table history as
           select n, at, (at at time zone 'UTC')::date as day
@@ -60,7 +28,7 @@ def backdate_and_fill():
         insert into trading_day select distinct 1, day from history;
         insert into fill (order_id, reference, shares, price, executed_at, trade_date, recorded_by)
           select 1, n, 9000 + n % 997, 40 + n % 1009 * 0.010001, at, day, 3 from history order by n
-        """], check=True)
+        """)
 
 
 def shares_and_costs(rows, shares, cost):
@@ -85,9 +53,7 @@ def check_adds_up(allocations, fills):
 
 
 def run():
-    manager, trader, operations = (
-        call(ADMIN, "/accounts", {"name": role, "role": role})["token"]
-        for role in ("manager", "trader", "operations"))
+    manager, trader, operations = map(hire, ("manager", "trader", "operations"))
     stock = {"symbol": "ACME", "side": "buy"}
     for n in range(FUNDS):
         call(ADMIN, "/funds", {"code": f"F{n}", "name": f"Fund {n}", "manager_id": 2})
@@ -139,23 +105,5 @@ def run():
     assert unfilled == order["requested"] - order["allocated"]
 
 
-def wait_until_up():
-    for _ in range(300):
-        try:
-            return urllib.request.urlopen(os.environ["URL"] + "/healthz")
-        except OSError:
-            time.sleep(0.1)
-    raise TimeoutError("the server didn't start")
-
-
-server = subprocess.Popen([os.environ["PROGRAM"]], env={**os.environ, "ADMIN_TOKEN": ADMIN},
-                          stderr=open("server.log", "w"))
-try:
-    wait_until_up()
+with running():
     run()
-except BaseException:
-    subprocess.run(["tail", "-n", "5", "server.log"])
-    raise
-finally:
-    server.terminate()
-    server.wait()
