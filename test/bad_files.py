@@ -8,27 +8,35 @@ ROWS = 10_000
 SECONDS = 5  # A page takes about a fiftieth of this.
 
 
-def load(operations, cost):
+def load(operations, cost, funds):
+    """The rows go to the funds in turn. Each amends the last file's row with its reference."""
     trade = {"broker": "BRK", "order_id": 1, "trade_date": "2027-01-04", "symbol": "ACME",
              "side": "buy", "shares": 100, "price": 10, "cost": cost}
-    file = [{**trade, "reference": str(n), "fund": "F0"} for n in range(ROWS)]
+    file = [{**trade, "reference": str(n), "fund": f"F{n % funds}"} for n in range(ROWS)]
     call(operations, "/confirmations", {"confirmations": file})
 
 
-def check_report(operations):
-    began = time.monotonic()
-    items = call(operations, "/reports/disagreements")["items"]
-    seconds = time.monotonic() - began
-    assert seconds < SECONDS, f"a page took {seconds:.0f} s"
-    assert [item["problems"] for item in items] == [["no_allocation", "duplicate"]] * 1000
+def check_report(operations, funds):
+    for query in ("", "?order_id=1", "?trade_date=2027-01-04"):
+        began = time.monotonic()
+        items = call(operations, "/reports/disagreements" + query)["items"]
+        seconds = time.monotonic() - began
+        assert seconds < SECONDS, f"a page took {seconds:.0f} s, with {funds=} and {query=}"
+        assert [item["reference"] for item in items] == [str(n) for n in range(1000)]
+        for n, item in enumerate(items):
+            has_twin = n >= funds or n + funds < ROWS
+            assert item["problems"] == ["no_allocation"] + ["duplicate"] * has_twin
 
 
 def run():
     operations = hire("operations")
-    for cost in range(4):
-        load(operations, cost)
-    sql("analyze confirmation")
-    check_report(operations)
+    for cost, funds in enumerate([1, 1, 1, 1, ROWS, 2, 100, ROWS - 500, 1]):
+        load(operations, cost, funds)
+
+        # Postgres plans by the last file's statistics, and then by this one's.
+        check_report(operations, funds)
+        sql("analyze confirmation")
+        check_report(operations, funds)
 
 
 with running():
