@@ -79,8 +79,8 @@ and `after`, which is the last page's `next`. A field with no value is left out.
 | `/reports/unfilled` | `fund`, `symbol`, `order_id`, `status` (`waiting`, `working` or `closed`) |
 | `/reports/corrections` | `order_id`, `fill_id`, `fund` |
 
-A report with no filter reads the firm's whole history. With a million confirmations, the disagreements
-took 8 s, against 0.1 s for one day's.
+A report with no filter reads the firm's whole history. With a million confirmations, each page of the
+disagreements took 1.5 s, against 0.1 s for one day's.
 
 ## What's proved, checked and tested
 **Proved,** from an order's requests and fills as they're loaded to each fund's allocations by name,

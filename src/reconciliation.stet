@@ -40,7 +40,7 @@ fn compared() -> sql.Rows<Disagreement> {
       allocation.cost as allocated_cost,
       array_remove(array[
         case when allocation.fund is null then 'no_allocation' end,
-        case when twin.is_found then 'duplicate' end,
+        case when said.copies > 1 then 'duplicate' end,
         case when said.broker <> block_order.broker then 'broker' end,
         case when said.symbol <> block_order.symbol then 'symbol' end,
         case when said.side <> block_order.side then 'side' end,
@@ -48,17 +48,12 @@ fn compared() -> sql.Rows<Disagreement> {
         case when said.price <> allocation.price then 'price' end,
         case when said.cost <> allocation.cost then 'cost' end
       ], null) as problems
-    from {access.confirmations()} said
+    from (
+      select *, count(*) over (partition by order_id, trade_date, fund) as copies
+      from {access.confirmations()} where voided_at is null) said
     left join {access.orders()} on block_order.id = said.order_id
     left join {access.allocations()} on allocation.order_id = said.order_id
       and allocation.trade_date = said.trade_date and allocation.fund = said.fund
-    cross join lateral (
-      select exists (
-        select 1 from {access.confirmations()} other
-        where other.order_id = said.order_id and other.trade_date = said.trade_date
-          and other.fund = said.fund and other.id <> said.id and other.voided_at is null
-      ) as is_found) twin
-    where said.voided_at is null
     """
 }
 
