@@ -2,7 +2,7 @@
 """Takes the largest order that the limits allow through the built server.
 
 It has 1,000 funds, a billion shares and 50,000 fills, and the funds ask one at a time between the
-fills. Set DAYS to spread it over more days.
+fills. Set DAYS to spread it over more days, and ASKING_DAYS to have the funds all ask sooner.
 """
 import os
 from collections import Counter
@@ -14,13 +14,14 @@ from service import ADMIN, call, every_item, hire, running, sql, timed
 
 FUNDS, FILLS, RACING = 1000, 50_000, 20
 DAYS = int(os.environ.get("DAYS", 20))
+ASKING_DAYS = int(os.environ.get("ASKING_DAYS", DAYS))
 START = datetime.now(timezone.utc).replace(hour=0, minute=0, second=0) - timedelta(days=DAYS + 1)
 
 
 def backdate_and_fill():
     """The server won't backdate a request, so the order's history is written straight to SQL."""
     sql(f"""
-        update request set asked_at = '{START}'::timestamptz + (id - 1) * interval '{DAYS} days' / {FUNDS};
+        update request set asked_at = '{START}'::timestamptz + (id - 1) * interval '{ASKING_DAYS} days' / {FUNDS};
         create temporary table history as
           select n, at, (at at time zone 'UTC')::date as day
           from generate_series(1, {FILLS - RACING}) n,
