@@ -82,6 +82,10 @@ and `after`, which is the last page's `next`. A field with no value is left out.
 A report with no filter reads the firm's whole history. With a million confirmations, each page of the
 disagreements took 1.5 s, against 0.1 s for one day's.
 
+Allocating and cancelling take time for each fund on each day that they reach. With 1,000 funds, cancelling
+the first fill took about 1 s over 20 days, and 20 s and 400 MB over two years (slow/longest.sh). Such a
+call may use 1 GB and five minutes.
+
 ## What's proved, checked and tested
 **Proved,** from an order's requests and fills as they're loaded to each fund's allocations by name,
 over any number of days (`allocate` in src/replay.stet):
@@ -112,8 +116,7 @@ That the fills are loaded in order is checked on every call. No proof covers the
   kept in change_tally, so this guards against mistakes, and not against someone who edits that table.
 - A correction is never altered or removed.
 
-The database doesn't check proportions, lots, or who gets the leftovers. For an order at every limit, its
-checks bring a cancellation to about 0.5 s if the order spans 20 days, and 8 s if it spans two years.
+The database doesn't check proportions, lots, or who gets the leftovers.
 
 **Only tested:** loading the right requests and fills, with the requests oldest first; which day a fill
 belongs to; saving the results; who gets a day's odd cents; the fill and the reason that a correction

@@ -15,8 +15,8 @@ import ./orders { Order }
 import ./pricing { Fill }
 import ./standings { Standing }
 
-// For routes that replay an order, which takes a while if it has the most requests and fills.
-pub const limits = http.Options { cpu: 5s }
+// For routes that replay an order. They leave room for one with 1,000 funds a day for two years.
+pub const limits = http.Options { cpu: 20s, memory: 1 << 30, time_limit: 5m }
 
 data StoredAsk is Row { fund: Text, shares: Quantity, asked_at: Moment }
 data StoredFill is Row { trade_date: Date, shares: Quantity, price: Price, executed_at: Moment }
