@@ -32,6 +32,31 @@ test "a trader takes a request out of an order, unless there has been a fill sin
   })
 }
 
+test "a withdrawn request shares in a fill from while it stood, though that's recorded late" {
+  with_firm(firm => {
+    _ = (firm.ask("A", 500), firm.ask("B", 500), firm.place())
+    executed_at = Clock.now()
+    expect firm.trader.post("/orders/1/requests/2/withdraw", "").status() == 200
+    expect firm.fill("x1", 600, at: executed_at).status() == 201
+
+    // The rest of B's request stays withdrawn.
+    expect firm.fill("x2", 201).text_at("code") == "overfilled"
+    _ = (firm.fill("x2", 200), firm.allocate(1))
+    expect firm.lines("/allocations", "fund shares") == ["A 500", "B 300"]
+  })
+}
+
+test "a fund can't leave a fill while the broker cancels and rebooks it" {
+  with_firm(firm => {
+    _ = (firm.ask("A", 500), firm.ask("B", 500), firm.place())
+    executed_at = Clock.now()
+    _ = (firm.fill("x1", 400, "50", at: executed_at), firm.allocate(1), firm.cancel(1))
+    expect firm.trader.post("/orders/1/requests/2/withdraw", "").status() == 200
+    _ = firm.fill("x2", 400, "50.01", at: executed_at)
+    expect firm.lines("/allocations", "fund shares") == ["A 200", "B 200"]
+  })
+}
+
 test "a request can't be backdated" {
   with_firm(firm => {
     body = `{"fund":"A","symbol":"ACME","side":"buy","shares":1,"asked_at":"2027-01-01T00:00:00Z"}`
