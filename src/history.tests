@@ -82,11 +82,10 @@ fn History.withdraw(edit self) {
     }
   }
 
-  if not @is_accepted(client.post(path, ""), if request.is_withdrawn { none } else { refusal }) {
-    return
-  }
+  reply = client.post(path, "")
+  if not @is_accepted(reply, if request.withdrawn_at is none { refusal } else { none }) { return }
 
-  @books.requests[index].is_withdrawn = true
+  @books.requests[index].withdrawn_at = request.withdrawn_at else time_at(reply, "withdrawn_at")
   if request.order_id is not none { @seen.add("withdrawn_from_order") }
 }
 
@@ -102,7 +101,7 @@ fn History.place(edit self) {
   id = reply.int_at("id")
   @books.orders.push(Order { id, stock, lot, ahead_of_utc })
   for edit request in @books.requests {
-    if request.stock == stock and request.order_id is none and not request.is_withdrawn {
+    if request.stock == stock and request.order_id is none and request.withdrawn_at is none {
       request.order_id = id
     }
   }
@@ -117,13 +116,14 @@ fn History.close(edit self) {
 
 data NewFill is Json { reference: Text, shares: Int, price: Millionths, executed_at: Moment }
 
-// A late fill is at the very instant of one of the order's requests, just before it, or after it.
+// A late fill is at the very instant of a request or its withdrawal, just before it, or after it.
 fn History.fill(edit self, is_late: Bool) {
   order = copy @books.orders[@pick_order() else return]
   requests = @books.requests_in(order.id)
   var executed_at = Clock.now()
   if is_late and @pick(requests) is some(request) {
-    executed_at = min(request.asked_at + [0us, -1us, 2h, 24h][@rng.below(4)], executed_at)
+    near = [request.asked_at, request.withdrawn_at else request.asked_at][@rng.below(2)]
+    executed_at = min(near + [0us, -1us, 2h, 24h][@rng.below(4)], executed_at)
   }
 
   (shares, price) = (1 + @rng.below(25), Millionths.units(9_000_000 + @rng.below(2_000_000)))
@@ -132,7 +132,7 @@ fn History.fill(edit self, is_late: Bool) {
   fill = Fill { id: 0, order_id: order.id, shares, price, executed_at }
   refusal: Str? = if order.closed_at is some(closed_at) and executed_at > closed_at {
     "closed"
-  } else if model.is_overfilled(requests, @books.fills_in(order.id) + [fill]) {
+  } else if order.divide(requests, @books.fills_in(order.id) + [fill]) is none {
     "overfilled"
   } else {
     none
@@ -142,6 +142,9 @@ fn History.fill(edit self, is_late: Bool) {
   (before, id) = (@books.allocations(), reply.int_at("id"))
   @books.fills.push(Fill { ..fill, id })
   @expect_corrections(reply, before, "late_fill")
+  if requests.any(request => request.withdrawn_at is not none and request.stands_at(executed_at)) {
+    @seen.add("fill_before_withdrawal")
+  }
 }
 
 fn History.cancel(edit self) {
@@ -320,6 +323,7 @@ test "longer histories agree too, and reach each kind of refusal, correction and
   for names in [
     "already_cancelled already_open closed has_fills in_order overfilled repeated_reference",
     "late_fill late_fill_later_day cancelled_fill cancelled_fill_later_day withdrawn_from_order",
+    "fill_before_withdrawal",
     "agreement no_allocation duplicate broker symbol side shares price cost",
   ] {
     for name in names.words() { expect seen.has(name) }

@@ -16,7 +16,7 @@ pub data Request {
   shares: Int,
   asked_at: Moment,
   order_id: Int?,
-  is_withdrawn: Bool = false,
+  withdrawn_at: Moment? = none,
 }
 
 pub data Order {
@@ -105,21 +105,16 @@ pub fn Order.date_at(self, moment: Moment) -> Date {
   Date.parse("{moment + @ahead_of_utc}"[..10]) else panic("a time begins with its date")
 }
 
+pub fn Request.stands_at(self, moment: Moment) -> Bool {
+  @asked_at <= moment and not (@withdrawn_at is some(withdrawn_at) and withdrawn_at <= moment)
+}
+
 pub fn Books.requests_in(self, order_id: Int) -> List<Request> {
-  @requests.filter(request => request.order_id == order_id and not request.is_withdrawn)
+  @requests.filter(request => request.order_id == order_id)
 }
 
 pub fn Books.fills_in(self, order_id: Int) -> List<Fill> {
   @fills.filter(fill => fill.order_id == order_id and not fill.is_cancelled)
-}
-
-// True if by some moment more had been filled than had been asked for.
-pub fn is_overfilled(requests: [Request], fills: [Fill]) -> Bool {
-  fills.any(last => {
-    filled = fills.filter(fill => fill.executed_at <= last.executed_at).sum(fill => fill.shares)
-    asked = requests.filter(request => request.asked_at <= last.executed_at)
-    filled > asked.sum(request => request.shares)
-  })
 }
 
 // The cents that rounding down leaves over go to those who lost most by it.
@@ -131,23 +126,28 @@ fn split_cents(cents: Int, shares: [Int]) -> List<Int> {
   parts
 }
 
-// Goes through the order's requests and fills as they happened.
-fn Books.allocations_in(self, order: Order) -> List<Allocation> {
-  var waiting = @requests_in(order.id).sorted_by(request => request.asked_at)
-  var funds = List<Text>(), allocations = List<Allocation>()
-  var division = Model { lot: order.lot, funds: List.filled(4, ModelFund {}) }
-  fills = @fills_in(order.id).sorted_by(fill => fill.executed_at)
-  for trade_date, day in fills.group_by(fill => order.date_at(fill.executed_at)) {
-    if trade_date > (order.through else break) { break }
+// Goes through an order's fills as they happened. Returns the allocations of all of its days, or none
+// if there wasn't the demand for some fill.
+pub fn Order.divide(self, requests: [Request], fills: [Fill]) -> List<Allocation>? {
+  var funds = List<Text>(), allocations = List<Allocation>(), standing = List<Request>()
+  var division = Model { lot: @lot, funds: List.filled(4, ModelFund {}) }
+  in_order = fills.sorted_by(fill => fill.executed_at)
+  for trade_date, day in in_order.group_by(fill => @date_at(fill.executed_at)) {
     for fill in day {
-      while not waiting.is_empty() and waiting[0].asked_at <= fill.executed_at {
+      now_standing = requests.filter(request => request.stands_at(fill.executed_at))
+      if now_standing != standing {
         division.divide()
-        request = waiting.remove(0)
-        funds.push_unique(request.fund)
-        division.funds[funds.find(request.fund) else panic("just added")].open += request.shares
+        standing = now_standing
+        for request in standing { funds.push_unique(request.fund) }
+        for index, fund in funds {
+          asked = standing.filter(request => request.fund == fund).sum(request => request.shares)
+          held = allocations.filter(earlier => earlier.fund == fund).sum(earlier => earlier.shares)
+          division.funds[index].open = max(asked - held - division.funds[index].today, 0)
+        }
       }
 
       division.undivided += fill.shares
+      if division.undivided > division.funds.sum(fund => fund.open) { return none }
     }
 
     division.divide()
@@ -160,7 +160,7 @@ fn Books.allocations_in(self, order: Order) -> List<Allocation> {
     for index, fund in funds {
       if shares[index] == 0 { continue }
       allocations.push(Allocation {
-        order_id: order.id,
+        order_id: @id,
         trade_date,
         fund,
         shares: shares[index],
@@ -171,6 +171,12 @@ fn Books.allocations_in(self, order: Order) -> List<Allocation> {
   }
 
   allocations
+}
+
+fn Books.allocations_in(self, order: Order) -> List<Allocation> {
+  through = order.through else return []
+  divided = order.divide(@requests_in(order.id), @fills_in(order.id)) else panic("it's overfilled")
+  divided.filter(allocation => allocation.trade_date <= through)
 }
 
 pub fn Books.allocations(self) -> List<Allocation> {
@@ -212,7 +218,7 @@ pub fn Books.unfilled(self) -> List<Unfilled> {
   }
 
   for request in @requests {
-    if request.is_withdrawn { continue }
+    if request.withdrawn_at is not none { continue }
     edit left = held.get_or_insert((request.order_id else 0, request.fund), 0)
     allocated = min(left, request.shares)
     left -= allocated
