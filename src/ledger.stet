@@ -1,17 +1,17 @@
 // Allocates an order's fills to its funds, one day at a time.
 //
-// A day is cut into rounds wherever a request arrives between two fills. Each round's shares are
-// divided by the demand that was open when it began, so a fund has no part in an earlier round. The
-// whole day is then priced at one average.
+// A day is cut into rounds wherever a request arrives or is withdrawn between two fills. Each
+// round's shares are divided by the demand that was open when it began, so a fund has no part in an
+// earlier round. The whole day is then priced at one average.
 import ./amounts { Money, PerShare, Quantity, max_shares }
 import ./lots { Claimant, per_share }
 import ./pricing { Fill }
-import ./standings { Standing, after_day, after_fills, after_round, has_request, pool_size }
+import ./standings { Standing, after_day, after_fills, after_round, has_change, pool_size }
 
-pub data Ask { shares: Quantity, asked_at: Moment }
+pub data Ask { shares: Quantity, asked_at: Moment, withdrawn_at: Moment? = none }
 pub data Allocation { shares: Int, price: PerShare, cost: Money }
 
-// The fills come to more shares than the funds had asked for when they happened.
+// The fills come to more shares than the funds were waiting for when they happened.
 pub data Overfilled {}
 
 // What a fund has had from the order so far. `today` and `shorted` are as in a Claimant.
@@ -32,6 +32,15 @@ pub spec fn asked_by(asks: [Ask], moment: Moment) -> Int {
   asks.sum(ask => if ask.asked_at <= moment { ask.shares } else { 0 })
 }
 
+pub spec fn stands(asked_at: Moment, withdrawn_at: Moment?, moment: Moment) -> Bool {
+  asked_at <= moment and not (withdrawn_at is some(end) and end <= moment)
+}
+
+// The shares that had been asked for by this moment, and not yet withdrawn.
+pub spec fn standing_at(asks: [Ask], moment: Moment) -> Int {
+  asks.sum(ask => if stands(ask.asked_at, ask.withdrawn_at, moment) { ask.shares } else { 0 })
+}
+
 // The shares that funds hold, but hadn't yet asked for at this moment.
 pub spec fn not_asked_by(positions: [Position], moment: Moment) -> Int {
   positions.sum(position => max(position.allocated - asked_by(position.asks, moment), 0))
@@ -45,11 +54,24 @@ pub spec fn demand_by(positions: [Position], moment: Moment) -> Int {
   positions.sum(position => asked_by(position.asks, moment))
 }
 
+pub spec fn all_standing_at(positions: [Position], moment: Moment) -> Int {
+  positions.sum(position => standing_at(position.asks, moment))
+}
+
 // True if by the time of some fill, the order has had more shares than had been asked for.
 pub spec fn overfills(positions: [Position], fills: [Fill]) -> Bool {
   earlier = positions.sum(position => position.allocated)
   any i in 0..fills.size {
     earlier + fills[..i + 1].sum(fill => fill.shares) > demand_by(positions, fills[i].executed_at)
+  }
+}
+
+// True if at each fill, the requests that stand come to all that the order has had.
+pub spec fn is_covered(positions: [Position], fills: [Fill]) -> Bool {
+  earlier = positions.sum(position => position.allocated)
+  every i in 0..fills.size {
+    earlier + fills[..i + 1].sum(fill => fill.shares)
+      <= all_standing_at(positions, fills[i].executed_at)
   }
 }
 
@@ -65,6 +87,12 @@ pub spec fn adds_up(day: [Allocation], fills: [Fill]) -> Bool {
   day.sum(allocation => allocation.shares) == fills.sum(fill => fill.shares)
     and pricing.is_cost_of(fills, cents)
     and every allocation in day { pays_its_part(allocation, fills, cents) }
+}
+
+spec fn was_wanted(position: Position, fills: [Fill]) -> Bool {
+  position.today == 0 or any fill in fills {
+    position.allocated <= standing_at(position.asks, fill.executed_at)
+  }
 }
 
 // True if each fund has been given just its own `today` since `before`.
@@ -88,11 +116,19 @@ pub fn Ledger.new(lot: Quantity, funds: [List<Ask>]) -> Ledger {
   Ledger { lot, positions: funds.map(asks => Position { asks }) }
 }
 
-fn Position.claimant_at(self, moment: Moment) -> Claimant {
-  claim result.wanted == asked_by(@asks, moment) - @allocated
+fn Ask.stands_at(self, moment: Moment) -> Bool {
+  if @withdrawn_at is some(withdrawn_at) and withdrawn_at <= moment { return false }
+  @asked_at <= moment
+}
 
-  asked = @asks.sum(ask => if ask.asked_at <= moment { ask.shares } else { 0 })
-  Claimant { wanted: asked - @allocated, today: @today, shorted: @shorted }
+// A fund keeps what it got while a request stood, so it may hold more than it's now asking for.
+fn Position.claimant_at(self, moment: Moment) -> Claimant {
+  require @allocated <= @asks.sum(ask => if ask.asked_at <= moment { ask.shares } else { 0 })
+  claim result.wanted == max(standing_at(@asks, moment) - @allocated, 0)
+  claim @allocated + result.wanted <= asked_by(@asks, moment)
+
+  standing = @asks.sum(ask => if ask.stands_at(moment) { ask.shares } else { 0 })
+  Claimant { wanted: max(standing - @allocated, 0), today: @today, shorted: @shorted }
 }
 
 // True if `shares` have gone to funds that had asked for them by `moment`.
@@ -112,9 +148,16 @@ fn Ledger.divide_round(edit self, shares: Int, began_at: Moment) {
     standings_of(@positions) == after_round(standings_of(old @positions), @lot, shares, began_at)
   }
 
-  claim fails
-    == ((old @positions).sum(position => position.allocated) + shares
-      > demand_by(old @positions, began_at))
+  spec filled = (old @positions).sum(position => position.allocated) + shares
+  claim if filled > demand_by(old @positions, began_at) { fails }
+  claim if filled <= all_standing_at(old @positions, began_at) { succeeds }
+
+  // Nobody is given shares that take it past the requests that it still has standing.
+  claim if succeeds {
+    every i, position in @positions {
+      position.allocated <= max((old @positions)[i].allocated, standing_at(position.asks, began_at))
+    }
+  }
 
   claimants = @positions.map(position => position.claimant_at(began_at))
   demand = claimants.sum(claimant => claimant.wanted)
@@ -133,24 +176,50 @@ fn Ledger.divide_round(edit self, shares: Int, began_at: Moment) {
 }
 
 proof fn demand_is_steady(positions: [Position], after: Moment, by: Moment) {
-  require after <= by and not has_request(standings_of(positions), after, by)
+  require after <= by and not has_change(standings_of(positions), after, by)
   claim demand_by(positions, by) == demand_by(positions, after)
+  claim all_standing_at(positions, by) == all_standing_at(positions, after)
+}
+
+// When a request next arrives or is withdrawn.
+fn Ledger.next_change(self, after: Moment) -> Moment? {
+  claim every moment: Moment {
+    has_change(standings_of(@positions), after, moment) == (result is some(next) and next <= moment)
+  }
+
+  asks = @positions.flat_map(position => position.asks)
+  changes = asks.map(ask => ask.asked_at) + asks.filter_map(ask => ask.withdrawn_at)
+  prove every moment in changes {
+    any ask in asks { ask.asked_at == moment or ask.withdrawn_at == some(moment) }
+  }
+
+  prove every ask in asks {
+    any fund in standings_of(@positions) { fund.asks.has(ask) }
+  }
+
+  prove every fund in standings_of(@positions) {
+    every ask in fund.asks { asks.has(ask) }
+  }
+
+  prove every ask in asks {
+    changes.has(ask.asked_at) and if ask.withdrawn_at is some(moment) { changes.has(moment) }
+  }
+
+  changes.filter(moment => moment > after).min()
 }
 
 // How many of the first fills happened before the demand next changed.
 fn Ledger.round_size(self, fills: [Fill]) -> Int {
   claim 1 <= result <= fills.size and result == pool_size(standings_of(@positions), fills)
   claim every i in 0..result {
-    not has_request(standings_of(@positions), fills[0].executed_at, fills[i].executed_at)
+    not has_change(standings_of(@positions), fills[0].executed_at, fills[i].executed_at)
   }
 
   claim result == fills.size
-    or has_request(standings_of(@positions), fills[0].executed_at, fills[result].executed_at)
+    or has_change(standings_of(@positions), fills[0].executed_at, fills[result].executed_at)
 
-  began_at = fills[0].executed_at
-  later_asks = @positions.flat_map(position => position.asks.map(ask => ask.asked_at))
-  next_ask = later_asks.filter(asked_at => asked_at > began_at).min() else return fills.size
-  fills.find_where(fill => fill.executed_at >= next_ask) else fills.size
+  next_change = @next_change(fills[0].executed_at) else return fills.size
+  fills.find_where(fill => fill.executed_at >= next_change) else fills.size
 }
 
 // Returns an allocation for each fund, which may be of no shares. Give it the days in order.
@@ -158,10 +227,12 @@ pub fn Ledger.allocate_day(edit self, fills: [Fill]) -> List<Allocation> {
   require fills.size > 0
   require every i in 1..fills.size { fills[i - 1].executed_at <= fills[i].executed_at }
 
-  // A day is refused only if there wasn't the demand for it.
-  claim fails == overfills(old @positions, fills)
+  // A day is refused only if there wasn't the demand for it. With no withdrawals, one of these two
+  // always applies.
+  claim if overfills(old @positions, fills) { fails }
+  claim if is_covered(old @positions, fills) { succeeds }
 
-  // It's cut only where a request arrives, and each division counts the shortfalls of all before.
+  // It's cut only where requests change, and each division counts the shortfalls of all before.
   claim if succeeds {
     standings_of(@positions) == after_day(standings_of(old @positions), @lot, fills)
       and result.map(allocation => allocation.shares) == @positions.map(position => position.today)
@@ -178,6 +249,12 @@ pub fn Ledger.allocate_day(edit self, fills: [Fill]) -> List<Allocation> {
         and position.allocated == (old @positions)[i].allocated + result[i].shares
         and position.allocated <= position.asks.sum(ask => ask.shares)
     }
+  }
+
+  // A withdrawal holds. A fund's shares never take it past what it had standing at one of the
+  // fills.
+  claim if succeeds {
+    every position in @positions { was_wanted(position, fills) }
   }
 
   // Pick any moment. The shares that the day gives out against later requests all fit in the fills
@@ -203,6 +280,7 @@ pub fn Ledger.allocate_day(edit self, fills: [Fill]) -> List<Allocation> {
     invariant after_fills(standings_of(@positions), @lot, fills[start..])
       == after_day(standings_of(old @positions), @lot, fills)
     invariant has_added_today(old @positions, @positions)
+    invariant every position in @positions { was_wanted(position, fills) }
     invariant @positions.sum(position => position.today) == fills[..start].sum(fill => fill.shares)
     invariant @positions.sum(position => position.allocated)
       == (old @positions).sum(position => position.allocated)
@@ -224,11 +302,14 @@ pub fn Ledger.allocate_day(edit self, fills: [Fill]) -> List<Allocation> {
     spec before = @positions
     prove every moment: Moment {
       demand_by(before, moment) == demand_by(old @positions, moment)
+        and all_standing_at(before, moment) == all_standing_at(old @positions, moment)
     }
 
     prove every i in start..end { fills[start].executed_at <= fills[i].executed_at }
     prove every i in start..end {
       demand_by(before, fills[i].executed_at) == demand_by(before, fills[start].executed_at)
+        and all_standing_at(before, fills[i].executed_at)
+          == all_standing_at(before, fills[start].executed_at)
     } by {
       prove fills[start..][i - start] == fills[i]
       demand_is_steady(before, fills[start].executed_at, fills[i].executed_at)
@@ -240,8 +321,8 @@ pub fn Ledger.allocate_day(edit self, fills: [Fill]) -> List<Allocation> {
       fills[..i + 1].sum(fill => fill.shares) <= fills[..end].sum(fill => fill.shares)
     }
 
-    prove demand_by(old @positions, fills[end - 1].executed_at)
-      == demand_by(before, round[0].executed_at)
+    prove all_standing_at(old @positions, fills[end - 1].executed_at)
+      == all_standing_at(before, round[0].executed_at)
     @divide_round(round.sum(fill => fill.shares), round[0].executed_at)
     prove every fill in round { fill.executed_at >= round[0].executed_at }
     prove fills[..end] == fills[..start] + round

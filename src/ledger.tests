@@ -38,6 +38,13 @@ test "a request shares in a fill at the same instant" {
   expect ledger.shares_for([fill(100, 1)]) == [100]
 }
 
+test "a request shares in the fills up to its withdrawal, but not in one at that instant" {
+  withdrawn = Ask { shares: 1000, asked_at: hour(0), withdrawn_at: hour(2) }
+  var ledger = Ledger(100, [asking([(1000, 0)]), [withdrawn]])
+  expect ledger.shares_for([fill(600, 1), fill(700, 2)]) == [1000, 300]
+  expect ledger.allocate_day([fill(1, 25)]) fails Overfilled {}
+}
+
 test "later demand can't absorb an earlier fill" {
   var ledger = Ledger(100, [asking([(100, 0)]), asking([(900, 2)])])
   expect ledger.allocate_day([fill(101, 1), fill(1, 3)]) fails Overfilled {}

@@ -126,8 +126,8 @@ fn split_cents(cents: Int, shares: [Int]) -> List<Int> {
   parts
 }
 
-// Goes through an order's fills as they happened. Returns the allocations of all of its days, or none
-// if there wasn't the demand for some fill.
+// Goes through an order's fills as they happened. Returns the allocations of all of its days, or
+// none if there wasn't the demand for some fill.
 pub fn Order.divide(self, requests: [Request], fills: [Fill]) -> List<Allocation>? {
   var funds = List<Text>(), allocations = List<Allocation>(), standing = List<Request>()
   var division = Model { lot: @lot, funds: List.filled(4, ModelFund {}) }

@@ -18,7 +18,7 @@ import ./standings { Standing }
 // For routes that replay an order. They leave room for one with 1,000 funds a day for two years.
 pub const limits = http.Options { cpu: 20s, memory: 1 << 30, time_limit: 5m }
 
-data StoredAsk is Row { fund: Text, shares: Quantity, asked_at: Moment }
+data StoredAsk is Row { fund: Text, shares: Quantity, asked_at: Moment, withdrawn_at: Moment? }
 data StoredFill is Row { trade_date: Date, shares: Quantity, price: Price, executed_at: Moment }
 
 pub fn overfilled() -> error.Error {
@@ -32,7 +32,7 @@ pub fn overfilled() -> error.Error {
 // to more than the demand.
 pub fn allocations(edit tx: Tx, order: Order, since: Date) -> Map<Slot, Allocation> {
   asks = tx.all<StoredAsk>("""
-    select fund, shares, asked_at from {access.requests()}
+    select fund, shares, asked_at, withdrawn_at from {access.requests()}
     where order_id = {order.id} and withdrawn_at is null order by asked_at, id
     """)
   fills = tx.all<StoredFill>("""
@@ -61,8 +61,15 @@ fn allocate(
   spec days = fills.chunks_by(fill => fill.trade_date)
   spec funds = funds_in(asks)
 
-  // An order is refused only if at some point more had been filled than asked for.
-  claim succeeds == every count in 1..=fills.size { fits(asks, fills, count) }
+  // An order is refused if at some point more had been filled than asked for, and only if more had
+  // been filled than the requests that still stood.
+  claim if succeeds {
+    every count in 1..=fills.size { fits(asks, fills, count) }
+  }
+
+  claim if fails {
+    any count in 1..=fills.size { not is_covered(asks, fills, count) }
+  }
 
   // There's an allocation only for a fund that asked, on a wanted day that had fills.
   claim if succeeds {
@@ -136,7 +143,8 @@ fn asks_by_fund(asks: [StoredAsk]) -> Map<Text, List<Ask>> {
     invariant every fund: Text { (by_fund.get(fund) else []) == asks_of(asks[..at], fund) }
 
     prove asks[..at + 1][..at] == asks[..at]
-    by_fund.get_or_insert(ask.fund, []).push(Ask { shares: ask.shares, asked_at: ask.asked_at })
+    by_fund.get_or_insert(ask.fund, [])
+      .push(Ask { shares: ask.shares, asked_at: ask.asked_at, withdrawn_at: ask.withdrawn_at })
   }
 
   by_fund
@@ -145,7 +153,14 @@ fn asks_by_fund(asks: [StoredAsk]) -> Map<Text, List<Ask>> {
 // Returns each day's allocations, with the funds in the order in which they first asked.
 fn allocate_days(lot: Quantity, asks: [StoredAsk], fills: [StoredFill]) -> List<List<Allocation>> {
   spec days = fills.chunks_by(fill => fill.trade_date)
-  claim succeeds == every count in 1..=fills.size { fits(asks, fills, count) }
+  claim if succeeds {
+    every count in 1..=fills.size { fits(asks, fills, count) }
+  }
+
+  claim if fails {
+    any count in 1..=fills.size { not is_covered(asks, fills, count) }
+  }
+
   claim if succeeds {
     result.size == days.size and every k in 0..days.size { is_day(lot, asks, days, k, result[k]) }
   }
@@ -291,7 +306,7 @@ spec fn funds_in(asks: [StoredAsk]) -> [Text] {
 spec fn asks_of(asks: [StoredAsk], fund: Text) -> [Ask] {
   asks
     .filter(ask => ask.fund == fund)
-    .map(ask => Ask { shares: ask.shares, asked_at: ask.asked_at })
+    .map(ask => Ask { shares: ask.shares, asked_at: ask.asked_at, withdrawn_at: ask.withdrawn_at })
 }
 
 spec fn as_fills(day: [StoredFill]) -> [Fill] {
@@ -332,6 +347,21 @@ spec fn asked_in_all(asks: [StoredAsk], moment: Moment) -> Int {
 spec fn fits(asks: [StoredAsk], fills: [StoredFill], count: Int) -> Bool {
   not (1 <= count <= fills.size)
     or fills[..count].sum(fill => fill.shares) <= asked_in_all(asks, fills[count - 1].executed_at)
+}
+
+spec fn standing_in_all(asks: [StoredAsk], moment: Moment) -> Int {
+  asks.sum(ask => if ledger.stands(ask.asked_at, ask.withdrawn_at, moment) {
+    ask.shares
+  } else {
+    0
+  })
+}
+
+// The same as `fits`, of just the requests that hadn't been withdrawn by then.
+spec fn is_covered(asks: [StoredAsk], fills: [StoredFill], count: Int) -> Bool {
+  not (1 <= count <= fills.size)
+    or fills[..count].sum(fill => fill.shares)
+      <= standing_in_all(asks, fills[count - 1].executed_at)
 }
 
 spec fn held_after(allocated: Map<Slot, Allocation>, days: [List<StoredFill>], fund: Text) -> Int {

@@ -1,6 +1,6 @@
 // The rule for dividing an order's fills, in the form that claims use. None of it is built, and it
 // shares no code with the ledger, which is proved to follow it.
-import ./ledger { Ask, asked_by }
+import ./ledger { Ask, standing_at }
 import ./lots { Demand, per_share }
 import ./pricing { Fill }
 
@@ -10,7 +10,7 @@ pub spec data Standing { asks: List<Ask>, allocated: Int = 0, today: Int = 0, en
 // Rounding has shorted a fund by all that it has been entitled to, less all that it has had.
 pub spec fn demand_at(fund: Standing, moment: Moment) -> Demand {
   Demand {
-    wanted: asked_by(fund.asks, moment) - fund.allocated,
+    wanted: max(standing_at(fund.asks, moment) - fund.allocated, 0),
     today: fund.today,
     shorted: fund.entitled - fund.allocated * per_share,
   }
@@ -29,18 +29,20 @@ pub spec fn after_round(funds: [Standing], lot: Int, shares: Int, moment: Moment
   })
 }
 
-pub spec fn has_request(funds: [Standing], after: Moment, by: Moment) -> Bool {
+pub spec fn has_change(funds: [Standing], after: Moment, by: Moment) -> Bool {
   any fund in funds {
-    any ask in fund.asks { after < ask.asked_at <= by }
+    any ask in fund.asks {
+      after < ask.asked_at <= by or (ask.withdrawn_at is some(moment) and after < moment <= by)
+    }
   }
 }
 
-// Fills are pooled until a request arrives.
+// Fills are pooled until a request arrives or is withdrawn.
 pub spec fn pool_size(funds: [Standing], fills: [Fill]) -> Int {
   claim if fills.size > 0 { 1 <= result <= fills.size }
 
   first = fills.first() else return 0
-  fills.find_where(fill => has_request(funds, first.executed_at, fill.executed_at)) else fills.size
+  fills.find_where(fill => has_change(funds, first.executed_at, fill.executed_at)) else fills.size
 }
 
 pub spec fn after_fills(funds: [Standing], lot: Int, fills: [Fill]) -> [Standing] {

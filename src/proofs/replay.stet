@@ -51,6 +51,7 @@ proof fn demand_is_kept(asks: [StoredAsk], positions: [ledger.Position], moment:
   require positions.map(position => position.asks)
     == funds_in(asks).map(fund => asks_of(asks, fund))
   claim ledger.demand_by(positions, moment) == asked_in_all(asks, moment)
+  claim ledger.all_standing_at(positions, moment) == standing_in_all(asks, moment)
 
   funds = funds_in(asks)
   prove every i, position in positions { position.asks == asks_of(asks, funds[i]) }
@@ -66,6 +67,8 @@ proof fn each_is_counted_once(asks: [StoredAsk], funds: [Text], moment: Moment) 
 
   claim funds.sum(fund => ledger.asked_by(asks_of(asks, fund), moment))
     == asked_in_all(asks, moment)
+  claim funds.sum(fund => ledger.standing_at(asks_of(asks, fund), moment))
+    == standing_in_all(asks, moment)
 
   if asks.last() is some(last) {
     earlier = asks[..asks.size - 1]
@@ -75,6 +78,13 @@ proof fn each_is_counted_once(asks: [StoredAsk], funds: [Text], moment: Moment) 
       ledger.asked_by(asks_of(asks, fund), moment)
         == ledger.asked_by(asks_of(earlier, fund), moment)
           + (if fund == last.fund { shares } else { 0 })
+    }
+
+    standing = if ledger.stands(last.asked_at, last.withdrawn_at, moment) { last.shares } else { 0 }
+    prove every fund in funds {
+      ledger.standing_at(asks_of(asks, fund), moment)
+        == ledger.standing_at(asks_of(earlier, fund), moment)
+          + (if fund == last.fund { standing } else { 0 })
     }
   }
 }
@@ -95,9 +105,12 @@ proof fn day_fits(
   spec day = as_fills(fills[done..done + size])
   claim ledger.overfills(positions, day)
     == any count in done + 1..=done + size { not fits(asks, fills, count) }
+  claim ledger.is_covered(positions, day)
+    == every count in done + 1..=done + size { is_covered(asks, fills, count) }
 
   prove every moment: Moment {
     ledger.demand_by(positions, moment) == asked_in_all(asks, moment)
+      and ledger.all_standing_at(positions, moment) == standing_in_all(asks, moment)
   } by {
     demand_is_kept(asks, positions, moment)
   }
@@ -106,6 +119,12 @@ proof fn day_fits(
     fits(asks, fills, done + i + 1)
       == (positions.sum(position => position.allocated) + day[..i + 1].sum(fill => fill.shares)
         <= ledger.demand_by(positions, day[i].executed_at))
+  }
+
+  prove every i in 0..size {
+    is_covered(asks, fills, done + i + 1)
+      == (positions.sum(position => position.allocated) + day[..i + 1].sum(fill => fill.shares)
+        <= ledger.all_standing_at(positions, day[i].executed_at))
   }
 }
 
