@@ -12,11 +12,15 @@
 4. **May a confirmation be a little off?** Here it may not: a cent of cost or a millionth in the price
    is reported. The spec gives no tolerance, commissions, fees or second currency, so there are none.
 5. **May a fund leave an order that has begun to fill for it?** The spec has no withdrawals. Here it
-   may not, so the trader closes the order, and the funds that still want shares ask again.
+   may not, so the trader closes the order, and the funds that still want shares ask again. If a fill
+   from before a withdrawal is only recorded afterward, the fund gets its part of that fill, and the rest
+   stays withdrawn. Those shares count toward its other requests in the order, even later ones, so that a
+   request that was entered again isn't filled twice. The alternative is to count them on top.
 
 ## What must always hold
 1. A day's allocated shares and costs add up exactly to that day's fills.
-2. A fund never gets shares from a fill that happened before it asked, or more than it asked for.
+2. A fund never gets shares from a fill that happened before it asked, or more than it asked for. A
+   request takes part in just the fills that happened while it stood, whenever they're recorded.
 3. Whenever shares are divided, each fund gets its proportion to within a lot, and leftover lots go
    first to the funds that rounding has shorted most.
 4. Every fund pays the day's one average price, to the cent.
@@ -36,8 +40,14 @@
 - A fund's requests in one order count as one demand, and its oldest is filled first. Of two funds that
   were shorted equally, the one that asked first wins. Shortfalls are kept to a billionth of a share.
 - A trader may take a request out of an order only if no standing fill has happened since it was made.
-- A fill is refused if it's in the future, is after its order closed, or would mean that more had been
-  bought or sold by some moment than had been asked for by then.
+- A request that an earlier build left out of a fill from before its withdrawal stays out of the order.
+  It has `was_passed_over` set in the database.
+- A fill is refused if it's in the future, is after its order closed, or would leave some fill with more
+  shares than the funds were then waiting for.
+- A cancellation is refused for that last reason too. That takes a withdrawn request that shared in a
+  fill, and would now lose its leftover lot to funds that have no room. Cancel the later fill first.
+- An order's `requested` leaves out withdrawn requests, so if one shared in a fill, `filled` may exceed it.
+  Such a request still counts toward the order's limits.
 - A fill's reference is used once in an order, even if the fill is cancelled. Its replacement needs another.
 - Nothing is allocated until a trader says so, and until then the unfilled report doesn't count a fill.
   A fill for a day that's already allocated is allocated at once, with `late_fill` corrections.

@@ -37,8 +37,8 @@ Once it's up, this takes an order from the requests to a correction:
     api $OLGA /reports/disagreements    # c1 now has the wrong shares, price and cost
 
 ## How a day is divided
-1. The day's fills are pooled. If a request arrives between two fills, the pool is cut there, and each
-   part is divided only by the demand that was open when it happened.
+1. The day's fills are pooled. If a request arrives or is withdrawn between two fills, the pool is cut
+   there, and each part is divided only by the demand that was open when it happened.
 2. Each fund's exact proportion is rounded down to whole lots.
 3. The leftover lots go one each to the funds that rounding has shorted most over the order so far, once
    any lot that was begun earlier in the day is complete. Shares that don't make a lot go to the next in
@@ -89,13 +89,16 @@ call may use 1 GB and five minutes.
 ## What's proved, checked and tested
 **Proved,** from an order's requests and fills as they're loaded to each fund's allocations by name,
 over any number of days (`allocate` in src/replay.stet):
-- The fills are refused if, and only if, by some fill more had been filled than had been asked for.
+- The fills are refused if by some fill more had been filled than had been asked for. They're accepted if
+  at each fill the requests that still stood came to all that had been filled. Only an order with a
+  withdrawn request can fall between the two, and that's only tested.
 - A day's shares add up to its fills, and its costs to their value, rounded to the nearest cent. Each
   fund has the day's average price, and pays its shares' part of that cost to within a cent.
 - By the end of any day, no fund has more than it asked for, and the shares that funds have against
   requests made after any moment all fit in the fills after that moment.
 - Each fund gets exactly the shares that steps 1 to 3 above give it. So a day is cut only where a request
-  arrives, and "shorted most" counts every earlier division of the order (src/standings.stet).
+  arrives or is withdrawn, a withdrawn request has no part in later fills, and "shorted most" counts
+  every earlier division of the order (src/standings.stet).
 - In each division, every fund is within a lot of its proportion, and at most one that wants more is
   given shares that leave its day short of a whole lot. No fund begins a leftover lot while one that
   still wants shares goes without, if that one was shorted more, or as much and asked first
@@ -109,7 +112,7 @@ That the fills are loaded in order is checked on every call. No proof covers the
 - Each allocated day's shares and costs equal those of its standing fills. Each fund has their average
   price, and its part of the cost to within a cent.
 - No fund has more than its standing requests in the order, or shares that can only have come from a fill
-  before it asked.
+  before it asked. A withdrawn request counts for no more than was filled while it stood.
 - Once a day is allocated, it stays so. A transaction that adds, changes or removes one of its
   allocations has to add corrections that lead from what that was to what it is, and a transaction's
   corrections can't come to a change that it didn't make. The two are compared by 64-bit fingerprints,

@@ -335,5 +335,65 @@ pub Migrations is db.Schema {
         alter table account add constraint token_is_setting check (id <> 1 or token_hash is null)
         """,
     ).ignorable(),
+    // An earlier build left a withdrawn request out of fills that were recorded late. Those
+    // requests stay out, since no allocation may change without a correction.
+    db.step(
+      "mark_passed_over",
+      """
+        alter table request add was_passed_over boolean not null default false;
+        update request set was_passed_over = true where exists (
+          select 1 from fill f
+          where f.order_id = request.order_id and f.cancelled_at is null
+            and f.executed_at >= request.asked_at and f.executed_at < request.withdrawn_at)
+        """,
+    ),
+    // This is shares_were_asked_for, except that a withdrawn request counts for as many shares as
+    // were filled while it stood.
+    db_rules.always(
+      "shares_were_asked_for_in_time",
+      "block_order",
+      """
+        block_order.allocated_through is null or not exists (
+          with asks as (
+            select r.id, r.fund, r.shares, r.asked_at,
+              sum(r.shares) over (partition by r.fund) as fund_asked,
+              sum(r.shares) over (partition by r.fund order by r.asked_at, r.id) - r.shares as ahead
+            from (
+              select r.id, r.fund, r.asked_at,
+                case when r.withdrawn_at is null then r.shares
+                  else (select least(r.shares, coalesce(sum(f.shares), 0)) from fill f
+                    where f.order_id = block_order.id and f.cancelled_at is null
+                      and f.executed_at >= r.asked_at and f.executed_at < r.withdrawn_at) end as shares
+              from request r
+              where r.order_id = block_order.id
+                and (r.symbol, r.side) = (block_order.symbol, block_order.side)) r
+            where r.shares > 0),
+          events as (
+            select q.id, q.asked_at as moment, 'infinity'::date as trade_date, 0 as filled from asks q
+            union all
+            select null, min(f.executed_at), f.trade_date, sum(f.shares) from fill f
+            where f.order_id = block_order.id and f.cancelled_at is null
+            group by f.trade_date,
+              width_bucket(f.executed_at, (select array_agg(q.asked_at order by q.asked_at) from asks q))),
+          dated as (
+            select e.id, e.moment, e.filled, min(e.trade_date) over (order by e.moment desc) as first_day
+            from events e),
+          held as (
+            select q.id, sum(a.shares) > coalesce(q.fund_asked, 0) as is_too_many,
+              sum(a.shares) filter (where a.trade_date < d.first_day) > q.ahead as is_too_early,
+              least(greatest(sum(a.shares) filter (where a.trade_date <= d.first_day) - q.ahead, 0), q.shares) as taken
+            from asks q
+              full join (select d.id, d.first_day from dated d where d.id is not null) d on d.id = q.id
+              full join (select a.fund, a.trade_date, a.shares from allocation a where a.order_id = block_order.id) a
+                on a.fund = q.fund
+            group by q.id, q.shares, q.fund_asked, q.ahead),
+          checked as (
+            select h.is_too_many, h.is_too_early,
+              sum(d.filled - coalesce(h.taken, 0)) over (partition by d.first_day order by d.moment desc) as spare
+            from dated d full join held h on h.id = d.id)
+          select 1 from checked c where c.is_too_many or c.is_too_early or c.spare < 0)
+        """,
+    ).ignorable(),
+    db_rules.drop("shares_were_asked_for").ignorable(),
   ]
 }

@@ -3,7 +3,7 @@ import keys
 import sql
 import server/scenarios { move_clock }
 import server/test_db
-import ./main { hire, test_keys, with_firm, with_upgraded_server }
+import ./main { Firm, hire, test_keys, with_firm, with_upgraded_server }
 
 with scenarios, Keys, keys.KeyChecks = test_keys()
 
@@ -186,7 +186,9 @@ test "a price that's halfway between two millionths goes up" {
   })
 }
 
-fn was_not_asked_for(statements: [Sql]) -> Bool { is_refused("shares_were_asked_for", statements) }
+fn was_not_asked_for(statements: [Sql]) -> Bool {
+  is_refused("shares_were_asked_for_in_time", statements)
+}
 
 test "a fund has no more than it asked for in that order" {
   with_firm(firm => {
@@ -199,7 +201,9 @@ test "a fund has no more than it asked for in that order" {
 
     // Nor can the request be changed afterward.
     expect was_not_asked_for(["update request set shares = 99 where id = 1"])
-    expect was_not_asked_for(["update request set withdrawn_at = now() where id = 1"])
+    expect was_not_asked_for([
+      "update request set withdrawn_at = (select executed_at from fill) where id = 1",
+    ])
     expect was_not_asked_for(["update request set order_id = null where id = 1"])
     expect was_not_asked_for(["update request set side = 'sell' where id = 1"])
     expect was_not_asked_for(["update request set asked_at = now() where id = 1"])
@@ -224,6 +228,18 @@ test "funds that asked during the day have no more between them than the later f
       "update fill set executed_at = {asked_at} - interval '1 microsecond' where id = 2",
     ])
     expect refusal(["update fill set executed_at = {asked_at} where id = 2"]) is none
+  })
+}
+
+test "a withdrawn request covers no more than was filled while it stood" {
+  with_firm(firm => {
+    _ = (firm.ask("A", 900), firm.ask("B", 900), firm.place())
+    executed_at = Clock.now()
+    _ = firm.trader.post("/orders/1/requests/2/withdraw", "")
+    _ = (firm.fill("x1", 100, at: executed_at), firm.fill("x2", 100, at: executed_at))
+    _ = (firm.cancel(2), firm.fill("x3", 100))
+    expect was_not_asked_for(first_day([("A", 99, "10", "990"), ("B", 101, "10", "1010")]))
+    expect refusal(first_day([("A", 100, "10", "1000"), ("B", 100, "10", "1000")])) is none
   })
 }
 
@@ -254,6 +270,29 @@ test "a database from before these rules takes them on, and its allocations can 
   with_upgraded_server(first_release, history, () => {
     expect is_unmatched([cancel_all, "delete from allocation"])
     expect hire("tom", "trader").post("/fills/2/cancel", "").int_at("corrections") == 1
+  })
+}
+
+test "a request that an earlier build left out of a fill stays out" {
+  history: Sql = """
+    insert into fund values ('A', 'Fund A', 1), ('B', 'Fund B', 1);
+    insert into block_order (symbol, side, broker, lot_size, time_zone, placed_at, placed_by)
+    values ('ACME', 'buy', 'BRK', 100, 'UTC', '2027-02-26Z', 1);
+    insert into request (fund, symbol, side, shares, asked_at, asked_by, order_id, withdrawn_at)
+    values ('A', 'ACME', 'buy', 500, '2027-02-26Z', 1, 1, null),
+      ('B', 'ACME', 'buy', 500, '2027-02-26Z', 1, 1, '2027-02-27Z');
+    insert into trading_day values (1, '2027-02-26');
+    insert into fill (order_id, reference, shares, price, executed_at, trade_date, recorded_by)
+    values (1, 'x1', 400, 10, '2027-02-26 12:00Z', '2027-02-26', 1);
+    with allocated as (update block_order set allocated_through = '2027-03-01')
+    insert into allocation values (1, '2027-02-26', 'A', 400, 10, 4000)
+    """
+  with_upgraded_server(Migrations.steps[..16], history, () => {
+    tom = hire("tom", "trader")
+    firm = Firm { manager: tom, trader: tom, operations: tom }
+    expect firm.fill("x2", 101).text_at("code") == "overfilled"
+    expect firm.fill("x2", 100).status() == 201
+    expect firm.lines("/allocations", "fund shares") == ["A 400", "A 100"]
   })
 }
 

@@ -151,7 +151,17 @@ fn History.cancel(edit self) {
   if @books.fills.is_empty() { return }
   index = @rng.below(@books.fills.size)
   reply = @firm.cancel(@books.fills[index].id)
-  refusal: Str? = if @books.fills[index].is_cancelled { "already_cancelled" } else { none }
+  fill = copy @books.fills[index]
+  order = @books.orders.first_where(order => order.id == fill.order_id) else panic("it has one")
+  others = @books.fills_in(order.id).filter(other => other.id != fill.id)
+  refusal: Str? = if fill.is_cancelled {
+    "already_cancelled"
+  } else if order.divide(@books.requests_in(order.id), others) is none {
+    "overfilled"
+  } else {
+    none
+  }
+
   if not @is_accepted(reply, refusal) { return }
   before = @books.allocations()
   @books.fills[index].is_cancelled = true

@@ -13,6 +13,7 @@ import ./changes { Slot }
 import ./ledger { Allocation, Ask, Ledger, standings_of }
 import ./orders { Order }
 import ./pricing { Fill }
+import ./requests
 import ./standings { Standing }
 
 // For routes that replay an order. They leave room for one with 1,000 funds a day for two years.
@@ -32,9 +33,12 @@ pub fn overfilled() -> error.Error {
 // to more than the demand.
 pub fn allocations(edit tx: Tx, order: Order, since: Date) -> Map<Slot, Allocation> {
   asks = tx.all<StoredAsk>("""
-    select fund, shares, asked_at, withdrawn_at from {access.requests()}
-    where order_id = {order.id} and withdrawn_at is null order by asked_at, id
+    select fund, shares, asked_at, withdrawn_at from {requests.taking_part()}
+    where order_id = {order.id} order by asked_at, id
     """)
+
+  // A late fill can bring back a request whose room has since been taken.
+  requests.check_size(asks.size, asks.sum(ask => ask.shares))
   fills = tx.all<StoredFill>("""
     select trade_date, shares, price, executed_at from {access.fills()}
     where order_id = {order.id} and cancelled_at is null order by executed_at

@@ -36,21 +36,35 @@ data Request is Json, Row {
 // get in on a good fill.
 data NewRequest is Json { fund: Code, symbol: Code, side: Side, shares: Quantity }
 
-data Combined is Row { requests: Int, shares: Int }
+// The requests that take part in an order, or wait for one. A withdrawn one takes part only if a
+// fill turns out to have happened while it stood.
+pub fn taking_part() -> sql.Rows<Requests> {
+  access.requests().where("""
+    withdrawn_at is null or (not was_passed_over and exists (
+      select 1 from {access.fills()}
+      where fill.order_id = request.order_id and fill.cancelled_at is null
+        and fill.executed_at >= request.asked_at and fill.executed_at < request.withdrawn_at))
+    """)
+}
 
-// Refuses a request that would make the combined order too large.
-fn check_room(edit tx: Tx, new: NewRequest, order_id: Int?) {
-  combined = row.required(tx.one<Combined>("""
-    select count(*) as requests, coalesce(sum(shares), 0)::bigint as shares from {access.requests()}
-    where symbol = {new.symbol} and side = {new.side} and withdrawn_at is null
-      and order_id is not distinct from {order_id}
-    """))
-  if combined.requests >= max_requests_per_order or combined.shares + new.shares > max_shares {
+// Refuses a change that would make the combined order too large.
+pub fn check_size(requests: Int, shares: Int) {
+  if requests > max_requests_per_order or shares > max_shares {
     fail error.conflict(
       "An order holds at most 1,000 requests and a billion shares.",
       code: "order_full",
     )
   }
+}
+
+data Combined is Row { requests: Int, shares: Int }
+
+fn check_room(edit tx: Tx, new: NewRequest, order_id: Int?) {
+  combined = row.required(tx.one<Combined>("""
+    select count(*) as requests, coalesce(sum(shares), 0)::bigint as shares from {taking_part()}
+    where symbol = {new.symbol} and side = {new.side} and order_id is not distinct from {order_id}
+    """))
+  check_size(combined.requests + 1, combined.shares + new.shares)
 }
 
 // A request counts as later than every fill that's already recorded, even if it raced with one or

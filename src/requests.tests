@@ -1,6 +1,6 @@
 import keys
 import tasks
-import server/scenarios
+import server/scenarios { move_clock }
 import ./main { Firm, admin, hire, test_keys, with_firm }
 
 with scenarios, Keys, keys.KeyChecks = test_keys()
@@ -57,6 +57,44 @@ test "a fund can't leave a fill while the broker cancels and rebooks it" {
   })
 }
 
+test "what a withdrawn request got counts toward the one that replaced it" {
+  with_firm(firm => {
+    _ = (firm.ask("A", 50_000), firm.place())
+    executed_at = Clock.now()
+    _ = (firm.trader.post("/orders/1/requests/1/withdraw", ""), firm.ask("A", 500))
+    _ = (firm.fill("x1", 400, at: executed_at), firm.allocate(1))
+    expect firm.lines("/reports/unfilled", "request_id unfilled") == ["2 100"]
+    expect firm.fill("x2", 101).text_at("code") == "overfilled"
+  })
+}
+
+test "a withdrawn request that has shared in a fill takes up room in its order" {
+  with_firm(firm => {
+    _ = (firm.ask("A", 1_000_000_000), firm.place())
+    executed_at = Clock.now()
+    _ = (firm.trader.post("/orders/1/requests/1/withdraw", ""), firm.ask("B", 1))
+    expect firm.fill("x1", 100, at: executed_at).text_at("code") == "order_full"
+
+    _ = firm.trader.post("/orders/1/requests/2/withdraw", "")
+    expect firm.fill("x1", 100, at: executed_at).status() == 201
+    expect firm.ask("B", 1).text_at("code") == "order_full"
+  })
+}
+
+test "a cancellation is refused if it would leave shares for a fund that had withdrawn" {
+  with_firm(firm => {
+    _ = (firm.ask("A", 500), firm.ask("B", 500), firm.place())
+    monday = Clock.now()
+    move_clock(25h)
+    _ = firm.trader.post("/orders/1/requests/2/withdraw", "")
+    _ = (firm.fill("x1", 10, at: monday), firm.fill("x2", 100, at: monday + 24h))
+    expect firm.fill("x3", 490).status() == 201
+
+    // Without x1, the lot in x2 goes to A and not to B, and then A hasn't room for x3.
+    expect firm.cancel(1).text_at("code") == "overfilled"
+  })
+}
+
 test "a request can't be backdated" {
   with_firm(firm => {
     body = `{"fund":"A","symbol":"ACME","side":"buy","shares":1,"asked_at":"2027-01-01T00:00:00Z"}`
@@ -87,18 +125,18 @@ test "a retry doesn't ask twice, even if a reply is lost" {
   })
 }
 
-test "a request that's withdrawn as a fill comes in either shares in it or is out of the order" {
+test "a request that's withdrawn as an earlier fill comes in shares in it, whichever is first" {
   with_firm(firm => {
     _ = (firm.ask("A", 500), firm.ask("B", 500), firm.place(), firm.allocate(1))
+    executed_at = Clock.now()
     statuses = simulate(only: [], () => tasks.map_index(2, i => match i {
       0 => firm.trader.post("/orders/1/requests/2/withdraw", "").status()
-      else => firm.fill("x1", 200).status()
+      else => firm.fill("x1", 200, at: executed_at).status()
     }))
 
     is_withdrawn = firm.trader.get("/orders/1").int_at("requested") == 500
     expect statuses == [if is_withdrawn { 200 } else { 409 }, 201]
-    expect firm.lines("/allocations", "fund shares")
-      == if is_withdrawn { ["A 200"] } else { ["A 100", "B 100"] }
+    expect firm.lines("/allocations", "fund shares") == ["A 100", "B 100"]
   })
 }
 
