@@ -42,7 +42,7 @@ Once it's up, this takes an order from the requests to a correction:
 2. Each fund's exact proportion is rounded down to whole lots.
 3. The leftover lots go one each to the funds that rounding has shorted most over the order so far, once
    any lot that was begun earlier in the day is complete. Shares that don't make a lot go to the next in
-   line, and a tie goes to the fund that asked first.
+   line, and a tie goes to the fund that asked first. Each proportion counts to a billionth of a share.
 4. Everyone pays the day's average price. The day's cost is rounded to the cent once, and then split.
 
 ## Routes
@@ -106,7 +106,9 @@ over any number of days (`allocate` in src/replay.stet):
 
 It's also proved that the comparison behind corrections finds just the allocations that differ
 (src/changes.stet). The proofs say nothing of a call that panics, which fails with 500 and saves nothing.
-That the fills are loaded in order is checked on every call. No proof covers the SQL.
+That the fills are loaded in order is checked on every call. No proof covers the SQL, so the proofs
+are about the days that one call works out, and not about earlier days as they were stored. Proportions and
+lots are proved for each division. That a day with several divisions ends in whole lots is only tested.
 
 **Checked by the database at every commit,** whatever wrote the rows (src/database.stet):
 - Each allocated day's shares and costs equal those of its standing fills. Each fund has their average
@@ -122,9 +124,9 @@ That the fills are loaded in order is checked on every call. No proof covers the
 The database doesn't check proportions, lots, or who gets the leftovers.
 
 **Only tested:** loading the right requests and fills, with the requests oldest first; which day a fill
-belongs to; saving the results; who gets a day's odd cents; the fill and the reason that a correction
+belongs to; which days a call works out and saves; who gets a day's odd cents; the fill and the reason that a correction
 names; the reports, including the checks of confirmations; the roles; and races and crashes.
 src/history.tests takes drawn histories through the routes, with several orders and days, midday requests,
 withdrawals, late and cancelled fills, and confirmations. After each step it compares the allocations and
 all four reports with a slow model (src/model.tests). test/largest.py runs the largest order through the
-built server.
+built server, and test/bad_files.py the largest files of wrong confirmations.

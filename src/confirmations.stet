@@ -67,7 +67,7 @@ fn earlier_versions(edit tx: Tx, batch: [Confirmation]) -> Map<(Text, Text), Sto
   Map.of(found, stored => (stored.confirmation.value.key(), stored))
 }
 
-// Loading a file again changes nothing. An amended confirmation voids the one that it replaces.
+// A confirmation that's already in force is left alone. Any other voids the one with its reference.
 fn load(staff: Operations, edit tx: Tx, upload: Upload) -> Loaded {
   batch = upload.confirmations
   if Set.of(batch.map(confirmation => confirmation.key())).size < batch.size {
