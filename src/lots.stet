@@ -9,6 +9,9 @@ import ./amounts { Quantity, Shares, max_shares }
 // fine enough to tell apart any two proportions of one division.
 pub const per_share = 1_000_000_000
 
+// The claims count in the same unit as the code, so they wouldn't notice a coarser one.
+claim per_share >= max_shares
+
 pub data Claimant {
   wanted: Shares,  // Its open demand.
   today: Shares = 0,  // What it has had earlier today. It's the day's total that should be in lots.
