@@ -1,38 +1,11 @@
 # Notes
 
 ## Open questions
-1. **What price does a fund pay if it asks partway through a day?** The spec wants one average price,
-   and also that a fund never shares in a fill from before it asked. Here its *shares* come only from
-   later fills, but it pays the whole day's average, which the earlier fills have moved. If A gets 100 at
-   10.00, and then B asks and gets 100 at 20.00, both pay 15.00. The other readings are two prices in one
-   day, or making it wait for the next day.
-2. **Over what period is "shorted most" measured?** Here it's the whole order so far, including the
-   shares being divided, so that a small fund doesn't lose the rounding every day.
-3. **Should a cancelled fill change later days?** Here it does. The order is divided again as if the
-   fill had never happened, since the later days' open demand depended on it.
-4. **May a confirmation be a little off?** Here it may not: a cent of cost or a millionth in the price
-   is reported. The spec gives no tolerance, commissions, fees or second currency, so there are none.
-   So a broker that multiplies by the rounded average is reported: 300,000 at 10.006667 is 3,002,000.10,
-   where the fills cost 3,002,000.00.
-5. **May a fund leave an order that has begun to fill for it?** The spec has no withdrawals. Here it
-   may not, so the trader closes the order, and the funds that still want shares ask again. If a fill
-   from before a withdrawal is only recorded afterward, the fund gets its part of that fill, and the rest
-   stays withdrawn. Those shares count toward its other requests in the order, even later ones, so that a
-   request that was entered again isn't filled twice. The alternative is to count them on top.
-6. **Which of two confirmations with one broker and reference is in force?** Here it's the one loaded
+1. **Which of two confirmations with one broker and reference is in force?** Here it's the one loaded
    last, since a file doesn't say when each was issued. So loading an old file undoes an amendment or a
    void, and a reference that's used again for another trade voids the first trade's confirmation. Either
    can take a disagreement off the report. The alternative is to refuse these until someone voids the
    earlier one, which would also hold up real amendments.
-7. **May a fund that asked for whole lots get an odd one from whole-lot fills?** Here it may, if another
-   asked for an odd amount: requests for 90 and 1,000 split a fill of 1,000 as 90 and 910. The alternative
-   is to make odd requests wait until last, even when they were shorted most.
-8. **May a fill be earlier than its order?** Here it may, back to the first request, so that an order can
-   be entered after it was phoned in. A mistyped date in that range isn't caught.
-9. **Will one call ever allocate or correct hundreds of funds over months?** One that takes over 2 s, as
-   1,000 funds over 100 days does, can get 503 for as long as other orders are being filled. Allocate fewer
-   days at a time, and cancel when the desk is quiet. The alternatives are to hold up all other writes
-   while it runs, or to replace serializable transactions with a lock on each stock.
 
 ## What must always hold
 1. A day's allocated shares and costs add up exactly to that day's fills.
@@ -50,16 +23,25 @@
 ## Other rules
 - A request's time is the server's, and is later than every fill already recorded for its order. A
   request shares in a fill at the very same instant that's recorded afterward.
+- A fund that asks partway through a day gets shares only from the later fills, but pays the whole day's
+  average. If A gets 100 at 10.00, and then B asks and gets 100 at 20.00, both pay 15.00.
 - A stock has one open order for each side. Placing it gathers the waiting requests, and later ones join
   it. Buys and sells aren't crossed.
 - Requests and fills needn't be whole lots. A fund that's handed part of a lot has it completed first if
   the same day is divided again, but not on a later day.
+- A fund that asked for whole lots may get an odd one if another asked for an odd amount: requests for 90
+  and 1,000 split a fill of 1,000 as 90 and 910.
+- "Shorted most" is measured over the whole order so far, including the shares being divided.
 - A fund's requests in one order count as one demand, and its oldest is filled first. Of two funds that
   were shorted equally, the one that asked first wins. Each proportion is rounded down to a billionth of
   a share, so after several divisions, that rounding can decide what would have been an exact tie.
 - A trader may take a request out of an order only if no standing fill has happened since it was made.
+  Otherwise the trader closes the order, and the funds that still want shares ask again.
+- If a fill from before a withdrawal is only recorded afterward, the fund gets its part of that fill, and
+  the rest stays withdrawn. Those shares count toward its other requests in the order, even later ones.
 - A request that an earlier build left out of a fill from before its withdrawal stays out of the order.
   It has `was_passed_over` set in the database.
+- A fill may be earlier than its order, back to the first request. A mistyped date in that range isn't caught.
 - A fill is refused if it's in the future, is after its order closed, or would leave some fill with more
   shares than the funds were then waiting for.
 - A cancellation is refused for that last reason too. That takes a withdrawn request that shared in a
@@ -69,10 +51,13 @@
 - A fill's reference is used once in an order, even if the fill is cancelled. Its replacement needs another.
 - Nothing is allocated until a trader says so, and until then the unfilled report doesn't count a fill.
   A fill for a day that's already allocated is allocated at once, with `late_fill` corrections.
+- When a fill is cancelled, the order is divided again as if it had never happened, later days included.
 - Cancelling a fill on a day that isn't yet allocated needs no corrections. A closed order's fills can
   still be cancelled and allocated, but its unfilled requests don't move to the next order.
 - A confirmation is matched by its order, day and fund. With no such allocation, it's reported as
   `no_allocation`. If several match, each is a `duplicate`.
+- A confirmation has no tolerance: a cent of cost or a millionth in the price is reported, even if the
+  broker only multiplied by the rounded average. There are no commissions, fees or second currency.
 - A confirmation with the broker and reference of an earlier one replaces it, whichever was issued first.
   A file with a malformed or a repeated confirmation is refused whole.
 - Prices have up to six decimal places, and costs two. A half rounds up. A sale's cost is its proceeds.

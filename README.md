@@ -79,12 +79,15 @@ and `after`, which is the last page's `next`. A field with no value is left out.
 | `/reports/unfilled` | `fund`, `symbol`, `order_id`, `status` (`waiting`, `working` or `closed`) |
 | `/reports/corrections` | `order_id`, `fill_id`, `fund` |
 
+## Limits
 A report with no filter reads the firm's whole history. With a million confirmations, each page of the
 disagreements took 1.5 s, against 0.1 s for one day's.
 
 Allocating and cancelling take time for each fund on each day that they reach. With 1,000 funds, cancelling
 the first fill took about 1 s over 20 days, and 20 s and 400 MB over two years (slow/longest.sh). Such a
-call may use 1 GB and five minutes.
+call may use 1 GB and five minutes. One that takes over 2 s, as 1,000 funds over 100 days does, can get 503
+for as long as other orders are being filled. So allocate fewer days at a time, and cancel when the desk is
+quiet.
 
 ## What's proved, checked and tested
 **Proved,** from an order's requests and fills as they're loaded to each fund's allocations by name,
