@@ -1,7 +1,7 @@
 import keys
 import tasks
 import server/scenarios
-import ./main { confirmation, test_keys, with_firm }
+import ./main { Firm, confirmation, test_keys, with_firm, with_two_days }
 
 with scenarios, Keys, keys.KeyChecks = test_keys()
 
@@ -42,5 +42,38 @@ test "a file that two people load at once is loaded once" {
     file = [confirmation("c1", "A"), confirmation("c2", "B")]
     added = simulate(only: [], () => tasks.map_index(2, _ => firm.load(file).int_at("added")))
     expect added.sorted() == [0, 2]
+  })
+}
+
+fn at_1050(said: Str) -> Text { said.replace("1000.00", "1050.00") }
+
+fn is_unconfirmed(firm: Firm, fund: Str) -> Bool {
+  firm.lines("/reports/unconfirmed?trade_date=2027-03-01", "fund").has(fund)
+}
+
+test "an old file doesn't undo an amendment, and the rest of it loads" {
+  with_two_days(firm => {
+    first = confirmation("c1", "A")
+    loaded = firm.load([first])
+    expect firm.load([at_1050(first)]).int_at("replaced") == 1
+    expect firm.disagreements() == ["c1 [cost]"]
+
+    again = firm.load([first, confirmation("c3", "B")])
+    expect firm.disagreements() == ["c1 [cost]"] and not is_unconfirmed(firm, "B")
+    expect loaded.body == `{"added":1,"replaced":0,"unchanged":0,"stale":[]}`
+    expect again.body == `{"added":1,"replaced":0,"unchanged":0,"stale":[1]}`
+  })
+}
+
+test "an old file doesn't undo a void" {
+  with_two_days(firm => {
+    first = confirmation("c1", "A")
+    _ = (firm.load([first]), firm.void(1))
+    again = firm.load([first])
+    expect is_unconfirmed(firm, "A")
+    expect again.body == `{"added":0,"replaced":0,"unchanged":0,"stale":[1]}`
+
+    expect firm.load([at_1050(first)]).int_at("added") == 1
+    expect firm.disagreements() == ["c1 [cost]"]
   })
 }

@@ -4,7 +4,7 @@ import json
 import keys { FakeKeys }
 import sql
 import server/db { Schema }
-import server/scenarios { Reply, TestClient, as_user }
+import server/scenarios { Reply, TestClient, as_user, move_clock }
 import server/test_db
 
 const admin_token: Str = "the admin's token for tests"
@@ -108,3 +108,19 @@ pub fn confirmation(reference: Str, fund: Str) -> Text {
 pub fn Firm.load(self, confirmations: [Text]) -> Reply {
   @operations.post("/confirmations", "\{\"confirmations\":[{confirmations.join(",")}]}")
 }
+
+// A and B each have 100 shares at 10.00 on the 1st, from x1, and as many on the 2nd, from x2.
+pub fn with_two_days(scene: fn(Firm)) {
+  with_firm(firm => {
+    _ = (firm.ask("A", 500), firm.ask("B", 500), firm.place(), firm.fill("x1", 200))
+    move_clock(24h)
+    _ = (firm.fill("x2", 200), firm.allocate(2))
+    scene(firm)
+  })
+}
+
+pub fn Firm.disagreements(self) -> List<Text> {
+  @lines("/reports/disagreements", "reference problems")
+}
+
+pub fn Firm.void(self, id: Int) -> Reply { @operations.post("/confirmations/{id}/void", "") }

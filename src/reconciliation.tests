@@ -13,10 +13,6 @@ fn with_allocations(scene: fn(Firm)) {
   })
 }
 
-fn disagreements(firm: Firm) -> List<Text> {
-  firm.lines("/reports/disagreements", "reference problems")
-}
-
 test "a confirmation that differs in any field is reported, with what differs" {
   with_allocations(firm => {
     for (right, wrong, problem) in [
@@ -30,23 +26,23 @@ test "a confirmation that differs in any field is reported, with what differs" {
       (`"order_id":1`, `"order_id":2`, "no_allocation"),
     ] {
       _ = firm.load([confirmation("c1", "A").replace(right, wrong)])
-      expect disagreements(firm) == ["c1 [{problem}]"]
+      expect firm.disagreements() == ["c1 [{problem}]"]
     }
 
     _ = firm.load([confirmation("c1", "A"), confirmation("c2", "B").replace("BRK", "OTHER")])
-    expect disagreements(firm) == ["c2 [broker]"]
+    expect firm.disagreements() == ["c2 [broker]"]
   })
 }
 
 test "an allocation should be confirmed exactly once" {
   with_allocations(firm => {
     _ = firm.load([confirmation("c1", "A"), confirmation("c2", "A")])
-    expect disagreements(firm) == ["c1 [duplicate]", "c2 [duplicate]"]
+    expect firm.disagreements() == ["c1 [duplicate]", "c2 [duplicate]"]
     expect firm.lines("/reports/unconfirmed", "fund") == ["B"]
 
-    _ = firm.operations.post("/confirmations/1/void", "")
-    expect disagreements(firm) == []
-    _ = firm.operations.post("/confirmations/2/void", "")
+    _ = firm.void(1)
+    expect firm.disagreements() == []
+    _ = firm.void(2)
     expect firm.lines("/reports/unconfirmed?order_id=1&trade_date=2027-03-01", "fund") == ["A", "B"]
   })
 }
@@ -54,10 +50,10 @@ test "an allocation should be confirmed exactly once" {
 test "confirmations that agreed are reported once a fill is cancelled" {
   with_allocations(firm => {
     _ = firm.load([confirmation("c1", "A"), confirmation("c2", "B")])
-    expect disagreements(firm) == []
+    expect firm.disagreements() == []
 
     _ = firm.cancel(2)
-    expect disagreements(firm) == ["c1 [price,cost]", "c2 [no_allocation]"]
+    expect firm.disagreements() == ["c1 [price,cost]", "c2 [no_allocation]"]
     first = "/reports/disagreements?order_id=1&trade_date=2027-03-01&limit=1"
     expect firm.lines(first, "cost allocated_shares allocated_price allocated_cost")
       == ["1000.00 100 9.000000 900.00"]
