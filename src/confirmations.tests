@@ -1,4 +1,5 @@
 import keys
+import random
 import tasks
 import server/scenarios
 import ./main { Firm, confirmation, test_keys, with_firm, with_two_days }
@@ -75,5 +76,59 @@ test "an old file doesn't undo a void" {
 
     expect firm.load([at_1050(first)]).int_at("added") == 1
     expect firm.disagreements() == ["c1 [cost]"]
+  })
+}
+
+// ## What must never happen, over drawn files that keep using the same few references
+
+// Each field is now and then another value, so that versions may differ in any one of them.
+fn draw_file(edit rng: random.Rng) -> List<Text> {
+  var file = List<Text>()
+  for reference in ["c1", "c2", "c3"] {
+    if rng.below(2) == 0 { continue }
+    var said = confirmation(reference, "A")
+    for (usual, other) in [
+      ("BRK", "RIVAL"),
+      (`"order_id":1`, `"order_id":2`),
+      ("03-01", "03-02"),
+      (`"A"`, `"B"`),
+      ("ACME", "ACNE"),
+      ("buy", "sell"),
+      (`"shares":100`, `"shares":101`),
+      ("10.00", "10.000001"),
+      ("1000.00", "1050"),
+    ] {
+      if rng.below(9) == 0 { said = said.replace(usual, other) }
+    }
+
+    file.push(said)
+  }
+
+  file
+}
+
+fn all_versions(firm: Firm) -> Text { firm.operations.get("/confirmations").body }
+
+// Returns the id of a stored version, or one that's just past them.
+fn draw_id(firm: Firm, edit rng: random.Rng) -> Int {
+  1 + rng.below(firm.operations.get("/confirmations").int_at("items.size") + 1)
+}
+
+test "a file that has loaded once changes nothing again, whatever has happened since" (seed: u64) {
+  set_time_limit(5m)
+  with_firm(firm => {
+    var rng = random.new(seed), loaded = List<List<Text>>()
+    for _ in 0..60 {
+      if rng.below(2) == 0 {
+        file = draw_file(edit rng)
+        if firm.load(file).status() == 200 { loaded.push(file) }
+      } else {
+        _ = firm.void(draw_id(firm, edit rng))
+      }
+
+      before = all_versions(firm)
+      expect firm.load(rng.choice(loaded) else continue).status() == 200
+      expect all_versions(firm) == before
+    }
   })
 }

@@ -224,23 +224,20 @@ fn History.draw_confirmation(edit self) -> Confirmation? {
 // A file may have one that was loaded before.
 fn History.confirm(edit self) {
   var file = List<Confirmation>()
-  if @rng.below(3) == 0 and @pick(copy @books.confirmations) is some(again) { file.push(again) }
+  if @rng.below(3) == 0 and @pick(copy @books.versions) is some(again) { file.push(again.said) }
   for _ in 0..2 { file.push(@draw_confirmation() else continue) }
   reply = @firm.load(file.map(said => json.encode(said)))
   is_repeated = file.any(said => file.count(other => other.key() == said.key()) > 1)
   if not @is_accepted(reply, if is_repeated { "repeated_reference" } else { none }) { return }
-  expect json.decode<model.Loaded>(reply.body) == @books.load(file)
+  loaded = @books.load(file)
+  expect json.decode<model.Loaded>(reply.body) == loaded
+  if not loaded.stale.is_empty() { @seen.add("stale") }
 }
 
-data Numbered is Json { id: Int, broker: Text, reference: Text }
-
 fn History.void(edit self) {
-  if @books.confirmations.is_empty() { return }
-  said = @books.confirmations.remove(@rng.below(@books.confirmations.size))
-  versions =
-    @listed<Numbered>("/confirmations").filter(row => (row.broker, row.reference) == said.key())
-  latest = versions.last() else panic("a confirmation was lost")
-  expect @firm.operations.post("/confirmations/{latest.id}/void", "").status() == 204
+  version = @pick(copy @books.versions) else return
+  expect @firm.void(version.id).status() == 204
+  @books.versions[version.id - 1].is_in_force = false
 }
 
 fn History.take_step(edit self) {
@@ -284,15 +281,14 @@ fn History.compare(edit self, query: Str) {
   disagreements = @books.disagreements()
   expect @listed<Disagreement>("/reports/disagreements", query) == disagreements
   for disagreement in disagreements { @seen.extend(disagreement.problems) }
-  if disagreements.size < @books.confirmations.size { @seen.add("agreement") }
+  if disagreements.size < @books.confirmations().size { @seen.add("agreement") }
 }
 
 // Operations staff go through the reports one order and day at a time.
 fn History.compare_by_day(self) {
   disagreements = @books.disagreements()
-  for (order_id, trade_date), file in @books.confirmations.group_by(
-    said => (said.order_id, said.trade_date)
-  ) {
+  for (order_id, trade_date), file in @books.confirmations()
+      .group_by(said => (said.order_id, said.trade_date)) {
     query = "order_id={order_id}&trade_date={trade_date}"
     expect @listed<Disagreement>("/reports/disagreements", query)
       == disagreements.filter(row => file.any(said => said.key() == (row.broker, row.reference)))
@@ -333,7 +329,7 @@ test "longer histories agree too, and reach each kind of refusal, correction and
   for names in [
     "already_cancelled already_open closed has_fills in_order overfilled repeated_reference",
     "late_fill late_fill_later_day cancelled_fill cancelled_fill_later_day withdrawn_from_order",
-    "fill_before_withdrawal",
+    "fill_before_withdrawal stale",
     "agreement no_allocation duplicate broker symbol side shares price cost",
   ] {
     for name in names.words() { expect seen.has(name) }

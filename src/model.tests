@@ -85,14 +85,18 @@ pub data Disagreement is Json {
   allocated_cost: Cents?,
 }
 
-pub data Loaded is Json { added: Int = 0, replaced: Int = 0, unchanged: Int = 0 }
+pub data Loaded { added: Int = 0, replaced: Int = 0, unchanged: Int = 0, stale: List<Int> = [] }
+pub Loaded is Json
+
+// A confirmation that has been stored. Ids count from 1.
+pub data Version { id: Int, said: Confirmation, is_in_force: Bool = true }
 
 pub data Books {
   requests: List<Request> = [],
   orders: List<Order> = [],
   fills: List<Fill> = [],
   corrections: List<Correction> = [],
-  confirmations: List<Confirmation> = [],  // Those in force, oldest first.
+  versions: List<Version> = [],
 }
 
 pub type Place = (Int, Date, Text)
@@ -235,18 +239,27 @@ pub fn Books.unfilled(self) -> List<Unfilled> {
   report
 }
 
+// Those in force, oldest first.
+pub fn Books.confirmations(self) -> List<Confirmation> {
+  @versions.filter(version => version.is_in_force).map(version => version.said)
+}
+
 pub fn Books.load(edit self, file: [Confirmation]) -> Loaded {
   var loaded = Loaded {}
   for new in file {
-    if @confirmations.has(new) {
+    if @confirmations().has(new) {
       loaded.unchanged += 1
-      continue
-    }
+    } else if @versions.last_where(version => version.said == new) is some(version) {
+      loaded.stale.push(version.id)
+    } else {
+      is_amended = @confirmations().any(earlier => earlier.key() == new.key())
+      if is_amended { loaded.replaced += 1 } else { loaded.added += 1 }
+      for edit version in @versions {
+        if version.said.key() == new.key() { version.is_in_force = false }
+      }
 
-    is_amended = @confirmations.any(earlier => earlier.key() == new.key())
-    if is_amended { loaded.replaced += 1 } else { loaded.added += 1 }
-    @confirmations.retain(earlier => earlier.key() != new.key())
-    @confirmations.push(new)
+      @versions.push(Version { id: @versions.size + 1, said: new })
+    }
   }
 
   loaded
@@ -254,13 +267,13 @@ pub fn Books.load(edit self, file: [Confirmation]) -> Loaded {
 
 // Every order is with the broker BRK.
 pub fn Books.disagreements(self) -> List<Disagreement> {
-  allocations = @allocations()
+  (allocations, in_force) = (@allocations(), @confirmations())
   var report = List<Disagreement>()
-  for said in @confirmations {
+  for said in in_force {
     found = allocations.first_where(allocation => allocation.place() == said.place())
     var problems = List<Text>()
     if found is none { problems.push("no_allocation") }
-    if @confirmations.count(other => other.place() == said.place()) > 1 {
+    if in_force.count(other => other.place() == said.place()) > 1 {
       problems.push("duplicate")
     }
 
@@ -292,6 +305,6 @@ pub fn Books.disagreements(self) -> List<Disagreement> {
 
 pub fn Books.unconfirmed(self) -> List<Allocation> {
   @allocations().filter(allocation => {
-    not @confirmations.any(said => said.place() == allocation.place())
+    not @confirmations().any(said => said.place() == allocation.place())
   })
 }
