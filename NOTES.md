@@ -19,6 +19,7 @@
 6. A confirmation in force that disagrees with the allocation as it now stands is always reported.
 7. Only a fund's own manager asks for it, only traders record fills, and only operations staff load
    confirmations.
+8. A file that has loaded once changes nothing when it's loaded again, whatever has happened since.
 
 ## Other rules
 - A request's time is the server's, and is later than every fill already recorded for its order. A
@@ -58,7 +59,7 @@
   `no_allocation`. If several match, each is a `duplicate`.
 - A confirmation has no tolerance: a cent of cost or a millionth in the price is reported, even if the
   broker only multiplied by the rounded average. There are no commissions, fees or second currency.
-- A confirmation with the broker and reference of an earlier one replaces it, whichever was issued first.
+- A new confirmation with the broker and reference of the one in force replaces it, whichever was issued first.
   A file with a malformed or a repeated confirmation is refused whole.
 - Prices have up to six decimal places, and costs two. A half rounds up. A sale's cost is its proceeds.
 - A day's odd cents go to the funds whose cost was rounded down most, and in a tie to the first that asked.

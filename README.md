@@ -45,6 +45,16 @@ Once it's up, this takes an order from the requests to a correction:
    line, and a tie goes to the fund that asked first. Each proportion counts to a billionth of a share.
 4. Everyone pays the day's average price. The day's cost is rounded to the cent once, and then split.
 
+## How a file of confirmations loads
+A confirmation is known by its broker and reference. The first of these that fits says what becomes of it.
+
+| If it | Then | In the reply |
+|-|-|-|
+| Equals the one in force | Nothing changes | `unchanged` counts it |
+| Equals a replaced or voided version in every field | Nothing changes | `stale` lists that version's id, or the newest's if several are equal, in the file's order |
+| Has none in force | It's put in force | `added` counts it |
+| Differs from the one in force | It replaces that one | `replaced` counts it |
+
 ## Routes
 Send `Authorization: Bearer TOKEN`. A write that's sent again with the same `Idempotency-Key` header is
 done once, unless it makes a token. A refusal has an `error`, and often a `code` or the bad `field`.

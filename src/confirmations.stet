@@ -45,7 +45,7 @@ fn Confirmation.key(self) -> (Text, Text) { (@broker, @reference) }
 type Batch = List<Confirmation> where it.size <= 10_000, "may have at most 10,000 confirmations"
 
 data Upload is Json { confirmations: Batch }
-data Loaded is Json { added: Int, replaced: Int, unchanged: Int }
+data Loaded is Json { added: Int, replaced: Int, unchanged: Int, stale: List<Int> }
 
 data Stored is Json, Row {
   id: Int,
@@ -57,7 +57,7 @@ data Stored is Json, Row {
 data NewRow is Row { confirmation: Confirmation, loaded_by: Int }
 
 // The confirmations in force that have the same broker and reference as one of these.
-fn earlier_versions(edit tx: Tx, batch: [Confirmation]) -> Map<(Text, Text), Stored> {
+fn versions_in_force(edit tx: Tx, batch: [Confirmation]) -> Map<(Text, Text), Stored> {
   brokers: List<Text> = batch.map(confirmation => confirmation.broker)
   references: List<Text> = batch.map(confirmation => confirmation.reference)
   found = tx.all<Stored>("""
@@ -67,7 +67,24 @@ fn earlier_versions(edit tx: Tx, batch: [Confirmation]) -> Map<(Text, Text), Sto
   Map.of(found, stored => (stored.confirmation.value.key(), stored))
 }
 
-// A confirmation that's already in force is left alone. Any other voids the one with its reference.
+// For each of these that equals a replaced or voided version, the id of the newest such version.
+fn voided_versions(edit tx: Tx, batch: [Confirmation]) -> Map<Confirmation, Int> {
+  found = tx.all<Stored>("""
+    select * from {access.confirmations()} where voided_at is not null
+      and (broker, reference, order_id, trade_date, fund, symbol, side, shares, price, cost) in (
+        select * from unnest(
+          {batch.map(said => said.broker)}::text[], {batch.map(said => said.reference)}::text[],
+          {batch.map(said => said.order_id)}::bigint[], {batch.map(said => said.trade_date)}::date[],
+          {batch.map(said => said.fund)}::text[], {batch.map(said => said.symbol)}::text[],
+          {batch.map(said => said.side.name)}::text[], {batch.map(said => said.shares)}::bigint[],
+          {batch.map(said => said.price)}::numeric[], {batch.map(said => said.cost)}::numeric[]))
+    order by id
+    """)
+  Map.of(found, stored => (stored.confirmation.value, stored.id))
+}
+
+// A confirmation that has been stored before changes nothing, whether or not it's still in force.
+// Any other voids the one with its reference.
 fn load(staff: Operations, edit tx: Tx, upload: Upload) -> Loaded {
   batch = upload.confirmations
   if Set.of(batch.map(confirmation => confirmation.key())).size < batch.size {
@@ -77,14 +94,17 @@ fn load(staff: Operations, edit tx: Tx, upload: Upload) -> Loaded {
     )
   }
 
-  earlier = earlier_versions(edit tx, batch)
-  var new_rows = List<NewRow>(), replaced = List<Int>()
+  (in_force, voided) = (versions_in_force(edit tx, batch), voided_versions(edit tx, batch))
+  var new_rows = List<NewRow>(), replaced = List<Int>(), stale = List<Int>()
   for confirmation in batch {
-    if earlier.get(confirmation.key()) is some(stored) {
-      if stored.confirmation.value == confirmation { continue }
-      replaced.push(stored.id)
+    current = in_force.get(confirmation.key())
+    if current is some(stored) and stored.confirmation.value == confirmation { continue }
+    if voided.get(confirmation) is some(id) {
+      stale.push(id)
+      continue
     }
 
+    if current is some(stored) { replaced.push(stored.id) }
     new_rows.push(NewRow { confirmation, loaded_by: staff.id })
   }
 
@@ -93,7 +113,8 @@ fn load(staff: Operations, edit tx: Tx, upload: Upload) -> Loaded {
     "update {rows} set voided_at = now(), voided_by = {staff.id} where id = any({replaced})"
   )
   saved = tx.insert_all(rows, new_rows)
-  Loaded { added: saved - replaced.size, replaced: replaced.size, unchanged: batch.size - saved }
+  unchanged = batch.size - saved - stale.size
+  Loaded { added: saved - replaced.size, replaced: replaced.size, unchanged, stale }
 }
 
 // For one that the broker has withdrawn. It's kept, but no longer compared with anything.

@@ -9,10 +9,10 @@ with scenarios, Keys, keys.KeyChecks = test_keys()
 test "a file can be loaded again, and an amended confirmation replaces the earlier one" {
   with_firm(firm => {
     (first, second) = (confirmation("c1", "A"), confirmation("c2", "B"))
-    expect firm.load([first, second]).body == `{"added":2,"replaced":0,"unchanged":0}`
+    expect firm.load([first, second]).body == `{"added":2,"replaced":0,"unchanged":0,"stale":[]}`
 
     again = [first, second.replace("1000.00", "999"), first.replace("BRK", "OTHER")]
-    expect firm.load(again).body == `{"added":1,"replaced":1,"unchanged":1}`
+    expect firm.load(again).body == `{"added":1,"replaced":1,"unchanged":1,"stale":[]}`
     expect firm.lines("/confirmations?order_id=1&trade_date=2027-03-01", "broker reference cost")
       == ["BRK c1 1000.00", "BRK c2 1000.00", "BRK c2 999.00", "OTHER c1 1000.00"]
     expect firm.operations.get("/confirmations").is_time_near("items.1.voided_at", 0s)
@@ -32,9 +32,8 @@ test "a file with a bad or a repeated confirmation isn't loaded at all" {
 test "a voided confirmation's reference can be used again" {
   with_firm(firm => {
     _ = firm.load([confirmation("c1", "A")])
-    expect firm.operations.post("/confirmations/1/void", "").status() == 204
-    expect firm.operations.post("/confirmations/2/void", "").status() == 404
-    expect firm.load([confirmation("c1", "A")]).int_at("added") == 1
+    expect firm.void(1).status() == 204 and firm.void(2).status() == 404
+    expect firm.load([confirmation("c1", "B")]).int_at("added") == 1
   })
 }
 
@@ -76,6 +75,15 @@ test "an old file doesn't undo a void" {
 
     expect firm.load([at_1050(first)]).int_at("added") == 1
     expect firm.disagreements() == ["c1 [cost]"]
+  })
+}
+
+test "a stale confirmation is known by its values, and listed in the file's order" {
+  with_firm(firm => {
+    (first, second) = (confirmation("c1", "A"), confirmation("c2", "B"))
+    _ = (firm.load([first, second]), firm.load([at_1050(first), at_1050(second)]))
+    respelled = first.replace("1000.00", "1000").replace("10.00", "10.0")
+    expect firm.load([second, respelled]).json_at("stale") == "[2,1]"
   })
 }
 

@@ -395,5 +395,14 @@ pub Migrations is db.Schema {
         """,
     ).ignorable(),
     db_rules.drop("shares_were_asked_for").ignorable(),
+    // It isn't unique, since an earlier build stored a version again each time that it came back.
+    db.step(
+      "index_voided_confirmations",
+      """
+        create index concurrently if not exists voided_version on confirmation
+          (broker, reference, order_id, trade_date, fund, symbol, side, shares, price, cost)
+          where voided_at is not null
+        """,
+    ),
   ]
 }

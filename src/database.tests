@@ -3,7 +3,7 @@ import keys
 import sql
 import server/scenarios { move_clock }
 import server/test_db
-import ./main { Firm, hire, test_keys, with_firm, with_upgraded_server }
+import ./main { Firm, confirmation, hire, test_keys, with_firm, with_upgraded_server }
 
 with scenarios, Keys, keys.KeyChecks = test_keys()
 
@@ -300,5 +300,30 @@ test "the first admin loses a stored token, and can't be given another" {
   give_token: Sql = "update account set token_hash = sha256('token') where id = 1"
   with_upgraded_server(Migrations.steps[..16], give_token, () => {
     expect is_refused("token_is_setting", [give_token])
+  })
+}
+
+// Runs a scene as operations staff, on confirmations that an earlier build stored. Each row is a
+// reference, a cost and whether it's been voided, and the rest is as in `confirmation`.
+fn with_old_confirmations(rows: Sql, scene: fn(Firm)) {
+  history: Sql = """
+    insert into confirmation (broker, reference, order_id, trade_date, fund, symbol, side, shares,
+      price, cost, loaded_by, voided_at)
+    select 'BRK', reference, 1, '2027-03-01', 'A', 'ACME', 'buy', 100,
+      10, cost, 1, case when is_voided then now() end
+    from (values {rows}) old (reference, cost, is_voided)
+    """
+  with_upgraded_server(Migrations.steps[..16], history, () => {
+    olga = hire("olga", "operations")
+    scene(Firm { manager: olga, trader: olga, operations: olga })
+  })
+}
+
+test "of equal versions that an earlier build stored, the one in force or else the newest counts" {
+  with_old_confirmations("('c1', 1000, true), ('c1', 1050, true), ('c1', 1000, false)", firm => {
+    file = [confirmation("c1", "A")]
+    expect firm.load(file).body == `{"added":0,"replaced":0,"unchanged":1,"stale":[]}`
+    _ = firm.void(3)
+    expect firm.load(file).body == `{"added":0,"replaced":0,"unchanged":0,"stale":[3]}`
   })
 }

@@ -273,9 +273,7 @@ pub fn Books.disagreements(self) -> List<Disagreement> {
     found = allocations.first_where(allocation => allocation.place() == said.place())
     var problems = List<Text>()
     if found is none { problems.push("no_allocation") }
-    if in_force.count(other => other.place() == said.place()) > 1 {
-      problems.push("duplicate")
-    }
+    if in_force.count(other => other.place() == said.place()) > 1 { problems.push("duplicate") }
 
     if @orders.first_where(order => order.id == said.order_id) is some(order) {
       if said.broker != "BRK" { problems.push("broker") }
