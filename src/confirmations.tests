@@ -87,6 +87,25 @@ test "a stale confirmation is known by its values, and listed in the file's orde
   })
 }
 
+fn on_day_2(said: Str) -> Text { said.replace("03-01", "03-02") }
+
+test "a reference can't be used for another trade until its confirmation is voided" {
+  with_two_days(firm => {
+    first = at_1050(confirmation("c2", "B"))
+    file = [on_day_2(confirmation("c4", "A")), on_day_2(confirmation("c2", "B"))]
+    _ = firm.load([first])
+    refusal = firm.load(file)
+    expect firm.disagreements() == ["c2 [cost]"] and firm.lines("/confirmations", "id") == ["1"]
+    expect refusal.status() == 409 and refusal.text_at("code") == "reference_in_use"
+    expect refusal.text_at("error")
+      == `The reference "c2" is in use by confirmation 1, which is for another order, day or fund.`
+
+    _ = firm.void(1)
+    expect firm.load(file).int_at("added") == 2
+    expect firm.load([first]).json_at("stale") == "[1]"
+  })
+}
+
 // ## What must never happen, over drawn files that keep using the same few references
 
 // Each field is now and then another value, so that versions may differ in any one of them.
