@@ -1,3 +1,5 @@
+import format
+import json { Json }
 import keys
 import random
 import tasks
@@ -156,6 +158,28 @@ test "a file that has loaded once changes nothing again, whatever has happened s
       before = all_versions(firm)
       expect firm.load(rng.choice(loaded) else continue).status() == 200
       expect all_versions(firm) == before
+    }
+  })
+}
+
+data Trade is Json { broker: Text, reference: Text, order_id: Int, trade_date: Text, fund: Text }
+data Version is Json { trade: format.Flat<Trade>, voided_at: Moment? }
+data Versions is Json { items: List<Version> }
+
+fn confirmed_trades(firm: Firm) -> Set<Trade> {
+  versions = json.decode<Versions>(all_versions(firm)).items
+  Set.of(versions.filter(version => version.voided_at is none).map(version => version.trade.value))
+}
+
+test "only a void leaves a trade without the confirmation that it had" (seed: u64) {
+  set_time_limit(5m)
+  with_firm(firm => {
+    var rng = random.new(seed)
+    for _ in 0..60 {
+      if rng.below(2) == 0 { _ = firm.void(draw_id(firm, edit rng)) }
+      before = confirmed_trades(firm)
+      expect firm.load(draw_file(edit rng)).status() is 200 | 409
+      expect confirmed_trades(firm).has_all(before)
     }
   })
 }

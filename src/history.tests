@@ -190,7 +190,13 @@ fn History.allocate(edit self) {
 fn History.draw_confirmation(edit self) -> Confirmation? {
   Allocation { order_id, trade_date, fund, shares, price, cost } = try @pick(@books.allocations())
   Stock { symbol, side } = copy (try @books.orders.first_where(order => order.id == order_id)).stock
-  reference = "c{@rng.below(10)}"
+
+  // The reference is mostly one of this allocation's own, and otherwise any that has been used.
+  var reference = "{order_id} {trade_date} {fund} {@rng.below(2)}"
+  if @rng.below(6) == 0 and @pick(copy @books.versions) is some(used) {
+    reference = used.said.reference
+  }
+
   var said = Confirmation {
     broker: "BRK",
     reference,
@@ -227,10 +233,18 @@ fn History.confirm(edit self) {
   if @rng.below(3) == 0 and @pick(copy @books.versions) is some(again) { file.push(again.said) }
   for _ in 0..2 { file.push(@draw_confirmation() else continue) }
   reply = @firm.load(file.map(said => json.encode(said)))
-  is_repeated = file.any(said => file.count(other => other.key() == said.key()) > 1)
-  if not @is_accepted(reply, if is_repeated { "repeated_reference" } else { none }) { return }
+  refusal: Str? = if file.any(said => file.count(other => other.key() == said.key()) > 1) {
+    "repeated_reference"
+  } else if file.any(said => @books.is_in_use(said) and not @books.has_stored(said)) {
+    "reference_in_use"
+  } else {
+    none
+  }
+
+  if not @is_accepted(reply, refusal) { return }
   loaded = @books.load(file)
   expect json.decode<model.Loaded>(reply.body) == loaded
+  if loaded.replaced > 0 { @seen.add("replaced") }
   if not loaded.stale.is_empty() { @seen.add("stale") }
 }
 
@@ -329,7 +343,7 @@ test "longer histories agree too, and reach each kind of refusal, correction and
   for names in [
     "already_cancelled already_open closed has_fills in_order overfilled repeated_reference",
     "late_fill late_fill_later_day cancelled_fill cancelled_fill_later_day withdrawn_from_order",
-    "fill_before_withdrawal stale",
+    "fill_before_withdrawal replaced stale reference_in_use",
     "agreement no_allocation duplicate broker symbol side shares price cost",
   ] {
     for name in names.words() { expect seen.has(name) }

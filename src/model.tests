@@ -244,6 +244,15 @@ pub fn Books.confirmations(self) -> List<Confirmation> {
   @versions.filter(version => version.is_in_force).map(version => version.said)
 }
 
+// True if one in force has this broker and reference, and another order, day or fund.
+pub fn Books.is_in_use(self, said: Confirmation) -> Bool {
+  @confirmations().any(other => other.key() == said.key() and other.place() != said.place())
+}
+
+pub fn Books.has_stored(self, said: Confirmation) -> Bool {
+  @versions.any(version => version.said == said)
+}
+
 pub fn Books.load(edit self, file: [Confirmation]) -> Loaded {
   var loaded = Loaded {}
   for new in file {
