@@ -1,11 +1,7 @@
 # Notes
 
 ## Open questions
-1. **Which of two confirmations with one broker and reference is in force?** Here it's the one loaded
-   last, since a file doesn't say when each was issued. So loading an old file undoes an amendment or a
-   void, and a reference that's used again for another trade voids the first trade's confirmation. Either
-   can take a disagreement off the report. The alternative is to refuse these until someone voids the
-   earlier one, which would also hold up real amendments.
+None.
 
 ## What must always hold
 1. A day's allocated shares and costs add up exactly to that day's fills.
@@ -20,6 +16,7 @@
 7. Only a fund's own manager asks for it, only traders record fills, and only operations staff load
    confirmations.
 8. A file that has loaded once changes nothing when it's loaded again, whatever has happened since.
+9. Loading a confirmation never takes another trade's confirmation out of force.
 
 ## Other rules
 - A request's time is the server's, and is later than every fill already recorded for its order. A
@@ -59,8 +56,8 @@
   `no_allocation`. If several match, each is a `duplicate`.
 - A confirmation has no tolerance: a cent of cost or a millionth in the price is reported, even if the
   broker only multiplied by the rounded average. There are no commissions, fees or second currency.
-- A new confirmation with the broker and reference of the one in force replaces it, whichever was issued first.
-  A file with a malformed or a repeated confirmation is refused whole.
+- A file with a malformed or a repeated confirmation is refused whole. If several of its references are in
+  use, the refusal names the first.
 - Prices have up to six decimal places, and costs two. A half rounds up. A sale's cost is its proceeds.
 - A day's odd cents go to the funds whose cost was rounded down most, and in a tie to the first that asked.
 - An order holds at most 1,000 requests, a billion shares and 50,000 fills, a price is at most ten

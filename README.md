@@ -1,7 +1,7 @@
 # Block Order Allocations
 
 An HTTP service on Postgres that divides the partial fills of a combined order among a firm's funds,
-and checks brokers' confirmations against the result. NOTES.md has the open questions and finer rules.
+and checks brokers' confirmations against the result. NOTES.md has the finer rules.
 
 ## Running it
 Build it with `stet build`, which writes tmp/main (or `stet release`, to ship it). Then:
@@ -53,7 +53,8 @@ A confirmation is known by its broker and reference. The first of these that fit
 | Equals the one in force | Nothing changes | `unchanged` counts it |
 | Equals a replaced or voided version in every field | Nothing changes | `stale` lists that version's id, or the newest's if several are equal, in the file's order |
 | Has none in force | It's put in force | `added` counts it |
-| Differs from the one in force | It replaces that one | `replaced` counts it |
+| Has the order, day and fund of the one in force | It replaces that one | `replaced` counts it |
+| Is for another order, day or fund | The whole file is refused | 409 `reference_in_use`, naming the reference and the id in force |
 
 ## Routes
 Send `Authorization: Bearer TOKEN`. A write that's sent again with the same `Idempotency-Key` header is
@@ -90,6 +91,11 @@ and `after`, which is the last page's `next`. A field with no value is left out.
 | `/reports/corrections` | `order_id`, `fill_id`, `fund` |
 
 ## Limits
+A broker's reference stands for one trade at a time. If the broker uses it again for another, or amends a
+confirmation's order, day or fund, the file is refused until the one in force is voided. That leaves its trade
+unconfirmed, and takes any disagreement of its own off the report. A file doesn't say when it was issued, so
+an old version that was never loaded counts as new, and replaces a later one.
+
 A report with no filter reads the firm's whole history. With a million confirmations, each page of the
 disagreements took 1.5 s, against 0.1 s for one day's.
 

@@ -41,6 +41,7 @@ pub Confirmation is Json
 pub Confirmation is Row
 
 fn Confirmation.key(self) -> (Text, Text) { (@broker, @reference) }
+fn Confirmation.trade(self) -> (Int, Date, Text) { (@order_id, @trade_date, @fund) }
 
 type Batch = List<Confirmation> where it.size <= 10_000, "may have at most 10,000 confirmations"
 
@@ -83,8 +84,36 @@ fn voided_versions(edit tx: Tx, batch: [Confirmation]) -> Map<Confirmation, Int>
   Map.of(found, stored => (stored.confirmation.value, stored.id))
 }
 
+// Voids the versions in force that these are about to replace, and returns how many there were.
+// Fails with 409 if one of those is for another trade.
+fn make_way(
+  edit tx: Tx,
+  staff: Operations,
+  in_force: Map<(Text, Text), Stored>,
+  successors: [Confirmation],
+) -> Int {
+  var replaced = List<Int>()
+  for successor in successors {
+    stored = in_force.get(successor.key()) else continue
+    if stored.confirmation.value.trade() != successor.trade() {
+      fail error.with_sentence(
+        error.conflict(code: "reference_in_use"),
+        `The reference "{reference}" is in use by confirmation {id}, which is for another order, day or fund.`,
+        [("reference", successor.reference), ("id", "{stored.id}")],
+      )
+    }
+
+    replaced.push(stored.id)
+  }
+
+  tx.execute("""
+    update {access.confirmations_for(staff)} set voided_at = now(), voided_by = {staff.id}
+    where id = any({replaced})
+    """)
+  replaced.size
+}
+
 // A confirmation that has been stored before changes nothing, whether or not it's still in force.
-// Any other voids the one with its reference.
 fn load(staff: Operations, edit tx: Tx, upload: Upload) -> Loaded {
   batch = upload.confirmations
   if Set.of(batch.map(confirmation => confirmation.key())).size < batch.size {
@@ -95,26 +124,21 @@ fn load(staff: Operations, edit tx: Tx, upload: Upload) -> Loaded {
   }
 
   (in_force, voided) = (versions_in_force(edit tx, batch), voided_versions(edit tx, batch))
-  var new_rows = List<NewRow>(), replaced = List<Int>(), stale = List<Int>()
+  var new = List<Confirmation>(), stale = List<Int>(), unchanged = 0
   for confirmation in batch {
-    current = in_force.get(confirmation.key())
-    if current is some(stored) and stored.confirmation.value == confirmation { continue }
-    if voided.get(confirmation) is some(id) {
+    if in_force.get(confirmation.key())?.confirmation.value == confirmation {
+      unchanged += 1
+    } else if voided.get(confirmation) is some(id) {
       stale.push(id)
-      continue
+    } else {
+      new.push(confirmation)
     }
-
-    if current is some(stored) { replaced.push(stored.id) }
-    new_rows.push(NewRow { confirmation, loaded_by: staff.id })
   }
 
-  rows = access.confirmations_for(staff)
-  tx.execute(
-    "update {rows} set voided_at = now(), voided_by = {staff.id} where id = any({replaced})"
-  )
-  saved = tx.insert_all(rows, new_rows)
-  unchanged = batch.size - saved - stale.size
-  Loaded { added: saved - replaced.size, replaced: replaced.size, unchanged, stale }
+  replaced = make_way(edit tx, staff, in_force, new)
+  new_rows = new.map(confirmation => NewRow { confirmation, loaded_by: staff.id })
+  saved = tx.insert_all(access.confirmations_for(staff), new_rows)
+  Loaded { added: saved - replaced, replaced, unchanged, stale }
 }
 
 // For one that the broker has withdrawn. It's kept, but no longer compared with anything.

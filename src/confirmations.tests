@@ -108,6 +108,25 @@ test "a reference can't be used for another trade until its confirmation is void
   })
 }
 
+test "the refusal gives a reference just as it was sent" {
+  with_firm(firm => {
+    _ = firm.load([confirmation(`é {id} \"`, "A")])
+    expect firm.load([confirmation(`é {id} \"`, "B")])
+      .text_at("error")
+      .starts_with(`The reference "é {id} "" is in use by confirmation 1,`)
+  })
+}
+
+test "of two trades that are given one reference at once, only one has it" {
+  with_firm(firm => {
+    files = [[confirmation("c1", "A")], [confirmation("c1", "B")]]
+    replies = simulate(only: [], () => tasks.map_index(2, i => firm.load(files[i])))
+    refusals = replies.filter(reply => reply.status() != 200)
+    expect refusals.map(reply => reply.text_at("code")) == ["reference_in_use"]
+    expect firm.lines("/confirmations", "reference") == ["c1"]
+  })
+}
+
 // ## What must never happen, over drawn files that keep using the same few references
 
 // Each field is now and then another value, so that versions may differ in any one of them.

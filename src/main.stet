@@ -3,6 +3,8 @@
 // must always hold, and README.md says what enforces each.
 
 import cores
+import error
+import json
 import keys
 import settings
 import system
@@ -36,6 +38,23 @@ fn add_routes(edit router: http.Router<Text>) {
   router.health("/healthz", () => true)
 }
 
+// An error's own message is logged, so it can't quote the caller. One that has to has a sentence,
+// whose `{placeholders}` are filled in here.
+fn render_error(request: http.Request, e: error.Error) -> http.Response {
+  (sentence, values) = e.sentence() else return http.json_errors(request, e)
+  by_name = Map.of_pairs(values)
+  var message = ""
+  for piece in sentence.split('}') {
+    (words, placeholder) = piece.cut('{')
+    message += words
+    if placeholder is some(name) {
+      message += by_name.get(name) else panic("a placeholder has no value")
+    }
+  }
+
+  http.json(e.status, json.object().put("error", message).put("code", e.client_code()).finish())
+}
+
 // HOSTS lists the names that the server answers to, and DATABASE_URL names the database.
 fn main() {
   system.private_file_modes()  // so that this machine's other users can't read what it saves
@@ -65,7 +84,7 @@ fn main() {
         port,
         http_config,
         request => access.sign_in(request, admin_token),
-        http.json_errors,
+        render_error,
         add_routes,
       )
     }

@@ -15,7 +15,7 @@ fn with_allocations(scene: fn(Firm)) {
 
 test "a confirmation that differs in any field is reported, with what differs" {
   with_allocations(firm => {
-    for (right, wrong, problem) in [
+    for index, (right, wrong, problem) in [
       (`"shares":100`, `"shares":101`, "shares"),
       ("10.00", "10.000001", "price"),
       ("1000.00", "999.99", "cost"),
@@ -27,6 +27,7 @@ test "a confirmation that differs in any field is reported, with what differs" {
     ] {
       _ = firm.load([confirmation("c1", "A").replace(right, wrong)])
       expect firm.disagreements() == ["c1 [{problem}]"]
+      _ = firm.void(index + 1)
     }
 
     _ = firm.load([confirmation("c1", "A"), confirmation("c2", "B").replace("BRK", "OTHER")])

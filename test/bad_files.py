@@ -2,18 +2,18 @@
 """Loads the largest files of wrong confirmations, and checks that the report on them stays quick."""
 import time
 
-from service import call, hire, running, sql
+from service import call, hire, running, sql, timed
 
 ROWS = 10_000
 SECONDS = 5  # A page takes about a fiftieth of this.
 
 
 def load(operations, cost, funds):
-    """The rows go to the funds in turn. Each amends the last file's row with its reference."""
+    """The rows go to the funds in turn. Each has the reference of a row in the last file."""
     trade = {"broker": "BRK", "order_id": 1, "trade_date": "2027-01-04", "symbol": "ACME",
              "side": "buy", "shares": 100, "price": 10, "cost": cost}
     file = [{**trade, "reference": str(n), "fund": f"F{n % funds}"} for n in range(ROWS)]
-    call(operations, "/confirmations", {"confirmations": file})
+    return timed(operations, "/confirmations", {"confirmations": file})
 
 
 def check_report(operations, funds):
@@ -30,13 +30,19 @@ def check_report(operations, funds):
 
 def run():
     operations = hire("operations")
-    for cost, funds in enumerate([1, 1, 1, 1, ROWS, 2, 100, ROWS - 500, 1]):
+    spreads = [1, 1, 1, 1, ROWS, 2, 100, ROWS - 500, 1]
+    for cost, funds in enumerate(spreads):
+        if cost > 0 and funds != spreads[cost - 1]:  # An amendment can't change the fund.
+            sql("update confirmation set voided_at = now() where voided_at is null")
         load(operations, cost, funds)
 
         # Postgres plans by the last file's statistics, and then by this one's.
         check_report(operations, funds)
         sql("analyze confirmation")
         check_report(operations, funds)
+
+    # The first file is still known, under all that came after it.
+    assert load(operations, 0, spreads[0])["stale"] == list(range(1, ROWS + 1))
 
 
 with running():
