@@ -13,10 +13,10 @@ None.
 5. Once a day is allocated it stays so, and none of its allocations is added, changed or removed without
    a new correction that says what it was and what it is now.
 6. A confirmation in force that disagrees with the allocation as it now stands is always reported.
-7. Only a fund's own manager asks for it, only traders record fills, and only operations staff load
-   confirmations.
+7. Only a fund's own manager asks for it, only traders record fills, and only operations staff load,
+   void or restore confirmations.
 8. A file that has loaded once changes nothing when it's loaded again, whatever has happened since.
-9. Loading a confirmation never takes another trade's confirmation out of force.
+9. Loading or restoring a confirmation never takes another trade's confirmation out of force.
 
 ## Other rules
 - A request's time is the server's, and is later than every fill already recorded for its order. A
@@ -58,6 +58,7 @@ None.
   broker only multiplied by the rounded average. There are no commissions, fees or second currency.
 - A file with a malformed or a repeated confirmation is refused whole. If several of its references are in
   use, the refusal names the first.
+- A restored confirmation keeps its id and its `loaded_at`, and no longer has a `voided_at`.
 - Prices have up to six decimal places, and costs two. A half rounds up. A sale's cost is its proceeds.
 - A day's odd cents go to the funds whose cost was rounded down most, and in a tie to the first that asked.
 - An order holds at most 1,000 requests, a billion shares and 50,000 fills, a price is at most ten

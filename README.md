@@ -56,6 +56,10 @@ A confirmation is known by its broker and reference. The first of these that fit
 | Has the order, day and fund of the one in force | It replaces that one | `replaced` counts it |
 | Is for another order, day or fund | The whole file is refused | 409 `reference_in_use`, naming the reference and the id in force |
 
+So a file that has loaded once changes nothing when it's loaded again. If a broker amends back to an earlier
+version, or a void was a mistake, restore the id that `stale` gives. That puts it in force by the last three
+rows, as if it were new.
+
 ## Routes
 Send `Authorization: Bearer TOKEN`. A write that's sent again with the same `Idempotency-Key` header is
 done once, unless it makes a token. A refusal has an `error`, and often a `code` or the bad `field`.
@@ -74,7 +78,7 @@ done once, unless it makes a token. A refusal has an `error`, and often a `code`
 | | `POST /fills/:id/cancel`, `POST /orders/:id/close` | |
 | | `POST /orders/:order_id/requests/:id/withdraw` | |
 | operations | `POST /confirmations` | `confirmations`, as above |
-| | `POST /confirmations/:id/void` | |
+| | `POST /confirmations/:id/void`, `POST /confirmations/:id/restore` | |
 
 Anyone who's signed in may read the rest. A list is `{"items", "next"}`, and takes `limit` (up to 1,000)
 and `after`, which is the last page's `next`. A field with no value is left out.

@@ -17,6 +17,7 @@ pub fn add_routes(edit router: http.Router<Text>) {
   })
 
   router.change("POST /confirmations/:id/void", void)
+  router.change("POST /confirmations/:id/restore", restore)
   router.read("GET /confirmations", list_confirmations)
 }
 
@@ -147,6 +148,19 @@ fn void(staff: Operations, edit tx: Tx, id: Int) {
     update {access.confirmations_for(staff)}
     set voided_at = coalesce(voided_at, now()), voided_by = coalesce(voided_by, {staff.id})
     where id = {id}
+    """)
+}
+
+// For a broker that amends back, or a void that was a mistake. The version keeps its id.
+fn restore(staff: Operations, edit tx: Tx, id: Int) {
+  stored = error.found(tx.find<Stored>(access.confirmations(), id))
+  if stored.voided_at is none { return }
+
+  restored = [stored.confirmation.value]
+  in_force = versions_in_force(edit tx, restored)
+  _ = make_way(edit tx, staff, in_force, restored)
+  tx.must_change("""
+    update {access.confirmations_for(staff)} set voided_at = null, voided_by = null where id = {id}
     """)
 }
 

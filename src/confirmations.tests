@@ -104,6 +104,9 @@ test "a reference can't be used for another trade until its confirmation is void
 
     _ = firm.void(1)
     expect firm.load(file).int_at("added") == 2
+    not_restored = firm.restore(1)
+    expect not_restored.status() == 409 and not_restored.text_at("code") == "reference_in_use"
+    expect not_restored.contains(`"c2" is in use by confirmation 3,`)
     expect firm.load([first]).json_at("stale") == "[1]"
   })
 }
@@ -124,6 +127,40 @@ test "of two trades that are given one reference at once, only one has it" {
     refusals = replies.filter(reply => reply.status() != 200)
     expect refusals.map(reply => reply.text_at("code")) == ["reference_in_use"]
     expect firm.lines("/confirmations", "reference") == ["c1"]
+  })
+}
+
+fn all_versions(firm: Firm) -> Text { firm.operations.get("/confirmations").body }
+
+test "operations staff can put a replaced or a voided version back in force" {
+  with_two_days(firm => {
+    first = confirmation("c1", "A")
+    _ = (firm.load([first]), firm.load([at_1050(first)]))
+    expect firm.trader.post("/confirmations/1/restore", "").status() == 403
+    expect firm.restore(3).status() == 404 and firm.disagreements() == ["c1 [cost]"]
+
+    expect firm.restore(1).status() == 204
+    expect firm.disagreements() == [] and not is_unconfirmed(firm, "A")
+    restored = all_versions(firm)
+    expect firm.restore(1).status() == 204 and all_versions(firm) == restored
+    expect firm.load([first]).int_at("unchanged") == 1
+    expect firm.load([at_1050(first)]).json_at("stale") == "[2]"
+
+    _ = firm.void(1)
+    expect firm.restore(2).status() == 204 and firm.disagreements() == ["c1 [cost]"]
+  })
+}
+
+test "two restores and a load that race leave one version in force" {
+  with_two_days(firm => {
+    first = confirmation("c1", "A")
+    _ = (firm.load([first.replace("1000.00", "1")]), firm.load([at_1050(first)]), firm.void(2))
+    statuses = simulate(only: [], () => tasks.map_index(3, i => match i {
+      0 => firm.load([first.replace("1000.00", "2")]).status()
+      else => firm.restore(i).status()
+    }))
+
+    expect statuses == [200, 204, 204] and firm.disagreements() == ["c1 [cost]"]
   })
 }
 
@@ -155,8 +192,6 @@ fn draw_file(edit rng: random.Rng) -> List<Text> {
   file
 }
 
-fn all_versions(firm: Firm) -> Text { firm.operations.get("/confirmations").body }
-
 // Returns the id of a stored version, or one that's just past them.
 fn draw_id(firm: Firm, edit rng: random.Rng) -> Int {
   1 + rng.below(firm.operations.get("/confirmations").int_at("items.size") + 1)
@@ -167,11 +202,13 @@ test "a file that has loaded once changes nothing again, whatever has happened s
   with_firm(firm => {
     var rng = random.new(seed), loaded = List<List<Text>>()
     for _ in 0..60 {
-      if rng.below(2) == 0 {
-        file = draw_file(edit rng)
-        if firm.load(file).status() == 200 { loaded.push(file) }
-      } else {
-        _ = firm.void(draw_id(firm, edit rng))
+      match rng.below(5) {
+        0 | 1 => _ = firm.void(draw_id(firm, edit rng))
+        2 => _ = firm.restore(draw_id(firm, edit rng))
+        else => {
+          file = draw_file(edit rng)
+          if firm.load(file).status() == 200 { loaded.push(file) }
+        }
       }
 
       before = all_versions(firm)
@@ -198,7 +235,9 @@ test "only a void leaves a trade without the confirmation that it had" (seed: u6
       if rng.below(2) == 0 { _ = firm.void(draw_id(firm, edit rng)) }
       before = confirmed_trades(firm)
       expect firm.load(draw_file(edit rng)).status() is 200 | 409
-      expect confirmed_trades(firm).has_all(before)
+      loaded = confirmed_trades(firm)
+      expect firm.restore(draw_id(firm, edit rng)).status() is 204 | 404 | 409
+      expect loaded.has_all(before) and confirmed_trades(firm).has_all(loaded)
     }
   })
 }

@@ -325,5 +325,9 @@ test "of equal versions that an earlier build stored, the one in force or else t
     expect firm.load(file).body == `{"added":0,"replaced":0,"unchanged":1,"stale":[]}`
     _ = firm.void(3)
     expect firm.load(file).body == `{"added":0,"replaced":0,"unchanged":0,"stale":[3]}`
+
+    // Restoring one takes the place of its equal.
+    _ = (firm.restore(3), firm.restore(1))
+    expect firm.lines("/reports/disagreements", "id") == ["1"]
   })
 }

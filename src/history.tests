@@ -121,7 +121,9 @@ fn History.fill(edit self, is_late: Bool) {
   order = copy @books.orders[@pick_order() else return]
   requests = @books.requests_in(order.id)
   var executed_at = Clock.now()
-  if is_late and @pick(requests) is some(request) {
+  withdrawn = requests.filter(request => request.withdrawn_at is not none)  // These are rare.
+  likely = if withdrawn.is_empty() or @rng.below(2) == 0 { requests } else { withdrawn }
+  if is_late and @pick(likely) is some(request) {
     near = [request.asked_at, request.withdrawn_at else request.asked_at][@rng.below(2)]
     executed_at = min(near + [0us, -1us, 2h, 24h][@rng.below(4)], executed_at)
   }
@@ -254,8 +256,16 @@ fn History.void(edit self) {
   @books.versions[version.id - 1].is_in_force = false
 }
 
+fn History.restore(edit self) {
+  version = @pick(@books.versions.filter(version => not version.is_in_force)) else return
+  refusal: Str? = if @books.is_in_use(version.said) { "reference_in_use" } else { none }
+  if not @is_accepted(@firm.restore(version.id), refusal) { return }
+  @books.put_in_force(version.id)
+  @seen.add("restored")
+}
+
 fn History.take_step(edit self) {
-  match @rng.below(46) {
+  match @rng.below(47) {
     0..=7 => @ask()
     8..=10 => @withdraw()
     11..=12 => @place()
@@ -266,6 +276,7 @@ fn History.take_step(edit self) {
     31..=34 => @allocate()
     35..=39 => @confirm()
     40 => @void()
+    41 => @restore()
     else => move_clock([7h, 24h][@rng.below(2)])
   }
 }
@@ -339,11 +350,11 @@ test "the server agrees with the model after each step of a history" (seed: u64)
 test "longer histories agree too, and reach each kind of refusal, correction and disagreement" {
   set_time_limit(10m)
   var seen = Set<Text>()
-  for seed in 1..=3 { seen.add_all(run_history(u64(seed), steps: 150)) }
+  for seed in 1..=5 { seen.add_all(run_history(u64(seed), steps: 150)) }
   for names in [
     "already_cancelled already_open closed has_fills in_order overfilled repeated_reference",
     "late_fill late_fill_later_day cancelled_fill cancelled_fill_later_day withdrawn_from_order",
-    "fill_before_withdrawal replaced stale reference_in_use",
+    "fill_before_withdrawal replaced stale reference_in_use restored",
     "agreement no_allocation duplicate broker symbol side shares price cost",
   ] {
     for name in names.words() { expect seen.has(name) }

@@ -124,3 +124,5 @@ pub fn Firm.disagreements(self) -> List<Text> {
 }
 
 pub fn Firm.void(self, id: Int) -> Reply { @operations.post("/confirmations/{id}/void", "") }
+
+pub fn Firm.restore(self, id: Int) -> Reply { @operations.post("/confirmations/{id}/restore", "") }

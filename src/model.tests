@@ -253,6 +253,13 @@ pub fn Books.has_stored(self, said: Confirmation) -> Bool {
   @versions.any(version => version.said == said)
 }
 
+pub fn Books.put_in_force(edit self, id: Int) {
+  key = @versions[id - 1].said.key()
+  for edit version in @versions {
+    if version.said.key() == key { version.is_in_force = version.id == id }
+  }
+}
+
 pub fn Books.load(edit self, file: [Confirmation]) -> Loaded {
   var loaded = Loaded {}
   for new in file {
@@ -263,11 +270,8 @@ pub fn Books.load(edit self, file: [Confirmation]) -> Loaded {
     } else {
       is_amended = @confirmations().any(earlier => earlier.key() == new.key())
       if is_amended { loaded.replaced += 1 } else { loaded.added += 1 }
-      for edit version in @versions {
-        if version.said.key() == new.key() { version.is_in_force = false }
-      }
-
       @versions.push(Version { id: @versions.size + 1, said: new })
+      @put_in_force(@versions.size)
     }
   }
 
