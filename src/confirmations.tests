@@ -31,6 +31,14 @@ test "a file with a bad or a repeated confirmation isn't loaded at all" {
   })
 }
 
+test "a file with a stray space in a reference isn't loaded at all" {
+  with_two_days(firm => {
+    reply = firm.load([confirmation("c1 ", "A"), confirmation("c3", "B")])
+    expect reply.status() == 400 and reply.text_at("field") == "confirmations[0].reference"
+    expect firm.lines("/confirmations", "id") == []
+  })
+}
+
 test "a voided confirmation's reference can be used again" {
   with_firm(firm => {
     _ = firm.load([confirmation("c1", "A")])
