@@ -1,0 +1,38 @@
+import json
+import keys
+import random
+import server/scenarios
+import ./main { confirmation, test_keys, with_firm }
+
+with scenarios, Keys, keys.KeyChecks = test_keys()
+
+// These are from Unicode's tables, and are written as JSON escapes them.
+const spaces = "0020 00a0 1680 2000 2003 200a 2028 2029 202f 205f 3000"
+const controls = "0000 0001 0009 000a 000d 001b 001f 007f 0080 0085 009f"
+const visible = "0021 0058 0078 007e 00a1 00e9 4e2d"
+
+test "a reference is taken just if it has no controls, and no white space at its ends" (seed: u64) {
+  set_time_limit(5m)
+  with_firm(firm => {
+    _ = (firm.ask("A", 1000), firm.place())
+    var rng = random.new(seed), taken = Set<Text>()
+    for _ in 0..100 {
+      codes = List.filled_by(1 + rng.below(4), _ => {
+        kind = [spaces, controls, visible, visible][rng.below(4)].words().list()
+        kind[rng.below(kind.size)]
+      })
+
+      reference = codes.map(code => `\u` + code).join("")
+      (fill, file) = (firm.fill(reference, 1), firm.load([confirmation(reference, "A")]))
+      is_padded = spaces.contains(codes[0]) or spaces.contains(codes[codes.size - 1])
+      if is_padded or codes.any(code => controls.contains(code)) {
+        expect fill.status() == 400 and fill.text_at("field") == "reference"
+        expect file.status() == 400 and file.text_at("field") == "confirmations[0].reference"
+      } else {
+        expect (fill.status(), file.int_at("added"))
+          == if taken.has(reference) { (409, 0) } else { (201, 1) }
+        taken.add(reference)
+      }
+    }
+  })
+}
