@@ -46,6 +46,9 @@ None.
   fill, and would now lose its leftover lot to funds that have no room. Cancel the later fill first.
 - An order's `requested` leaves out withdrawn requests, so if one shared in a fill, `filled` may exceed it.
   Such a request still counts toward the order's limits.
+- A new fill's or confirmation's reference has 1 to 100 characters, with no control character and no white
+  space at either end, as Unicode defines those. Otherwise it's compared exactly, so "X1" isn't "x1". One
+  that an earlier build stored stays as it is, and its row can still be read, cancelled, voided and restored.
 - A fill's reference is used once in an order, even if the fill is cancelled. Its replacement needs another.
 - Nothing is allocated until a trader says so, and until then the unfilled report doesn't count a fill.
   A fill for a day that's already allocated is allocated at once, with `late_fill` corrections.

@@ -24,10 +24,11 @@ pub fn add_routes(edit router: http.Router<Text>) {
 // The most is the largest order at the highest price.
 type Cost = Money where 0 <= it <= 10_000_000_000_000_000
 
-// One fund's trade in one order on one day.
-pub data Confirmation {
+// One fund's trade in one order on one day. R is a Reference in a file, but any text once it's
+// stored.
+pub data Confirmation<R = Text> {
   broker: Code,
-  reference: Reference,
+  reference: R,
   order_id: Int,
   trade_date: Date,
   fund: Code,
@@ -38,13 +39,29 @@ pub data Confirmation {
   cost: Cost,
 }
 
-pub Confirmation is Json
-pub Confirmation is Row
+pub Confirmation<R: Json> is Json
+pub Confirmation<R: Row> is Row
 
-fn Confirmation.key(self) -> (Text, Text) { (@broker, @reference) }
+fn as_stored(sent: Confirmation<Reference>) -> Confirmation {
+  Confirmation<Text> {
+    broker: sent.broker,
+    reference: sent.reference,
+    order_id: sent.order_id,
+    trade_date: sent.trade_date,
+    fund: sent.fund,
+    symbol: sent.symbol,
+    side: sent.side,
+    shares: sent.shares,
+    price: sent.price,
+    cost: sent.cost,
+  }
+}
+
+fn Confirmation.key<R: Copy>(self) -> (Text, R) { (@broker, @reference) }
 fn Confirmation.trade(self) -> (Int, Date, Text) { (@order_id, @trade_date, @fund) }
 
-type Batch = List<Confirmation> where it.size <= 10_000, "may have at most 10,000 confirmations"
+type Batch = List<Confirmation<Reference>>
+  where it.size <= 10_000, "may have at most 10,000 confirmations"
 
 data Upload is Json { confirmations: Batch }
 data Loaded is Json { added: Int, replaced: Int, unchanged: Int, stale: List<Int> }
@@ -116,7 +133,7 @@ fn make_way(
 
 // A confirmation that has been stored before changes nothing, whether or not it's still in force.
 fn load(staff: Operations, edit tx: Tx, upload: Upload) -> Loaded {
-  batch = upload.confirmations
+  batch = upload.confirmations.map(as_stored)
   if Set.of(batch.map(confirmation => confirmation.key())).size < batch.size {
     fail error.bad_request(
       "Two confirmations have the same broker and reference.",

@@ -331,3 +331,30 @@ test "of equal versions that an earlier build stored, the one in force or else t
     expect firm.lines("/reports/disagreements", "id") == ["1"]
   })
 }
+
+test "a confirmation that was stored with a padded reference can be read, voided and restored" {
+  with_old_confirmations("('c1 ', 1000, true), ('c1 ', 1050, false), (chr(10), 1, true)", firm => {
+    expect firm.restore(1).status() == 204 and firm.restore(3).status() == 204
+    expect firm.lines("/reports/disagreements", "id reference") == ["1 c1 ", `3 \n`]
+    expect firm.void(1).status() == 204 and firm.lines("/reports/disagreements", "id") == ["3"]
+    expect firm.lines("/confirmations", "reference") == ["c1 ", "c1 ", `\n`]
+  })
+}
+
+test "a fill that was stored with a padded reference can be read and cancelled" {
+  history: Sql = """
+    insert into fund values ('A', 'Fund A', 1);
+    insert into block_order (symbol, side, broker, lot_size, time_zone, placed_at, placed_by)
+    values ('ACME', 'buy', 'BRK', 100, 'UTC', '2027-02-26Z', 1);
+    insert into request (fund, symbol, side, shares, asked_at, asked_by, order_id)
+    values ('A', 'ACME', 'buy', 500, '2027-02-26Z', 1, 1);
+    insert into trading_day values (1, '2027-02-26');
+    insert into fill (order_id, reference, shares, price, executed_at, trade_date, recorded_by)
+    values (1, 'x1 ', 100, 10, '2027-02-26 12:00Z', '2027-02-26', 1)
+    """
+  with_upgraded_server(Migrations.steps[..16], history, () => {
+    tom = hire("tom", "trader")
+    expect tom.get("/orders/1/fills").text_at("items.0.reference") == "x1 "
+    expect tom.post("/fills/1/cancel", "").text_at("reference") == "x1 "
+  })
+}

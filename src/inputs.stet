@@ -1,6 +1,7 @@
 // Types that several routes read from a request.
 import json { Json }
 import sql { Row }
+import unicode
 import server/owned
 
 pub type Name = Text where 1 <= it.char_count() <= 100
@@ -16,8 +17,15 @@ fn is_code(text: Str) -> Bool {
 // up as two orders.
 pub type Code = Text where is_code(it), "must be 1 to 32 capital letters, digits or . - _ &"
 
-// A broker's own name for a fill or a confirmation.
-pub type Reference = Text where 1 <= it.char_count() <= 100
+fn is_reference(text: Str) -> Bool {
+  1 <= text.char_count() <= 100 and unicode.trim(text) == text and not text.has_controls()
+}
+
+// A broker's own name for a fill or a confirmation. It can't be padded, so that "x1" and "x1 "
+// can't end up as two fills. One that an earlier build stored may be, so read those as Text.
+pub type Reference = Text
+  where is_reference(it),
+    "must be 1 to 100 characters, with no control character and no white space at either end"
 
 pub type Side = buy | sell
 pub Side is Json

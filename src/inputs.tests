@@ -1,4 +1,3 @@
-import json
 import keys
 import random
 import server/scenarios
@@ -33,6 +32,17 @@ test "a reference is taken just if it has no controls, and no white space at its
           == if taken.has(reference) { (409, 0) } else { (201, 1) }
         taken.add(reference)
       }
+    }
+  })
+}
+
+test "a reference has 1 to 100 characters" {
+  with_firm(firm => {
+    _ = (firm.ask("A", 1000), firm.place())
+    for (size, statuses) in [(0, (400, 400)), (100, (201, 200)), (101, (400, 400))] {
+      reference = "é".repeat(size)
+      (fill, file) = (firm.fill(reference, 1), firm.load([confirmation(reference, "A")]))
+      expect (fill.status(), file.status()) == statuses
     }
   })
 }
