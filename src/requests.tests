@@ -85,13 +85,24 @@ test "a cancellation is refused if it would leave shares for a fund that had wit
   with_firm(firm => {
     _ = (firm.ask("A", 500), firm.ask("B", 500), firm.place())
     monday = Clock.now()
-    move_clock(25h)
+    move_clock(27h)
     _ = firm.trader.post("/orders/1/requests/2/withdraw", "")
     _ = (firm.fill("x1", 10, at: monday), firm.fill("x2", 100, at: monday + 24h))
-    expect firm.fill("x3", 490).status() == 201
+    move_clock(2h)
+    too_many = firm.fill("x3", 491)
+    expect too_many.status() == 409 and too_many.text_at("code") == "overfilled"
+    expect firm.fill("x3", 490).status() == 201 and firm.allocate(2).status() == 200
+    expect firm.lines("/allocations", "trade_date fund shares")
+      == ["2027-03-01 A 10", "2027-03-02 A 490", "2027-03-02 B 100"]
 
     // Without x1, the lot in x2 goes to A and not to B, and then A hasn't room for x3.
-    expect firm.cancel(1).text_at("code") == "overfilled"
+    paths = ["/orders/1/fills", "/allocations", "/reports/corrections"]
+    before = paths.map(path => firm.trader.get(path).body)
+    refusal = firm.cancel(1)
+    expect refusal.status() == 409 and refusal.text_at("code") == "no_room"
+    expect refusal.text_at("error")
+      == "Without that fill, a later one on 2027-03-02 would have shares that no fund was waiting for."
+    expect paths.map(path => firm.trader.get(path).body) == before
   })
 }
 
