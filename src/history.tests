@@ -55,9 +55,8 @@ fn time_at(reply: Reply, field: Str) -> Moment {
 
 // ## Steps
 
-fn History.ask(edit self) {
+fn History.ask(edit self, stock: Stock) {
   fund = ["A", "B", "C"][@rng.below(3)]
-  stock = @pick_stock()
   shares = if @rng.below(2) == 0 { 30 } else { 1 + @rng.below(60) }  // Equal ones make ties.
   sent_at = Clock.now()
   reply = @firm.ask(fund, shares, stock.side, stock.symbol)
@@ -89,8 +88,7 @@ fn History.withdraw(edit self) {
   if request.order_id is not none { @seen.add("withdrawn_from_order") }
 }
 
-fn History.place(edit self) {
-  stock = @pick_stock()
+fn History.place(edit self, stock: Stock) {
   lot = [1, 5, 10, 10][@rng.below(4)]
   (zone, ahead_of_utc) = if @rng.below(2) == 0 { ("UTC", 0h) } else { ("Asia/Tokyo", 9h) }
   body = json.object().put("symbol", stock.symbol).put("side", stock.side).put("broker", "BRK")
@@ -128,7 +126,12 @@ fn History.fill(edit self, is_late: Bool) {
     executed_at = min(near + [0us, -1us, 2h, 24h][@rng.below(4)], executed_at)
   }
 
-  (shares, price) = (1 + @rng.below(25), Millionths.units(9_000_000 + @rng.below(2_000_000)))
+  @record(order, 1 + @rng.below(25), executed_at)
+}
+
+fn History.record(edit self, order: Order, shares: Int, executed_at: Moment) {
+  requests = @books.requests_in(order.id)
+  price = Millionths.units(9_000_000 + @rng.below(2_000_000))
   new = NewFill { reference: "x{@books.fills.size}", shares, price, executed_at }
   reply = @firm.trader.post("/orders/{order.id}/fills", json.encode(new))
   fill = Fill { id: 0, order_id: order.id, shares, price, executed_at }
@@ -149,17 +152,19 @@ fn History.fill(edit self, is_late: Bool) {
   }
 }
 
-fn History.cancel(edit self) {
-  if @books.fills.is_empty() { return }
-  index = @rng.below(@books.fills.size)
+fn History.cancel(edit self, index: Int) {
   reply = @firm.cancel(@books.fills[index].id)
   fill = copy @books.fills[index]
   order = @books.orders.first_where(order => order.id == fill.order_id) else panic("it has one")
   others = @books.fills_in(order.id).filter(other => other.id != fill.id)
   refusal: Str? = if fill.is_cancelled {
     "already_cancelled"
-  } else if order.divide(@books.requests_in(order.id), others) is none {
-    "overfilled"
+  } else if order.day_without_room(@books.requests_in(order.id), others) is some(day) {
+    expect reply.text_at("error").contains("{day}")
+    @seen.add(
+      if day == order.date_at(fill.executed_at) { "no_room_same_day" } else { "no_room_later" }
+    )
+    "no_room"
   } else {
     none
   }
@@ -265,18 +270,18 @@ fn History.restore(edit self) {
 }
 
 fn History.take_step(edit self) {
-  match @rng.below(47) {
-    0..=7 => @ask()
+  match @rng.below(49) {
+    0..=7 => @ask(@pick_stock())
     8..=10 => @withdraw()
-    11..=12 => @place()
+    11..=12 => @place(@pick_stock())
     13 => if @rng.below(2) == 0 { @close() }
     14..=22 => @fill(is_late: false)
     23..=27 => @fill(is_late: true)
-    28..=30 => @cancel()
+    28..=30 => if not @books.fills.is_empty() { @cancel(@rng.below(@books.fills.size)) }
     31..=34 => @allocate()
     35..=39 => @confirm()
-    40 => @void()
-    41 => @restore()
+    40..=41 => @void()
+    42..=43 => @restore()
     else => move_clock([7h, 24h][@rng.below(2)])
   }
 }
@@ -327,8 +332,8 @@ fn run_history(seed: u64, steps: Int) -> Set<Text> {
   var seen = Set<Text>()
   with_firm(firm => {
     var history = History { firm, rng: random.new(seed) }
-    history.ask()
-    history.place()
+    history.ask(history.pick_stock())
+    history.place(history.pick_stock())
     for _ in 0..steps {
       history.take_step()
       history.compare("limit=1000")
@@ -359,4 +364,55 @@ test "longer histories agree too, and reach each kind of refusal, correction and
   ] {
     for name in names.words() { expect seen.has(name) }
   }
+}
+
+// Records a fill of all that the funds are waiting for, after trying one of a share more.
+fn History.fill_to_the_brim(edit self, order: Order) {
+  (requests, fills) = (@books.requests_in(order.id), @books.fills_in(order.id))
+  var next = Fill { id: 0, order_id: order.id, shares: 1, price: 10, executed_at: Clock.now() }
+  while order.divide(requests, fills + [next]) is not none { next.shares += 1 }
+  @record(order, next.shares, next.executed_at)
+  if next.shares > 1 { @record(order, next.shares - 1, next.executed_at) }
+}
+
+// A request is withdrawn, and then small fills turn up from while it stood. Each is cancelled with
+// the order full, which is when the rounding decides whether there's room.
+fn run_full_order(seed: u64) -> Set<Text> {
+  var seen = Set<Text>()
+  with_firm(firm => {
+    var history = History { firm, rng: random.new(seed) }
+    stock = Stock { symbol: "ACME", side: "buy" }
+    for _ in 0..3 { history.ask(stock) }
+    history.place(stock)
+    (order, began_at) = (copy history.books.orders[0], Clock.now())
+    move_clock(48h)
+    history.withdraw()
+    for _ in 0..8 {
+      history.record(order, 1 + history.rng.below(8), began_at + 1h * history.rng.below(48))
+    }
+
+    for index in 0..history.books.fills.size {
+      history.fill_to_the_brim(order)
+      history.allocate()
+      history.cancel(index)
+      history.compare("limit=1000")
+      move_clock([0h, 7h][history.rng.below(2)])
+    }
+
+    seen = history.seen
+  })
+
+  seen
+}
+
+test "a full order refuses just the fills and cancellations that it has no room for" (seed: u64) {
+  set_time_limit(10m)
+  _ = run_full_order(seed)
+}
+
+test "full orders reach a refused cancellation, for a fill on its own day and on a later one" {
+  set_time_limit(10m)
+  var seen = Set<Text>()
+  for seed in 1..=20 { seen.add_all(run_full_order(u64(seed))) }
+  expect seen.has("no_room_same_day") and seen.has("no_room_later")
 }
