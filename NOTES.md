@@ -17,6 +17,7 @@ None.
    void or restore confirmations.
 8. A file that has loaded once changes nothing when it's loaded again, whatever has happened since.
 9. Loading or restoring a confirmation never takes another trade's confirmation out of force.
+10. A fill is `overfilled` only if it would leave some fill with shares that no fund was waiting for.
 
 ## Other rules
 - A request's time is the server's, and is later than every fill already recorded for its order. A
@@ -42,8 +43,7 @@ None.
 - A fill may be earlier than its order, back to the first request. A mistyped date in that range isn't caught.
 - A fill is refused if it's in the future, is after its order closed, or would leave some fill with more
   shares than the funds were then waiting for.
-- A cancellation is refused for that last reason too. That takes a withdrawn request that shared in a
-  fill, and would now lose its leftover lot to funds that have no room. Cancel the later fill first.
+- A cancellation that's refused with `no_room` names the first day that would have no room.
 - An order's `requested` leaves out withdrawn requests, so if one shared in a fill, `filled` may exceed it.
   Such a request still counts toward the order's limits.
 - A new fill's or confirmation's reference has 1 to 100 characters, with no control character and no white

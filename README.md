@@ -100,6 +100,11 @@ confirmation's order, day or fund, the file is refused until the one in force is
 unconfirmed, and takes any disagreement of its own off the report. A file doesn't say when it was issued, so
 an old version that was never loaded counts as new, and replaces a later one.
 
+A fill can't be cancelled if a later one would then have shares that no fund was waiting for. That gets 409
+`no_room`, with the later fill's day, and changes nothing. It takes a nearly full order, and a withdrawn request
+that shared in a fill: without the cancelled fill, that request's leftover lot goes to a fund that then has no
+room for its later shares. No division keeps all of the rules there, so the fill stays.
+
 A report with no filter reads the firm's whole history. With a million confirmations, each page of the
 disagreements took 1.5 s, against 0.1 s for one day's.
 

@@ -108,7 +108,14 @@ fn allocate(trader: Trader, edit tx: Tx, id: Int, days: Days) -> Order {
     order by trade_date limit 1
     """)
   if first_new_day is some(since) {
-    _ = bring_up_to_date(edit tx, trader, Order { ..order, allocated_through: days.through }, since)
+    _ = bring_up_to_date(
+      edit tx,
+      trader,
+      Order { ..order, allocated_through: days.through },
+      since,
+    ) catch replay.NoRoom(_) {
+      fail replay.overfilled()
+    }
   }
 
   orders.get(edit tx, id)

@@ -88,7 +88,10 @@ fn record(trader: Trader, edit tx: Tx, id: Int, new: NewFill) -> Created<Outcome
 
   // This also refuses a fill that can't be allocated, without waiting for the end of its day.
   cause = corrections.Cause { fill_id: fill.id.value, trade_date, reason: :late_fill }
-  count = corrections.reallocate(edit tx, trader, order, cause)
+  count = corrections.reallocate(edit tx, trader, order, cause) catch replay.NoRoom(_) {
+    fail replay.overfilled()
+  }
+
   Created(Outcome { fill: Flat(fill), corrections: count })
 }
 
@@ -104,7 +107,14 @@ fn cancel(trader: Trader, edit tx: Tx, id: Int) -> Outcome {
     """))
   order = orders.get(edit tx, fill.order_id)
   cause = corrections.Cause { fill_id: id, trade_date: fill.trade_date, reason: :cancelled_fill }
-  count = corrections.reallocate(edit tx, trader, order, cause)
+  count = corrections.reallocate(edit tx, trader, order, cause) catch replay.NoRoom(no_room) {
+    fail error.with_sentence(
+      error.conflict(code: "no_room"),
+      `Without that fill, a later one on {day} would have shares that no fund was waiting for.`,
+      [("day", "{no_room.trade_date}")],
+    )
+  }
+
   Outcome { fill: Flat(fill), corrections: count }
 }
 

@@ -38,8 +38,8 @@ fn add_routes(edit router: http.Router<Text>) {
   router.health("/healthz", () => true)
 }
 
-// An error's own message is logged, so it can't quote the caller. One that has to has a sentence,
-// whose `{placeholders}` are filled in here.
+// An error's own message is logged, so it can't hold text such as a reference or a date. One that
+// has to has a sentence, whose `{placeholders}` are filled in here.
 fn render_error(request: http.Request, e: error.Error) -> http.Response {
   (sentence, values) = e.sentence() else return http.json_errors(request, e)
   by_name = Map.of_pairs(values)

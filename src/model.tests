@@ -180,9 +180,11 @@ pub fn Order.divide(self, requests: [Request], fills: [Fill]) -> List<Allocation
 // The first day on which some fill has shares that no fund was waiting for.
 pub fn Order.day_without_room(self, requests: [Request], fills: [Fill]) -> Date? {
   days = fills.map(fill => @date_at(fill.executed_at))
-  days.filter(day => {
-    @divide(requests, fills.filter(fill => @date_at(fill.executed_at) <= day)) is none
-  }).min()
+  days
+    .filter(day => {
+      @divide(requests, fills.filter(fill => @date_at(fill.executed_at) <= day)) is none
+    })
+    .min()
 }
 
 fn Books.allocations_in(self, order: Order) -> List<Allocation> {

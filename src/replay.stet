@@ -22,6 +22,10 @@ pub const limits = http.Options { cpu: 20s, memory: 1 << 30, time_limit: 5m }
 data StoredAsk is Row { fund: Text, shares: Quantity, asked_at: Moment, withdrawn_at: Moment? }
 data StoredFill is Row { trade_date: Date, shares: Quantity, price: Price, executed_at: Moment }
 
+// The first day on which some fill has shares that no fund was waiting for. Each route words this
+// for what its caller was doing.
+pub data NoRoom { trade_date: Date }
+
 pub fn overfilled() -> error.Error {
   error.conflict(
     "That's more shares than the funds were waiting for at the time.",
@@ -29,8 +33,8 @@ pub fn overfilled() -> error.Error {
   )
 }
 
-// Returns those of the allocated days from `since` on. Fails with 409 if the fills of any day come
-// to more than the demand.
+// Returns those of the allocated days from `since` on. Fails with NoRoom if the fills of any day
+// come to more than the demand.
 pub fn allocations(edit tx: Tx, order: Order, since: Date) -> Map<Slot, Allocation> {
   asks = tx.all<StoredAsk>("""
     select fund, shares, asked_at, withdrawn_at from {requests.taking_part()}
@@ -43,14 +47,7 @@ pub fn allocations(edit tx: Tx, order: Order, since: Date) -> Map<Slot, Allocati
     select trade_date, shares, price, executed_at from {access.fills()}
     where order_id = {order.id} and cancelled_at is null order by executed_at
     """)
-  allocate(
-    order.lot_size,
-    asks,
-    fills,
-    day => since <= day and order.has_allocated(day),
-  ) catch ledger.Overfilled(_) {
-    fail overfilled()
-  }
+  allocate(order.lot_size, asks, fills, day => since <= day and order.has_allocated(day))
 }
 
 // ## From rows to the ledger, and back
@@ -202,7 +199,10 @@ fn allocate_days(lot: Quantity, asks: [StoredAsk], fills: [StoredFill]) -> List<
     prove days[at + 1..] == fills[done + day.size..].chunks_by(fill => fill.trade_date)
     proof day_fits(asks, fills, done, day.size, book.positions)
     spec opening = book.positions
-    days_allocations = book.allocate_day(days_fills)
+    days_allocations = book.allocate_day(days_fills) catch ledger.Overfilled(_) {
+      fail NoRoom { trade_date: day[0].trade_date }
+    }
+
     prove standings_of(book.positions) == standings_after(lot, asks, days[..at + 1])
     prove book.positions.map(position => position.asks) == opening.map(position => position.asks)
     prove book.positions.sum(position => position.allocated)
