@@ -117,9 +117,9 @@ quiet.
 ## What's proved, checked and tested
 **Proved,** from an order's requests and fills as they're loaded to each fund's allocations by name,
 over any number of days (`allocate` in src/replay.stet):
-- The fills are refused if by some fill more had been filled than had been asked for. They're accepted if
-  at each fill the requests that still stood came to all that had been filled. Only an order with a
-  withdrawn request can fall between the two, and that's only tested.
+- The fills are refused exactly when some division has more shares than the demand then open, withdrawals
+  included, and the refusal has the first such day. So they're always refused if by some fill more had been
+  filled than asked for, and never if at each fill the standing requests came to all that had been filled.
 - A day's shares add up to its fills, and its costs to their value, rounded to the nearest cent. Each
   fund has the day's average price, and pays its shares' part of that cost to within a cent.
 - By the end of any day, no fund has more than it asked for, and the shares that funds have against
@@ -153,8 +153,11 @@ The database doesn't check proportions, lots, or who gets the leftovers.
 
 **Only tested:** loading the right requests and fills, with the requests oldest first; which day a fill
 belongs to; which days a call works out and saves; who gets a day's odd cents; the fill and the reason that a correction
-names; the reports, including the checks of confirmations; the roles; and races and crashes.
+names; refusing a fill from before the order's first request; which routes say `overfilled` and which `no_room`; which
+references are refused; loading, voiding and restoring confirmations; the reports, including the checks of
+confirmations; the roles; and races and crashes.
 src/history.tests takes drawn histories through the routes, with several orders and days, midday requests,
 withdrawals, late and cancelled fills, and confirmations. After each step it compares the allocations and
-all four reports with a slow model (src/model.tests). test/largest.py runs the largest order through the
+all four reports with a slow model (src/model.tests). src/confirmations.tests draws files, voids and restores,
+and checks that no file does anything twice, and that only a void leaves a trade unconfirmed. test/largest.py runs the largest order through the
 built server, and test/bad_files.py the largest files of wrong confirmations.

@@ -6,7 +6,10 @@
 import ./amounts { Money, PerShare, Quantity, max_shares }
 import ./lots { Claimant, per_share }
 import ./pricing { Fill }
-import ./standings { Standing, after_day, after_fills, after_round, has_change, pool_size }
+import ./standings {
+  Standing, after_day, after_fills, after_round, has_change, has_room, has_room_for_day,
+  open_demand, pool_size,
+}
 
 pub data Ask { shares: Quantity, asked_at: Moment, withdrawn_at: Moment? = none }
 pub data Allocation { shares: Int, price: PerShare, cost: Money }
@@ -148,6 +151,8 @@ fn Ledger.divide_round(edit self, shares: Int, began_at: Moment) {
     standings_of(@positions) == after_round(standings_of(old @positions), @lot, shares, began_at)
   }
 
+  claim fails == (shares > open_demand(standings_of(old @positions), began_at))
+
   spec filled = (old @positions).sum(position => position.allocated) + shares
   claim if filled > demand_by(old @positions, began_at) { fails }
   claim if filled <= all_standing_at(old @positions, began_at) { succeeds }
@@ -161,12 +166,12 @@ fn Ledger.divide_round(edit self, shares: Int, began_at: Moment) {
 
   claimants = @positions.map(position => position.claimant_at(began_at))
   demand = claimants.sum(claimant => claimant.wanted)
-  if shares > demand { fail Overfilled {} }
-
-  parts = lots.divide(shares, @lot, claimants)
   prove lots.demands_of(claimants)
     == standings_of(@positions).map(fund => standings.demand_at(fund, began_at))
   prove lots.demands_of(claimants).sum(fund => fund.wanted) == demand
+  if shares > demand { fail Overfilled {} }
+
+  parts = lots.divide(shares, @lot, claimants)
   for index, edit position in @positions {
     exact = lots.proportion(shares, claimants[index].wanted, demand)
     position.shorted += exact - parts[index] * per_share
@@ -227,8 +232,10 @@ pub fn Ledger.allocate_day(edit self, fills: [Fill]) -> List<Allocation> {
   require fills.size > 0
   require every i in 1..fills.size { fills[i - 1].executed_at <= fills[i].executed_at }
 
-  // A day is refused only if there wasn't the demand for it. With no withdrawals, one of these two
-  // always applies.
+  // A day is refused exactly when one of its divisions has more shares than the open demand.
+  claim succeeds == has_room_for_day(standings_of(old @positions), old @lot, fills)
+
+  // However shares are divided, that lies between these two. With no withdrawals, they meet.
   claim if overfills(old @positions, fills) { fails }
   claim if is_covered(old @positions, fills) { succeeds }
 
@@ -279,6 +286,8 @@ pub fn Ledger.allocate_day(edit self, fills: [Fill]) -> List<Allocation> {
     invariant 0 <= start <= fills.size
     invariant after_fills(standings_of(@positions), @lot, fills[start..])
       == after_day(standings_of(old @positions), @lot, fills)
+    invariant has_room(standings_of(@positions), @lot, fills[start..])
+      == has_room_for_day(standings_of(old @positions), @lot, fills)
     invariant has_added_today(old @positions, @positions)
     invariant every position in @positions { was_wanted(position, fills) }
     invariant @positions.sum(position => position.today) == fills[..start].sum(fill => fill.shares)
@@ -323,6 +332,7 @@ pub fn Ledger.allocate_day(edit self, fills: [Fill]) -> List<Allocation> {
 
     prove all_standing_at(old @positions, fills[end - 1].executed_at)
       == all_standing_at(before, round[0].executed_at)
+    prove fills[start..][..end - start] == round and fills[start..][end - start..] == fills[end..]
     @divide_round(round.sum(fill => fill.shares), round[0].executed_at)
     prove every fill in round { fill.executed_at >= round[0].executed_at }
     prove fills[..end] == fills[..start] + round
@@ -341,7 +351,6 @@ pub fn Ledger.allocate_day(edit self, fills: [Fill]) -> List<Allocation> {
       position.allocated <= position.asks.sum(ask => ask.shares)
     }
 
-    prove fills[start..][..end - start] == round and fills[start..][end - start..] == fills[end..]
     prove after_fills(standings_of(before), @lot, fills[start..])
       == after_fills(standings_of(@positions), @lot, fills[end..])
     start = end

@@ -62,8 +62,13 @@ fn allocate(
   spec days = fills.chunks_by(fill => fill.trade_date)
   spec funds = funds_in(asks)
 
-  // An order is refused if at some point more had been filled than asked for, and only if more had
-  // been filled than the requests that still stood.
+  // The fills are refused exactly when some division has more shares than the demand then open, and
+  // the refusal gives the first day that has one.
+  claim succeeds == every k in 0..days.size { has_room(lot, asks, days, k) }
+  claim if fails NoRoom { trade_date } { is_first_without_room(lot, asks, days, trade_date) }
+
+  // However shares are divided, they're refused if at some point more had been filled than asked
+  // for, and only if more had been filled than the requests that still stood.
   claim if succeeds {
     every count in 1..=fills.size { fits(asks, fills, count) }
   }
@@ -154,6 +159,8 @@ fn asks_by_fund(asks: [StoredAsk]) -> Map<Text, List<Ask>> {
 // Returns each day's allocations, with the funds in the order in which they first asked.
 fn allocate_days(lot: Quantity, asks: [StoredAsk], fills: [StoredFill]) -> List<List<Allocation>> {
   spec days = fills.chunks_by(fill => fill.trade_date)
+  claim succeeds == every k in 0..days.size { has_room(lot, asks, days, k) }
+  claim if fails NoRoom { trade_date } { is_first_without_room(lot, asks, days, trade_date) }
   claim if succeeds {
     every count in 1..=fills.size { fits(asks, fills, count) }
   }
@@ -179,6 +186,7 @@ fn allocate_days(lot: Quantity, asks: [StoredAsk], fills: [StoredFill]) -> List<
       == funds_in(asks).map(fund => asks_of(asks, fund))
     invariant book.positions.sum(position => position.allocated)
       == fills[..done].sum(fill => fill.shares)
+    invariant every k in 0..at { has_room(lot, asks, days, k) }
     invariant every count in 1..=done { fits(asks, fills, count) }
     invariant every moment: Moment {
       ledger.not_asked_by(book.positions, moment)
@@ -323,6 +331,26 @@ spec fn standings_after(lot: Int, asks: [StoredAsk], days: [List<StoredFill>]) -
 
   last = days.last() else return funds_in(asks).map(fund => Standing { asks: asks_of(asks, fund) })
   standings.after_day(standings_after(lot, asks, days[..days.size - 1]), lot, as_fills(last))
+}
+
+// True if each division of `days[k]` fits the demand that the earlier ones have left open.
+spec fn has_room(lot: Int, asks: [StoredAsk], days: [List<StoredFill>], k: Int) -> Bool {
+  not (0 <= k < days.size)
+    or standings.has_room_for_day(standings_after(lot, asks, days[..k]), lot, as_fills(days[k]))
+}
+
+spec fn is_first_without_room(
+  lot: Int,
+  asks: [StoredAsk],
+  days: [List<StoredFill>],
+  trade_date: Date,
+) -> Bool {
+  any k, day in days {
+    day.size > 0
+      and day[0].trade_date == trade_date
+      and not has_room(lot, asks, days, k)
+      and every earlier in 0..k { has_room(lot, asks, days, earlier) }
+  }
 }
 
 spec fn shares_in(allocated: Map<Slot, Allocation>, trade_date: Date, fund: Text) -> Int {

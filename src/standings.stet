@@ -59,3 +59,22 @@ pub spec fn after_fills(funds: [Standing], lot: Int, fills: [Fill]) -> [Standing
 pub spec fn after_day(funds: [Standing], lot: Int, fills: [Fill]) -> [Standing] {
   after_fills(funds.map(fund => Standing { ..fund, today: 0 }), lot, fills)
 }
+
+pub spec fn open_demand(funds: [Standing], moment: Moment) -> Int {
+  funds.map(fund => demand_at(fund, moment)).sum(demand => demand.wanted)
+}
+
+// True if none of these fills' divisions has more shares than the demand that's then open.
+pub spec fn has_room(funds: [Standing], lot: Int, fills: [Fill]) -> Bool {
+  decreases fills.size
+
+  first = fills.first() else return true
+  size = pool_size(funds, fills)
+  pooled = fills[..size].sum(fill => fill.shares)
+  pooled <= open_demand(funds, first.executed_at)
+    and has_room(after_round(funds, lot, pooled, first.executed_at), lot, fills[size..])
+}
+
+pub spec fn has_room_for_day(funds: [Standing], lot: Int, fills: [Fill]) -> Bool {
+  has_room(funds.map(fund => Standing { ..fund, today: 0 }), lot, fills)
+}
