@@ -141,22 +141,16 @@ fn load(staff: Operations, edit tx: Tx, upload: Upload) -> Loaded {
     )
   }
 
-  (in_force, voided) = (versions_in_force(edit tx, batch), voided_versions(edit tx, batch))
-  var new = List<Confirmation>(), stale = List<Int>(), unchanged = 0
-  for confirmation in batch {
-    if in_force.get(confirmation.key())?.confirmation.value == confirmation {
-      unchanged += 1
-    } else if voided.get(confirmation) is some(id) {
-      stale.push(id)
-    } else {
-      new.push(confirmation)
-    }
-  }
+  in_force = versions_in_force(edit tx, batch)
+  changed = batch.filter(said => in_force.get(said.key())?.confirmation.value != said)
+  voided = voided_versions(edit tx, changed)
+  stale = changed.filter_map(said => voided.get(said))
+  new = changed.filter(said => not voided.has(said))
 
   replaced = make_way(edit tx, staff, in_force, new)
   new_rows = new.map(confirmation => NewRow { confirmation, loaded_by: staff.id })
   saved = tx.insert_all(access.confirmations_for(staff), new_rows)
-  Loaded { added: saved - replaced, replaced, unchanged, stale }
+  Loaded { added: saved - replaced, replaced, unchanged: batch.size - changed.size, stale }
 }
 
 // For one that the broker has withdrawn. It's kept, but no longer compared with anything.
