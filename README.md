@@ -96,9 +96,11 @@ and `after`, which is the last page's `next`. A field with no value is left out.
 
 ## Limits
 A broker's reference stands for one trade at a time. If the broker uses it again for another, or amends a
-confirmation's order, day or fund, the file is refused until the one in force is voided. That leaves its trade
-unconfirmed, and takes any disagreement of its own off the report. A file doesn't say when it was issued, so
-an old version that was never loaded counts as new, and replaces a later one.
+confirmation's order, day or fund, the file is refused until the one in force is voided. A voided confirmation
+no longer confirms its trade, and isn't reported if it disagrees.
+
+A file doesn't say when it was issued. So an old version that was never loaded counts as new, and replaces a
+later one, which then has to be restored.
 
 A fill can't be cancelled if a later one would then have shares that no fund was waiting for. That gets 409
 `no_room`, with the later fill's day, and changes nothing. It takes a nearly full order, and a withdrawn request
@@ -152,12 +154,14 @@ lots are proved for each division. That a day with several divisions ends in who
 The database doesn't check proportions, lots, or who gets the leftovers.
 
 **Only tested:** loading the right requests and fills, with the requests oldest first; which day a fill
-belongs to; which days a call works out and saves; who gets a day's odd cents; the fill and the reason that a correction
-names; refusing a fill from before the order's first request; which routes say `overfilled` and which `no_room`; which
-references are refused; loading, voiding and restoring confirmations; the reports, including the checks of
-confirmations; the roles; and races and crashes.
+belongs to; which days a call works out and saves; who gets a day's odd cents; the fill and the reason that a
+correction names; refusing a fill from before the order's first request; which routes say `overfilled` and
+which `no_room`; which references are refused; loading, voiding and restoring confirmations; the reports,
+including the checks of confirmations; the roles; and races and crashes.
+
 src/history.tests takes drawn histories through the routes, with several orders and days, midday requests,
-withdrawals, late and cancelled fills, and confirmations. After each step it compares the allocations and
-all four reports with a slow model (src/model.tests). src/confirmations.tests draws files, voids and restores,
-and checks that no file does anything twice, and that only a void leaves a trade unconfirmed. test/largest.py runs the largest order through the
-built server, and test/bad_files.py the largest files of wrong confirmations.
+withdrawals, late and cancelled fills, full orders, and confirmations. After each step it compares the
+allocations and all four reports with a slow model (src/model.tests). src/confirmations.tests draws files,
+voids and restores, and checks that no file does anything twice, and that only a void leaves a trade
+unconfirmed. test/largest.py runs the largest order through the built server, and test/bad_files.py the
+largest files of wrong confirmations.
