@@ -11,13 +11,17 @@ None.
    first to the funds that rounding has shorted most, once any lot begun that day is complete.
 4. Every fund has the day's one average price, and pays its shares' part of the day's cost, to the cent.
 5. Once a day is allocated it stays so, and none of its allocations is added, changed or removed without
-   a new correction that says what it was and what it is now.
-6. A confirmation in force that disagrees with the allocation as it now stands is always reported.
+   a new correction that says what it was and what it is now, even if only a charge changes.
+6. A confirmation in force that differs at all from the allocation as it now stands is on exactly one of
+   the two reports, disagreements or tolerated.
 7. Only a fund's own manager asks for it, only traders record fills, and only operations staff load,
-   void or restore confirmations.
+   void or restore confirmations, or set a tolerance.
 8. A file that has loaded once changes nothing when it's loaded again, whatever has happened since.
 9. Loading or restoring a confirmation never takes another trade's confirmation out of force.
 10. A fill is `overfilled` only if it would leave some fill with shares that no fund was waiting for.
+11. An allocated day's commissions and fees add up exactly to what the order's terms give for its standing
+    fills, and each fund pays its shares' part of each to within a cent.
+12. Terms and tolerances never change anyone's shares, price or cost.
 
 ## Other rules
 - A request's time is the server's, and is later than every fill already recorded for its order. A
@@ -57,13 +61,22 @@ None.
   still be cancelled and allocated, but its unfilled requests don't move to the next order.
 - A confirmation is matched by its order, day and fund. With no such allocation, it's reported as
   `no_allocation`. If several match, each is a `duplicate`.
-- A confirmation has no tolerance: a cent of cost or a millionth in the price is reported, even if the
-  broker only multiplied by the rounded average. There are no commissions, fees or second currency.
+- The tolerance is that of the order's broker, whichever broker the confirmation names.
+- A confirmation's missing net comes from its own side. So one with the wrong side and some charges is
+  reported for `net` as well as `side`. A net that it gives is kept, even if its figures don't add up to it.
+- A confirmation's charges and net have no limit but that of any amount, about 92 million billion. If a
+  missing net would be beyond that, the file gets 400.
+- An order that an earlier build stored has terms of 0. Its allocations and corrections, and the
+  confirmations stored then, have no charges, and a net equal to their cost.
 - A file with a malformed or a repeated confirmation is refused whole. If several of its references are in
   use, the refusal names the first.
 - A restored confirmation keeps its id and its `loaded_at`, and no longer has a `voided_at`.
 - Prices have up to six decimal places, and costs two. A half rounds up. A sale's cost is its proceeds.
-- A day's odd cents go to the funds whose cost was rounded down most, and in a tie to the first that asked.
+  There's no second currency.
+- A day's fee is worked out from its cost once that's rounded to the cent. The minimum commission is for
+  each order on each day that has a standing fill, and not for each fund.
+- A day's odd cents go to the funds whose part was rounded down most, and in a tie to the first that asked.
+  The cost, the commission and the fee are each split by themselves, so one fund may get the odd cent of each.
 - An order holds at most 1,000 requests, a billion shares and 50,000 fills, a price is at most ten
   million, and a file has at most 10,000 confirmations.
 - The first admin's only token is the `ADMIN_TOKEN` setting, so the routes refuse to replace or revoke it.
