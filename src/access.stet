@@ -122,7 +122,10 @@ pub type Orders {}
 
 Orders is tables.Shared {
   name = "block_order"
-  fixed = ["symbol", "side", "broker", "lot_size", "time_zone"]
+  fixed = [
+    "symbol", "side", "broker", "lot_size", "time_zone", "commission_per_share",
+    "minimum_commission", "fee_per_million",
+  ]
 }
 
 pub Orders is row_ids.Table {

@@ -404,5 +404,14 @@ pub Migrations is db.Schema {
           where voided_at is not null
         """,
     ),
+    db.step(
+      "add_terms",
+      """
+        alter table block_order
+          add commission_per_share numeric(9, 6) not null default 0 check (commission_per_share >= 0),
+          add minimum_commission numeric(9, 2) not null default 0 check (minimum_commission >= 0),
+          add fee_per_million numeric(8, 2) not null default 0 check (fee_per_million >= 0)
+        """,
+    ),
   ]
 }

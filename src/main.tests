@@ -63,6 +63,14 @@ pub fn Firm.place(self, time_zone: Str = "UTC") -> Reply {
   @trader.post("/orders", body.put("lot_size", 100).put("time_zone", time_zone).finish())
 }
 
+// The same, on some terms, which are written as members of a JSON object.
+pub fn Firm.place_on(self, terms: Str, side: Str = "buy") -> Reply {
+  @trader.post(
+    "/orders",
+    "\{\"symbol\":\"ACME\",\"side\":\"{side}\",\"broker\":\"BRK\",\"lot_size\":100,{terms}}",
+  )
+}
+
 // Records a fill of the first order, which by default has only just happened.
 pub fn Firm.fill(
   self,

@@ -1,5 +1,6 @@
 // A trader combines the requests for a stock into one order with a broker.
 import error
+import format { Flat }
 import json { Json }
 import sql { Row }
 import time { Date }
@@ -10,6 +11,7 @@ import server/row_ids { Id }
 import server/verbs { Verbs }
 import ./access { Orders, Trader }
 import ./amounts { Quantity }
+import ./charges { Terms }
 import ./inputs { Code, Paging, Side }
 
 pub fn add_routes(edit router: http.Router<Text>) {
@@ -26,6 +28,7 @@ pub data Order {
   broker: Text,
   lot_size: Quantity,
   time_zone: Text,  // The market's, which says what day a fill belongs to.
+  terms: Flat<Terms>,
   placed_at: Moment,
   closed_at: Moment?,
   requested: Int,
@@ -68,13 +71,17 @@ data NewOrder is Json {
   broker: Code,
   lot_size: Quantity,
   time_zone: Text = "UTC",
+  terms: Flat<Terms>,
 }
 
 fn place(trader: Trader, edit tx: Tx, new: NewOrder) -> Created<Order> {
   _ = error.check_field("time_zone", tzdata.load(new.time_zone), "isn't a time zone's name")
+  terms = new.terms.value
   id = tx.execute_one<Int>("""
-    insert into {access.orders_for(trader)} (symbol, side, broker, lot_size, time_zone, placed_at, placed_by)
-    values ({new.symbol}, {new.side}, {new.broker}, {new.lot_size}, {new.time_zone}, now(), {trader.id})
+    insert into {access.orders_for(trader)} (symbol, side, broker, lot_size, time_zone, placed_at, placed_by,
+      commission_per_share, minimum_commission, fee_per_million)
+    values ({new.symbol}, {new.side}, {new.broker}, {new.lot_size}, {new.time_zone}, now(), {trader.id},
+      {terms.commission_per_share}, {terms.minimum_commission}, {terms.fee_per_million})
     on conflict (symbol, side) where closed_at is null do nothing returning id
     """)
     else fail error.conflict("That stock already has an open order.", code: "already_open")

@@ -42,6 +42,35 @@ test "an order's time zone has to be a real one" {
   })
 }
 
+test "an order shows its terms, which are 0 if they're left out" {
+  with_firm(firm => {
+    _ = firm.place()
+    most = `"commission_per_share":100,"minimum_commission":1000000,"fee_per_million":100000`
+    expect firm.place_on(most, "sell").json_at("minimum_commission") == "1000000.00"
+    _ = (firm.trader.post("/orders/1/close", ""), firm.place_on(`"commission_per_share":0.000001`))
+    expect firm.lines("/orders", "commission_per_share minimum_commission fee_per_million")
+      == ["0.000000 0.00 0.00", "100.000000 1000000.00 100000.00", "0.000001 0.00 0.00"]
+  })
+}
+
+test "a bad term is refused by its name" {
+  with_firm(firm => {
+    for (field, values) in [
+      ("commission_per_share", "-0.01 100.000001 0.0000001 null"),
+      ("minimum_commission", "-0.01 1000000.01 0.001 null"),
+      ("fee_per_million", "-0.01 100000.01 0.001 null"),
+      ("commission", "1"),
+    ] {
+      for value in values.words() {
+        reply = firm.place_on("\"{field}\":{value}")
+        expect reply.status() == 400 and reply.text_at("field") == field
+      }
+    }
+
+    expect firm.lines("/orders", "id") == []
+  })
+}
+
 test "requests that race with the placing of an order all end up in it" {
   with_firm(firm => {
     statuses = simulate(only: [], () => tasks.map_index(4, i => {
