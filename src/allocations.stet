@@ -1,6 +1,7 @@
 // A trader allocates an order's fills once a day is done. From then on that day's allocations are
 // kept in step with its fills.
 import error
+import format { Flat }
 import json { Json }
 import sql { Row }
 import time { Date }
@@ -8,7 +9,7 @@ import server/db { Page, Tx }
 import server/http { SignedIn }
 import server/row
 import server/verbs { Verbs }
-import ./access { Trader }
+import ./access { Allocations, Trader }
 import ./amounts { Money, PerShare }
 import ./changes { Change, Slot }
 import ./inputs { Code, Paging }
@@ -21,17 +22,27 @@ pub fn add_routes(edit router: http.Router<Text>) {
   router.read("GET /allocations", list_allocations)
 }
 
-pub data Stored {
+data Stored is Json, Row {
   order_id: Int,
   trade_date: Date,
   fund: Text,
   shares: Int,
   price: PerShare,
   cost: Money,
+  commission: Money,
+  fee: Money,
 }
 
-pub Stored is Json
-pub Stored is Row
+pub data Listed { allocation: Flat<Stored>, net: Money }
+pub Listed is Json
+pub Listed is Row
+
+pub fn with_nets(rows: sql.Rows<Allocations>) -> sql.Rows<Listed> {
+  """
+    select allocation.*, net_of(block_order.side, cost, commission, fee) as net
+    from {rows} join {access.orders()} on block_order.id = allocation.order_id
+    """
+}
 
 fn load(edit tx: Tx, order_id: Int, since: Date) -> Map<Slot, Allocation> {
   rows = tx.all<Stored>("""
@@ -42,7 +53,13 @@ fn load(edit tx: Tx, order_id: Int, since: Date) -> Map<Slot, Allocation> {
     rows,
     stored => (
       Slot { trade_date: stored.trade_date, fund: stored.fund },
-      Allocation { shares: stored.shares, price: stored.price, cost: stored.cost },
+      Allocation {
+        shares: stored.shares,
+        price: stored.price,
+        cost: stored.cost,
+        commission: stored.commission,
+        fee: stored.fee,
+      },
     ),
   )
 }
@@ -51,13 +68,15 @@ fn save(edit tx: Tx, trader: Trader, order_id: Int, changed: Map<Slot, Change>) 
   var kept = List<Stored>(), dropped = List<Slot>()
   for slot, change in changed {
     match change.after {
-      some(Allocation { shares, price, cost }) => kept.push(Stored {
+      some(Allocation { shares, price, cost, commission, fee }) => kept.push(Stored {
         order_id,
         trade_date: slot.trade_date,
         fund: slot.fund,
         shares,
         price,
         cost,
+        commission,
+        fee,
       })
       none => dropped.push(slot)
     }
@@ -71,7 +90,8 @@ fn save(edit tx: Tx, trader: Trader, order_id: Int, changed: Map<Slot, Change>) 
     """)
   _ = tx.insert_all(rows, kept, on_conflict: """
     (order_id, trade_date, fund)
-    do update set shares = excluded.shares, price = excluded.price, cost = excluded.cost
+    do update set shares = excluded.shares, price = excluded.price, cost = excluded.cost,
+      commission = excluded.commission, fee = excluded.fee
     """)
 }
 
@@ -123,10 +143,10 @@ fn allocate(trader: Trader, edit tx: Tx, id: Int, days: Days) -> Order {
 
 data Filter is http.Query { order_id: Int? = none, fund: Code? = none, trade_date: Date? = none }
 
-fn list_allocations(_: SignedIn<Text>, filter: Filter, paging: Paging) -> Page<Stored> {
+fn list_allocations(_: SignedIn<Text>, filter: Filter, paging: Paging) -> Page<Listed> {
   var rows = access.allocations()
   if filter.order_id is some(order_id) { rows = rows.where("order_id = {order_id}") }
   if filter.fund is some(fund) { rows = rows.where("fund = {fund}") }
   if filter.trade_date is some(trade_date) { rows = rows.where("trade_date = {trade_date}") }
-  db.page<Stored>(rows, "order_id, trade_date, fund", paging.page())
+  db.page<Listed>(with_nets(rows), "order_id, trade_date, fund", paging.page())
 }

@@ -51,6 +51,41 @@ test "a fund gains nothing by splitting its request, and a tie goes to whoever a
   })
 }
 
+test "a day's charges are split by shares, and added to a buy or taken from a sale" {
+  (side, net_of_a, net_of_b) = each(("buy", "6031.67", "3015.83"), ("sell", "6016.33", "3008.17"))
+  with_firm(firm => {
+    _ = (firm.ask("A", 7000, side), firm.ask("B", 3000, side))
+    _ = firm.place_on(`"commission_per_share":0.0125,"fee_per_million":27.80`, side)
+    _ = (firm.fill("x1", 500, "10.00"), firm.fill("x2", 400, "10.09"), firm.allocate(1))
+    expect firm.lines(
+      each("/allocations", "/reports/unconfirmed"),
+      "fund shares cost commission fee net",
+    ) == ["A 600 6024.00 7.50 0.17 {net_of_a}", "B 300 3012.00 3.75 0.08 {net_of_b}"]
+  })
+}
+
+test "each day with a fill pays the minimum, and its odd cent goes to whoever asked first" {
+  with_firm(firm => {
+    _ = (firm.ask("C", 500), firm.ask("A", 500), firm.place_on(`"minimum_commission":0.05`))
+    _ = firm.fill("x1", 200)
+    move_clock(48h)
+    _ = (firm.fill("x2", 100), firm.allocate(3))
+    expect firm.lines("/allocations", "trade_date fund commission")
+      == ["2027-03-01 A 0.02", "2027-03-01 C 0.03", "2027-03-03 C 0.05"]
+  })
+}
+
+test "the dearest terms fit the largest order at the highest price" {
+  with_firm(firm => {
+    _ = firm.ask("A", 1_000_000_000)
+    _ = firm.place_on(`"commission_per_share":100,"fee_per_million":100000`)
+    _ = (firm.fill("x1", 1_000_000_000, "10000000"), firm.allocate(1))
+    expect firm.lines("/allocations", "net") == ["11000100000000000.00"]
+    _ = firm.cancel(1)
+    expect firm.lines("/reports/corrections", "net_change") == ["-11000100000000000.00"]
+  })
+}
+
 test "a fill for a day that's already allocated is allocated at once" {
   with_firm(firm => {
     _ = (firm.ask("A", 500), firm.ask("B", 500), firm.place(), firm.allocate(1))

@@ -3,7 +3,7 @@ fn slot(fund: Str) -> Slot {
 }
 
 test "allocations that are dropped, repriced or added are changes, and the rest aren't" {
-  usual = Allocation { shares: 1, price: 10, cost: 10 }
+  usual = Allocation { shares: 1, price: 10, cost: 10, commission: 0, fee: 0 }
   repriced = Allocation { ..usual, price: 10.000001 }
   before = Map.of_pairs([(slot("A"), usual), (slot("B"), usual), (slot("C"), usual)])
   after = Map.of_pairs([(slot("B"), repriced), (slot("C"), usual), (slot("D"), usual)])

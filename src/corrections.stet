@@ -25,7 +25,7 @@ Reason is Row
 // The fill that has changed, and its day.
 pub data Cause { fill_id: Int, trade_date: Date, reason: Reason }
 
-// A fund with no allocation has 0 shares, at no price.
+// A fund with no allocation has 0 shares, at no price, and no charges.
 data Correction is Json, Row {
   order_id: Int,
   trade_date: Date,
@@ -35,9 +35,13 @@ data Correction is Json, Row {
   old_shares: Int,
   old_price: PerShare?,
   old_cost: Money,
+  old_commission: Money,
+  old_fee: Money,
   new_shares: Int,
   new_price: PerShare?,
   new_cost: Money,
+  new_commission: Money,
+  new_fee: Money,
 }
 
 fn correction_for(order: Order, cause: Cause, slot: Slot, change: Change) -> Correction {
@@ -50,9 +54,13 @@ fn correction_for(order: Order, cause: Cause, slot: Slot, change: Change) -> Cor
     old_shares: change.before?.shares else 0,
     old_price: change.before?.price,
     old_cost: change.before?.cost else 0,
+    old_commission: change.before?.commission else 0,
+    old_fee: change.before?.fee else 0,
     new_shares: change.after?.shares else 0,
     new_price: change.after?.price,
     new_cost: change.after?.cost else 0,
+    new_commission: change.after?.commission else 0,
+    new_fee: change.after?.fee else 0,
   }
 }
 
@@ -68,8 +76,11 @@ pub fn reallocate(edit tx: Tx, trader: Trader, order: Order, cause: Cause) -> In
 data Listed is Json, Row {
   id: Int,
   correction: format.Flat<Correction>,
+  old_net: Money,
+  new_net: Money,
   shares_change: Int,
   cost_change: Money,
+  net_change: Money,
   made_at: Moment,
 }
 
@@ -77,8 +88,13 @@ data Filter is http.Query { order_id: Int? = none, fill_id: Int? = none, fund: C
 
 fn list_corrections(_: SignedIn<Text>, filter: Filter, paging: Paging) -> Page<Listed> {
   var rows: sql.Rows<Listed> = """
-    select *, new_shares - old_shares as shares_change, new_cost - old_cost as cost_change
-    from {access.corrections()}
+    select *, new_shares - old_shares as shares_change, new_cost - old_cost as cost_change,
+      new_net - old_net as net_change
+    from (
+      select correction.*,
+        net_of(block_order.side, old_cost, old_commission, old_fee) as old_net,
+        net_of(block_order.side, new_cost, new_commission, new_fee) as new_net
+      from {access.corrections()} join {access.orders()} on block_order.id = correction.order_id) netted
     """
   if filter.order_id is some(order_id) { rows = rows.where("order_id = {order_id}") }
   if filter.fill_id is some(fill_id) { rows = rows.where("fill_id = {fill_id}") }

@@ -74,6 +74,39 @@ test "a fill that's cancelled before it's allocated needs no corrections, and fr
   })
 }
 
+const ten_or_a_cent_each: Str = `"commission_per_share":0.01,"minimum_commission":10`
+
+test "a sale's net may be negative, and a late fill corrects its charges" {
+  with_firm(firm => {
+    for fund in ["A", "B", "C"] { _ = firm.ask(fund, 1000, "sell") }
+    _ = (firm.place_on(ten_or_a_cent_each, "sell"), firm.fill("x1", 300, "0.01"), firm.allocate(1))
+    fields = "shares cost commission net"
+    expect firm.lines("/allocations", fields)
+      == ["100 1.00 3.34 -2.34", "100 1.00 3.33 -2.33", "100 1.00 3.33 -2.33"]
+
+    _ = firm.fill("x2", 900, "0.01")
+    expect firm.lines("/allocations", fields) == List.filled<Text>(3, "400 4.00 4.00 0.00")
+    expect firm.lines("/reports/corrections", "old_net new_net net_change")
+      == ["-2.34 0.00 2.34", "-2.33 0.00 2.33", "-2.33 0.00 2.33"]
+  })
+}
+
+test "a fund gets a correction even if only its commission changes" {
+  with_firm(firm => {
+    _ = (firm.ask("A", 1000), firm.ask("B", 1000), firm.place_on(ten_or_a_cent_each))
+    _ = (firm.fill("x1", 100), firm.fill("x2", 100), firm.allocate(1))
+    expect firm.lines("/allocations", "shares commission") == ["100 5.00", "100 5.00"]
+
+    expect firm.cancel(2).int_at("corrections") == 2 and firm.cancel(1).int_at("corrections") == 1
+    fields = "fund shares_change cost_change old_commission new_commission net_change"
+    expect firm.lines("/reports/corrections", fields) == [
+      "A 0 0.00 5.00 10.00 5.00",
+      "B -100 -1000.00 5.00 0.00 -1005.00",
+      "A -100 -1000.00 10.00 0.00 -1010.00",
+    ]
+  })
+}
+
 test "cancelling, filling and allocating at the same time come to the same result" {
   with_firm(firm => {
     _ = (firm.ask("A", 500), firm.ask("B", 500), firm.place(), firm.fill("x1", 300, "99"))

@@ -413,5 +413,27 @@ pub Migrations is db.Schema {
           add fee_per_million numeric(8, 2) not null default 0 check (fee_per_million >= 0)
         """,
     ),
+    // The nets of allocations and corrections aren't stored, so they can't fall out of step.
+    db.step(
+      "add_allocation_charges",
+      """
+        alter table allocation
+          add commission numeric(19, 2) not null default 0,
+          add fee numeric(19, 2) not null default 0;
+        create function net_of(side text, cost numeric, commission numeric, fee numeric)
+        returns numeric language sql immutable
+        return case when side = 'buy' then cost + commission + fee else cost - commission - fee end
+        """,
+    ),
+    db.step(
+      "add_correction_charges",
+      """
+        alter table correction
+          add old_commission numeric(19, 2) not null default 0,
+          add old_fee numeric(19, 2) not null default 0,
+          add new_commission numeric(19, 2) not null default 0,
+          add new_fee numeric(19, 2) not null default 0
+        """,
+    ),
   ]
 }

@@ -7,12 +7,23 @@ import server/scenarios { Reply, move_clock }
 import ./main { Firm, test_keys, with_firm }
 import ./model {
   Allocation, Books, Cents, Confirmation, Disagreement, Fill, Millionths, Order, Request, Stock,
+  Terms,
 }
 
 with scenarios, Keys, keys.KeyChecks = test_keys()
 
-// `seen` names the things that have happened, to show that the histories reach them.
-data History { firm: Firm, rng: random.Rng, books: Books = Books {}, seen: Set<Text> = Set() }
+data History {
+  firm: Firm,
+  rng: random.Rng,
+  // For charges, so that drawing them doesn't change which steps a seed takes.
+  amounts: random.Rng,
+  books: Books = Books {},
+  seen: Set<Text> = Set(),  // The things that have happened, to show that the histories reach them.
+}
+
+fn History.new(firm: Firm, seed: u64) -> History {
+  History { firm, rng: random.new(seed), amounts: random.new(~seed) }
+}
 
 fn History.pick<T: Copy + Owned>(edit self, choices: [T]) -> T? {
   if choices.is_empty() { none } else { choices[@rng.below(choices.size)] }
@@ -88,16 +99,32 @@ fn History.withdraw(edit self) {
   if request.order_id is not none { @seen.add("withdrawn_from_order") }
 }
 
+// Each term is now and then 0, and the minimum is about what a day's shares come to.
+fn History.draw_terms(edit self) -> Terms {
+  Terms {
+    commission_per_share: Millionths.units(min(@amounts.below(4), 1) * @amounts.below(50_000)),
+    minimum_commission: Cents.units(min(@amounts.below(4), 1) * @amounts.below(150)),
+    fee_per_million: Cents.units(min(@amounts.below(4), 1) * @amounts.below(500_000)),
+  }
+}
+
 fn History.place(edit self, stock: Stock) {
   lot = [1, 5, 10, 10][@rng.below(4)]
   (zone, ahead_of_utc) = if @rng.below(2) == 0 { ("UTC", 0h) } else { ("Asia/Tokyo", 9h) }
-  body = json.object().put("symbol", stock.symbol).put("side", stock.side).put("broker", "BRK")
+  terms = @draw_terms()
+  body = json.object()
+    .put("symbol", stock.symbol)
+    .put("side", stock.side)
+    .put("broker", "BRK")
+    .put("commission_per_share", terms.commission_per_share)
+    .put("minimum_commission", terms.minimum_commission)
+    .put("fee_per_million", terms.fee_per_million)
   reply = @firm.trader.post("/orders", body.put("lot_size", lot).put("time_zone", zone).finish())
   is_open = @books.orders.any(order => order.stock == stock and order.closed_at is none)
   if not @is_accepted(reply, if is_open { "already_open" } else { none }) { return }
 
   id = reply.int_at("id")
-  @books.orders.push(Order { id, stock, lot, ahead_of_utc })
+  @books.orders.push(Order { id, stock, lot, terms, ahead_of_utc })
   for edit request in @books.requests {
     if request.stock == stock and request.order_id is none and request.withdrawn_at is none {
       request.order_id = id
@@ -181,6 +208,10 @@ fn History.expect_corrections(edit self, reply: Reply, before: [Allocation], rea
   for correction in @books.corrections.last_items(count) {
     is_same_day = "{correction.trade_date}" == reply.text_at("trade_date")
     @seen.add(if is_same_day { reason } else { "{reason}_later_day" })
+    if correction.old_shares == correction.new_shares
+        and correction.old_commission != correction.new_commission {
+      @seen.add("same_shares_recharged")
+    }
   }
 }
 
@@ -195,7 +226,8 @@ fn History.allocate(edit self) {
 
 // Confirms an allocation as it now stands, and half of the time gets one thing wrong.
 fn History.draw_confirmation(edit self) -> Confirmation? {
-  Allocation { order_id, trade_date, fund, shares, price, cost } = try @pick(@books.allocations())
+  Allocation { order_id, trade_date, fund, shares, price, cost, .. } =
+    try @pick(@books.allocations())
   Stock { symbol, side } = copy (try @books.orders.first_where(order => order.id == order_id)).stock
 
   // The reference is mostly one of this allocation's own, and otherwise any that has been used.
@@ -331,7 +363,7 @@ fn History.compare_by_day(self) {
 fn run_history(seed: u64, steps: Int) -> Set<Text> {
   var seen = Set<Text>()
   with_firm(firm => {
-    var history = History { firm, rng: random.new(seed) }
+    var history = History(firm, seed)
     history.ask(history.pick_stock())
     history.place(history.pick_stock())
     for _ in 0..steps {
@@ -359,7 +391,7 @@ test "longer histories agree too, and reach each kind of refusal, correction and
   for names in [
     "already_cancelled already_open closed has_fills in_order overfilled repeated_reference",
     "late_fill late_fill_later_day cancelled_fill cancelled_fill_later_day withdrawn_from_order",
-    "fill_before_withdrawal replaced stale reference_in_use restored",
+    "fill_before_withdrawal replaced stale reference_in_use restored same_shares_recharged",
     "agreement no_allocation duplicate broker symbol side shares price cost",
   ] {
     for name in names.words() { expect seen.has(name) }
@@ -380,7 +412,7 @@ fn History.fill_to_the_brim(edit self, order: Order) {
 fn run_full_order(seed: u64) -> Set<Text> {
   var seen = Set<Text>()
   with_firm(firm => {
-    var history = History { firm, rng: random.new(seed) }
+    var history = History(firm, seed)
     stock = Stock { symbol: "ACME", side: "buy" }
     for _ in 0..3 { history.ask(stock) }
     history.place(stock)

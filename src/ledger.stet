@@ -2,8 +2,9 @@
 //
 // A day is cut into rounds wherever a request arrives or is withdrawn between two fills. Each
 // round's shares are divided by the demand that was open when it began, so a fund has no part in an
-// earlier round. The whole day is then priced at one average.
+// earlier round. The whole day is then priced at one average, and charged on the order's terms.
 import ./amounts { Money, PerShare, Quantity, max_shares }
+import ./charges { Terms }
 import ./lots { Claimant, per_share }
 import ./pricing { Fill }
 import ./standings {
@@ -12,7 +13,7 @@ import ./standings {
 }
 
 pub data Ask { shares: Quantity, asked_at: Moment, withdrawn_at: Moment? = none }
-pub data Allocation { shares: Int, price: PerShare, cost: Money }
+pub data Allocation { shares: Int, price: PerShare, cost: Money, commission: Money, fee: Money }
 
 // The fills come to more shares than the funds were waiting for when they happened.
 pub data Overfilled {}
@@ -228,7 +229,7 @@ fn Ledger.round_size(self, fills: [Fill]) -> Int {
 }
 
 // Returns an allocation for each fund, which may be of no shares. Give it the days in order.
-pub fn Ledger.allocate_day(edit self, fills: [Fill]) -> List<Allocation> {
+pub fn Ledger.allocate_day(edit self, fills: [Fill], terms: Terms) -> List<Allocation> {
   require fills.size > 0
   require every i in 1..fills.size { fills[i - 1].executed_at <= fills[i].executed_at }
 
@@ -358,9 +359,17 @@ pub fn Ledger.allocate_day(edit self, fills: [Fill]) -> List<Allocation> {
 
   day = pricing.totals(fills)
   shares = @positions.map(position => position.today)
-  costs = pricing.split_cost(day, shares)
+  costs = pricing.split(day.cost, shares)
+  commissions = pricing.split(terms.commission_on(day.shares), shares)
+  fees = pricing.split(terms.fee_on(day.cost), shares)
   List.filled_by(shares.size, index => {
-    Allocation { shares: shares[index], price: day.average_price, cost: costs[index] }
+    Allocation {
+      shares: shares[index],
+      price: day.average_price,
+      cost: costs[index],
+      commission: commissions[index],
+      fee: fees[index],
+    }
   })
 }
 

@@ -12,14 +12,14 @@ fn fill(shares: Quantity, at: Int, price: Price = 10) -> Fill {
 }
 
 fn Ledger.shares_for(edit self, fills: [Fill]) -> List<Int> {
-  @allocate_day(fills).map(allocation => allocation.shares)
+  @allocate_day(fills, Terms {}).map(allocation => allocation.shares)
 }
 
 test "a day's fills are pooled, and everyone pays their average" {
   var ledger = Ledger(100, [asking([(2000, 0)]), asking([(1000, 0)])])
-  expect ledger.allocate_day([fill(100, 1, 10), fill(200, 2, 13)]) == [
-    Allocation { shares: 200, price: 12, cost: 2400 },
-    Allocation { shares: 100, price: 12, cost: 1200 },
+  expect ledger.allocate_day([fill(100, 1, 10), fill(200, 2, 13)], Terms {}) == [
+    Allocation { shares: 200, price: 12, cost: 2400, commission: 0, fee: 0 },
+    Allocation { shares: 100, price: 12, cost: 1200, commission: 0, fee: 0 },
   ]
 }
 
@@ -42,12 +42,12 @@ test "a request shares in the fills up to its withdrawal, but not in one at that
   withdrawn = Ask { shares: 1000, asked_at: hour(0), withdrawn_at: hour(2) }
   var ledger = Ledger(100, [asking([(1000, 0)]), [withdrawn]])
   expect ledger.shares_for([fill(600, 1), fill(700, 2)]) == [1000, 300]
-  expect ledger.allocate_day([fill(1, 25)]) fails Overfilled {}
+  expect ledger.allocate_day([fill(1, 25)], Terms {}) fails Overfilled {}
 }
 
 test "later demand can't absorb an earlier fill" {
   var ledger = Ledger(100, [asking([(100, 0)]), asking([(900, 2)])])
-  expect ledger.allocate_day([fill(101, 1), fill(1, 3)]) fails Overfilled {}
+  expect ledger.allocate_day([fill(101, 1), fill(1, 3)], Terms {}) fails Overfilled {}
 }
 
 test "odd fills on either side of a new request still make whole lots" {
@@ -120,7 +120,7 @@ test "the ledger agrees with a slow model" (lot: LotSize, steps: List<Step>) {
       :fill(shares) => {
         if model.undivided + shares > model.funds.sum(fund => fund.open) {
           var overfilled = copy ledger
-          expect overfilled.allocate_day(fills + [fill(shares, at)]) fails Overfilled {}
+          expect overfilled.allocate_day(fills + [fill(shares, at)], Terms {}) fails Overfilled {}
           continue
         }
 
@@ -161,4 +161,20 @@ test "whole lots in make whole lots out, however the fills are cut" (
   var ledger = Ledger(lot, asks)
   odd_lots = ledger.shares_for(fills).count(shares => shares % lot != 0)
   expect odd_lots == if filled % lot == 0 { 0 } else { 1 }
+}
+
+test "terms change nobody's shares, price or cost" (
+  terms: Terms,
+  lot: LotSize,
+  asked: [AskSize; 4],
+  days: List<(FillSize, Price)>,
+) {
+  var plain = Ledger(lot, asked.map(shares => asking([(100 * shares, 0)])))
+  var charged = copy plain
+  for at, (shares, price) in days.first_items(16) {
+    fills = [fill(shares, 24 * at, price)]
+    on_terms = charged.allocate_day(fills, terms)
+    expect on_terms.map(allocation => Allocation { ..allocation, commission: 0, fee: 0 })
+      == plain.allocate_day(fills, Terms {})
+  }
 }

@@ -19,10 +19,17 @@ pub data Request {
   withdrawn_at: Moment? = none,
 }
 
+pub data Terms is Json {
+  commission_per_share: Millionths,
+  minimum_commission: Cents,
+  fee_per_million: Cents,
+}
+
 pub data Order {
   id: Int,
   stock: Stock,
   lot: Int,
+  terms: Terms,
   ahead_of_utc: Duration,
   closed_at: Moment? = none,
   through: Date? = none,
@@ -45,6 +52,9 @@ pub data Allocation is Json {
   shares: Int,
   price: Millionths,
   cost: Cents,
+  commission: Cents,
+  fee: Cents,
+  net: Cents,
 }
 
 pub data Correction is Json {
@@ -56,9 +66,16 @@ pub data Correction is Json {
   old_shares: Int,
   old_price: Millionths?,
   old_cost: Cents,
+  old_commission: Cents,
+  old_fee: Cents,
+  old_net: Cents,
   new_shares: Int,
   new_price: Millionths?,
   new_cost: Cents,
+  new_commission: Cents,
+  new_fee: Cents,
+  new_net: Cents,
+  net_change: Cents,
 }
 
 pub data Unfilled is Json { request_id: Int, status: Text, allocated: Int, unfilled: Int }
@@ -130,6 +147,11 @@ fn split_cents(cents: Int, shares: [Int]) -> List<Int> {
   parts
 }
 
+// A buyer pays the charges on top of the cost, and a seller has them taken out.
+fn sign_of(side: Str) -> Int {
+  if side == "buy" { 1 } else { -1 }
+}
+
 // Goes through an order's fills as they happened. Returns the allocations of all of its days, or
 // none if there wasn't the demand for some fill.
 pub fn Order.divide(self, requests: [Request], fills: [Fill]) -> List<Allocation>? {
@@ -161,6 +183,10 @@ pub fn Order.divide(self, requests: [Request], fills: [Fill]) -> List<Allocation
     value = day.sum(fill => fill.shares * fill.price.units)
     price = Millionths.units((2 * value + shares.sum()) / (2 * shares.sum()))
     cents = split_cents((value + 5000) / 10_000, shares)
+    by_shares = (shares.sum() * @terms.commission_per_share.units + 5000) / 10_000
+    commissions = split_cents(max(by_shares, @terms.minimum_commission.units), shares)
+    fees =
+      split_cents((cents.sum() * @terms.fee_per_million.units + 50_000_000) / 100_000_000, shares)
     for index, fund in funds {
       if shares[index] == 0 { continue }
       allocations.push(Allocation {
@@ -170,6 +196,9 @@ pub fn Order.divide(self, requests: [Request], fills: [Fill]) -> List<Allocation
         shares: shares[index],
         price,
         cost: Cents.units(cents[index]),
+        commission: Cents.units(commissions[index]),
+        fee: Cents.units(fees[index]),
+        net: Cents.units(cents[index] + sign_of(@stock.side) * (commissions[index] + fees[index])),
       })
     }
   }
@@ -216,9 +245,16 @@ pub fn Books.correct(edit self, before: [Allocation], fill_id: Int, reason: Str)
       old_shares: was?.shares else 0,
       old_price: was?.price,
       old_cost: was?.cost else 0,
+      old_commission: was?.commission else 0,
+      old_fee: was?.fee else 0,
+      old_net: was?.net else 0,
       new_shares: now?.shares else 0,
       new_price: now?.price,
       new_cost: now?.cost else 0,
+      new_commission: now?.commission else 0,
+      new_fee: now?.fee else 0,
+      new_net: now?.net else 0,
+      net_change: (now?.net else 0) - (was?.net else 0),
     })
   }
 

@@ -39,16 +39,16 @@ fn nearest(value: i128, divisor: Int) -> Int {
   Int(value.div_round(divisor, :half_up) else panic("the divisor is positive"))
 }
 
-// Returns what each fund pays for its shares. The odd cents go to those whose cost was rounded down
-// most.
-pub fn split_cost(day: Totals, shares: [Int]) -> List<Money> {
+// Returns each fund's part of a day's cost, commission or fee. The odd cents go to those whose part
+// was rounded down most.
+pub fn split(amount: Money, shares: [Int]) -> List<Money> {
   claim result.size == shares.size
-  claim result.sum(cost => cost.units) == day.cost.units
+  claim result.sum(part => part.units) == amount.units
 
-  // Each is less than a cent from its shares' part of the day's cost.
-  claim every i, cost in result {
-    (cost.units * shares.sum() - day.cost.units * shares[i]).abs() < shares.sum()
+  // Each is less than a cent from its shares' part of the amount.
+  claim every i, part in result {
+    (part.units * shares.sum() - amount.units * shares[i]).abs() < shares.sum()
   }
 
-  day.cost.split_by_weights(shares) else panic("a day's shares all go to some fund")
+  amount.split_by_weights(shares) else panic("a day's shares all go to some fund")
 }

@@ -15,11 +15,11 @@ test "fractions of a cent are added up before the cost is rounded" {
 
 test "no cent is lost when the cost doesn't divide evenly" {
   day = totals([fill(100, 10), fill(200, 10.01)])
-  expect split_cost(day, [100, 0, 100, 100]) == [1000.67, 0, 1000.67, 1000.66]
+  expect split(day.cost, [100, 0, 100, 100]) == [1000.67, 0, 1000.67, 1000.66]
 }
 
 test "the largest order at the highest price fits" {
   day = totals([fill(max_shares, 10_000_000)])
   expect day.cost == 10_000_000_000_000_000 and day.average_price == 10_000_000
-  expect split_cost(day, [1, max_shares - 1]) == [10_000_000, 9_999_999_990_000_000]
+  expect split(day.cost, [1, max_shares - 1]) == [10_000_000, 9_999_999_990_000_000]
 }

@@ -67,7 +67,7 @@ fn list_disagreements(_: SignedIn<Text>, filter: Filter, paging: Paging) -> Page
 }
 
 // The allocations that the broker has said nothing about.
-fn list_unconfirmed(_: SignedIn<Text>, filter: Filter, paging: Paging) -> Page<allocations.Stored> {
+fn list_unconfirmed(_: SignedIn<Text>, filter: Filter, paging: Paging) -> Page<allocations.Listed> {
   var rows = access.allocations().where("""
     not exists (
       select 1 from {access.confirmations()} said
@@ -76,5 +76,9 @@ fn list_unconfirmed(_: SignedIn<Text>, filter: Filter, paging: Paging) -> Page<a
     """)
   if filter.order_id is some(order_id) { rows = rows.where("order_id = {order_id}") }
   if filter.trade_date is some(trade_date) { rows = rows.where("trade_date = {trade_date}") }
-  db.page<allocations.Stored>(rows, "order_id, trade_date, fund", paging.page())
+  db.page<allocations.Listed>(
+    allocations.with_nets(rows),
+    "order_id, trade_date, fund",
+    paging.page(),
+  )
 }

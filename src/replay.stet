@@ -10,6 +10,7 @@ import server/http
 import ./access
 import ./amounts { Price, Quantity }
 import ./changes { Slot }
+import ./charges { Terms }
 import ./ledger { Allocation, Ask, Ledger, standings_of }
 import ./orders { Order }
 import ./pricing { Fill }
@@ -47,13 +48,20 @@ pub fn allocations(edit tx: Tx, order: Order, since: Date) -> Map<Slot, Allocati
     select trade_date, shares, price, executed_at from {access.fills()}
     where order_id = {order.id} and cancelled_at is null order by executed_at
     """)
-  allocate(order.lot_size, asks, fills, day => since <= day and order.has_allocated(day))
+  allocate(
+    order.lot_size,
+    order.terms.value,
+    asks,
+    fills,
+    day => since <= day and order.has_allocated(day),
+  )
 }
 
 // ## From rows to the ledger, and back
 
 fn allocate(
   lot: Quantity,
+  terms: Terms,
   asks: [StoredAsk],
   fills: [StoredFill],
   is_wanted: fn(Date) -> Bool,
@@ -114,7 +122,7 @@ fn allocate(
     every k in 0..days.size { is_asked_for(result, asks, days[..k + 1]) }
   }
 
-  by_position = allocate_days(lot, asks, fills)
+  by_position = allocate_days(lot, terms, asks, fills)
   dates = fills.chunks_by(fill => fill.trade_date).map(day => day[0].trade_date)
   proof days_ascend(fills)
   prove every k in 0..days.size { by_position[k].size == funds.size }
@@ -157,7 +165,12 @@ fn asks_by_fund(asks: [StoredAsk]) -> Map<Text, List<Ask>> {
 }
 
 // Returns each day's allocations, with the funds in the order in which they first asked.
-fn allocate_days(lot: Quantity, asks: [StoredAsk], fills: [StoredFill]) -> List<List<Allocation>> {
+fn allocate_days(
+  lot: Quantity,
+  terms: Terms,
+  asks: [StoredAsk],
+  fills: [StoredFill],
+) -> List<List<Allocation>> {
   spec days = fills.chunks_by(fill => fill.trade_date)
   claim succeeds == every k in 0..days.size { has_room(lot, asks, days, k) }
   claim if fails NoRoom { trade_date } { is_first_without_room(lot, asks, days, trade_date) }
@@ -207,7 +220,7 @@ fn allocate_days(lot: Quantity, asks: [StoredAsk], fills: [StoredFill]) -> List<
     prove days[at + 1..] == fills[done + day.size..].chunks_by(fill => fill.trade_date)
     proof day_fits(asks, fills, done, day.size, book.positions)
     spec opening = book.positions
-    days_allocations = book.allocate_day(days_fills) catch ledger.Overfilled(_) {
+    days_allocations = book.allocate_day(days_fills, terms) catch ledger.Overfilled(_) {
       fail NoRoom { trade_date: day[0].trade_date }
     }
 

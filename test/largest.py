@@ -79,7 +79,9 @@ def run():
     before = every_item(operations, "/allocations")
     check_adds_up(before, every_item(operations, "/orders/1/fills"))
 
-    file = [{**allocation, **stock, "broker": "BRK", "reference": str(n).zfill(100)}
+    confirmed_fields = "order_id trade_date fund shares price cost".split()
+    file = [{**{field: allocation[field] for field in confirmed_fields}, **stock,
+             "broker": "BRK", "reference": str(n).zfill(100)}
             for n, allocation in enumerate(before[:10_000])]
     assert timed(operations, "/confirmations", {"confirmations": file})["added"] == 10_000
     assert timed(operations, "/confirmations", {"confirmations": file})["unchanged"] == 10_000
