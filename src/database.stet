@@ -435,5 +435,64 @@ pub Migrations is db.Schema {
           add new_fee numeric(19, 2) not null default 0
         """,
     ),
+    // These are the functions of tally_changes, with the charges in each fingerprint.
+    db.step(
+      "tally_charges",
+      """
+        create function fingerprint(day date, fund text, shares bigint, price numeric, cost numeric,
+          commission numeric, fee numeric)
+        returns numeric language sql stable
+        return case when shares = 0 and price is null and cost = 0 and commission = 0 and fee = 0 then 0
+          else hashtextextended(row(day, fund, shares, price, cost, commission, fee)::text, 0) end;
+
+        create or replace function tally_allocations() returns trigger language plpgsql as $$ begin
+          insert into change_tally (order_id, unmatched)
+          select order_id,
+            tg_argv[0]::int * sum(fingerprint(trade_date, fund, shares, price, cost, commission, fee))
+          from changed
+          where not exists (select 1 from change_tally t
+            where t.order_id = changed.order_id and t.allocated_in = pg_current_xact_id()
+              and changed.trade_date > coalesce(t.allocated_before, '-infinity'))
+          group by order_id
+          on conflict (order_id) do update set unmatched = change_tally.unmatched + excluded.unmatched;
+          return null;
+        end $$;
+
+        create or replace function tally_corrections() returns trigger language plpgsql as $$ begin
+          insert into change_tally (order_id, unmatched)
+          select order_id,
+            sum(fingerprint(trade_date, fund, old_shares, old_price, old_cost, old_commission, old_fee)
+              - fingerprint(trade_date, fund, new_shares, new_price, new_cost, new_commission, new_fee))
+          from added
+          group by order_id
+          on conflict (order_id) do update set unmatched = change_tally.unmatched + excluded.unmatched;
+          return null;
+        end $$;
+
+        drop function fingerprint(date, text, bigint, numeric, numeric)
+        """,
+    ).ignorable(),
+    // A day's commissions and fees are what the order's terms give, and each fund's are within a
+    // cent of its shares' part. By day_adds_up, the day's shares and cost are those of its standing
+    // fills.
+    db_rules.always(
+      "day_is_charged",
+      "trading_day",
+      """
+        not exists (
+          select 1
+          from block_order o,
+            (select a.shares, a.commission, a.fee,
+              sum(a.shares) over () as day_shares, sum(a.cost) over () as day_cost,
+              sum(a.commission) over () as day_commission, sum(a.fee) over () as day_fee
+            from allocation a
+            where a.order_id = trading_day.order_id and a.trade_date = trading_day.trade_date) p
+          where o.id = trading_day.order_id
+            and not (p.day_commission = round(greatest(p.day_shares * o.commission_per_share, o.minimum_commission), 2)
+              and p.day_fee = round(p.day_cost * o.fee_per_million * 0.000001, 2)
+              and abs(p.commission * p.day_shares - p.day_commission * p.shares) < 0.01 * p.day_shares
+              and abs(p.fee * p.day_shares - p.day_fee * p.shares) < 0.01 * p.day_shares))
+        """,
+    ).ignorable(),
   ]
 }

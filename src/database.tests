@@ -186,6 +186,53 @@ test "a price that's halfway between two millionths goes up" {
   })
 }
 
+// Allocates 200 shares to A and 100 to B by hand. The pairs are their commissions and their fees.
+fn charge(commissions: (Str, Str), fees: (Str, Str)) -> List<Sql> {
+  [
+    "update block_order set allocated_through = '2027-03-01'",
+    """
+      insert into allocation values
+        (1, '2027-03-01', 'A', 200, 10, 2000, {commissions.0}::text::numeric, {fees.0}::text::numeric),
+        (1, '2027-03-01', 'B', 100, 10, 1000, {commissions.1}::text::numeric, {fees.1}::text::numeric)
+      """,
+  ]
+}
+
+test "a day's charges are what its terms give, and every fund has its part of each" {
+  with_firm(firm => {
+    // These come to 0.045 and 0.015.
+    _ = (firm.ask("A", 600), firm.ask("B", 300))
+    _ = firm.place_on(`"commission_per_share":0.00015,"fee_per_million":5`)
+    _ = firm.fill("x1", 300)
+    commissions = ("0.03", "0.02")
+    fees = ("0.01", "0.01")
+    for wrong in [("0", "0"), ("0.03", "0.01"), ("0.04", "0.02"), ("0.02", "0.03")] {
+      expect is_refused("day_is_charged", charge(wrong, fees))
+    }
+
+    for wrong in [("0", "0"), ("0.01", "0"), ("0.02", "0.01"), ("0", "0.02")] {
+      expect is_refused("day_is_charged", charge(commissions, wrong))
+    }
+
+    expect refusal(charge(commissions, fees)) is none
+
+    // Nor can the terms be changed afterward.
+    expect is_refused("day_is_charged", ["update block_order set commission_per_share = 0.01"])
+    expect is_refused("day_is_charged", ["update block_order set minimum_commission = 0.06"])
+    expect is_refused("day_is_charged", ["update block_order set fee_per_million = 0"])
+  })
+}
+
+test "a charge's odd cent can't move to another fund without corrections" {
+  with_firm(firm => {
+    _ = (firm.ask("A", 100), firm.ask("B", 100))
+    _ = firm.place_on(`"minimum_commission":0.01,"fee_per_million":5`)
+    _ = (firm.fill("x1", 200), firm.allocate(1))
+    expect is_unmatched(["update allocation set commission = 0.01 - commission"])
+    expect is_unmatched(["update allocation set fee = 0.01 - fee"])
+  })
+}
+
 fn was_not_asked_for(statements: [Sql]) -> Bool {
   is_refused("shares_were_asked_for_in_time", statements)
 }
