@@ -23,10 +23,11 @@ pub fn add_routes(edit router: http.Router<Text>) {
 
 // The most is the largest order at the highest price.
 type Cost = Money where 0 <= it <= 10_000_000_000_000_000
+type Charge = Money where it >= 0
 
-// One fund's trade in one order on one day. R is a Reference in a file, but any text once it's
-// stored.
-pub data Confirmation<R = Text> {
+// One fund's trade in one order on one day. Once it's stored, it may have any text as its
+// reference, and always has a net.
+pub data Confirmation<R = Text, N = Money> {
   broker: Code,
   reference: R,
   order_id: Int,
@@ -37,13 +38,28 @@ pub data Confirmation<R = Text> {
   shares: Quantity,
   price: Price,
   cost: Cost,
+  commission: Charge = 0,
+  fee: Charge = 0,
+  net: N,
 }
 
-pub Confirmation<R: Json> is Json
-pub Confirmation<R: Row> is Row
+pub Confirmation<R: Json, N: Json> is Json
+pub Confirmation<R: Row, N: Row> is Row
 
-fn as_stored(sent: Confirmation<Reference>) -> Confirmation {
-  Confirmation<Text> {
+type Sent = Confirmation<Reference, Money?>
+
+// Returns none if that's too large for any amount.
+fn net_from_figures(sent: Sent) -> Money? {
+  cost: Money = sent.cost
+  match sent.side {
+    :buy => (try cost.checked_add(sent.commission)).checked_add(sent.fee)
+    :sell => (cost - sent.commission).checked_sub(sent.fee)
+  }
+}
+
+fn as_stored(sent: Sent, index: Int) -> Confirmation {
+  net = sent.net else net_from_figures(sent)
+  Confirmation<Text, Money> {
     broker: sent.broker,
     reference: sent.reference,
     order_id: sent.order_id,
@@ -54,23 +70,32 @@ fn as_stored(sent: Confirmation<Reference>) -> Confirmation {
     shares: sent.shares,
     price: sent.price,
     cost: sent.cost,
+    commission: sent.commission,
+    fee: sent.fee,
+    net: error.check_field("confirmations[{index}].net", net, "would be too large"),
   }
 }
 
-fn Confirmation.key<R: Copy>(self) -> (Text, R) { (@broker, @reference) }
+fn Confirmation.key<R: Copy, N>(self) -> (Text, R) { (@broker, @reference) }
 fn Confirmation.trade(self) -> (Int, Date, Text) { (@order_id, @trade_date, @fund) }
 
-type Batch = List<Confirmation<Reference>>
-  where it.size <= 10_000, "may have at most 10,000 confirmations"
+type Batch = List<Sent> where it.size <= 10_000, "may have at most 10,000 confirmations"
 
 data Upload is Json { confirmations: Batch }
 data Loaded is Json { added: Int, replaced: Int, unchanged: Int, stale: List<Int> }
 
-data Stored is Json, Row {
-  id: Int,
-  confirmation: Flat<Confirmation>,
-  loaded_at: Moment,
-  voided_at: Moment?,
+pub data Stored { id: Int, confirmation: Flat<Confirmation>, loaded_at: Moment, voided_at: Moment? }
+
+Stored is Json
+pub Stored is Row
+
+// A row that an earlier build stored has no net, and no charges.
+pub fn versions() -> sql.Rows<Stored> {
+  """
+    select id, broker, reference, order_id, trade_date, fund, symbol, side, shares, price, cost,
+      commission, fee, coalesce(net, cost) as net, loaded_at, voided_at
+    from {access.confirmations()}
+    """
 }
 
 data NewRow is Row { confirmation: Confirmation, loaded_by: Int }
@@ -80,7 +105,7 @@ fn versions_in_force(edit tx: Tx, batch: [Confirmation]) -> Map<(Text, Text), St
   brokers: List<Text> = batch.map(confirmation => confirmation.broker)
   references: List<Text> = batch.map(confirmation => confirmation.reference)
   found = tx.all<Stored>("""
-    select * from {access.confirmations()} where voided_at is null
+    select * from {versions()} where voided_at is null
       and (broker, reference) in (select * from unnest({brokers}::text[], {references}::text[]))
     """)
   Map.of(found, stored => (stored.confirmation.value.key(), stored))
@@ -89,14 +114,16 @@ fn versions_in_force(edit tx: Tx, batch: [Confirmation]) -> Map<(Text, Text), St
 // For each of these that equals a replaced or voided version, the id of the newest such version.
 fn voided_versions(edit tx: Tx, batch: [Confirmation]) -> Map<Confirmation, Int> {
   found = tx.all<Stored>("""
-    select * from {access.confirmations()} where voided_at is not null
-      and (broker, reference, order_id, trade_date, fund, symbol, side, shares, price, cost) in (
+    select * from {versions()} where voided_at is not null
+      and (broker, reference, order_id, trade_date, fund, symbol, side, shares, price, cost, commission, fee, net) in (
         select * from unnest(
           {batch.map(said => said.broker)}::text[], {batch.map(said => said.reference)}::text[],
           {batch.map(said => said.order_id)}::bigint[], {batch.map(said => said.trade_date)}::date[],
           {batch.map(said => said.fund)}::text[], {batch.map(said => said.symbol)}::text[],
           {batch.map(said => said.side.name)}::text[], {batch.map(said => said.shares)}::bigint[],
-          {batch.map(said => said.price)}::numeric[], {batch.map(said => said.cost)}::numeric[]))
+          {batch.map(said => said.price)}::numeric[], {batch.map(said => said.cost)}::numeric[],
+          {batch.map(said => said.commission)}::numeric[], {batch.map(said => said.fee)}::numeric[],
+          {batch.map(said => said.net)}::numeric[]))
     order by id
     """)
   Map.of(found, stored => (stored.confirmation.value, stored.id))
@@ -133,7 +160,7 @@ fn make_way(
 
 // A confirmation that has been stored before changes nothing, whether or not it's still in force.
 fn load(staff: Operations, edit tx: Tx, upload: Upload) -> Loaded {
-  batch = upload.confirmations.map(as_stored)
+  batch = List.filled_by(upload.confirmations.size, i => as_stored(upload.confirmations[i], i))
   if Set.of(batch.map(confirmation => confirmation.key())).size < batch.size {
     fail error.bad_request(
       "Two confirmations have the same broker and reference.",
@@ -164,7 +191,7 @@ fn void(staff: Operations, edit tx: Tx, id: Int) {
 
 // For a broker that amends back, or a void that was a mistake. The version keeps its id.
 fn restore(staff: Operations, edit tx: Tx, id: Int) {
-  stored = error.found(tx.find<Stored>(access.confirmations(), id))
+  stored = error.found(tx.find<Stored>(versions(), id))
   if stored.voided_at is none { return }
 
   restored = [stored.confirmation.value]
@@ -178,7 +205,7 @@ fn restore(staff: Operations, edit tx: Tx, id: Int) {
 data Filter is http.Query { order_id: Int? = none, trade_date: Date? = none }
 
 fn list_confirmations(_: SignedIn<Text>, filter: Filter, paging: Paging) -> Page<Stored> {
-  var rows = access.confirmations()
+  var rows = versions()
   if filter.order_id is some(order_id) { rows = rows.where("order_id = {order_id}") }
   if filter.trade_date is some(trade_date) { rows = rows.where("trade_date = {trade_date}") }
   db.page<Stored>(rows, "id", paging.page())

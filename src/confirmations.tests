@@ -4,7 +4,7 @@ import keys
 import random
 import tasks
 import server/scenarios
-import ./main { Firm, confirmation, test_keys, with_firm, with_two_days }
+import ./main { Firm, confirmation, stating, test_keys, with_firm, with_two_days }
 
 with scenarios, Keys, keys.KeyChecks = test_keys()
 
@@ -94,6 +94,65 @@ test "a stale confirmation is known by its values, and listed in the file's orde
     _ = (firm.load([first, second]), firm.load([at_1050(first), at_1050(second)]))
     respelled = first.replace("1000.00", "1000").replace("10.00", "10.0")
     expect firm.load([second, respelled]).json_at("stale") == "[2,1]"
+  })
+}
+
+test "a missing net is worked out from the confirmation's own side and figures" {
+  with_firm(firm => {
+    charges = `"commission":1000,"fee":0.25`
+    _ = firm.load([
+      confirmation("c1", "A"),
+      stating(confirmation("c2", "A"), charges),
+      stating(confirmation("c3", "A").replace("buy", "sell"), charges),
+      stating(confirmation("c4", "A"), `"fee":1,"net":-7`),
+    ])
+    expect firm.lines("/confirmations", "commission fee net")
+      == ["0.00 0.00 1000.00", "1000.00 0.25 2000.25", "1000.00 0.25 -0.25", "0.00 1.00 -7.00"]
+  })
+}
+
+test "charges count when versions are compared, and leaving one out is giving its value" {
+  with_two_days(firm => {
+    first = confirmation("c1", "A")
+    _ = firm.load([first])
+    expect firm.load([stating(first, `"commission":0,"fee":0,"net":1000`)]).int_at("unchanged") == 1
+    expect firm.load([stating(first, `"commission":5`)]).int_at("replaced") == 1
+    expect firm.load([first]).json_at("stale") == "[1]"
+
+    for members in [`"fee":5`, `"net":1005`, `"commission":5,"net":1000`] {
+      expect firm.load([stating(first, members)]).int_at("replaced") == 1
+    }
+
+    expect firm.load([stating(first, `"commission":5,"net":1005`)]).json_at("stale") == "[2]"
+  })
+}
+
+test "a bad charge or net is refused by its name" {
+  with_firm(firm => {
+    for (field, members) in [
+      ("commission", `"commission":-0.01`),
+      ("commission", `"commission":0.001`),
+      ("fee", `"fee":-1`),
+      ("fee", `"fee":1e30`),
+      ("net", `"net":1000.001`),
+      ("net", `"commission":92233720368547758.07`),
+      ("net", `"commission":50000000000000000,"fee":50000000000000000`),
+    ] {
+      reply = firm.load([confirmation("c1", "A"), stating(confirmation("c2", "B"), members)])
+      expect reply.status() == 400 and reply.text_at("field") == "confirmations[1].{field}"
+    }
+
+    expect firm.lines("/confirmations", "id") == []
+  })
+}
+
+test "the largest charges and nets are stored and reported" {
+  with_two_days(firm => {
+    most = "92233720368547758.07"
+    said = stating(confirmation("c1", "A"), "\"commission\":{most},\"fee\":{most}")
+    expect firm.load([said.replace("buy", "sell")]).text_at("field") == "confirmations[0].net"
+    _ = firm.load([stating(said.replace("1000.00", "1"), "\"net\":-{most}")])
+    expect firm.lines("/reports/disagreements", "commission fee net") == ["{most} {most} -{most}"]
   })
 }
 
@@ -192,6 +251,10 @@ fn draw_file(edit rng: random.Rng) -> List<Text> {
       ("1000.00", "1050"),
     ] {
       if rng.below(9) == 0 { said = said.replace(usual, other) }
+    }
+
+    for member in [`"commission":1`, `"fee":1`, `"net":1001`] {
+      if rng.below(9) == 0 { said = stating(said, member) }
     }
 
     file.push(said)

@@ -494,5 +494,25 @@ pub Migrations is db.Schema {
               and abs(p.fee * p.day_shares - p.day_fee * p.shares) < 0.01 * p.day_shares))
         """,
     ).ignorable(),
+    // A null net stands for the cost, so that no stored row has to be rewritten.
+    db.step(
+      "add_confirmation_charges",
+      """
+        alter table confirmation
+          add commission numeric(19, 2) not null default 0,
+          add fee numeric(19, 2) not null default 0,
+          add net numeric(19, 2)
+        """,
+    ),
+    db.step(
+      "index_voided_charges",
+      """
+        create index concurrently if not exists voided_version_with_charges on confirmation
+          (broker, reference, order_id, trade_date, fund, symbol, side, shares, price, cost,
+            commission, fee, coalesce(net, cost))
+          where voided_at is not null
+        """,
+    ),
+    db.step("drop_voided_version", "drop index concurrently if exists voided_version").ignorable(),
   ]
 }

@@ -113,6 +113,9 @@ pub fn confirmation(reference: Str, fund: Str) -> Text {
   template.replace("REF", reference).replace("FUND", fund)
 }
 
+// Adds some members to a confirmation.
+pub fn stating(said: Str, members: Str) -> Text { said.replace("}", ",{members}}") }
+
 pub fn Firm.load(self, confirmations: [Text]) -> Reply {
   @operations.post("/confirmations", "\{\"confirmations\":[{confirmations.join(",")}]}")
 }

@@ -50,7 +50,7 @@ fn compared() -> sql.Rows<Disagreement> {
       ], null) as problems
     from (
       select *, count(*) over (partition by order_id, trade_date, fund) as copies
-      from {access.confirmations()} where voided_at is null) said
+      from {confirmations.versions()} where voided_at is null) said
     left join {access.orders()} on block_order.id = said.order_id
     left join {access.allocations()} on allocation.order_id = said.order_id
       and allocation.trade_date = said.trade_date and allocation.fund = said.fund
