@@ -320,6 +320,43 @@ test "a database from before these rules takes them on, and its allocations can 
   })
 }
 
+test "what was stored before there were charges has none, and a net equal to its cost" {
+  before_charges = Migrations.steps[..28]
+  history: Sql = """
+    insert into fund values ('A', 'Fund A', 1);
+    insert into block_order (symbol, side, broker, lot_size, time_zone, placed_at, placed_by, allocated_through)
+    values ('ACME', 'buy', 'BRK', 100, 'UTC', '2027-03-01Z', 1, '2027-03-01');
+    insert into request (fund, symbol, side, shares, asked_at, asked_by, order_id)
+    values ('A', 'ACME', 'buy', 500, '2027-03-01Z', 1, 1);
+    insert into trading_day values (1, '2027-03-01');
+    with filled as (
+      insert into fill (order_id, reference, shares, price, executed_at, trade_date, recorded_by)
+      values (1, 'x1', 100, 10, '2027-03-01 01:00Z', '2027-03-01', 1)),
+    allocated as (insert into allocation values (1, '2027-03-01', 'A', 100, 10, 1000))
+    insert into correction (order_id, trade_date, fund, fill_id, reason,
+      old_shares, old_cost, new_shares, new_price, new_cost)
+    values (1, '2027-03-01', 'A', 1, 'late_fill', 0, 0, 100, 10, 1000);
+    insert into confirmation (broker, reference, order_id, trade_date, fund, symbol, side, shares,
+      price, cost, loaded_by)
+    values ('BRK', 'c1', 1, '2027-03-01', 'A', 'ACME', 'buy', 100, 10, 1000, 1)
+    """
+  with_upgraded_server(before_charges, history, () => {
+    (tom, olga) = (hire("tom", "trader"), hire("olga", "operations"))
+    firm = Firm { manager: tom, trader: tom, operations: olga }
+    expect firm.lines("/orders", "commission_per_share minimum_commission fee_per_million")
+      == ["0.000000 0.00 0.00"]
+    for path in ["/allocations", "/confirmations"] {
+      expect firm.lines(path, "commission fee net") == ["0.00 0.00 1000.00"]
+    }
+
+    expect firm.disagreements() == []
+    expect firm.load([confirmation("c1", "A")]).int_at("unchanged") == 1
+    expect firm.cancel(1).int_at("corrections") == 1
+    expect firm.lines("/reports/corrections", "cost_change net_change")
+      == ["1000.00 1000.00", "-1000.00 -1000.00"]
+  })
+}
+
 test "a request that an earlier build left out of a fill stays out" {
   history: Sql = """
     insert into fund values ('A', 'Fund A', 1), ('B', 'Fund B', 1);

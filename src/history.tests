@@ -226,7 +226,7 @@ fn History.allocate(edit self) {
 
 // Confirms an allocation as it now stands, and half of the time gets one thing wrong.
 fn History.draw_confirmation(edit self) -> Confirmation? {
-  Allocation { order_id, trade_date, fund, shares, price, cost, .. } =
+  Allocation { order_id, trade_date, fund, shares, price, cost, commission, fee, net } =
     try @pick(@books.allocations())
   Stock { symbol, side } = copy (try @books.orders.first_where(order => order.id == order_id)).stock
 
@@ -247,6 +247,9 @@ fn History.draw_confirmation(edit self) -> Confirmation? {
     shares,
     price,
     cost,
+    commission,
+    fee,
+    net,
   }
 
   off_by = [-1, 1][@rng.below(2)]
@@ -263,7 +266,27 @@ fn History.draw_confirmation(edit self) -> Confirmation? {
     else => {}
   }
 
+  slip = Cents.units([-2, -1, 1, 2][@amounts.below(4)])
+  match @amounts.below(12) {
+    0 => said.commission = (commission + slip).abs()
+    1 => said.fee = (fee + slip).abs()
+    2 => said.net += slip
+    else => {}
+  }
+
+  if @amounts.below(3) == 0 { said.net = said.implied_net() }
   said
+}
+
+// Half of the time, it leaves out whatever it may.
+fn History.write_out(edit self, said: Confirmation) -> Text {
+  var text = json.encode(said)
+  if @amounts.below(2) == 0 { return text }
+  for member in [`,"commission":0.00`, `,"fee":0.00`, ",\"net\":{said.implied_net()}"] {
+    text = text.replace(member, "")
+  }
+
+  text
 }
 
 // A file may have one that was loaded before.
@@ -271,7 +294,7 @@ fn History.confirm(edit self) {
   var file = List<Confirmation>()
   if @rng.below(3) == 0 and @pick(copy @books.versions) is some(again) { file.push(again.said) }
   for _ in 0..2 { file.push(@draw_confirmation() else continue) }
-  reply = @firm.load(file.map(said => json.encode(said)))
+  reply = @firm.load(file.map(said => @write_out(said)))
   refusal: Str? = if file.any(said => file.count(other => other.key() == said.key()) > 1) {
     "repeated_reference"
   } else if file.any(said => @books.is_in_use(said) and not @books.has_stored(said)) {
@@ -392,7 +415,7 @@ test "longer histories agree too, and reach each kind of refusal, correction and
     "already_cancelled already_open closed has_fills in_order overfilled repeated_reference",
     "late_fill late_fill_later_day cancelled_fill cancelled_fill_later_day withdrawn_from_order",
     "fill_before_withdrawal replaced stale reference_in_use restored same_shares_recharged",
-    "agreement no_allocation duplicate broker symbol side shares price cost",
+    "agreement no_allocation duplicate broker symbol side shares price cost commission fee net",
   ] {
     for name in names.words() { expect seen.has(name) }
   }

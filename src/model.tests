@@ -91,6 +91,9 @@ pub data Confirmation is Json {
   shares: Int,
   price: Millionths,
   cost: Cents,
+  commission: Cents,
+  fee: Cents,
+  net: Cents,
 }
 
 pub data Disagreement is Json {
@@ -100,6 +103,9 @@ pub data Disagreement is Json {
   allocated_shares: Int?,
   allocated_price: Millionths?,
   allocated_cost: Cents?,
+  allocated_commission: Cents?,
+  allocated_fee: Cents?,
+  allocated_net: Cents?,
 }
 
 pub data Loaded { added: Int = 0, replaced: Int = 0, unchanged: Int = 0, stale: List<Int> = [] }
@@ -121,6 +127,9 @@ pub type Place = (Int, Date, Text)
 pub fn Allocation.place(self) -> Place { (@order_id, @trade_date, @fund) }
 fn Confirmation.place(self) -> Place { (@order_id, @trade_date, @fund) }
 pub fn Confirmation.key(self) -> (Text, Text) { (@broker, @reference) }
+
+// What its net is taken to be, if that's left out.
+pub fn Confirmation.implied_net(self) -> Cents { @cost + (@commission + @fee) * sign_of(@side) }
 
 pub fn Order.date_at(self, moment: Moment) -> Date {
   Date.parse("{moment + @ahead_of_utc}"[..10]) else panic("a time begins with its date")
@@ -344,6 +353,10 @@ pub fn Books.disagreements(self) -> List<Disagreement> {
       if said.shares != allocation.shares { problems.push("shares") }
       if said.price != allocation.price { problems.push("price") }
       if said.cost != allocation.cost { problems.push("cost") }
+      if said.commission != allocation.commission { problems.push("commission") }
+      if said.fee != allocation.fee { problems.push("fee") }
+      is_explained = problems.any(problem => problem is "cost" | "commission" | "fee")
+      if said.net != allocation.net and not is_explained { problems.push("net") }
     }
 
     if problems.is_empty() { continue }
@@ -354,6 +367,9 @@ pub fn Books.disagreements(self) -> List<Disagreement> {
       allocated_shares: found?.shares,
       allocated_price: found?.price,
       allocated_cost: found?.cost,
+      allocated_commission: found?.commission,
+      allocated_fee: found?.fee,
+      allocated_net: found?.net,
     })
   }
 

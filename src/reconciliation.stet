@@ -19,7 +19,19 @@ pub fn add_routes(edit router: http.Router<Text>) {
 }
 
 // From `broker` on, these name a field that differs from the order's or the allocation's.
-type Problem = no_allocation | duplicate | broker | symbol | side | shares | price | cost
+type Problem =
+  | no_allocation
+  | duplicate
+  | broker
+  | symbol
+  | side
+  | shares
+  | price
+  | cost
+  | commission
+  | fee
+  | net
+
 Problem is Json
 Problem is Row
 
@@ -30,6 +42,9 @@ data Disagreement is Json, Row {
   allocated_shares: Int?,
   allocated_price: PerShare?,
   allocated_cost: Money?,
+  allocated_commission: Money?,
+  allocated_fee: Money?,
+  allocated_net: Money?,
 }
 
 fn compared() -> sql.Rows<Disagreement> {
@@ -38,6 +53,9 @@ fn compared() -> sql.Rows<Disagreement> {
       allocation.shares as allocated_shares,
       allocation.price as allocated_price,
       allocation.cost as allocated_cost,
+      allocation.commission as allocated_commission,
+      allocation.fee as allocated_fee,
+      due.net as allocated_net,
       array_remove(array[
         case when allocation.fund is null then 'no_allocation' end,
         case when said.copies > 1 then 'duplicate' end,
@@ -46,7 +64,10 @@ fn compared() -> sql.Rows<Disagreement> {
         case when said.side <> block_order.side then 'side' end,
         case when said.shares <> allocation.shares then 'shares' end,
         case when said.price <> allocation.price then 'price' end,
-        case when said.cost <> allocation.cost then 'cost' end
+        case when is_out.cost then 'cost' end,
+        case when is_out.commission then 'commission' end,
+        case when is_out.fee then 'fee' end,
+        case when is_out.net and not (is_out.cost or is_out.commission or is_out.fee) then 'net' end
       ], null) as problems
     from (
       select *, count(*) over (partition by order_id, trade_date, fund) as copies
@@ -54,6 +75,13 @@ fn compared() -> sql.Rows<Disagreement> {
     left join {access.orders()} on block_order.id = said.order_id
     left join {access.allocations()} on allocation.order_id = said.order_id
       and allocation.trade_date = said.trade_date and allocation.fund = said.fund
+    cross join lateral (
+      select net_of(block_order.side, allocation.cost, allocation.commission, allocation.fee) as net) due
+    cross join lateral (
+      select said.cost <> allocation.cost as cost,
+        said.commission <> allocation.commission as commission,
+        said.fee <> allocation.fee as fee,
+        said.net <> due.net as net) is_out
     """
 }
 

@@ -1,6 +1,6 @@
 import keys
 import server/scenarios
-import ./main { Firm, confirmation, test_keys, with_firm }
+import ./main { Firm, confirmation, stating, test_keys, with_firm }
 
 with scenarios, Keys, keys.KeyChecks = test_keys()
 
@@ -32,6 +32,54 @@ test "a confirmation that differs in any field is reported, with what differs" {
 
     _ = firm.load([confirmation("c1", "A"), confirmation("c2", "B").replace("BRK", "OTHER")])
     expect firm.disagreements() == ["c2 [broker]"]
+  })
+}
+
+test "a wrong charge is reported, and a wrong net only if nothing that makes it up is" {
+  with_allocations(firm => {
+    for (members, problems) in [
+      (`"commission":0.01`, "commission"),
+      (`"fee":0.01,"net":1000`, "fee"),
+      (`"commission":1,"fee":1,"net":7`, "commission,fee"),
+      (`"net":999.99`, "net"),
+    ] {
+      _ = firm.load([stating(confirmation("c1", "A"), members)])
+      expect firm.disagreements() == ["c1 [{problems}]"]
+    }
+
+    _ = firm.load([
+      stating(confirmation("c1", "A").replace("1000.00", "1"), `"fee":1,"commission":1`),
+    ])
+    expect firm.disagreements() == ["c1 [cost,commission,fee]"]
+  })
+}
+
+test "a commission on an order with no terms is reported, with both nets" {
+  with_firm(firm => {
+    _ = (firm.ask("A", 100), firm.place(), firm.fill("x1", 100), firm.allocate(1))
+    first = confirmation("c1", "A")
+    _ = firm.load([first])
+    expect firm.load([stating(first, `"commission":0,"fee":0,"net":1000`)]).int_at("unchanged") == 1
+    expect firm.disagreements() == []
+
+    expect firm.load([stating(first, `"commission":5`)]).int_at("replaced") == 1
+    expect firm.load([first]).json_at("stale") == "[1]"
+    fields = "problems commission allocated_commission allocated_fee net allocated_net"
+    expect firm.lines("/reports/disagreements", fields)
+      == ["[commission] 5.00 0.00 0.00 1005.00 1000.00"]
+  })
+}
+
+test "the allocation's net is by the order's side, and a missing one by the confirmation's" {
+  with_firm(firm => {
+    _ = (firm.ask("A", 100, "sell"), firm.place_on(`"minimum_commission":5`, "sell"))
+    _ = (firm.fill("x1", 100), firm.allocate(1))
+    said = stating(confirmation("c1", "A"), `"commission":5`)
+    _ = firm.load([said])
+    expect firm.lines("/reports/disagreements", "problems net allocated_net")
+      == ["[side,net] 1005.00 995.00"]
+    _ = firm.load([said.replace("buy", "sell")])
+    expect firm.disagreements() == []
   })
 }
 
