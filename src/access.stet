@@ -176,3 +176,10 @@ pub fn confirmations() -> sql.Rows<Confirmations> { Confirmations.rows().read_on
 pub fn confirmations_for(_: Operations) -> sql.Writable<Confirmations, sql.Everyone> {
   Confirmations.rows()
 }
+
+pub type Tolerances {}
+Tolerances is tables.Shared { name = "tolerance" }
+
+pub fn tolerances() -> sql.Rows<Tolerances> { Tolerances.rows().read_only() }
+
+pub fn tolerances_for(_: Operations) -> sql.Writable<Tolerances, sql.Everyone> { Tolerances.rows() }

@@ -514,5 +514,15 @@ pub Migrations is db.Schema {
         """,
     ),
     db.step("drop_voided_version", "drop index concurrently if exists voided_version").ignorable(),
+    db.step(
+      "create_tolerance",
+      """
+        create table tolerance (
+          broker text primary key,
+          amount numeric(6, 2) not null check (amount >= 0),
+          set_at timestamptz not null,
+          set_by bigint not null references account)
+        """,
+    ),
   ]
 }

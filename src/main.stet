@@ -22,6 +22,7 @@ import ./funds
 import ./orders
 import ./reconciliation
 import ./requests
+import ./tolerances
 import ./unfilled
 
 fn add_routes(edit router: http.Router<Text>) {
@@ -34,6 +35,7 @@ fn add_routes(edit router: http.Router<Text>) {
   corrections.add_routes(edit router)
   unfilled.add_routes(edit router)
   confirmations.add_routes(edit router)
+  tolerances.add_routes(edit router)
   reconciliation.add_routes(edit router)
   router.health("/healthz", () => true)
 }

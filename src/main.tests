@@ -137,3 +137,7 @@ pub fn Firm.disagreements(self) -> List<Text> {
 pub fn Firm.void(self, id: Int) -> Reply { @operations.post("/confirmations/{id}/void", "") }
 
 pub fn Firm.restore(self, id: Int) -> Reply { @operations.post("/confirmations/{id}/restore", "") }
+
+pub fn Firm.tolerate(self, amount: Str, broker: Str = "BRK") -> Reply {
+  @operations.put("/brokers/{broker}/tolerance", "\{\"amount\":{amount}}")
+}
