@@ -349,7 +349,7 @@ test "what was stored before there were charges has none, and a net equal to its
       expect firm.lines(path, "commission fee net") == ["0.00 0.00 1000.00"]
     }
 
-    expect firm.disagreements() == []
+    expect firm.disagreements() == [] and firm.tolerated() == []
     expect firm.load([confirmation("c1", "A")]).int_at("unchanged") == 1
     expect firm.cancel(1).int_at("corrections") == 1
     expect firm.lines("/reports/corrections", "cost_change net_change")

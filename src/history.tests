@@ -6,8 +6,7 @@ import time
 import server/scenarios { Reply, move_clock }
 import ./main { Firm, test_keys, with_firm }
 import ./model {
-  Allocation, Books, Cents, Confirmation, Disagreement, Fill, Millionths, Order, Request, Stock,
-  Terms,
+  Allocation, Books, Cents, Confirmation, Fill, Finding, Millionths, Order, Request, Stock, Terms,
 }
 
 with scenarios, Keys, keys.KeyChecks = test_keys()
@@ -15,7 +14,7 @@ with scenarios, Keys, keys.KeyChecks = test_keys()
 data History {
   firm: Firm,
   rng: random.Rng,
-  // For charges, so that drawing them doesn't change which steps a seed takes.
+  // For charges and tolerances, so that they don't change a seed's steps.
   amounts: random.Rng,
   books: Books = Books {},
   seen: Set<Text> = Set(),  // The things that have happened, to show that the histories reach them.
@@ -224,7 +223,7 @@ fn History.allocate(edit self) {
   order.through = max(order.through else through, through)
 }
 
-// Confirms an allocation as it now stands, and half of the time gets one thing wrong.
+// Confirms an allocation as it now stands, and often gets something wrong.
 fn History.draw_confirmation(edit self) -> Confirmation? {
   Allocation { order_id, trade_date, fund, shares, price, cost, commission, fee, net } =
     try @pick(@books.allocations())
@@ -270,11 +269,11 @@ fn History.draw_confirmation(edit self) -> Confirmation? {
   match @amounts.below(12) {
     0 => said.commission = (commission + slip).abs()
     1 => said.fee = (fee + slip).abs()
-    2 => said.net += slip
     else => {}
   }
 
   if @amounts.below(3) == 0 { said.net = said.implied_net() }
+  if @amounts.below(4) == 0 { said.net += slip }
   said
 }
 
@@ -324,7 +323,16 @@ fn History.restore(edit self) {
   @seen.add("restored")
 }
 
+// A confirmation's slips are of a cent or two.
+fn History.tolerate(edit self) {
+  broker = ["BRK", "BRK", "RIVAL"][@amounts.below(3)]
+  amount = Cents.units([0, 1, 2, 100_000][@amounts.below(4)])
+  expect @firm.tolerate("{amount}", broker).status() == 204
+  @books.tolerances[broker] = amount
+}
+
 fn History.take_step(edit self) {
+  if @amounts.below(6) == 0 { @tolerate() }
   match @rng.below(49) {
     0..=7 => @ask(@pick_stock())
     8..=10 => @withdraw()
@@ -364,19 +372,50 @@ fn History.compare(edit self, query: Str) {
   expect @listed<Allocation>("/reports/unconfirmed", query) == @books.unconfirmed()
 
   disagreements = @books.disagreements()
-  expect @listed<Disagreement>("/reports/disagreements", query) == disagreements
+  expect @listed<Finding>("/reports/disagreements", query) == disagreements
   for disagreement in disagreements { @seen.extend(disagreement.problems) }
-  if disagreements.size < @books.confirmations().size { @seen.add("agreement") }
+
+  tolerated = @books.tolerated()
+  expect @listed<Finding>("/reports/tolerated", query) == tolerated
+  if not tolerated.is_empty() { @seen.add("tolerated") }
+  if disagreements.size + tolerated.size < @books.confirmations().size { @seen.add("agreement") }
+  @expect_nothing_hidden(disagreements + tolerated)
+}
+
+// Whatever the tolerance, a confirmation that differs at all is on just one of the two reports.
+fn History.expect_nothing_hidden(self, reported: [Finding]) {
+  allocations = @books.allocations()
+  for said in @books.confirmations() {
+    Confirmation { order_id, trade_date, fund, shares, price, cost, commission, fee, net, .. } =
+      said
+    if allocations.has(Allocation {
+      order_id,
+      trade_date,
+      fund,
+      shares,
+      price,
+      cost,
+      commission,
+      fee,
+      net,
+    }) {
+      continue
+    }
+
+    expect reported.count(row => (row.broker, row.reference) == said.key()) == 1
+  }
 }
 
 // Operations staff go through the reports one order and day at a time.
 fn History.compare_by_day(self) {
-  disagreements = @books.disagreements()
+  (disagreements, tolerated) = (@books.disagreements(), @books.tolerated())
   for (order_id, trade_date), file in @books.confirmations()
       .group_by(said => (said.order_id, said.trade_date)) {
     query = "order_id={order_id}&trade_date={trade_date}"
-    expect @listed<Disagreement>("/reports/disagreements", query)
+    expect @listed<Finding>("/reports/disagreements", query)
       == disagreements.filter(row => file.any(said => said.key() == (row.broker, row.reference)))
+    expect @listed<Finding>("/reports/tolerated", query)
+      == tolerated.filter(row => file.any(said => said.key() == (row.broker, row.reference)))
     expect @listed<Allocation>("/reports/unconfirmed", query) == @books.unconfirmed()
       .filter(row => row.order_id == order_id and row.trade_date == trade_date)
   }
@@ -415,7 +454,7 @@ test "longer histories agree too, and reach each kind of refusal, correction and
     "already_cancelled already_open closed has_fills in_order overfilled repeated_reference",
     "late_fill late_fill_later_day cancelled_fill cancelled_fill_later_day withdrawn_from_order",
     "fill_before_withdrawal replaced stale reference_in_use restored same_shares_recharged",
-    "agreement no_allocation duplicate broker symbol side shares price cost commission fee net",
+    "agreement tolerated no_allocation duplicate broker symbol side shares price cost commission fee net",
   ] {
     for name in names.words() { expect seen.has(name) }
   }

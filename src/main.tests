@@ -134,6 +134,10 @@ pub fn Firm.disagreements(self) -> List<Text> {
   @lines("/reports/disagreements", "reference problems")
 }
 
+pub fn Firm.tolerated(self) -> List<Text> {
+  @lines("/reports/tolerated", "reference net_difference")
+}
+
 pub fn Firm.void(self, id: Int) -> Reply { @operations.post("/confirmations/{id}/void", "") }
 
 pub fn Firm.restore(self, id: Int) -> Reply { @operations.post("/confirmations/{id}/restore", "") }

@@ -96,10 +96,12 @@ pub data Confirmation is Json {
   net: Cents,
 }
 
-pub data Disagreement is Json {
+// A row of the disagreements has problems, and one of the tolerated has a difference.
+pub data Finding is Json {
   broker: Text,
   reference: Text,
-  problems: List<Text>,
+  problems: List<Text> = [],
+  net_difference: Cents?,
   allocated_shares: Int?,
   allocated_price: Millionths?,
   allocated_cost: Cents?,
@@ -120,6 +122,7 @@ pub data Books {
   fills: List<Fill> = [],
   corrections: List<Correction> = [],
   versions: List<Version> = [],
+  tolerances: Map<Text, Cents> = Map(),
 }
 
 pub type Place = (Int, Date, Text)
@@ -334,12 +337,13 @@ pub fn Books.load(edit self, file: [Confirmation]) -> Loaded {
 }
 
 // Every order is with the broker BRK.
-pub fn Books.disagreements(self) -> List<Disagreement> {
+fn Books.findings(self) -> List<Finding> {
   (allocations, in_force) = (@allocations(), @confirmations())
-  var report = List<Disagreement>()
+  tolerance = @tolerances.get("BRK") else 0
+  var report = List<Finding>()
   for said in in_force {
     found = allocations.first_where(allocation => allocation.place() == said.place())
-    var problems = List<Text>()
+    var problems = List<Text>(), net_difference: Cents? = none
     if found is none { problems.push("no_allocation") }
     if in_force.count(other => other.place() == said.place()) > 1 { problems.push("duplicate") }
 
@@ -351,19 +355,30 @@ pub fn Books.disagreements(self) -> List<Disagreement> {
 
     if found is some(allocation) {
       if said.shares != allocation.shares { problems.push("shares") }
-      if said.price != allocation.price { problems.push("price") }
-      if said.cost != allocation.cost { problems.push("cost") }
-      if said.commission != allocation.commission { problems.push("commission") }
-      if said.fee != allocation.fee { problems.push("fee") }
-      is_explained = problems.any(problem => problem is "cost" | "commission" | "fee")
-      if said.net != allocation.net and not is_explained { problems.push("net") }
+      gaps_in_millionths = [
+        ("price", (said.price.units - allocation.price.units) * allocation.shares),
+        ("cost", (said.cost - allocation.cost).units * 10_000),
+        ("commission", (said.commission - allocation.commission).units * 10_000),
+        ("fee", (said.fee - allocation.fee).units * 10_000),
+        ("net", (said.net - allocation.net).units * 10_000),
+      ]
+
+      for (name, gap) in gaps_in_millionths {
+        if name == "net" and problems.any(other => other is "cost" | "commission" | "fee") { break }
+        if gap.abs() > tolerance.units * 10_000 { problems.push(name) }
+      }
+
+      if problems.is_empty() and gaps_in_millionths.any(((_, gap)) => gap != 0) {
+        net_difference = said.net - allocation.net
+      }
     }
 
-    if problems.is_empty() { continue }
-    report.push(Disagreement {
+    if problems.is_empty() and net_difference is none { continue }
+    report.push(Finding {
       broker: said.broker,
       reference: said.reference,
       problems,
+      net_difference,
       allocated_shares: found?.shares,
       allocated_price: found?.price,
       allocated_cost: found?.cost,
@@ -375,6 +390,12 @@ pub fn Books.disagreements(self) -> List<Disagreement> {
 
   report
 }
+
+pub fn Books.disagreements(self) -> List<Finding> {
+  @findings().filter(row => not row.problems.is_empty())
+}
+
+pub fn Books.tolerated(self) -> List<Finding> { @findings().filter(row => row.problems.is_empty()) }
 
 pub fn Books.unconfirmed(self) -> List<Allocation> {
   @allocations().filter(allocation => {

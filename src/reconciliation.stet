@@ -1,5 +1,6 @@
 // Compares confirmations with allocations. No verdict is stored, so a confirmation that used to
-// agree is reported as soon as a correction changes its allocation.
+// agree is reported as soon as a correction changes its allocation, and a tolerance applies at
+// once.
 import format { Flat }
 import json { Json }
 import sql { Row }
@@ -15,10 +16,12 @@ import ./inputs { Paging }
 
 pub fn add_routes(edit router: http.Router<Text>) {
   router.read("GET /reports/disagreements", list_disagreements)
+  router.read("GET /reports/tolerated", list_tolerated)
   router.read("GET /reports/unconfirmed", list_unconfirmed)
 }
 
-// From `broker` on, these name a field that differs from the order's or the allocation's.
+// From `broker` on, these name a field that differs from the order's or the allocation's. From
+// `price` on, it has to be out by more than the tolerance.
 type Problem =
   | no_allocation
   | duplicate
@@ -35,10 +38,9 @@ type Problem =
 Problem is Json
 Problem is Row
 
-data Disagreement is Json, Row {
+data Comparison is Json, Row {
   id: Int,
   confirmation: Flat<Confirmation>,
-  problems: List<Problem>,
   allocated_shares: Int?,
   allocated_price: PerShare?,
   allocated_cost: Money?,
@@ -47,8 +49,14 @@ data Disagreement is Json, Row {
   allocated_net: Money?,
 }
 
-fn compared() -> sql.Rows<Disagreement> {
-  """
+data Disagreement is Json, Row { comparison: Flat<Comparison>, problems: List<Problem> }
+data Tolerated is Json, Row { comparison: Flat<Comparison>, net_difference: Money }
+
+data Filter is http.Query { order_id: Int? = none, trade_date: Date? = none }
+
+// The confirmations in force, including those with no problems.
+fn compared(filter: Filter) -> sql.Rows<Disagreement> {
+  var rows: sql.Rows<Disagreement> = """
     select said.*,
       allocation.shares as allocated_shares,
       allocation.price as allocated_price,
@@ -63,7 +71,7 @@ fn compared() -> sql.Rows<Disagreement> {
         case when said.symbol <> block_order.symbol then 'symbol' end,
         case when said.side <> block_order.side then 'side' end,
         case when said.shares <> allocation.shares then 'shares' end,
-        case when said.price <> allocation.price then 'price' end,
+        case when is_out.price then 'price' end,
         case when is_out.cost then 'cost' end,
         case when is_out.commission then 'commission' end,
         case when is_out.fee then 'fee' end,
@@ -75,23 +83,34 @@ fn compared() -> sql.Rows<Disagreement> {
     left join {access.orders()} on block_order.id = said.order_id
     left join {access.allocations()} on allocation.order_id = said.order_id
       and allocation.trade_date = said.trade_date and allocation.fund = said.fund
+    left join {access.tolerances()} on tolerance.broker = block_order.broker
     cross join lateral (
-      select net_of(block_order.side, allocation.cost, allocation.commission, allocation.fee) as net) due
+      select net_of(block_order.side, allocation.cost, allocation.commission, allocation.fee) as net,
+        coalesce(tolerance.amount, 0) as leeway) due
     cross join lateral (
-      select said.cost <> allocation.cost as cost,
-        said.commission <> allocation.commission as commission,
-        said.fee <> allocation.fee as fee,
-        said.net <> due.net as net) is_out
+      select abs(said.price - allocation.price) * allocation.shares > due.leeway as price,
+        abs(said.cost - allocation.cost) > due.leeway as cost,
+        abs(said.commission - allocation.commission) > due.leeway as commission,
+        abs(said.fee - allocation.fee) > due.leeway as fee,
+        abs(said.net - due.net) > due.leeway as net) is_out
     """
-}
-
-data Filter is http.Query { order_id: Int? = none, trade_date: Date? = none }
-
-fn list_disagreements(_: SignedIn<Text>, filter: Filter, paging: Paging) -> Page<Disagreement> {
-  var rows = compared().where("cardinality(problems) > 0")
   if filter.order_id is some(order_id) { rows = rows.where("order_id = {order_id}") }
   if filter.trade_date is some(trade_date) { rows = rows.where("trade_date = {trade_date}") }
-  db.page<Disagreement>(rows, "id", paging.page())
+  rows
+}
+
+fn list_disagreements(_: SignedIn<Text>, filter: Filter, paging: Paging) -> Page<Disagreement> {
+  db.page<Disagreement>(compared(filter).where("cardinality(problems) > 0"), "id", paging.page())
+}
+
+// The differences that are too small to be a problem, but still have to be booked.
+fn list_tolerated(_: SignedIn<Text>, filter: Filter, paging: Paging) -> Page<Tolerated> {
+  rows: sql.Rows<Tolerated> = """
+    select *, net - allocated_net as net_difference from {compared(filter)}
+    where cardinality(problems) = 0 and (price, cost, commission, fee, net)
+      <> (allocated_price, allocated_cost, allocated_commission, allocated_fee, allocated_net)
+    """
+  db.page<Tolerated>(rows, "id", paging.page())
 }
 
 // The allocations that the broker has said nothing about.

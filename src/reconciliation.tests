@@ -108,3 +108,91 @@ test "confirmations that agreed are reported once a fill is cancelled" {
       == ["1000.00 100 9.000000 900.00"]
   })
 }
+
+// ## Tolerances
+
+// A has 20,000 shares and B 10,000, at 10.006667 and a commission of a cent each.
+fn with_rounded_price(scene: fn(Firm)) {
+  with_firm(firm => {
+    _ = (firm.ask("A", 20_000), firm.ask("B", 10_000), firm.place_on(`"commission_per_share":0.01`))
+    _ = (firm.fill("x1", 10_000, "10.00"), firm.fill("x2", 20_000, "10.01"), firm.allocate(1))
+    expect firm.lines("/allocations", "price cost commission")
+      == ["10.006667 200133.33 200.00", "10.006667 100066.67 100.00"]
+    scene(firm)
+  })
+}
+
+// The fund's code is the reference too.
+fn confirming(fund: Str, figures: Str) -> Text {
+  confirmation(fund, fund).replace(`"shares":100,"price":10.00,"cost":1000.00`, figures)
+}
+
+test "a rounded price is tolerated once it's out by no more than the tolerance" {
+  with_rounded_price(firm => {
+    _ = firm.load([
+      confirming("A", `"shares":20000,"price":10.0067,"cost":200134.00,"commission":200`),
+      confirming("B", `"shares":10000,"price":10.0067,"cost":100067.00,"commission":100`),
+    ])
+    expect firm.disagreements() == ["A [price,cost]", "B [price,cost]"] and firm.tolerated() == []
+
+    _ = firm.tolerate("0.33")
+    expect firm.disagreements() == ["A [price,cost]"] and firm.tolerated() == ["B 0.33"]
+    _ = firm.tolerate("0.66")
+    expect firm.disagreements() == ["A [cost]"] and firm.tolerated() == ["B 0.33"]
+    _ = firm.tolerate("0.67")
+    expect firm.disagreements() == [] and firm.tolerated() == ["A 0.67", "B 0.33"]
+    expect not firm.operations.get("/reports/tolerated").contains("problems")
+    _ = firm.tolerate("0")
+    expect firm.disagreements() == ["A [price,cost]", "B [price,cost]"] and firm.tolerated() == []
+  })
+}
+
+test "each figure has the tolerance, and so does the net that they come to" {
+  with_rounded_price(firm => {
+    _ = firm.tolerate("1.00")
+    for (figures, reported, tolerated) in [
+      (`"cost":100066.67`, "B [commission]", ""),
+      (`"cost":100067.27,"commission":100.60`, "B [net]", ""),
+      (`"cost":100066.67,"commission":100,"net":100168.00`, "B [net]", ""),
+      (`"cost":100066.67,"commission":100,"fee":1.00`, "", "B 1.00"),
+      (`"cost":100066.67,"commission":100`, "", ""),
+      (`"cost":100066.67,"commission":100,"fee":1.01`, "B [fee]", ""),
+      (`"cost":100066.67,"commission":99`, "", "B -1.00"),
+      (`"cost":100066.67,"commission":100,"net":100166.66`, "", "B -0.01"),
+      (`"cost":100067.67,"commission":99`, "", "B 0.00"),
+    ] {
+      _ = firm.load([confirming("B", `"shares":10000,"price":10.006667,` + figures)])
+      expect firm.disagreements().join("") == reported and firm.tolerated().join("") == tolerated
+    }
+  })
+}
+
+test "a price's difference isn't rounded, and counts for the allocated shares" {
+  with_allocations(firm => {
+    _ = firm.tolerate("0.01")
+    said = confirmation("c1", "A")
+    _ = firm.load([said.replace("10.00", "9.9999")])
+    expect firm.disagreements() == [] and firm.tolerated() == ["c1 0.00"]
+    _ = firm.load([said.replace("10.00", "9.999899")])
+    expect firm.disagreements() == ["c1 [price]"] and firm.tolerated() == []
+    _ = firm.load([said.replace("10.00", "9.999899").replace(`"shares":100`, `"shares":1`)])
+    expect firm.disagreements() == ["c1 [shares,price]"]
+  })
+}
+
+test "the tolerance is that of the order's broker, and excuses no other problem" {
+  with_allocations(firm => {
+    (first, second) = (confirmation("c1", "A"), confirmation("c2", "B").replace("BRK", "RIVAL"))
+    _ = firm.load([first, second].map(said => said.replace("1000.00", "1000.01")))
+    _ = firm.tolerate("1000", "RIVAL")
+    expect firm.disagreements() == ["c1 [cost]", "c2 [broker,cost]"]
+    _ = (firm.tolerate("0", "RIVAL"), firm.tolerate("1000"))
+    expect firm.disagreements() == ["c2 [broker]"] and firm.tolerated() == ["c1 0.01"]
+
+    _ = firm.load([confirmation("c3", "A").replace(`"shares":100`, `"shares":101`)])
+    expect firm.disagreements() == ["c1 [duplicate]", "c2 [broker]", "c3 [duplicate,shares]"]
+    expect firm.tolerated() == []
+    _ = (firm.void(1), firm.void(3))
+    expect firm.tolerated() == []
+  })
+}
