@@ -421,7 +421,7 @@ pub Migrations is db.Schema {
           add commission numeric(19, 2) not null default 0,
           add fee numeric(19, 2) not null default 0;
         create function net_of(side text, cost numeric, commission numeric, fee numeric)
-        returns numeric language sql immutable
+        returns numeric language sql immutable parallel safe
         return case when side = 'buy' then cost + commission + fee else cost - commission - fee end
         """,
     ),
