@@ -112,19 +112,26 @@ fn versions_in_force(edit tx: Tx, batch: [Confirmation]) -> Map<(Text, Text), St
 }
 
 // For each of these that equals a replaced or voided version, the id of the newest such version.
+// `offset 0` has Postgres look each one up. If it expects few voided versions, it otherwise goes
+// through the whole file for each.
 fn voided_versions(edit tx: Tx, batch: [Confirmation]) -> Map<Confirmation, Int> {
   found = tx.all<Stored>("""
-    select * from {versions()} where voided_at is not null
-      and (broker, reference, order_id, trade_date, fund, symbol, side, shares, price, cost, commission, fee, net) in (
-        select * from unnest(
-          {batch.map(said => said.broker)}::text[], {batch.map(said => said.reference)}::text[],
-          {batch.map(said => said.order_id)}::bigint[], {batch.map(said => said.trade_date)}::date[],
-          {batch.map(said => said.fund)}::text[], {batch.map(said => said.symbol)}::text[],
-          {batch.map(said => said.side.name)}::text[], {batch.map(said => said.shares)}::bigint[],
-          {batch.map(said => said.price)}::numeric[], {batch.map(said => said.cost)}::numeric[],
-          {batch.map(said => said.commission)}::numeric[], {batch.map(said => said.fee)}::numeric[],
-          {batch.map(said => said.net)}::numeric[]))
-    order by id
+    select voided.* from unnest(
+        {batch.map(said => said.broker)}::text[], {batch.map(said => said.reference)}::text[],
+        {batch.map(said => said.order_id)}::bigint[], {batch.map(said => said.trade_date)}::date[],
+        {batch.map(said => said.fund)}::text[], {batch.map(said => said.symbol)}::text[],
+        {batch.map(said => said.side.name)}::text[], {batch.map(said => said.shares)}::bigint[],
+        {batch.map(said => said.price)}::numeric[], {batch.map(said => said.cost)}::numeric[],
+        {batch.map(said => said.commission)}::numeric[], {batch.map(said => said.fee)}::numeric[],
+        {batch.map(said => said.net)}::numeric[])
+      said (broker, reference, order_id, trade_date, fund, symbol, side, shares, price, cost, commission, fee, net)
+    cross join lateral (
+      select * from {versions()} where voided_at is not null
+        and (broker, reference, order_id, trade_date, fund, symbol, side, shares, price, cost, commission, fee, net)
+          = (said.broker, said.reference, said.order_id, said.trade_date, said.fund, said.symbol, said.side,
+            said.shares, said.price, said.cost, said.commission, said.fee, said.net)
+      offset 0) voided
+    order by voided.id
     """)
   Map.of(found, stored => (stored.confirmation.value, stored.id))
 }

@@ -27,9 +27,25 @@ def check_report(operations, funds):
             has_twin = n >= funds or n + funds < ROWS
             assert item["problems"] == ["no_allocation"] + ["duplicate"] * has_twin
 
+        began = time.monotonic()
+        assert call(operations, "/reports/tolerated" + query)["items"] == []
+        assert time.monotonic() - began < SECONDS, f"the tolerated were slow, with {funds=} and {query=}"
+
+
+def check_first_voids(operations):
+    """Postgres last saw no voided version, so it expects to find none."""
+    load(operations, 100, ROWS)
+    sql("analyze confirmation")
+    load(operations, 101, ROWS)
+    began = time.monotonic()
+    assert len(load(operations, 100, ROWS)["stale"]) == ROWS
+    assert time.monotonic() - began < SECONDS, "an old file was slow to load"
+    sql("truncate confirmation restart identity")
+
 
 def run():
     operations = hire("operations")
+    check_first_voids(operations)
     spreads = [1, 1, 1, 1, ROWS, 2, 100, ROWS - 500, 1]
     for cost, funds in enumerate(spreads):
         if cost > 0 and funds != spreads[cost - 1]:  # An amendment can't change the fund.
