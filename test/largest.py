@@ -5,16 +5,19 @@ It has 1,000 funds, a billion shares and 50,000 fills, and the funds ask one at 
 fills. Set DAYS to spread it over more days, and ASKING_DAYS to have the funds all ask sooner.
 """
 import os
-from collections import Counter
+from collections import Counter, defaultdict
 from concurrent.futures import ThreadPoolExecutor
 from datetime import datetime, timedelta, timezone
-from decimal import Decimal
+from decimal import ROUND_HALF_UP, Decimal
 
 from service import ADMIN, call, every_item, hire, running, sql, timed
 
 FUNDS, FILLS, RACING = 1000, 50_000, 20
 DAYS = int(os.environ.get("DAYS", 20))
 ASKING_DAYS = int(os.environ.get("ASKING_DAYS", DAYS))
+CENT = Decimal("0.01")
+TERMS = {"commission_per_share": Decimal("0.012345"), "minimum_commission": Decimal(10),
+         "fee_per_million": Decimal("27.80")}
 START = datetime.now(timezone.utc).replace(hour=0, minute=0, second=0) - timedelta(days=DAYS + 1)
 
 
@@ -32,12 +35,24 @@ def backdate_and_fill():
         """)
 
 
-def shares_and_costs(rows, shares, cost):
+def holdings(rows, suffix=""):
     totals = Counter()
     for row in rows:
-        totals[row["trade_date"], row["fund"], "shares"] += row[shares]
-        totals[row["trade_date"], row["fund"], "cost"] += row[cost]
+        for figure in ("shares", "cost", "net"):
+            totals[row["trade_date"], row["fund"], figure] += row[figure + suffix]
     return totals
+
+
+def check_charges(allocations):
+    days = defaultdict(Counter)
+    for row in allocations:
+        assert row["net"] == row["cost"] + row["commission"] + row["fee"]
+        days[row["trade_date"]].update({key: row[key] for key in ("shares", "cost", "commission", "fee")})
+    for day in days.values():
+        commission = max(day["shares"] * TERMS["commission_per_share"], TERMS["minimum_commission"])
+        fee = day["cost"] * TERMS["fee_per_million"] / 1_000_000
+        assert day["commission"] == commission.quantize(CENT, ROUND_HALF_UP)
+        assert day["fee"] == fee.quantize(CENT, ROUND_HALF_UP)
 
 
 def check_adds_up(allocations, fills):
@@ -51,6 +66,7 @@ def check_adds_up(allocations, fills):
         cost[allocation["trade_date"]] += allocation["cost"]
     assert not any(shares.values())
     assert all(abs(cost[day] - value[day]) <= Decimal("0.005") for day in value)
+    check_charges(allocations)
 
 
 def run():
@@ -61,7 +77,7 @@ def run():
         call(manager, "/requests", {**stock, "fund": f"F{n}", "shares": 999_000 + n})
     one_more = call(manager, "/requests", {**stock, "fund": "F0", "shares": 1}, status=[409])
     assert one_more["code"] == "order_full"
-    timed(trader, "/orders", {**stock, "broker": "BRK", "lot_size": 100})
+    timed(trader, "/orders", {**stock, **TERMS, "broker": "BRK", "lot_size": 100})
     backdate_and_fill()
 
     now = datetime.now(timezone.utc)
@@ -79,29 +95,39 @@ def run():
     before = every_item(operations, "/allocations")
     check_adds_up(before, every_item(operations, "/orders/1/fills"))
 
-    confirmed_fields = "order_id trade_date fund shares price cost".split()
-    file = [{**{field: allocation[field] for field in confirmed_fields}, **stock,
-             "broker": "BRK", "reference": str(n).zfill(100)}
+    file = [{**allocation, **stock, "broker": "BRK", "reference": str(n).zfill(100)}
             for n, allocation in enumerate(before[:10_000])]
     assert timed(operations, "/confirmations", {"confirmations": file})["added"] == 10_000
     assert timed(operations, "/confirmations", {"confirmations": file})["unchanged"] == 10_000
     assert every_item(operations, "/reports/disagreements") == []
     assert len(every_item(operations, "/reports/unconfirmed")) == len(before) - 10_000
+    assert every_item(operations, "/reports/tolerated") == []
 
     # Cancelling the very first fill disturbs the most days.
     count = timed(trader, "/fills/1/cancel", {})["corrections"]
     after = every_item(operations, "/allocations")
     corrections = every_item(operations, "/reports/corrections")
     check_adds_up(after, every_item(operations, "/orders/1/fills"))
-    corrected = shares_and_costs(before, "shares", "cost")
-    corrected.update(shares_and_costs(corrections, "shares_change", "cost_change"))
-    assert len(corrections) == count and +corrected == +shares_and_costs(after, "shares", "cost")
+    corrected = holdings(before)
+    corrected.update(holdings(corrections, "_change"))
+    assert len(corrections) == count and +corrected == +holdings(after)
     print(f"{len(after)} allocations, {count} corrections")
 
     changed = {(row["trade_date"], row["fund"]) for row in corrections}
     confirmed = {(row["trade_date"], row["fund"]) for row in file}
     disagreeing = every_item(operations, "/reports/disagreements")
     assert {(row["trade_date"], row["fund"]) for row in disagreeing} == changed & confirmed
+
+    # The broker starts again, with every fee out by a cent, which is tolerated for a while.
+    sql("update confirmation set voided_at = now()")
+    file = [{**row, **stock, "fee": row["fee"] + CENT, "net": row["net"] + CENT,
+             "broker": "BRK", "reference": f"again {n}"} for n, row in enumerate(after[:10_000])]
+    assert timed(operations, "/confirmations", {"confirmations": file})["added"] == 10_000
+    call(operations, "/brokers/BRK/tolerance", {"amount": CENT}, method="PUT")
+    assert every_item(operations, "/reports/disagreements") == []
+    assert [row["net_difference"] for row in every_item(operations, "/reports/tolerated")] == [CENT] * 10_000
+    call(operations, "/brokers/BRK/tolerance", {"amount": 0}, method="PUT")
+    assert [row["problems"] for row in every_item(operations, "/reports/disagreements")] == [["fee"]] * 10_000
 
     order = timed(operations, "/orders/1")
     unfilled = sum(row["unfilled"] for row in every_item(operations, "/reports/unfilled"))

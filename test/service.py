@@ -11,14 +11,15 @@ from decimal import Decimal
 ADMIN = "the-admin-token-for-this-script"
 
 
-def call(token, path, body=None, status=(200, 201)):
+def call(token, path, body=None, status=(200, 201, 204), method=None):
     data = None if body is None else json.dumps(body, default=float).encode()
     headers = {"authorization": f"Bearer {token}", "content-type": "application/json"}
+    request = urllib.request.Request(os.environ["URL"] + path, data, headers, method=method)
     try:
-        reply = urllib.request.urlopen(urllib.request.Request(os.environ["URL"] + path, data, headers))
+        reply = urllib.request.urlopen(request)
     except urllib.error.HTTPError as refusal:
         reply = refusal
-    answer = json.load(reply, parse_float=Decimal)
+    answer = None if reply.status == 204 else json.load(reply, parse_float=Decimal)
     assert reply.status in status, (path, reply.status, answer)
     return answer
 
