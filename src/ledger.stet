@@ -93,6 +93,21 @@ pub spec fn adds_up(day: [Allocation], fills: [Fill]) -> Bool {
     and every allocation in day { pays_its_part(allocation, fills, cents) }
 }
 
+// True if its commission and its fee are each within a cent of its shares' part of the day's.
+pub spec fn bears_its_part(allocation: Allocation, shares: Int, commission: Int, fee: Int) -> Bool {
+  (allocation.commission.units * shares - commission * allocation.shares).abs() < shares
+    and (allocation.fee.units * shares - fee * allocation.shares).abs() < shares
+}
+
+pub spec fn charges_add_up(day: [Allocation], terms: Terms) -> Bool {
+  shares = day.sum(allocation => allocation.shares)
+  commission = day.sum(allocation => allocation.commission.units)
+  fee = day.sum(allocation => allocation.fee.units)
+  charges.is_commission_on(terms, shares, commission)
+    and charges.is_fee_on(terms, day.sum(allocation => allocation.cost.units), fee)
+    and every allocation in day { bears_its_part(allocation, shares, commission, fee) }
+}
+
 spec fn was_wanted(position: Position, fills: [Fill]) -> Bool {
   position.today == 0 or any fill in fills {
     position.allocated <= standing_at(position.asks, fill.executed_at)
@@ -249,6 +264,9 @@ pub fn Ledger.allocate_day(edit self, fills: [Fill], terms: Terms) -> List<Alloc
   // The shares and the costs add up to the fills', and all pay one price.
   claim if succeeds { adds_up(result, fills) }
 
+  // The commissions and the fees add up to what the terms give, and each fund bears its part.
+  claim if succeeds { charges_add_up(result, terms) }
+
   // The ledger counts just what was returned, and no fund ends up with more than it asked for.
   claim if succeeds {
     result.size == @positions.size == (old @positions).size and every i, position in @positions {
@@ -357,8 +375,21 @@ pub fn Ledger.allocate_day(edit self, fills: [Fill], terms: Terms) -> List<Alloc
     start = end
   }
 
+  price_day(@positions.map(position => position.today), fills, terms)
+}
+
+// Returns what each fund pays for the shares that it has been given.
+fn price_day(shares: [Int], fills: [Fill], terms: Terms) -> List<Allocation> {
+  proved require shares.sum() == fills.sum(fill => fill.shares)
+  claim result.map(allocation => allocation.shares) == shares
+  claim adds_up(result, fills)
+  claim charges_add_up(result, terms)
+
+  // The terms have no say in who gets a cost's odd cents. `adds_up` already fixes the price.
+  claim result.map(allocation => allocation.cost)
+    == pricing.split(pricing.totals(fills).cost, shares)
+
   day = pricing.totals(fills)
-  shares = @positions.map(position => position.today)
   costs = pricing.split(day.cost, shares)
   commissions = pricing.split(terms.commission_on(day.shares), shares)
   fees = pricing.split(terms.fee_on(day.cost), shares)

@@ -116,6 +116,15 @@ fn allocate(
     }
   }
 
+  // A day's commissions and fees add up to what the terms give, and each fund bears its part.
+  claim if succeeds {
+    every day in days {
+      if is_wanted(day[0].trade_date) {
+        is_charged(on_day(result, day[0].trade_date, funds), terms)
+      }
+    }
+  }
+
   // By the end of any day, no fund has more than it asked for, or has any shares from a fill that
   // happened before it asked.
   claim if succeeds {
@@ -139,8 +148,21 @@ fn allocate(
     )
   }
 
+  prove every k, day in days {
+    if is_wanted(day[0].trade_date) {
+      is_charged(on_day(allocated, day[0].trade_date, funds), terms)
+    }
+  } by {
+    empty_parts_bear_nothing(
+      by_position[k],
+      on_day(allocated, day[0].trade_date, funds),
+      as_fills(day),
+      terms,
+    )
+  }
+
   prove every k in 0..days.size { is_asked_for(allocated, asks, days[..k + 1]) } by {
-    asked_for_by_name(lot, asks, days, by_position, allocated, k)
+    asked_for_by_name(lot, terms, asks, days, by_position, allocated, k)
   }
 
   allocated
@@ -183,7 +205,8 @@ fn allocate_days(
   }
 
   claim if succeeds {
-    result.size == days.size and every k in 0..days.size { is_day(lot, asks, days, k, result[k]) }
+    result.size == days.size
+      and every k in 0..days.size { is_day(lot, terms, asks, days, k, result[k]) }
   }
 
   by_fund = asks_by_fund(asks)
@@ -207,7 +230,7 @@ fn allocate_days(
     }
 
     invariant allocations.size == at
-      and every k in 0..at { is_day(lot, asks, days, k, allocations[k]) }
+      and every k in 0..at { is_day(lot, terms, asks, days, k, allocations[k]) }
 
     days_fills = day.map(fill => Fill {
       shares: fill.shares,
@@ -239,7 +262,7 @@ fn allocate_days(
 
     prove is_within_demand(standings_of(book.positions), days[..at + 1])
     prove leads_to(standings_of(opening), days_allocations, standings_of(book.positions))
-    prove is_day(lot, asks, days, at, days_allocations)
+    prove is_day(lot, terms, asks, days, at, days_allocations)
     allocations.push(days_allocations)
     spec done += day.size
   }
@@ -381,6 +404,19 @@ spec fn is_whole_day(parts: [Allocation?], fills: [Fill]) -> Bool {
     and pricing.is_cost_of(fills, cents)
     and every part in parts {
       if part is some(allocation) { ledger.pays_its_part(allocation, fills, cents) }
+    }
+}
+
+// True if the charges add up to what the terms give for these shares and costs, and each fund's are
+// within a cent of its part.
+spec fn is_charged(parts: [Allocation?], terms: Terms) -> Bool {
+  shares = parts.sum(part => part?.shares else 0)
+  commission = parts.sum(part => part?.commission.units else 0)
+  fee = parts.sum(part => part?.fee.units else 0)
+  charges.is_commission_on(terms, shares, commission)
+    and charges.is_fee_on(terms, parts.sum(part => part?.cost.units else 0), fee)
+    and every part in parts {
+      if part is some(allocation) { ledger.bears_its_part(allocation, shares, commission, fee) }
     }
 }
 

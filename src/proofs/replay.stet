@@ -13,6 +13,7 @@ spec fn leads_to(before: [Standing], day: [Allocation], after: [Standing]) -> Bo
 // True if these are the allocations of `days[k]`, by position.
 spec fn is_day(
   lot: Int,
+  terms: Terms,
   asks: [StoredAsk],
   days: [List<StoredFill>],
   k: Int,
@@ -23,6 +24,7 @@ spec fn is_day(
   after = standings_after(lot, asks, days[..k + 1])
   leads_to(standings_after(lot, asks, days[..k]), day, after)
     and ledger.adds_up(day, as_fills(days[k]))
+    and ledger.charges_add_up(day, terms)
     and is_within_demand(after, days[..k + 1])
 }
 
@@ -140,9 +142,36 @@ proof fn empty_parts_add_nothing(day: [Allocation], parts: [Allocation?], fills:
   prove every allocation in day { allocation.shares != 0 or allocation.cost.units == 0 }
 }
 
+// Nor does it have any charges.
+proof fn empty_parts_bear_nothing(
+  day: [Allocation],
+  parts: [Allocation?],
+  fills: [Fill],
+  terms: Terms,
+) {
+  require ledger.adds_up(day, fills)
+    and ledger.charges_add_up(day, terms)
+    and parts.size == day.size
+  require every i, allocation in day {
+    parts[i] == if allocation.shares != 0 { some(allocation) } else { none }
+  }
+
+  claim is_charged(parts, terms)
+
+  prove every allocation in day { allocation.shares != 0 or allocation.cost.units == 0 }
+  prove every allocation in day { allocation.shares != 0 or allocation.commission.units == 0 }
+  prove every allocation in day { allocation.shares != 0 or allocation.fee.units == 0 }
+  prove parts.sum(part => part?.shares else 0) == day.sum(allocation => allocation.shares)
+  prove parts.sum(part => part?.cost.units else 0) == day.sum(allocation => allocation.cost.units)
+  prove parts.sum(part => part?.commission.units else 0)
+    == day.sum(allocation => allocation.commission.units)
+  prove parts.sum(part => part?.fee.units else 0) == day.sum(allocation => allocation.fee.units)
+}
+
 // What's true of the ledger's positions is true of the funds that they stand for.
 proof fn asked_for_by_name(
   lot: Int,
+  terms: Terms,
   asks: [StoredAsk],
   days: [List<StoredFill>],
   by_position: [List<Allocation>],
@@ -157,7 +186,7 @@ proof fn asked_for_by_name(
   require every k, day in days {
     day.size > 0
       and by_position[k].size == funds.size
-      and is_day(lot, asks, days, k, by_position[k])
+      and is_day(lot, terms, asks, days, k, by_position[k])
   }
 
   require every k, day in days {
@@ -176,7 +205,7 @@ proof fn asked_for_by_name(
   claim is_asked_for(allocated, asks, days[..last + 1])
 
   if last > 0 {
-    asked_for_by_name(lot, asks, days, by_position, allocated, last - 1)
+    asked_for_by_name(lot, terms, asks, days, by_position, allocated, last - 1)
   }
 
   before = standings_after(lot, asks, days[..last])
