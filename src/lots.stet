@@ -267,6 +267,7 @@ proof fn served_in_turn(turns: [Turn], given: [Int], i: Int) {
   claim given[i]
     == turns[i].assured + min(max(leftover - room_ahead_of(turns, i), 0), turns[i].room)
 
+  // The total is a sum over the places in line.
   indexes = range_list(0, turns.size)
   prove indexes.map(j => given[j]) == given
 

@@ -295,6 +295,7 @@ fn by_slot(
 
   var allocated = Map<Slot, Allocation>()
   for at, date in dates {
+    // Just the wanted days before this one have been filed.
     invariant every k, trade_date in dates {
       every i, fund in funds {
         allocated.get(Slot { trade_date, fund })
