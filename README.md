@@ -44,8 +44,24 @@ Once it's up, this takes an order from the requests to a correction:
    any lot that was begun earlier in the day is complete. Shares that don't make a lot go to the next in
    line, and a tie goes to the fund that asked first. Each proportion counts to a billionth of a share.
 4. Everyone pays the day's average price. The day's cost is rounded to the cent once, and then split.
+5. The day's commission is its shares times the order's `commission_per_share`, or its `minimum_commission` if
+   that's more. Its fee is its cost times `fee_per_million`, over a million. Each is rounded to the cent once,
+   and split as the cost is. A day with no standing fills has neither.
+6. An allocation's `net` is its cost plus its `commission` and `fee` for a buy, and less both for a sale, so it
+   may be negative. A correction has `old_` and `new_` fields for all three, and `net_change`.
+
+An order's terms are fixed once it's placed, and each is 0 if left out.
+
+| Term | From 0 to | Decimals |
+|-|-|-|
+| `commission_per_share` | 100 | 6 |
+| `minimum_commission` | 1,000,000 | 2 |
+| `fee_per_million` | 100,000 | 2 |
 
 ## How a file of confirmations loads
+A confirmation may give a `commission` and a `fee`, which are 0 if left out and never negative, and a `net`, which
+is otherwise worked out from its own side and figures. Leaving one out is the same as giving that value.
+
 A confirmation is known by its broker and reference. The first of these that fits says what becomes of it.
 
 | If it | Then | In the reply |
@@ -60,6 +76,21 @@ So a file that has loaded once changes nothing when it's loaded again. If a brok
 version, or a void was a mistake, restore the id that `stale` gives. That puts it in force by the last three
 rows, as if it were new.
 
+## How a confirmation is checked
+`/reports/disagreements` lists each confirmation in force that has `problems`, beside its allocation's figures.
+The tolerance is that of the order's broker. It's 0 until it's set, and applies at once to old orders and new.
+
+| Problem | When |
+|-|-|
+| `no_allocation`, `duplicate` | Its order, day and fund have no allocation, or have another confirmation |
+| `broker`, `symbol`, `side`, `shares` | That differs at all |
+| `price` | The difference, times the allocated shares, is more than the tolerance |
+| `cost`, `commission`, `fee` | That is out by more than the tolerance |
+| `net` | It's out by more than the tolerance, and none of the last three is |
+
+`/reports/tolerated` lists those that have no problem, but differ in price, cost, commission, fee or net. In place
+of `problems` each has `net_difference`, which is its net less the allocation's.
+
 ## Routes
 Send `Authorization: Bearer TOKEN`. A write that's sent again with the same `Idempotency-Key` header is
 done once, unless it makes a token. A refusal has an `error`, and often a `code` or the bad `field`.
@@ -72,25 +103,26 @@ done once, unless it makes a token. A refusal has an `error`, and often a `code`
 | | `PUT /funds/:code/manager` | `manager_id` |
 | manager | `POST /requests` | `fund`, `symbol`, `side` (`buy` or `sell`), `shares` |
 | | `POST /requests/:id/withdraw`, while it waits for an order | |
-| trader | `POST /orders` | `symbol`, `side`, `broker`, `lot_size`, and the market's `time_zone`, such as `America/New_York` (UTC if left out) |
+| trader | `POST /orders` | `symbol`, `side`, `broker`, `lot_size`, and the market's `time_zone`, such as `America/New_York` (UTC if left out), and any terms |
 | | `POST /orders/:id/fills` | `reference`, `shares`, `price`, `executed_at` |
 | | `POST /orders/:id/allocate` | `through`, the last day to allocate |
 | | `POST /fills/:id/cancel`, `POST /orders/:id/close` | |
 | | `POST /orders/:order_id/requests/:id/withdraw` | |
 | operations | `POST /confirmations` | `confirmations`, as above |
 | | `POST /confirmations/:id/void`, `POST /confirmations/:id/restore` | |
+| | `PUT /brokers/:code/tolerance` | `amount`, from 0 to 1,000, to the cent |
 
 Anyone who's signed in may read the rest. A list is `{"items", "next"}`, and takes `limit` (up to 1,000)
 and `after`, which is the last page's `next`. A field with no value is left out.
 
 | `GET` | Filters |
 |-|-|
-| `/funds`, `/orders/:id` | |
+| `/funds`, `/orders/:id`, `/brokers/:code/tolerance` | |
 | `/requests` | `fund`, `symbol`, `order_id` |
 | `/orders` | `symbol`, `open` |
 | `/orders/:id/fills` | `trade_date` |
 | `/allocations` | `order_id`, `fund`, `trade_date` |
-| `/confirmations`, `/reports/disagreements`, `/reports/unconfirmed` | `order_id`, `trade_date` |
+| `/confirmations`, `/reports/disagreements`, `/reports/tolerated`, `/reports/unconfirmed` | `order_id`, `trade_date` |
 | `/reports/unfilled` | `fund`, `symbol`, `order_id`, `status` (`waiting`, `working` or `closed`) |
 | `/reports/corrections` | `order_id`, `fill_id`, `fund` |
 
@@ -108,22 +140,26 @@ that shared in a fill: without the cancelled fill, that request's leftover lot g
 room for its later shares. No division keeps all of the rules there, so the fill stays.
 
 A report with no filter reads the firm's whole history. With a million confirmations, each page of the
-disagreements took 1.5 s, against 0.1 s for one day's.
+disagreements or the tolerated took about 2.5 s, against 0.1 s for one day's.
 
 Allocating and cancelling take time for each fund on each day that they reach. With 1,000 funds, cancelling
-the first fill took about 1 s over 20 days, and 20 s and 400 MB over two years (slow/longest.sh). Such a
+the first fill took about 1 s over 20 days, and 40 s and 450 MB over two years (slow/longest.sh). Such a
 call may use 1 GB and five minutes. One that takes over 2 s, as 1,000 funds over 100 days does, can get 503
 for as long as other orders are being filled. So allocate fewer days at a time, and cancel when the desk is
 quiet.
 
 ## What's proved, checked and tested
-**Proved,** from an order's requests and fills as they're loaded to each fund's allocations by name,
+**Proved,** from an order's terms, requests and fills as they're loaded to each fund's allocations by name,
 over any number of days (`allocate` in src/replay.stet):
 - The fills are refused exactly when some division has more shares than the demand then open, withdrawals
   included, and the refusal has the first such day. So they're always refused if by some fill more had been
   filled than asked for, and never if at each fill the standing requests came to all that had been filled.
 - A day's shares add up to its fills, and its costs to their value, rounded to the nearest cent. Each
   fund has the day's average price, and pays its shares' part of that cost to within a cent.
+- A day's commissions and fees add up to what the terms give for its fills, as in step 5, and each fund pays
+  its shares' part of each to within a cent.
+- The terms change nobody's shares or price. That they don't move a cost's odd cents either is proved of the
+  function that prices a day (`price_day` in src/ledger.stet).
 - By the end of any day, no fund has more than it asked for, and the shares that funds have against
   requests made after any moment all fit in the fills after that moment.
 - Each fund gets exactly the shares that steps 1 to 3 above give it. So a day is cut only where a request
@@ -143,25 +179,28 @@ lots are proved for each division. That a day with several divisions ends in who
 **Checked by the database at every commit,** whatever wrote the rows (src/database.stet):
 - Each allocated day's shares and costs equal those of its standing fills. Each fund has their average
   price, and its part of the cost to within a cent.
+- Each allocated day's commissions and fees are what the order's terms give, and each fund has its part of
+  each to within a cent.
 - No fund has more than its standing requests in the order, or shares that can only have come from a fill
   before it asked. A withdrawn request counts for no more than was filled while it stood.
 - Once a day is allocated, it stays so. A transaction that adds, changes or removes one of its
-  allocations has to add corrections that lead from what that was to what it is, and a transaction's
-  corrections can't come to a change that it didn't make. The two are compared by 64-bit fingerprints,
+  allocations, even just a charge, has to add corrections that lead from what that was to what it is, and
+  its corrections can't come to a change that it didn't make. The two are compared by 64-bit fingerprints,
   kept in change_tally, so this guards against mistakes, and not against someone who edits that table.
 - A correction is never altered or removed.
 
 The database doesn't check proportions, lots, or who gets the leftovers.
 
-**Only tested:** loading the right requests and fills, with the requests oldest first; which day a fill
-belongs to; which days a call works out and saves; who gets a day's odd cents; the fill and the reason that a
+**Only tested:** loading the right terms, requests and fills, with the requests oldest first; which day a fill
+belongs to; which days a call works out and saves; who gets a day's odd cents; every net; the fill and the reason that a
 correction names; refusing a fill from before the order's first request; which routes say `overfilled` and
 which `no_room`; which references are refused; loading, voiding and restoring confirmations; the reports,
-including the checks of confirmations; the roles; and races and crashes.
+including the checks of confirmations and their tolerances; the roles; and races and crashes.
 
 src/history.tests takes drawn histories through the routes, with several orders and days, midday requests,
-withdrawals, late and cancelled fills, full orders, and confirmations. After each step it compares the
-allocations and all four reports with a slow model (src/model.tests). src/confirmations.tests draws files,
+withdrawals, late and cancelled fills, full orders, terms, confirmations and tolerances. After each step it
+compares the allocations and all five reports with a slow model (src/model.tests), and checks that a
+confirmation that differs is on exactly one of its two reports. src/confirmations.tests draws files,
 voids and restores, and checks that no file does anything twice, and that only a void leaves a trade
 unconfirmed. test/largest.py runs the largest order through the built server, and test/bad_files.py the
 largest files of wrong confirmations.
