@@ -14,14 +14,16 @@ None.
    a new correction that says what it was and what it is now, even if only a charge changes.
 6. A confirmation in force that differs at all from the allocation as it now stands is on exactly one of
    the two reports, disagreements or tolerated.
-7. Only a fund's own manager asks for it, only traders record fills, and only operations staff load,
-   void or restore confirmations, or set a tolerance.
+7. Only a fund's own manager asks for it, only traders record fills or change an order's terms, and only
+   operations staff load, void or restore confirmations, or set a tolerance.
 8. A file that has loaded once changes nothing when it's loaded again, whatever has happened since.
 9. Loading or restoring a confirmation never takes another trade's confirmation out of force.
 10. A fill is `overfilled` only if it would leave some fill with shares that no fund was waiting for.
-11. An allocated day's commissions and fees add up exactly to what the order's terms give for its standing
-    fills, and each fund pays its shares' part of each to within a cent.
-12. Terms and tolerances never change anyone's shares, price or cost.
+11. An allocated day's commissions and fees add up exactly to what the order's terms now give for its
+    standing fills, and each fund pays its shares' part of each to within a cent.
+12. Terms and tolerances never change anyone's shares, price or cost. Nor does changing an order's terms,
+    which changes nothing in another order either.
+13. A change of terms that's refused leaves everything as it was.
 
 ## Other rules
 - A request's time is the server's, and is later than every fill already recorded for its order. A
@@ -59,6 +61,10 @@ None.
 - When a fill is cancelled, the order is divided again as if it had never happened, later days included.
 - Cancelling a fill on a day that isn't yet allocated needs no corrections. A closed order's fills can
   still be cancelled and allocated, but its unfilled requests don't move to the next order.
+- New terms reach back to the order's first day, even if that's allocated and confirmed. Each allocation
+  whose commission or fee they alter gets a `changed_terms` correction, which has no `fill_id`. Changing the
+  terms back makes more corrections, and removes none.
+- Only an order's latest terms are kept, with who changed them and when.
 - A confirmation is matched by its order, day and fund. With no such allocation, it's reported as
   `no_allocation`. If several match, each is a `duplicate`.
 - The tolerance is that of the order's broker, whichever broker the confirmation names.
