@@ -1,5 +1,6 @@
 // When the fills of an allocated day change, so do the allocations of that day and perhaps of later
-// ones. Each change is recorded as a correction, for operations staff to pass on.
+// ones. When an order's terms change, so do the charges of all of its days. Each change is recorded
+// as a correction, for operations staff to pass on.
 import format
 import json { Json }
 import sql { Row }
@@ -18,19 +19,19 @@ pub fn add_routes(edit router: http.Router<Text>) {
   router.read("GET /reports/corrections", list_corrections)
 }
 
-pub type Reason = cancelled_fill | late_fill
+pub type Reason = cancelled_fill | late_fill | changed_terms
 Reason is Json
 Reason is Row
 
-// The fill that has changed, and its day.
-pub data Cause { fill_id: Int, trade_date: Date, reason: Reason }
+// The fill that has changed, and its day. New terms have no fill, and count from the first day.
+pub data Cause { fill_id: Int?, trade_date: Date, reason: Reason }
 
 // A fund with no allocation has 0 shares, at no price, and no charges.
 data Correction is Json, Row {
   order_id: Int,
   trade_date: Date,
   fund: Text,
-  fill_id: Int,
+  fill_id: Int?,
   reason: Reason,
   old_shares: Int,
   old_price: PerShare?,
@@ -64,7 +65,8 @@ fn correction_for(order: Order, cause: Cause, slot: Slot, change: Change) -> Cor
   }
 }
 
-// Call this after any change to an order's fills. Returns how many corrections that called for.
+// Call this after any change to an order's fills or terms. Returns how many corrections that called
+// for.
 pub fn reallocate(edit tx: Tx, trader: Trader, order: Order, cause: Cause) -> Int {
   changed = allocations.bring_up_to_date(edit tx, trader, order, since: cause.trade_date)
   needed = changed

@@ -524,5 +524,17 @@ pub Migrations is db.Schema {
           set_by bigint not null references account)
         """,
     ),
+    // Corrections have to match the changes, so a change of terms can't commit if it alters more
+    // than charges. The stored rows aren't read, since all of them are for fills.
+    db.step(
+      "correct_for_terms",
+      """
+        alter table correction
+          alter fill_id drop not null,
+          add constraint names_its_fill check ((fill_id is null) = (reason = 'changed_terms')) not valid,
+          add constraint terms_only_charge check (reason <> 'changed_terms'
+            or (old_shares, old_price, old_cost) is not distinct from (new_shares, new_price, new_cost)) not valid
+        """,
+    ),
   ]
 }

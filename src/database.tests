@@ -216,7 +216,7 @@ test "a day's charges are what its terms give, and every fund has its part of ea
 
     expect refusal(charge(commissions, fees)) is none
 
-    // Nor can the terms be changed afterward.
+    // Nor can the terms be changed without the charges.
     expect is_refused("day_is_charged", ["update block_order set commission_per_share = 0.01"])
     expect is_refused("day_is_charged", ["update block_order set minimum_commission = 0.06"])
     expect is_refused("day_is_charged", ["update block_order set fee_per_million = 0"])
@@ -230,6 +230,36 @@ test "a charge's odd cent can't move to another fund without corrections" {
     _ = (firm.fill("x1", 200), firm.allocate(1))
     expect is_unmatched(["update allocation set commission = 0.01 - commission"])
     expect is_unmatched(["update allocation set fee = 0.01 - fee"])
+  })
+}
+
+// Gives the only allocation these shares, price, cost and commission, with a correction to match.
+fn restate(reason: Str, fill_id: Int?, figures: Sql) -> List<Sql> {
+  [
+    """
+      insert into correction (order_id, trade_date, fund, fill_id, reason,
+        old_shares, old_price, old_cost, old_commission, new_shares, new_price, new_cost, new_commission)
+      select order_id, trade_date, fund, {fill_id}::bigint, {reason}, shares, price, cost, commission, {figures}
+      from allocation
+      """,
+    "update allocation set (shares, price, cost, commission) = ({figures})",
+  ]
+}
+
+test "a correction for new terms changes only charges, and is the only kind with no fill" {
+  with_firm(firm => {
+    _ = (firm.ask("A", 600), firm.place(), firm.fill("x1", 100), firm.allocate(1))
+    wrong: List<Sql> = ["101, 10, 1000, 0", "100, 10.000001, 1000, 0", "100, 10, 1000.01, 0"]
+    for figures in wrong {
+      expect is_refused("terms_only_charge", restate("changed_terms", none, figures))
+    }
+
+    new_terms: List<Sql> = ["update block_order set minimum_commission = 5"]
+    charged: Sql = "100, 10, 1000, 5"
+    expect is_refused("names_its_fill", new_terms + restate("changed_terms", 1, charged))
+    expect is_refused("names_its_fill", new_terms + restate("late_fill", none, charged))
+    expect refusal(new_terms + restate("changed_terms", none, charged)) is none
+    expect firm.lines("/reports/corrections", "reason net_change") == ["changed_terms 5.00"]
   })
 }
 
