@@ -122,10 +122,7 @@ pub type Orders {}
 
 Orders is tables.Shared {
   name = "block_order"
-  fixed = [
-    "symbol", "side", "broker", "lot_size", "time_zone", "commission_per_share",
-    "minimum_commission", "fee_per_million",
-  ]
+  fixed = ["symbol", "side", "broker", "lot_size", "time_zone"]
 }
 
 pub Orders is row_ids.Table {

@@ -16,7 +16,7 @@ fn role_for(method: Str, path: Str) -> Text? {
     "POST /requests" | "POST /requests/:id/withdraw" => "manager"
     "POST /orders" | "POST /orders/:id/close" | "POST /orders/:id/allocate" => "trader"
     "POST /orders/:id/fills" | "POST /fills/:id/cancel" => "trader"
-    "POST /orders/:order_id/requests/:id/withdraw" => "trader"
+    "POST /orders/:order_id/requests/:id/withdraw" | "POST /orders/:id/terms" => "trader"
     "POST /confirmations" | "POST /confirmations/:id/void" => "operations"
     "POST /confirmations/:id/restore" | "PUT /brokers/:code/tolerance" => "operations"
     else => if method == "GET" { none } else { panic("no role is listed for {method} {path}") }
@@ -61,6 +61,7 @@ fn work_an_order(name: Str) -> Customer {
   _ = firm.manager.post("/requests/{firm.ask("A", 1, "sell").int_at("id")}/withdraw", "")
   _ = (firm.ask("A", 300), firm.place(), firm.fill("{name} 1", 150), firm.ask("B", 200))
   _ = (firm.fill("{name} 2", 100), firm.allocate(1), firm.load([confirmation(name, "A")]))
+  _ = firm.change_terms(`"commission_per_share":0.01,"minimum_commission":2,"fee_per_million":27.8`)
   _ = (firm.cancel(1), firm.void(1), firm.restore(1), firm.tolerate("0.50"))
   _ = firm.trader.post("/orders/1/requests/{firm.ask("B", 1).int_at("id")}/withdraw", "")
   Customer { people: [firm.trader, firm.manager, firm.operations, admin()] }

@@ -536,5 +536,9 @@ pub Migrations is db.Schema {
             or (old_shares, old_price, old_cost) is not distinct from (new_shares, new_price, new_cost)) not valid
         """,
     ),
+    db.step(
+      "change_terms",
+      "alter table block_order add terms_changed_at timestamptz, add terms_changed_by bigint references account",
+    ),
   ]
 }

@@ -22,6 +22,7 @@ import ./funds
 import ./orders
 import ./reconciliation
 import ./requests
+import ./terms
 import ./tolerances
 import ./unfilled
 
@@ -30,6 +31,7 @@ fn add_routes(edit router: http.Router<Text>) {
   funds.add_routes(edit router)
   requests.add_routes(edit router)
   orders.add_routes(edit router)
+  terms.add_routes(edit router)
   fills.add_routes(edit router)
   allocations.add_routes(edit router)
   corrections.add_routes(edit router)

@@ -71,6 +71,11 @@ pub fn Firm.place_on(self, terms: Str, side: Str = "buy") -> Reply {
   )
 }
 
+// Changes the first order's terms, which are written in the same way.
+pub fn Firm.change_terms(self, members: Str) -> Reply {
+  @trader.post("/orders/1/terms", "\{{members}}")
+}
+
 // Records a fill of the first order, which by default has only just happened.
 pub fn Firm.fill(
   self,

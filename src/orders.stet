@@ -29,6 +29,8 @@ pub data Order {
   lot_size: Quantity,
   time_zone: Text,  // The market's, which says what day a fill belongs to.
   terms: Flat<Terms>,
+  terms_changed_at: Moment?,
+  terms_changed_by: Int?,
   placed_at: Moment,
   closed_at: Moment?,
   requested: Int,
