@@ -1,4 +1,5 @@
 // Takes drawn histories through the routes, and compares every reply and report with the model's.
+import format { Flat }
 import json { Json }
 import keys
 import random
@@ -16,12 +17,18 @@ data History {
   rng: random.Rng,
   // For charges and tolerances, so that they don't change a seed's steps.
   amounts: random.Rng,
+  revisions: random.Rng,  // The same, for changes of terms.
   books: Books = Books {},
   seen: Set<Text> = Set(),  // The things that have happened, to show that the histories reach them.
 }
 
 fn History.new(firm: Firm, seed: u64) -> History {
-  History { firm, rng: random.new(seed), amounts: random.new(~seed) }
+  History {
+    firm,
+    rng: random.new(seed),
+    amounts: random.new(~seed),
+    revisions: random.new(seed ^ 0xffff),
+  }
 }
 
 fn History.pick<T: Copy + Owned>(edit self, choices: [T]) -> T? {
@@ -99,18 +106,18 @@ fn History.withdraw(edit self) {
 }
 
 // Each term is now and then 0, and the minimum is about what a day's shares come to.
-fn History.draw_terms(edit self) -> Terms {
+fn draw_terms(edit rng: random.Rng) -> Terms {
   Terms {
-    commission_per_share: Millionths.units(min(@amounts.below(4), 1) * @amounts.below(50_000)),
-    minimum_commission: Cents.units(min(@amounts.below(4), 1) * @amounts.below(150)),
-    fee_per_million: Cents.units(min(@amounts.below(4), 1) * @amounts.below(500_000)),
+    commission_per_share: Millionths.units(min(rng.below(4), 1) * rng.below(50_000)),
+    minimum_commission: Cents.units(min(rng.below(4), 1) * rng.below(150)),
+    fee_per_million: Cents.units(min(rng.below(4), 1) * rng.below(500_000)),
   }
 }
 
 fn History.place(edit self, stock: Stock) {
   lot = [1, 5, 10, 10][@rng.below(4)]
   (zone, ahead_of_utc) = if @rng.below(2) == 0 { ("UTC", 0h) } else { ("Asia/Tokyo", 9h) }
-  terms = @draw_terms()
+  terms = draw_terms(edit @amounts)
   body = json.object()
     .put("symbol", stock.symbol)
     .put("side", stock.side)
@@ -136,6 +143,53 @@ fn History.close(edit self) {
   edit order = @books.orders[@rng.below(@books.orders.size)]
   reply = @firm.trader.post("/orders/{order.id}/close", "")
   order.closed_at = order.closed_at else time_at(reply, "closed_at")
+}
+
+// Each term is left out half of the time.
+fn History.change_terms(edit self) {
+  (index, drawn) = (@revisions.below(@books.orders.size), draw_terms(edit @revisions))
+  order = copy @books.orders[index]
+  var terms = order.terms, body = json.object()
+  if @revisions.below(2) == 0 {
+    terms.commission_per_share = drawn.commission_per_share
+    body = body.put("commission_per_share", drawn.commission_per_share)
+  }
+
+  if @revisions.below(2) == 0 {
+    terms.minimum_commission = drawn.minimum_commission
+    body = body.put("minimum_commission", drawn.minimum_commission)
+  }
+
+  if @revisions.below(2) == 0 {
+    terms.fee_per_million = drawn.fee_per_million
+    body = body.put("fee_per_million", drawn.fee_per_million)
+  }
+
+  untouched = @all_but_charges_of(order.id)
+  reply = @firm.trader.post("/orders/{order.id}/terms", body.finish())
+  expect reply.status() == 200 and @all_but_charges_of(order.id) == untouched
+  if terms == order.terms {
+    @seen.add("same_terms")
+    return
+  }
+
+  before = @books.allocations()
+  @books.orders[index] = Order {
+    ..order,
+    terms,
+    terms_changed_at: time_at(reply, "terms_changed_at"),
+  }
+
+  if @books.correct(before, none, "changed_terms") > 0 {
+    @seen.add(if order.closed_at is none { "changed_terms" } else { "changed_terms_once_closed" })
+  }
+}
+
+// The server's own allocations, with one order's charges blanked out.
+fn History.all_but_charges_of(self, order_id: Int) -> List<Allocation> {
+  @listed<Allocation>("/allocations").map(row => {
+    if row.order_id == order_id { Allocation { ..row, commission: 0, fee: 0, net: 0 } } else { row }
+  })
 }
 
 data NewFill is Json { reference: Text, shares: Int, price: Millionths, executed_at: Moment }
@@ -333,6 +387,7 @@ fn History.tolerate(edit self) {
 
 fn History.take_step(edit self) {
   if @amounts.below(6) == 0 { @tolerate() }
+  if @revisions.below(12) == 0 { @change_terms() }
   match @rng.below(49) {
     0..=7 => @ask(@pick_stock())
     8..=10 => @withdraw()
@@ -365,7 +420,12 @@ fn History.listed<T: Json + Owned>(self, path: Str, query: Str = "limit=1000") -
   }
 }
 
+data ShownTerms is Json { terms: Flat<Terms>, terms_changed_at: Moment? }
+
 fn History.compare(edit self, query: Str) {
+  expect @listed<ShownTerms>("/orders", query)
+      .map(order => (order.terms.value, order.terms_changed_at))
+    == @books.orders.map(order => (order.terms, order.terms_changed_at))
   expect @listed<Allocation>("/allocations", query) == @books.allocations()
   expect @listed<model.Correction>("/reports/corrections", query) == @books.corrections
   expect @listed<model.Unfilled>("/reports/unfilled", query) == @books.unfilled()
@@ -454,6 +514,7 @@ test "longer histories agree too, and reach each kind of refusal, correction and
     "already_cancelled already_open closed has_fills in_order overfilled repeated_reference",
     "late_fill late_fill_later_day cancelled_fill cancelled_fill_later_day withdrawn_from_order",
     "fill_before_withdrawal replaced stale reference_in_use restored same_shares_recharged",
+    "changed_terms changed_terms_once_closed same_terms",
     "agreement tolerated no_allocation duplicate broker symbol side shares price cost commission fee net",
   ] {
     for name in names.words() { expect seen.has(name) }
@@ -489,6 +550,7 @@ fn run_full_order(seed: u64) -> Set<Text> {
       history.fill_to_the_brim(order)
       history.allocate()
       history.cancel(index)
+      history.change_terms()
       history.compare("limit=1000")
       move_clock([0h, 7h][history.rng.below(2)])
     }

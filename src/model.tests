@@ -30,6 +30,7 @@ pub data Order {
   stock: Stock,
   lot: Int,
   terms: Terms,
+  terms_changed_at: Moment? = none,
   ahead_of_utc: Duration,
   closed_at: Moment? = none,
   through: Date? = none,
@@ -61,7 +62,7 @@ pub data Correction is Json {
   order_id: Int,
   trade_date: Date,
   fund: Text,
-  fill_id: Int,
+  fill_id: Int?,
   reason: Text,
   old_shares: Int,
   old_price: Millionths?,
@@ -239,7 +240,7 @@ pub fn Books.allocations(self) -> List<Allocation> {
 }
 
 // Records a correction for each allocation that differs from `before`, and returns how many.
-pub fn Books.correct(edit self, before: [Allocation], fill_id: Int, reason: Str) -> Int {
+pub fn Books.correct(edit self, before: [Allocation], fill_id: Int?, reason: Str) -> Int {
   after = @allocations()
   places = Set.of((before + after).map(allocation => allocation.place())).keys().sorted()
   var count = 0
