@@ -524,18 +524,25 @@ pub Migrations is db.Schema {
           set_by bigint not null references account)
         """,
     ),
-    // Corrections have to match the changes, so a change of terms can't commit if it alters more
-    // than charges. The stored rows aren't read, since all of them are for fills.
+    // The stored rows aren't read, since all of them are for fills.
     db.step(
       "correct_for_terms",
       """
         alter table correction
           alter fill_id drop not null,
-          add constraint names_its_fill check ((fill_id is null) = (reason = 'changed_terms')) not valid,
-          add constraint terms_only_charge check (reason <> 'changed_terms'
-            or (old_shares, old_price, old_cost) is not distinct from (new_shares, new_price, new_cost)) not valid
+          add constraint names_its_fill check ((fill_id is null) = (reason = 'changed_terms')) not valid
         """,
     ),
+    // Corrections have to match the changes, so a change of terms can't commit if it alters more
+    // than charges.
+    db_rules.on_insert(
+      "terms_only_charge",
+      "correction",
+      """
+        new.reason <> 'changed_terms'
+          or (new.old_shares, new.old_price, new.old_cost) = (new.new_shares, new.new_price, new.new_cost)
+        """,
+    ).ignorable(),
     db.step(
       "change_terms",
       "alter table block_order add terms_changed_at timestamptz, add terms_changed_by bigint references account",

@@ -249,9 +249,12 @@ fn restate(reason: Str, fill_id: Int?, figures: Sql) -> List<Sql> {
 test "a correction for new terms changes only charges, and is the only kind with no fill" {
   with_firm(firm => {
     _ = (firm.ask("A", 600), firm.place(), firm.fill("x1", 100), firm.allocate(1))
+
+    // Each is put back before the commit, so that it breaks no other rule.
+    put_back = restate("late_fill", 1, "100, 10, 1000, 0")
     wrong: List<Sql> = ["101, 10, 1000, 0", "100, 10.000001, 1000, 0", "100, 10, 1000.01, 0"]
     for figures in wrong {
-      expect is_refused("terms_only_charge", restate("changed_terms", none, figures))
+      expect is_refused("terms_only_charge", restate("changed_terms", none, figures) + put_back)
     }
 
     new_terms: List<Sql> = ["update block_order set minimum_commission = 5"]
@@ -260,6 +263,19 @@ test "a correction for new terms changes only charges, and is the only kind with
     expect is_refused("names_its_fill", new_terms + restate("late_fill", none, charged))
     expect refusal(new_terms + restate("changed_terms", none, charged)) is none
     expect firm.lines("/reports/corrections", "reason net_change") == ["changed_terms 5.00"]
+  })
+}
+
+test "new terms save nothing if they'd move shares, as they would after a swap by hand" {
+  with_firm(firm => {
+    _ = (firm.ask("A", 600), firm.ask("B", 300), firm.place(), firm.fill("x1", 300))
+    order = firm.allocate(1)
+    swapped = [give("A", 100), give("B", 200), correct("A", 200, 100), correct("B", 100, 200)]
+    expect refusal(swapped) is none
+
+    expect firm.change_terms(`"minimum_commission":3`).status() == 500
+    expect firm.lines("/allocations", "shares commission") == ["100 0.00", "200 0.00"]
+    expect firm.trader.get("/orders/1").body == order.body
   })
 }
 
@@ -384,6 +400,11 @@ test "what was stored before there were charges has none, and a net equal to its
     expect firm.cancel(1).int_at("corrections") == 1
     expect firm.lines("/reports/corrections", "cost_change net_change")
       == ["1000.00 1000.00", "-1000.00 -1000.00"]
+
+    // Such an order can be given terms.
+    expect not tom.get("/orders/1").contains("terms_changed")
+    _ = (firm.fill("x2", 100), firm.change_terms(`"minimum_commission":5`))
+    expect firm.lines("/allocations", "commission net") == ["5.00 1005.00"]
   })
 }
 

@@ -1,4 +1,5 @@
 import keys
+import tasks
 import server/scenarios { anonymous, move_clock }
 import ./main { Firm, admin, confirmation, hire, stating, test_keys, with_firm, with_two_days }
 
@@ -165,5 +166,50 @@ test "only an allocation whose charges change is corrected, each time that they 
 
     expect firm.lines("/reports/corrections", "fund old_commission new_commission")
       == ["C 1.00 1.01", "C 1.01 1.00"]
+  })
+}
+
+// ## Races and failures
+
+test "changes of terms at the same time all count, whatever else they race with" {
+  with_firm(firm => {
+    _ = (firm.ask("A", 500), firm.place(), firm.fill("x1", 300, "99"))
+    statuses = simulate(only: [], () => tasks.map_index(5, i => match i {
+      0 => firm.allocate(1).status()
+      1 => firm.change_terms(`"commission_per_share":0.01`).status()
+      2 => firm.fill("x2", 200).status()
+      3 => firm.change_terms(`"fee_per_million":100`).status()
+      else => firm.cancel(1).status()
+    }))
+
+    expect statuses == [200, 200, 201, 200, 200]
+    expect firm.lines("/allocations", "shares cost commission fee") == ["200 2000.00 2.00 0.20"]
+  })
+}
+
+test "new terms, their charges and their corrections are saved together, whatever fails" {
+  set_time_limit(5m)
+  with_firm(firm => {
+    _ = (firm.ask("A", 500), firm.place(), firm.fill("x1", 300), firm.allocate(1))
+    reply = simulate(() => firm.change_terms(`"minimum_commission":5`))
+    order = firm.trader.get("/orders/1")
+    is_changed = order.contains("terms_changed_at")
+    expect is_changed or reply.end is not :status(200)
+
+    commission = if is_changed { "5.00" } else { "0.00" }
+    expect order.json_at("minimum_commission") == commission
+    expect firm.lines("/allocations", "commission") == [commission]
+    expect firm.lines("/reports/corrections", "id").size == if is_changed { 1 } else { 0 }
+  })
+}
+
+test "a change that's sent again with its key doesn't undo a later one" {
+  with_two_days(firm => {
+    retrying = Firm { ..firm, trader: firm.trader.with_header("idempotency-key", "first change") }
+    first = retrying.change_terms(`"minimum_commission":2`)
+    _ = firm.change_terms(`"minimum_commission":4`)
+    expect retrying.change_terms(`"minimum_commission":2`).body == first.body
+    expect terms_shown(firm) == ["0.000000 4.00 0.00"]
+    expect firm.lines("/reports/corrections", "id").size == 8
   })
 }

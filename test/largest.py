@@ -69,6 +69,13 @@ def check_adds_up(allocations, fills):
     check_charges(allocations)
 
 
+def check_recharged(before, after, corrections):
+    for was, now, correction in zip(before, after, corrections, strict=True):
+        assert all(was[key] == now[key] for key in ("trade_date", "fund", "shares", "price", "cost"))
+        assert correction["reason"] == "changed_terms"
+        assert (correction["old_net"], correction["new_net"]) == (was["net"], now["net"])
+
+
 def run():
     manager, trader, operations = map(hire, ("manager", "trader", "operations"))
     stock = {"symbol": "ACME", "side": "buy"}
@@ -128,6 +135,13 @@ def run():
     assert [row["net_difference"] for row in every_item(operations, "/reports/tolerated")] == [CENT] * 10_000
     call(operations, "/brokers/BRK/tolerance", {"amount": 0}, method="PUT")
     assert [row["problems"] for row in every_item(operations, "/reports/disagreements")] == [["fee"]] * 10_000
+
+    # New terms change the charges of every allocation.
+    TERMS.update(commission_per_share=Decimal("0.12345"), fee_per_million=Decimal("278.00"))
+    timed(trader, "/orders/1/terms", TERMS)
+    recharged = every_item(operations, "/allocations")
+    check_charges(recharged)
+    check_recharged(after, recharged, every_item(operations, "/reports/corrections")[count:])
 
     order = timed(operations, "/orders/1")
     unfilled = sum(row["unfilled"] for row in every_item(operations, "/reports/unfilled"))
