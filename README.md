@@ -50,13 +50,22 @@ Once it's up, this takes an order from the requests to a correction:
 6. An allocation's `net` is its cost plus its `commission` and `fee` for a buy, and less both for a sale, so it
    may be negative. A correction has `old_` and `new_` fields for all three, and `net_change`.
 
-An order's terms are fixed once it's placed, and each is 0 if left out.
+## An order's terms
+Each term is 0 if it's left out when the order is placed.
 
 | Term | From 0 to | Decimals |
 |-|-|-|
 | `commission_per_share` | 100 | 6 |
 | `minimum_commission` | 1,000,000 | 2 |
 | `fee_per_million` | 100,000 | 2 |
+
+A trader puts them right with `POST /orders/:id/terms`, even once the order is closed. A term that's left out
+there stays as it is, and a null or any other field gets 400. The reply is the order, whose `terms_changed_at`
+and `terms_changed_by` are for its latest change. Sending no terms, or those that it has, isn't a change.
+
+The order is then charged as if it had been placed on the new terms, including the days that are already
+allocated. Each allocation whose charges change gets a correction, whose `reason` is `changed_terms` and which
+has no `fill_id`. Nobody's shares, price or cost change.
 
 ## How a file of confirmations loads
 A confirmation may give a `commission` and a `fee`, which are 0 if left out and never negative, and a `net`, which
@@ -104,6 +113,7 @@ done once, unless it makes a token. A refusal has an `error`, and often a `code`
 | manager | `POST /requests` | `fund`, `symbol`, `side` (`buy` or `sell`), `shares` |
 | | `POST /requests/:id/withdraw`, while it waits for an order | |
 | trader | `POST /orders` | `symbol`, `side`, `broker`, `lot_size`, and the market's `time_zone`, such as `America/New_York` (UTC if left out), and any terms |
+| | `POST /orders/:id/terms` | any of the three terms |
 | | `POST /orders/:id/fills` | `reference`, `shares`, `price`, `executed_at` |
 | | `POST /orders/:id/allocate` | `through`, the last day to allocate |
 | | `POST /fills/:id/cancel`, `POST /orders/:id/close` | |
@@ -142,11 +152,11 @@ room for its later shares. No division keeps all of the rules there, so the fill
 A report with no filter reads the firm's whole history. With a million confirmations, each page of the
 disagreements or the tolerated took about 2.5 s, against 0.1 s for one day's.
 
-Allocating and cancelling take time for each fund on each day that they reach. With 1,000 funds, cancelling
-the first fill took about 1 s over 20 days, and 40 s and 450 MB over two years (slow/longest.sh). Such a
-call may use 1 GB and five minutes. One that takes over 2 s, as 1,000 funds over 100 days does, can get 503
-for as long as other orders are being filled. So allocate fewer days at a time, and cancel when the desk is
-quiet.
+Allocating, cancelling and changing terms take time for each fund on each day that they reach. With 1,000
+funds, cancelling the first fill took about 1 s over 20 days, and 40 s and 450 MB over two years
+(slow/longest.sh). Changing the terms took about 1 s, and 50 s and 550 MB. Such a call may use 1 GB and five
+minutes. One that takes over 2 s, as 1,000 funds over 100 days does, can get 503 for as long as other orders
+are being filled. So allocate fewer days at a time, and cancel or change terms when the desk is quiet.
 
 ## What's proved, checked and tested
 **Proved,** from an order's terms, requests and fills as they're loaded to each fund's allocations by name,
@@ -187,6 +197,7 @@ lots are proved for each division. That a day with several divisions ends in who
   allocations, even just a charge, has to add corrections that lead from what that was to what it is, and
   its corrections can't come to a change that it didn't make. The two are compared by 64-bit fingerprints,
   kept in change_tally, so this guards against mistakes, and not against someone who edits that table.
+- A correction for new terms leaves the shares, price and cost as they were. Any other names its fill.
 - A correction is never altered or removed.
 
 The database doesn't check proportions, lots, or who gets the leftovers.
@@ -195,11 +206,12 @@ The database doesn't check proportions, lots, or who gets the leftovers.
 belongs to; which days a call works out and saves; who gets a day's odd cents; every net; the fill and the reason that a
 correction names; refusing a fill from before the order's first request; which routes say `overfilled` and
 which `no_room`; which references are refused; loading, voiding and restoring confirmations; the reports,
-including the checks of confirmations and their tolerances; the roles; and races and crashes.
+including the checks of confirmations and their tolerances; which terms a change replaces, who and when it
+records, and that it leaves other orders alone; the roles; and races and crashes.
 
 src/history.tests takes drawn histories through the routes, with several orders and days, midday requests,
-withdrawals, late and cancelled fills, full orders, terms, confirmations and tolerances. After each step it
-compares the allocations and all five reports with a slow model (src/model.tests), and checks that a
+withdrawals, late and cancelled fills, full orders, changing terms, confirmations and tolerances. After each
+step it compares the allocations and all five reports with a slow model (src/model.tests), and checks that a
 confirmation that differs is on exactly one of its two reports. src/confirmations.tests draws files,
 voids and restores, and checks that no file does anything twice, and that only a void leaves a trade
 unconfirmed. test/largest.py runs the largest order through the built server, and test/bad_files.py the
