@@ -159,32 +159,33 @@ minutes. One that takes over 2 s, as 1,000 funds over 100 days does, can get 503
 are being filled. So allocate fewer days at a time, and cancel or change terms when the desk is quiet.
 
 ## What's proved, checked and tested
-**Proved,** from an order's terms, requests and fills as they're loaded to each fund's allocations by name,
-over any number of days (`allocate` in src/replay.stet):
-- The fills are refused exactly when some division has more shares than the demand then open, withdrawals
-  included, and the refusal has the first such day. So they're always refused if by some fill more had been
-  filled than asked for, and never if at each fill the standing requests came to all that had been filled.
+**Proved** of the calculation that turns an order's terms, requests and fills into allocations, over any number
+of days (`allocate` in src/replay.stet). A division is a day's pool of fills, or one part of it if step 1 cuts
+it. A fund's open demand is its standing requests, less all that it has had from the order.
+- The calculation refuses the fills exactly when some division has more shares than the open demand, and it
+  names the first such day. So it always refuses if more had been filled than asked for. It never refuses if,
+  at each fill, the standing requests covered all that had been filled.
 - A day's shares add up to its fills, and its costs to their value, rounded to the nearest cent. Each
   fund has the day's average price, and pays its shares' part of that cost to within a cent.
 - A day's commissions and fees add up to what the terms give for its fills, as in step 5, and each fund pays
   its shares' part of each to within a cent.
-- The terms change nobody's shares or price. That they don't move a cost's odd cents either is proved of the
-  function that prices a day (`price_day` in src/ledger.stet).
-- By the end of any day, no fund has more than it asked for, and the shares that funds have against
-  requests made after any moment all fit in the fills after that moment.
-- Each fund gets exactly the shares that steps 1 to 3 above give it. So a day is cut only where a request
-  arrives or is withdrawn, a withdrawn request has no part in later fills, and "shorted most" counts
-  every earlier division of the order (src/standings.stet).
-- In each division, every fund is within a lot of its proportion, and at most one that wants more is
-  given shares that leave its day short of a whole lot. No fund begins a leftover lot while one that
-  still wants shares goes without, if that one was shorted more, or as much and asked first
-  (src/lots.stet).
+- The terms change nobody's shares or price. That they can't move a cent of cost between funds is proved only
+  of the step that prices a day (`price_day` in src/ledger.stet).
+- No fund gets more than it asked for, or shares from a fill that happened before it asked. A withdrawn
+  request has no part in later fills.
+- Each fund gets exactly the shares that steps 1 to 3 above give it (src/standings.stet).
+- In each division, every fund is within a lot of its proportion. Of the funds that get shares and still want
+  more, at most one is left with part of a lot for the day (src/lots.stet).
+- No fund begins a leftover lot ahead of one that still wants shares and was shorted more, or was shorted as
+  much and asked first.
 
 It's also proved that the comparison behind corrections finds just the allocations that differ
-(src/changes.stet). The proofs say nothing of a call that panics, which fails with 500 and saves nothing.
-That the fills are loaded in order is checked on every call. No proof covers the SQL, so the proofs
-are about the days that one call works out, and not about earlier days as they were stored. Proportions and
-lots are proved for each division. That a day with several divisions ends in whole lots is only tested.
+(src/changes.stet).
+
+No proof covers what's read from the database or saved to it, including the days that earlier calls saved. So
+it isn't proved that the calculation is given every request that stood at a fill, and REVIEWS.md has a case
+where a withdrawn one is left out. That it's given the fills in order is checked on every call. The proofs say
+nothing of a call that panics, which fails with 500 and saves nothing.
 
 **Checked by the database at every commit,** whatever wrote the rows (src/database.stet):
 - Each allocated day's shares and costs equal those of its standing fills. Each fund has their average
@@ -202,12 +203,19 @@ lots are proved for each division. That a day with several divisions ends in who
 
 The database doesn't check proportions, lots, or who gets the leftovers.
 
-**Only tested:** loading the right terms, requests and fills, with the requests oldest first; which day a fill
-belongs to; which days a call works out and saves; who gets a day's odd cents; every net; the fill and the reason that a
-correction names; refusing a fill from before the order's first request; which routes say `overfilled` and
-which `no_room`; which references are refused; loading, voiding and restoring confirmations; the reports,
-including the checks of confirmations and their tolerances; which terms a change replaces, who and when it
-records, and that it leaves other orders alone; the roles; and races and crashes.
+**Only tested:**
+- Loading the right terms, requests and fills, with the requests oldest first, which day a fill belongs to, and
+  which days a call saves.
+- That a day with several divisions ends in whole lots, if its requests and its total are whole lots and no
+  request is withdrawn.
+- Who gets a day's odd cents, and every net.
+- Refusing a fill for its time or the order's limits, which references are refused, and which routes say
+  `overfilled` and which `no_room`.
+- The fill and the reason that a correction names.
+- Which terms a change replaces, who and when it records, and that it leaves other orders alone.
+- Loading, voiding and restoring confirmations.
+- The reports, including the checks of confirmations and their tolerances.
+- The roles, races and crashes.
 
 src/history.tests takes drawn histories through the routes, with several orders and days, midday requests,
 withdrawals, late and cancelled fills, full orders, changing terms, confirmations and tolerances. After each
