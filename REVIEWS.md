@@ -55,3 +55,43 @@ The owner has already accepted these, and they still behave as described:
 - A fill that the broker has cancelled stays standing if its cancellation gets `no_room`.
 - A fund that asks at midday, and is filled at 20.00, pays the day's average of 15.00.
 - A fill whose date is mistyped as before one fund's request goes wholly to the others.
+
+## 2027-01-08, second review, at 4a471ca
+No new bug was found. The program wasn't changed, so the bug above still stands.
+
+### What was tried
+This looked where the first review didn't. SQL was used to backdate, to set up the history, and where it's named.
+- Two copies of the server and eight callers for a minute, with the database's connections killed every 2 s.
+  Each write was retried and repeated under its key, at either copy. None of 858 requests or 1,333 fills was lost
+  or doubled, and the corrections led to the final allocations.
+- 150 drawn orders made by the first build (fa8a3e2), with 169 passed-over requests, and then this build on that
+  database. No shares or costs moved, even under new terms, and every confirmation still agreed after the
+  upgrade. Cancelling every fill left no allocations.
+- 18 harmful statements in plain SQL, including `truncate`. The database refused each.
+- Text that resembles syntax, such as `NULL`, `{id}`, quotes and `S&P`. A time a fraction of a microsecond before
+  midnight, another list's `next`, a fund that changes manager, and a request whose body is held back to backdate it.
+- Large files and a 990-fund order in a database that had only seen small ones. With 100,000 old orders of ten
+  funds, the slowest report was the unfilled, at 8 s.
+
+### For the owner to decide
+Each of these was seen, and could hurt a user. None is counted as a bug, since it's documented, could be wanted,
+or needs unlikely input.
+1. **Trying to cancel part of a fill cancels all of it.** `POST /fills/:id/cancel` with `{"shares": 100}`, on a fill
+   of 400, gets 200 and removes all 400. Its reference can't be used again. Withdrawing a request and closing an
+   order ignore their bodies too, though routes that read a body refuse an unknown field.
+2. **A filter that a list doesn't have is ignored.** `/allocations?symbol=X` lists every stock's allocations, and
+   its rows don't name the stock. The corrections likewise ignore `trade_date`, and the unconfirmed `fund`.
+3. **An order with a wrong lot size, time zone or broker can't be put right.** It keeps its requests when it's
+   closed, so its replacement refuses a fill that has already happened as `overfilled`. If `time_zone` is left out,
+   fills at 10:30 and 15:00 on one day in Sydney make two days, with two prices and two minimum commissions.
+4. **A closed order that nobody allocates looks unfilled.** A asks for 500, 500 fill, and the order is closed. The
+   unfilled report says `closed`, with 500 unfilled, so the manager may ask again. No report lists unallocated fills.
+5. **A mistyped request can't be taken out once there's a fill.** A asks for 1,000, B for 100,000 in place of
+   1,000, and 2,000 fill. B's withdrawal gets `has_fills`, and B gets all 2,000.
+6. **Large and small orders get in each other's way** more than README.md says. While 12 other orders got about 35
+   fills a second in all, changing the terms of 990 funds over just 20 days got 503 on both tries. While two fills
+   of a 250-day order were being cancelled, 21 of the other orders' 564 fills got 503.
+7. **An old file can time out in a new database.** Load 10,000 confirmations that are all for one order, day and
+   fund, amend them all, and load the first file again. Then do the same with new references. The last load got 503
+   after 30 s, in both of two new databases. It took 0.3 s once Postgres had analyzed the table, about a minute
+   after it started. Files with one confirmation for each trade were always quick.
