@@ -76,17 +76,18 @@ pub fn Firm.change_terms(self, members: Str) -> Reply {
   @trader.post("/orders/1/terms", "\{{members}}")
 }
 
-// Records a fill of the first order, which by default has only just happened.
+// Records a fill, which by default is of the first order and has only just happened.
 pub fn Firm.fill(
   self,
   reference: Str,
   shares: Int,
   price: Str = "10",
   at: Moment? = none,
+  order_id: Int = 1,
 ) -> Reply {
   executed_at = at else Clock.now()
   @trader.post(
-    "/orders/1/fills",
+    "/orders/{order_id}/fills",
     "\{\"reference\":\"{reference}\",\"shares\":{shares},\"price\":{price},\"executed_at\":\"{executed_at}\"}",
   )
 }

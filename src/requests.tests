@@ -46,6 +46,53 @@ test "a withdrawn request shares in a fill from while it stood, though that's re
   })
 }
 
+// A and B ask for 500 each, and B's manager withdraws before the order is placed. The scene is
+// given a time at which both requests stood.
+fn with_early_withdrawal(scene: fn(Firm, Moment)) {
+  with_firm(firm => {
+    _ = (firm.ask("A", 500), firm.ask("B", 500))
+    both_stood_at = Clock.now()
+    withdrawn_at = firm.manager.post("/requests/2/withdraw", "").text_at("withdrawn_at")
+    expect firm.place().int_at("requested") == 500
+    scene(firm, both_stood_at)
+    expect firm.lines("/requests?fund=B", "order_id withdrawn_at") == ["1 {withdrawn_at}"]
+  })
+}
+
+test "a request that's withdrawn before its order is entered shares in a fill from while it stood" {
+  with_early_withdrawal((firm, both_stood_at) => {
+    _ = (firm.fill("x1", 400, at: both_stood_at), firm.allocate(1))
+    expect firm.lines("/allocations", "fund shares cost") == ["A 200 2000.00", "B 200 2000.00"]
+    expect firm.lines("/reports/unfilled", "fund unfilled") == ["A 300"]
+
+    _ = firm.fill("x2", 300)
+    expect firm.lines("/allocations", "fund shares cost") == ["A 500 5000.00", "B 200 2000.00"]
+  })
+}
+
+test "a request that's withdrawn before its order is entered makes room in that order alone" {
+  with_early_withdrawal((firm, both_stood_at) => {
+    too_many = firm.fill("x1", 1100, at: both_stood_at)
+    expect too_many.status() == 409 and too_many.text_at("code") == "overfilled"
+    expect firm.fill("x1", 600, at: both_stood_at).status() == 201
+    _ = firm.allocate(1)
+    expect firm.lines("/allocations", "fund shares cost") == ["A 300 3000.00", "B 300 3000.00"]
+
+    _ = (firm.trader.post("/orders/1/close", ""), firm.place())
+    in_second = firm.fill("y1", 100, at: both_stood_at, order_id: 2)
+    expect in_second.status() == 409 and in_second.text_at("code") == "overfilled"
+  })
+}
+
+test "a request that's withdrawn before its order is entered has no say in later fills" {
+  with_firm(firm => {
+    _ = (firm.ask("B", 100_000), firm.manager.post("/requests/1/withdraw", ""))
+    _ = (firm.ask("A", 500), firm.ask("B", 500), firm.place())
+    _ = (firm.fill("x1", 300), firm.allocate(1))
+    expect firm.lines("/allocations", "fund shares") == ["A 200", "B 100"]
+  })
+}
+
 test "a fund can't leave a fill while the broker cancels and rebooks it" {
   with_firm(firm => {
     _ = (firm.ask("A", 500), firm.ask("B", 500), firm.place())
