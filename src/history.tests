@@ -132,9 +132,9 @@ fn History.place(edit self, stock: Stock) {
   id = reply.int_at("id")
   @books.orders.push(Order { id, stock, lot, terms, ahead_of_utc })
   for edit request in @books.requests {
-    if request.stock == stock and request.order_id is none and request.withdrawn_at is none {
-      request.order_id = id
-    }
+    if request.stock != stock or request.order_id is not none { continue }
+    request.order_id = id
+    if request.withdrawn_at is not none { @seen.add("withdrawn_before_order") }
   }
 }
 
@@ -421,8 +421,11 @@ fn History.listed<T: Json + Owned>(self, path: Str, query: Str = "limit=1000") -
 }
 
 data ShownTerms is Json { terms: Flat<Terms>, terms_changed_at: Moment? }
+data ShownRequest is Json { order_id: Int?, withdrawn_at: Moment? }
 
 fn History.compare(edit self, query: Str) {
+  expect @listed<ShownRequest>("/requests", query).map(row => (row.order_id, row.withdrawn_at))
+    == @books.requests.map(request => (request.order_id, request.withdrawn_at))
   expect @listed<ShownTerms>("/orders", query)
       .map(order => (order.terms.value, order.terms_changed_at))
     == @books.orders.map(order => (order.terms, order.terms_changed_at))
@@ -514,7 +517,7 @@ test "longer histories agree too, and reach each kind of refusal, correction and
     "already_cancelled already_open closed has_fills in_order overfilled repeated_reference",
     "late_fill late_fill_later_day cancelled_fill cancelled_fill_later_day withdrawn_from_order",
     "fill_before_withdrawal replaced stale reference_in_use restored same_shares_recharged",
-    "changed_terms changed_terms_once_closed same_terms",
+    "changed_terms changed_terms_once_closed same_terms withdrawn_before_order",
     "agreement tolerated no_allocation duplicate broker symbol side shares price cost commission fee net",
   ] {
     for name in names.words() { expect seen.has(name) }

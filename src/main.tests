@@ -92,10 +92,10 @@ pub fn Firm.fill(
   )
 }
 
-// Allocates the first order's fills up to the end of a day in March.
-pub fn Firm.allocate(self, day_of_month: Int) -> Reply {
+// Allocates an order's fills up to the end of a day in March.
+pub fn Firm.allocate(self, day_of_month: Int, order_id: Int = 1) -> Reply {
   through = "2027-03-{day_of_month.zero_pad(2)}"
-  @trader.post("/orders/1/allocate", json.object().put("through", through).finish())
+  @trader.post("/orders/{order_id}/allocate", json.object().put("through", through).finish())
 }
 
 // Returns a line for each of a list's items, with the values of some of its fields.

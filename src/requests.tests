@@ -1,4 +1,5 @@
 import keys
+import random
 import tasks
 import server/scenarios { move_clock }
 import ./main { Firm, admin, hire, test_keys, with_firm }
@@ -90,6 +91,43 @@ test "a request that's withdrawn before its order is entered has no say in later
     _ = (firm.ask("A", 500), firm.ask("B", 500), firm.place())
     _ = (firm.fill("x1", 300), firm.allocate(1))
     expect firm.lines("/allocations", "fund shares") == ["A 200", "B 100"]
+  })
+}
+
+// Two stocks have the same requests, withdrawals and fills. One's order is entered before them all,
+// and the other's after them all. Then the fills are recorded, in any sequence.
+test "when an order is entered makes no difference to who gets its fills" (seed: u64) {
+  set_time_limit(5m)
+  with_firm(firm => {
+    var rng = random.new(seed), pairs = List<(Int, Int)>(), fills = List<(Int, Moment)>()
+    _ = firm.trader.post("/orders", `{"symbol":"EARLY","side":"buy","broker":"BRK","lot_size":100}`)
+    for _ in 0..12 {
+      if pairs.is_empty() or rng.below(3) == 0 {
+        (fund, shares) = (["A", "B", "C"][rng.below(3)], 50 * (1 + rng.below(10)))
+        early_id = firm.ask(fund, shares, symbol: "EARLY").int_at("id")
+        pairs.push((early_id, firm.ask(fund, shares).int_at("id")))
+      } else if rng.below(2) == 0 {
+        (early_id, late_id) = pairs[rng.below(pairs.size)]
+        expect firm.trader.post("/orders/1/requests/{early_id}/withdraw", "").status() == 200
+        expect firm.manager.post("/requests/{late_id}/withdraw", "").status() == 200
+      } else {
+        fills.push((50 * (1 + rng.below(6)), Clock.now()))
+      }
+    }
+
+    expect firm.place().int_at("requested") == firm.trader.get("/orders/1").int_at("requested")
+    rng.shuffle(edit fills)
+    for index, (shares, at) in fills {
+      statuses = [1, 2].map(id => firm.fill("x{index}", shares, at: at, order_id: id).status())
+      expect statuses == [201, 201] or statuses == [409, 409]
+    }
+
+    allocated = [1, 2].map(id => {
+      expect firm.allocate(1, order_id: id).status() == 200
+      firm.lines("/allocations?order_id={id}", "fund shares cost")
+    })
+
+    expect allocated[0] == allocated[1]
   })
 }
 
@@ -194,6 +232,26 @@ test "a request that's withdrawn as an earlier fill comes in shares in it, which
 
     is_withdrawn = firm.trader.get("/orders/1").int_at("requested") == 500
     expect statuses == [if is_withdrawn { 200 } else { 409 }, 201]
+    expect firm.lines("/allocations", "fund shares") == ["A 100", "B 100"]
+  })
+}
+
+test "a request that's withdrawn as its order is entered shares in a fill, whichever is first" {
+  with_firm(firm => {
+    _ = (firm.ask("A", 500), firm.ask("B", 500))
+    executed_at = Clock.now()
+    statuses = simulate(only: [], () => tasks.map_index(2, i => match i {
+      0 => firm.manager.post("/requests/2/withdraw", "").status()
+      else => firm.place().status()
+    }))
+
+    is_withdrawn = firm.trader.get("/orders").int_at("items.0.requested") == 500
+    expect statuses == [if is_withdrawn { 200 } else { 409 }, 201]
+
+    // An order that has to be tried again gets a new id.
+    id = firm.trader.get("/orders").int_at("items.0.id")
+    _ = firm.fill("x1", 200, at: executed_at, order_id: id)
+    _ = firm.allocate(1, order_id: id)
     expect firm.lines("/allocations", "fund shares") == ["A 100", "B 100"]
   })
 }
