@@ -6,7 +6,8 @@ None.
 ## What must always hold
 1. A day's allocated shares and costs add up exactly to that day's fills.
 2. A fund never gets shares from a fill that happened before it asked, or more than it asked for. A
-   request takes part in just the fills that happened while it stood, whenever they're recorded.
+   request takes part in just the fills that happened while it stood, whenever the order is entered and
+   the fills are recorded.
 3. Whenever shares are divided, each fund gets its proportion to within a lot, and leftover lots go
    first to the funds that rounding has shorted most, once any lot begun that day is complete.
 4. Every fund has the day's one average price, and pays its shares' part of the day's cost, to the cent.
@@ -44,8 +45,10 @@ None.
   Otherwise the trader closes the order, and the funds that still want shares ask again.
 - If a fill from before a withdrawal is only recorded afterward, the fund gets its part of that fill, and
   the rest stays withdrawn. Those shares count toward its other requests in the order, even later ones.
-- A request that an earlier build left out of a fill from before its withdrawal stays out of the order.
-  It has `was_passed_over` set in the database.
+- A request that's withdrawn while it waits belongs to the next order placed for its stock and side, and to
+  no other. It shows that `order_id`, and counts as one that a trader took out at the time of its withdrawal.
+- A withdrawn request that an earlier build left out of an order, or out of a fill from while it stood, stays
+  out, and joins no later order. It has `was_passed_over` set in the database.
 - A fill may be earlier than its order, back to the first request. A mistyped date in that range isn't caught.
 - A fill is refused if it's in the future, is after its order closed, or would leave some fill with more
   shares than the funds were then waiting for.

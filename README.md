@@ -144,6 +144,10 @@ no longer confirms its trade, and isn't reported if it disagrees.
 A file doesn't say when it was issued. So an old version that was never loaded counts as new, and replaces a
 later one, which then has to be restored.
 
+A request that's withdrawn while it waits belongs to the next order for its stock and side, since that order may
+have been phoned in already. So a fill whose time is mistyped as from while the request stood will reach it,
+however long ago that was. Cancel such a fill, and record it again under a new reference.
+
 A fill can't be cancelled if a later one would then have shares that no fund was waiting for. That gets 409
 `no_room`, with the later fill's day, and changes nothing. It takes a nearly full order, and a withdrawn request
 that shared in a fill: without the cancelled fill, that request's leftover lot goes to a fund that then has no
@@ -183,9 +187,9 @@ It's also proved that the comparison behind corrections finds just the allocatio
 (src/changes.stet).
 
 No proof covers what's read from the database or saved to it, including the days that earlier calls saved. So
-it isn't proved that the calculation is given every request that stood at a fill, and REVIEWS.md has a case
-where a withdrawn one is left out. That it's given the fills in order is checked on every call. The proofs say
-nothing of a call that panics, which fails with 500 and saves nothing.
+it isn't proved that the calculation is given every request that stood at a fill. That it's given the fills in
+order is checked on every call. The proofs say nothing of a call that panics, which fails with 500 and saves
+nothing.
 
 **Checked by the database at every commit,** whatever wrote the rows (src/database.stet):
 - Each allocated day's shares and costs equal those of its standing fills. Each fund has their average
@@ -194,6 +198,7 @@ nothing of a call that panics, which fails with 500 and saves nothing.
   each to within a cent.
 - No fund has more than its standing requests in the order, or shares that can only have come from a fill
   before it asked. A withdrawn request counts for no more than was filled while it stood.
+- A new order takes every request that waits for its stock and side, including the withdrawn ones.
 - Once a day is allocated, it stays so. A transaction that adds, changes or removes one of its
   allocations, even just a charge, has to add corrections that lead from what that was to what it is, and
   its corrections can't come to a change that it didn't make. The two are compared by 64-bit fingerprints,

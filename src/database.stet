@@ -547,5 +547,26 @@ pub Migrations is db.Schema {
       "change_terms",
       "alter table block_order add terms_changed_at timestamptz, add terms_changed_by bigint references account",
     ),
+    // A request that an order left behind would escape its fills, and then join a later order.
+    db_rules.on_insert(
+      "order_takes_every_request",
+      "block_order",
+      """
+        not exists (select 1 from request r
+          where r.symbol = new.symbol and r.side = new.side and r.order_id is null and not r.was_passed_over)
+        """,
+    ),
+    // An earlier build's orders left out the requests that had been withdrawn while they waited.
+    // Those join no later order.
+    db.step(
+      "mark_left_behind",
+      """
+        update request set was_passed_over = true
+        from (select symbol, side, max(placed_at) as placed_at from block_order group by symbol, side) latest
+        where request.order_id is null and request.withdrawn_at is not null
+          and request.symbol = latest.symbol and request.side = latest.side
+          and request.asked_at <= latest.placed_at
+        """,
+    ),
   ]
 }

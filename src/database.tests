@@ -431,6 +431,45 @@ test "a request that an earlier build left out of a fill stays out" {
   })
 }
 
+test "an order can't leave a waiting request behind, even a withdrawn one" {
+  with_firm(firm => {
+    _ = (firm.ask("A", 500), firm.manager.post("/requests/1/withdraw", ""))
+    _ = (firm.ask("A", 500, "sell"), firm.ask("A", 500, symbol: "OTHER"))
+    place: Sql = """
+      insert into block_order (id, symbol, side, broker, lot_size, time_zone, placed_at, placed_by)
+      values (1, 'ACME', 'buy', 'BRK', 100, 'UTC', now(), 3)
+      """
+    expect is_refused("order_takes_every_request", [place])
+    expect refusal([place, "update request set order_id = 1 where id = 1"]) is none
+  })
+}
+
+test "a request that an earlier build left out of an order joins no later one" {
+  // Only the first was waiting when an order for its stock and side was placed.
+  history: Sql = """
+    insert into fund values ('A', 'Fund A', 1), ('B', 'Fund B', 1);
+    insert into block_order (symbol, side, broker, lot_size, time_zone, placed_at, placed_by, closed_at)
+    values ('ACME', 'buy', 'BRK', 100, 'UTC', '2027-02-20Z', 1, '2027-02-21Z'),
+      ('ACME', 'buy', 'BRK', 100, 'UTC', '2027-02-24Z', 1, '2027-02-25Z'),
+      ('ACME', 'sell', 'BRK', 100, 'UTC', '2027-02-28Z', 1, null),
+      ('OTHER', 'buy', 'BRK', 100, 'UTC', '2027-02-28Z', 1, null);
+    insert into request (fund, symbol, side, shares, asked_at, asked_by, withdrawn_at)
+    values ('A', 'ACME', 'buy', 500, '2027-02-22Z', 1, '2027-02-23Z'),
+      ('B', 'ACME', 'buy', 500, '2027-02-26Z', 1, '2027-02-27Z')
+    """
+  with_upgraded_server(Migrations.steps[..28], history, () => {
+    tom = hire("tom", "trader")
+    firm = Firm { manager: tom, trader: tom, operations: tom }
+    expect firm.place().int_at("id") == 5 and firm.lines("/requests?order_id=5", "fund") == ["B"]
+
+    (a_stood_at, b_stood_at) = (Clock.now() - 24h * 7, Clock.now() - 24h * 3)
+    expect firm.fill("x1", 100, at: a_stood_at, order_id: 5).text_at("code") == "overfilled"
+    _ = (firm.fill("x1", 100, at: b_stood_at, order_id: 5), firm.allocate(1, order_id: 5))
+    expect firm.lines("/allocations", "fund shares") == ["B 100"]
+    expect not tom.get("/requests?fund=A").contains("order_id")
+  })
+}
+
 test "the first admin loses a stored token, and can't be given another" {
   give_token: Sql = "update account set token_hash = sha256('token') where id = 1"
   with_upgraded_server(Migrations.steps[..16], give_token, () => {

@@ -88,9 +88,10 @@ fn place(trader: Trader, edit tx: Tx, new: NewOrder) -> Created<Order> {
     """)
     else fail error.conflict("That stock already has an open order.", code: "already_open")
 
+  // The withdrawn ones join too, since the order may have been phoned in while they stood.
   tx.execute("""
     update {access.requests_for(trader)} set order_id = {id}
-    where symbol = {new.symbol} and side = {new.side} and order_id is null and withdrawn_at is null
+    where symbol = {new.symbol} and side = {new.side} and order_id is null and not was_passed_over
     """)
   Created(get(edit tx, id))
 }

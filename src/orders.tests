@@ -15,7 +15,7 @@ test "an order combines the waiting requests for its stock and side, and any tha
 
     expect firm.ask("C", 300).int_at("order_id") == 1
     expect firm.manager.get("/orders/1").int_at("requested") == 1300
-    expect firm.manager.get("/requests?order_id=1").int_at("items.size") == 3
+    expect firm.lines("/requests?order_id=1", "id") == ["1", "2", "3", "6"]
     expect firm.manager.post("/requests/1/withdraw", "").text_at("code") == "in_order"
   })
 }
