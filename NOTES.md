@@ -25,6 +25,8 @@ None.
 12. Terms and tolerances never change anyone's shares, price or cost. Nor does changing an order's terms,
     which changes nothing in another order either.
 13. A change of terms that's refused leaves everything as it was.
+14. A call with a field or a parameter that its route doesn't take is refused, and changes nothing. Only
+    `/healthz` takes any.
 
 ## Other rules
 - A request's time is the server's, and is later than every fill already recorded for its order. A
@@ -88,5 +90,7 @@ None.
   The cost, the commission and the fee are each split by themselves, so one fund may get the odd cent of each.
 - An order holds at most 1,000 requests, a billion shares and 50,000 fills, a price is at most ten
   million, and a file has at most 10,000 confirmations.
+- A route that takes a body also takes `"stet_version":1` in it, which Stet's JSON reader knows as the format's
+  version. It has no effect.
 - The first admin's only token is the `ADMIN_TOKEN` setting, so the routes refuse to replace or revoke it.
 - Codes for funds, stocks and brokers are in capitals. An account has one role, and an admin can't trade.

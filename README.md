@@ -104,6 +104,9 @@ of `problems` each has `net_difference`, which is its net less the allocation's.
 Send `Authorization: Bearer TOKEN`. A write that's sent again with the same `Idempotency-Key` header is
 done once, unless it makes a token. A refusal has an `error`, and often a `code` or the bad `field`.
 
+A field or a query parameter that a route doesn't take gets 400, naming it, on every route but `/healthz`. A route
+that takes no body, including a `GET`, accepts only none or `{}`.
+
 | Role | Route | Body |
 |-|-|-|
 | admin | `POST /accounts`, `GET /accounts` | `name`, `role`. The reply has the `token` |
@@ -121,6 +124,9 @@ done once, unless it makes a token. A refusal has an `error`, and often a `code`
 | operations | `POST /confirmations` | `confirmations`, as above |
 | | `POST /confirmations/:id/void`, `POST /confirmations/:id/restore` | |
 | | `PUT /brokers/:code/tolerance` | `amount`, from 0 to 1,000, to the cent |
+
+A cancellation is of the whole fill. To cut a fill, cancel it, and record the rest under a new reference, with the
+same `executed_at` so that it goes to the same requests.
 
 Anyone who's signed in may read the rest. A list is `{"items", "next"}`, and takes `limit` (up to 1,000)
 and `after`, which is the last page's `next`. A field with no value is left out.
@@ -220,6 +226,7 @@ The database doesn't check proportions, lots, or who gets the leftovers.
 - Which terms a change replaces, who and when it records, and that it leaves other orders alone.
 - Loading, voiding and restoring confirmations.
 - The reports, including the checks of confirmations and their tolerances.
+- Refusing a field or a parameter that a route doesn't take.
 - The roles, races and crashes.
 
 src/history.tests takes drawn histories through the routes, with several orders and days, midday requests,

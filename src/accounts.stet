@@ -7,6 +7,7 @@ import server/db { Page, Tx }
 import server/http
 import server/verbs { Verbs }
 import ./access { Admin, Role }
+import ./extras { BodyOnly, NoFilter, PathOnly, QueryOnly }
 import ./inputs { Name, Paging }
 
 pub fn add_routes(edit router: http.Router<Text>) {
@@ -20,7 +21,7 @@ pub fn add_routes(edit router: http.Router<Text>) {
 data NewAccount is Json { name: Name, role: Role }
 data Account is Json, Row { id: Int, name: Text, role: Role }
 
-fn add_account(admin: Admin, edit tx: Tx, new: NewAccount) -> http.Response {
+fn add_account(admin: Admin, edit tx: Tx, _: BodyOnly, new: NewAccount) -> http.Response {
   token = auth.new_token()
   account = tx.execute_one<Account>("""
     insert into {access.accounts_for(admin)} (name, role, token_hash)
@@ -42,7 +43,7 @@ fn check_token_is_stored(id: Int) {
 }
 
 // The account's last token stops working.
-fn replace_token(admin: Admin, edit tx: Tx, id: Int) -> http.Response {
+fn replace_token(admin: Admin, edit tx: Tx, id: Int, _: PathOnly) -> http.Response {
   check_token_is_stored(id)
   token = auth.new_token()
   tx.must_change(
@@ -52,11 +53,11 @@ fn replace_token(admin: Admin, edit tx: Tx, id: Int) -> http.Response {
 }
 
 // For someone who has left. The account stays, since the records of what they did refer to it.
-fn revoke_token(admin: Admin, edit tx: Tx, id: Int) {
+fn revoke_token(admin: Admin, edit tx: Tx, id: Int, _: PathOnly) {
   check_token_is_stored(id)
   tx.must_change("update {access.accounts_for(admin)} set token_hash = null where id = {id}")
 }
 
-fn list_accounts(admin: Admin, paging: Paging) -> Page<Account> {
+fn list_accounts(admin: Admin, _: QueryOnly<NoFilter>, paging: Paging) -> Page<Account> {
   db.page<Account>(access.accounts_for(admin), "id", paging.page())
 }

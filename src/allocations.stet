@@ -12,6 +12,7 @@ import server/verbs { Verbs }
 import ./access { Allocations, Trader }
 import ./amounts { Money, PerShare }
 import ./changes { Change, Slot }
+import ./extras { BodyOnly, QueryOnly }
 import ./inputs { Code, Paging }
 import ./ledger { Allocation }
 import ./orders { Order }
@@ -111,7 +112,7 @@ pub fn bring_up_to_date(
 data Days is Json { through: Date }
 
 // Days that are already allocated are left as they are.
-fn allocate(trader: Trader, edit tx: Tx, id: Int, days: Days) -> Order {
+fn allocate(trader: Trader, edit tx: Tx, id: Int, _: BodyOnly, days: Days) -> Order {
   order = orders.get(edit tx, id)
   if days.through > order.trade_date_at(row.required(tx.one<Moment>("select now()"))) {
     fail error.bad_request("That day hasn't begun.", code: "in_future")
@@ -143,7 +144,12 @@ fn allocate(trader: Trader, edit tx: Tx, id: Int, days: Days) -> Order {
 
 data Filter is http.Query { order_id: Int? = none, fund: Code? = none, trade_date: Date? = none }
 
-fn list_allocations(_: SignedIn<Text>, filter: Filter, paging: Paging) -> Page<Listed> {
+fn list_allocations(
+  _: SignedIn<Text>,
+  _: QueryOnly<Filter>,
+  filter: Filter,
+  paging: Paging,
+) -> Page<Listed> {
   var rows = access.allocations()
   if filter.order_id is some(order_id) { rows = rows.where("order_id = {order_id}") }
   if filter.fund is some(fund) { rows = rows.where("fund = {fund}") }

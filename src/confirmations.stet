@@ -9,6 +9,7 @@ import server/http { SignedIn }
 import server/verbs { Verbs }
 import ./access { Operations }
 import ./amounts { Money, Price, Quantity }
+import ./extras { BodyOnly, PathOnly, QueryOnly }
 import ./inputs { Code, Paging, Reference, Side }
 
 pub fn add_routes(edit router: http.Router<Text>) {
@@ -166,7 +167,7 @@ fn make_way(
 }
 
 // A confirmation that has been stored before changes nothing, whether or not it's still in force.
-fn load(staff: Operations, edit tx: Tx, upload: Upload) -> Loaded {
+fn load(staff: Operations, edit tx: Tx, _: BodyOnly, upload: Upload) -> Loaded {
   batch = List.filled_by(upload.confirmations.size, i => as_stored(upload.confirmations[i], i))
   if Set.of(batch.map(confirmation => confirmation.key())).size < batch.size {
     fail error.bad_request(
@@ -188,7 +189,7 @@ fn load(staff: Operations, edit tx: Tx, upload: Upload) -> Loaded {
 }
 
 // For one that the broker has withdrawn. It's kept, but no longer compared with anything.
-fn void(staff: Operations, edit tx: Tx, id: Int) {
+fn void(staff: Operations, edit tx: Tx, id: Int, _: PathOnly) {
   tx.must_change("""
     update {access.confirmations_for(staff)}
     set voided_at = coalesce(voided_at, now()), voided_by = coalesce(voided_by, {staff.id})
@@ -197,7 +198,7 @@ fn void(staff: Operations, edit tx: Tx, id: Int) {
 }
 
 // For a broker that amends back, or a void that was a mistake. The version keeps its id.
-fn restore(staff: Operations, edit tx: Tx, id: Int) {
+fn restore(staff: Operations, edit tx: Tx, id: Int, _: PathOnly) {
   stored = error.found(tx.find<Stored>(versions(), id))
   if stored.voided_at is none { return }
 
@@ -211,7 +212,12 @@ fn restore(staff: Operations, edit tx: Tx, id: Int) {
 
 data Filter is http.Query { order_id: Int? = none, trade_date: Date? = none }
 
-fn list_confirmations(_: SignedIn<Text>, filter: Filter, paging: Paging) -> Page<Stored> {
+fn list_confirmations(
+  _: SignedIn<Text>,
+  _: QueryOnly<Filter>,
+  filter: Filter,
+  paging: Paging,
+) -> Page<Stored> {
   var rows = versions()
   if filter.order_id is some(order_id) { rows = rows.where("order_id = {order_id}") }
   if filter.trade_date is some(trade_date) { rows = rows.where("trade_date = {trade_date}") }

@@ -12,6 +12,7 @@ import ./access { Trader }
 import ./allocations
 import ./amounts { Money, PerShare }
 import ./changes { Change, Slot }
+import ./extras { QueryOnly }
 import ./inputs { Code, Paging }
 import ./orders { Order }
 
@@ -88,7 +89,12 @@ data Listed is Json, Row {
 
 data Filter is http.Query { order_id: Int? = none, fill_id: Int? = none, fund: Code? = none }
 
-fn list_corrections(_: SignedIn<Text>, filter: Filter, paging: Paging) -> Page<Listed> {
+fn list_corrections(
+  _: SignedIn<Text>,
+  _: QueryOnly<Filter>,
+  filter: Filter,
+  paging: Paging,
+) -> Page<Listed> {
   var rows: sql.Rows<Listed> = """
     select *, new_shares - old_shares as shares_change, new_cost - old_cost as cost_change,
       new_net - old_net as net_change

@@ -12,6 +12,7 @@ import server/verbs { Verbs }
 import ./access { Fills, Trader }
 import ./amounts { Price, Quantity }
 import ./corrections
+import ./extras { BodyOnly, PathOnly, QueryOnly }
 import ./inputs { Paging, Reference }
 import ./orders { Order }
 import ./replay
@@ -70,7 +71,7 @@ fn check_fits(edit tx: Tx, order: Order, executed_at: Moment) {
   }
 }
 
-fn record(trader: Trader, edit tx: Tx, id: Int, new: NewFill) -> Created<Outcome> {
+fn record(trader: Trader, edit tx: Tx, id: Int, _: BodyOnly, new: NewFill) -> Created<Outcome> {
   order = orders.get(edit tx, id)
   check_fits(edit tx, order, new.executed_at)
 
@@ -96,7 +97,7 @@ fn record(trader: Trader, edit tx: Tx, id: Int, new: NewFill) -> Created<Outcome
 }
 
 // The order is allocated again as if the fill had never happened, even if it has been closed.
-fn cancel(trader: Trader, edit tx: Tx, id: Int) -> Outcome {
+fn cancel(trader: Trader, edit tx: Tx, id: Int, _: PathOnly) -> Outcome {
   if error.found(tx.find<Fill>(access.fills(), id)).cancelled_at is not none {
     fail error.conflict("That fill is already cancelled.", code: "already_cancelled")
   }
@@ -124,6 +125,7 @@ fn list_fills(
   _: SignedIn<Text>,
   edit tx: Tx,
   id: Int,
+  _: QueryOnly<Filter>,
   filter: Filter,
   paging: Paging,
 ) -> Page<Fill> {

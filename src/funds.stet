@@ -7,6 +7,7 @@ import server/http { Created, SignedIn }
 import server/row_ids { Id }
 import server/verbs { Verbs }
 import ./access { Admin, Funds, Role }
+import ./extras { BodyOnly, NoFilter, QueryOnly }
 import ./inputs { Code, Name, Paging }
 
 pub fn add_routes(edit router: http.Router<Text>) {
@@ -25,7 +26,7 @@ fn check_is_manager(admin: Admin, edit tx: Tx, id: Int) {
   }
 }
 
-fn add_fund(admin: Admin, edit tx: Tx, new: NewFund) -> Created<Fund> {
+fn add_fund(admin: Admin, edit tx: Tx, _: BodyOnly, new: NewFund) -> Created<Fund> {
   check_is_manager(admin, edit tx, new.manager_id)
   fund = tx.execute_one<Fund>("""
     insert into {access.funds_for(admin)} (code, name, manager_id)
@@ -37,7 +38,7 @@ fn add_fund(admin: Admin, edit tx: Tx, new: NewFund) -> Created<Fund> {
 
 data NewManager is Json { manager_id: Int }
 
-fn hand_over(admin: Admin, edit tx: Tx, code: Code, new: NewManager) -> Fund {
+fn hand_over(admin: Admin, edit tx: Tx, code: Code, _: BodyOnly, new: NewManager) -> Fund {
   check_is_manager(admin, edit tx, new.manager_id)
   error.found(tx.execute_one<Fund>("""
     update {access.funds_for(admin)} set manager_id = {new.manager_id} where code = {code}
@@ -45,6 +46,6 @@ fn hand_over(admin: Admin, edit tx: Tx, code: Code, new: NewManager) -> Fund {
     """))
 }
 
-fn list_funds(_: SignedIn<Text>, paging: Paging) -> Page<Fund> {
+fn list_funds(_: SignedIn<Text>, _: QueryOnly<NoFilter>, paging: Paging) -> Page<Fund> {
   db.page<Fund>(access.funds(), "code", paging.page())
 }

@@ -12,6 +12,7 @@ import server/verbs { Verbs }
 import ./access { Orders, Trader }
 import ./amounts { Quantity }
 import ./charges { Terms }
+import ./extras { BodyOnly, PathOnly, QueryOnly }
 import ./inputs { Code, Paging, Side }
 
 pub fn add_routes(edit router: http.Router<Text>) {
@@ -76,7 +77,7 @@ data NewOrder is Json {
   terms: Flat<Terms>,
 }
 
-fn place(trader: Trader, edit tx: Tx, new: NewOrder) -> Created<Order> {
+fn place(trader: Trader, edit tx: Tx, _: BodyOnly, new: NewOrder) -> Created<Order> {
   _ = error.check_field("time_zone", tzdata.load(new.time_zone), "isn't a time zone's name")
   terms = new.terms.value
   id = tx.execute_one<Int>("""
@@ -97,7 +98,7 @@ fn place(trader: Trader, edit tx: Tx, new: NewOrder) -> Created<Order> {
 }
 
 // Whatever is unfilled stays so, and later requests wait for the next order.
-fn close(trader: Trader, edit tx: Tx, id: Int) -> Order {
+fn close(trader: Trader, edit tx: Tx, id: Int, _: PathOnly) -> Order {
   tx.execute("""
     update {access.orders_for(trader)} set closed_at = now(), closed_by = {trader.id}
     where id = {id} and closed_at is null
@@ -105,11 +106,16 @@ fn close(trader: Trader, edit tx: Tx, id: Int) -> Order {
   get(edit tx, id)
 }
 
-fn show_order(_: SignedIn<Text>, edit tx: Tx, id: Int) -> Order { get(edit tx, id) }
+fn show_order(_: SignedIn<Text>, edit tx: Tx, id: Int, _: PathOnly) -> Order { get(edit tx, id) }
 
 data Filter is http.Query { symbol: Code? = none, open: Bool? = none }
 
-fn list_orders(_: SignedIn<Text>, filter: Filter, paging: Paging) -> Page<Order> {
+fn list_orders(
+  _: SignedIn<Text>,
+  _: QueryOnly<Filter>,
+  filter: Filter,
+  paging: Paging,
+) -> Page<Order> {
   var rows = with_totals()
   if filter.symbol is some(symbol) { rows = rows.where("symbol = {symbol}") }
   if filter.open is some(open) { rows = rows.where("(closed_at is null) = {open}") }

@@ -12,6 +12,7 @@ import ./access
 import ./allocations
 import ./amounts { Money, PerShare }
 import ./confirmations { Confirmation }
+import ./extras { QueryOnly }
 import ./inputs { Paging }
 
 pub fn add_routes(edit router: http.Router<Text>) {
@@ -99,12 +100,22 @@ fn compared(filter: Filter) -> sql.Rows<Disagreement> {
   rows
 }
 
-fn list_disagreements(_: SignedIn<Text>, filter: Filter, paging: Paging) -> Page<Disagreement> {
+fn list_disagreements(
+  _: SignedIn<Text>,
+  _: QueryOnly<Filter>,
+  filter: Filter,
+  paging: Paging,
+) -> Page<Disagreement> {
   db.page<Disagreement>(compared(filter).where("cardinality(problems) > 0"), "id", paging.page())
 }
 
 // The differences that are too small to be a problem, but still have to be booked.
-fn list_tolerated(_: SignedIn<Text>, filter: Filter, paging: Paging) -> Page<Tolerated> {
+fn list_tolerated(
+  _: SignedIn<Text>,
+  _: QueryOnly<Filter>,
+  filter: Filter,
+  paging: Paging,
+) -> Page<Tolerated> {
   rows: sql.Rows<Tolerated> = """
     select *, net - allocated_net as net_difference from {compared(filter)}
     where cardinality(problems) = 0 and (price, cost, commission, fee, net)
@@ -114,7 +125,12 @@ fn list_tolerated(_: SignedIn<Text>, filter: Filter, paging: Paging) -> Page<Tol
 }
 
 // The allocations that the broker has said nothing about.
-fn list_unconfirmed(_: SignedIn<Text>, filter: Filter, paging: Paging) -> Page<allocations.Listed> {
+fn list_unconfirmed(
+  _: SignedIn<Text>,
+  _: QueryOnly<Filter>,
+  filter: Filter,
+  paging: Paging,
+) -> Page<allocations.Listed> {
   var rows = access.allocations().where("""
     not exists (
       select 1 from {access.confirmations()} said

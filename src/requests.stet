@@ -9,6 +9,7 @@ import server/row_ids { Id }
 import server/verbs { Verbs }
 import ./access { Manager, Requests, Trader }
 import ./amounts { Quantity, max_shares }
+import ./extras { BodyOnly, PathOnly, QueryOnly }
 import ./inputs { Code, Paging, Side }
 
 pub fn add_routes(edit router: http.Router<Text>) {
@@ -77,7 +78,7 @@ fn time_of_asking(edit tx: Tx, order_id: Int?) -> Moment {
 }
 
 // It joins the stock's open order, if there is one.
-fn ask(manager: Manager, edit tx: Tx, new: NewRequest) -> Created<Request> {
+fn ask(manager: Manager, edit tx: Tx, _: BodyOnly, new: NewRequest) -> Created<Request> {
   order_id = tx.one<Int>("""
     select id from {access.orders()}
     where symbol = {new.symbol} and side = {new.side} and closed_at is null
@@ -91,7 +92,7 @@ fn ask(manager: Manager, edit tx: Tx, new: NewRequest) -> Created<Request> {
     """)))
 }
 
-fn withdraw(manager: Manager, edit tx: Tx, id: Int) -> Request {
+fn withdraw(manager: Manager, edit tx: Tx, id: Int, _: PathOnly) -> Request {
   own = access.own_requests(manager)
   request = error.found(tx.find<Request>(own, id))
   if request.withdrawn_at is not none { return request }
@@ -104,7 +105,13 @@ fn withdraw(manager: Manager, edit tx: Tx, id: Int) -> Request {
 
 // This is for traders, since only they know of fills that aren't yet recorded. A request that's
 // already in on a fill has to stay, or a fund could walk away from a bad price.
-fn withdraw_from_order(trader: Trader, edit tx: Tx, order_id: Int, id: Int) -> Request {
+fn withdraw_from_order(
+  trader: Trader,
+  edit tx: Tx,
+  order_id: Int,
+  id: Int,
+  _: PathOnly,
+) -> Request {
   in_order = access.requests_for(trader).where("order_id = {order_id}")
   request = error.found(tx.find<Request>(in_order, id))
   if request.withdrawn_at is not none { return request }
@@ -134,7 +141,12 @@ fn mark_withdrawn(
 
 data Filter is http.Query { fund: Code? = none, symbol: Code? = none, order_id: Int? = none }
 
-fn list_requests(_: SignedIn<Text>, filter: Filter, paging: Paging) -> Page<Request> {
+fn list_requests(
+  _: SignedIn<Text>,
+  _: QueryOnly<Filter>,
+  filter: Filter,
+  paging: Paging,
+) -> Page<Request> {
   var rows = access.requests()
   if filter.fund is some(fund) { rows = rows.where("fund = {fund}") }
   if filter.symbol is some(symbol) { rows = rows.where("symbol = {symbol}") }

@@ -6,6 +6,7 @@ import server/verbs { Verbs }
 import ./access { Trader }
 import ./charges { Terms }
 import ./corrections
+import ./extras { BodyOnly }
 import ./orders { Order }
 import ./replay
 
@@ -13,7 +14,13 @@ pub fn add_routes(edit router: http.Router<Text>) {
   router.with(replay.limits, group => group.change("POST /orders/:id/terms", change_terms))
 }
 
-fn change_terms(trader: Trader, edit tx: Tx, id: Int, given: http.Patch<Terms>) -> Order {
+fn change_terms(
+  trader: Trader,
+  edit tx: Tx,
+  id: Int,
+  _: BodyOnly,
+  given: http.Patch<Terms>,
+) -> Order {
   before = orders.get(edit tx, id)
   terms = given.applied_to(before.terms.value)
   if terms == before.terms.value { return before }

@@ -5,6 +5,7 @@ import server/http { SignedIn }
 import server/verbs { Verbs }
 import ./access { Operations }
 import ./amounts { Money }
+import ./extras { BodyOnly, PathOnly }
 import ./inputs { Code }
 
 pub fn add_routes(edit router: http.Router<Text>) {
@@ -15,7 +16,7 @@ pub fn add_routes(edit router: http.Router<Text>) {
 type Amount = Money where 0 <= it <= 1000
 data Tolerance is Json { amount: Amount }
 
-fn set_tolerance(staff: Operations, edit tx: Tx, code: Code, new: Tolerance) {
+fn set_tolerance(staff: Operations, edit tx: Tx, code: Code, _: BodyOnly, new: Tolerance) {
   tx.execute("""
     insert into {access.tolerances_for(staff)} (broker, amount, set_at, set_by)
     values ({code}, {new.amount}, now(), {staff.id})
@@ -24,7 +25,7 @@ fn set_tolerance(staff: Operations, edit tx: Tx, code: Code, new: Tolerance) {
     """)
 }
 
-fn show_tolerance(_: SignedIn<Text>, code: Code) -> Tolerance {
+fn show_tolerance(_: SignedIn<Text>, code: Code, _: PathOnly) -> Tolerance {
   amount = db.one<Amount>("select amount from {access.tolerances()} where broker = {code}")
   Tolerance { amount: amount else 0 }
 }

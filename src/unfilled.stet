@@ -5,6 +5,7 @@ import server/db { Page }
 import server/http { SignedIn }
 import server/verbs { Verbs }
 import ./access
+import ./extras { QueryOnly }
 import ./inputs { Code, Paging, Side }
 
 pub fn add_routes(edit router: http.Router<Text>) {
@@ -57,7 +58,12 @@ data Filter is http.Query {
   status: Status? = none,
 }
 
-fn list_unfilled(_: SignedIn<Text>, filter: Filter, paging: Paging) -> Page<Unfilled> {
+fn list_unfilled(
+  _: SignedIn<Text>,
+  _: QueryOnly<Filter>,
+  filter: Filter,
+  paging: Paging,
+) -> Page<Unfilled> {
   var rows = unfilled_requests()
   if filter.fund is some(fund) { rows = rows.where("fund = {fund}") }
   if filter.symbol is some(symbol) { rows = rows.where("symbol = {symbol}") }

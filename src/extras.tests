@@ -131,14 +131,14 @@ fn stored_rows() -> List<List<Text?>> {
 }
 
 // Most of these mean something to some route.
-const names =
+const stray_names =
   "limit after fund symbol order_id open trade_date status fill_id id code shares Fund x"
 
 test "every route refuses a field or a parameter that it doesn't take, and changes nothing" {
   set_time_limit(2m)
   with_every_route(call => {
     before = stored_rows()
-    for name in names.words() {
+    for name in stray_names.words() {
       if not "&{call.query}".contains("&{name}=") {
         for value in ["=1", "=", ""] {
           expect is_refused_for(call.send("{call.query}&{name}{value}", call.body), name)
@@ -163,9 +163,13 @@ test "every route refuses a field or a parameter that it doesn't take, and chang
   })
 }
 
-test "every route that takes no body accepts an empty object" {
+test "every route that takes no body accepts an empty object, but not one with a version" {
   empty = each(`{}`, " \{ }\n")
   with_every_route(call => {
+    if call.body.is_empty() {
+      expect is_refused_for(call.send(call.query, `{"stet_version":1}`), "stet_version")
+    }
+
     body = if call.body.is_empty() { empty } else { call.body }
     expect call.send(call.query, body).status() is 200 | 201 | 204
   })
