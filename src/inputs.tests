@@ -46,3 +46,19 @@ test "a reference has 1 to 100 characters" {
     }
   })
 }
+
+test "an invisible character doesn't get a fill or a confirmation recorded twice" {
+  with_firm(firm => {
+    _ = (firm.ask("A", 1000), firm.place(), firm.fill("x1", 100))
+    for reference in ["x1\u{200b}", "\u{feff}x1", "x\u{ad}1"] {
+      reply = firm.fill(reference, 100)
+      expect reply.status() == 400 and reply.text_at("field") == "reference"
+    }
+
+    for reference in ["x 1", "約定1"] { expect firm.fill(reference, 100).status() == 201 }
+    expect firm.lines("/orders", "filled") == ["300"]
+
+    expect firm.load([confirmation("c1", "A"), confirmation("\u{feff}c2", "A")]).status() == 400
+    expect firm.lines("/confirmations", "id") == []
+  })
+}
