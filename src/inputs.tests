@@ -36,6 +36,50 @@ test "a reference is taken just if it has no controls, and no white space at its
   })
 }
 
+// Default_Ignorable_Code_Point, from Unicode's DerivedCoreProperties.txt, with adjacent ranges
+// joined.
+const ignorable: List<(u32, u32)> = [
+  (0xad, 0xad),
+  (0x34f, 0x34f),
+  (0x61c, 0x61c),
+  (0x115f, 0x1160),
+  (0x17b4, 0x17b5),
+  (0x180b, 0x180f),
+  (0x200b, 0x200f),
+  (0x202a, 0x202e),
+  (0x2060, 0x206f),
+  (0x3164, 0x3164),
+  (0xfe00, 0xfe0f),
+  (0xfeff, 0xfeff),
+  (0xffa0, 0xffa0),
+  (0xfff0, 0xfff8),
+  (0x1bca0, 0x1bca3),
+  (0x1d173, 0x1d17a),
+  (0xe0000, 0xe0fff),
+]
+
+fn character(code: u32) -> Char { Char.of(code) else panic("it isn't a surrogate") }
+
+test "each range of invisible characters is refused anywhere, and its neighbors are taken" {
+  with_firm(firm => {
+    _ = (firm.ask("A", 1000), firm.place())
+    for (first, last) in ignorable {
+      for hidden in [first, (first + last) / 2, last].map(character) {
+        for reference in ["{hidden}x1", "x{hidden}1", "x1{hidden}", "{hidden}"] {
+          (fill, file) = (firm.fill(reference, 1), firm.load([confirmation(reference, "A")]))
+          expect fill.status() == 400 and fill.text_at("field") == "reference"
+          expect file.status() == 400 and file.text_at("field") == "confirmations[0].reference"
+        }
+      }
+
+      for reference in [first - 1, last + 1].map(code => "x{character(code)}1") {
+        expect firm.fill(reference, 1).status() == 201
+        expect firm.load([confirmation(reference, "A")]).int_at("added") == 1
+      }
+    }
+  })
+}
+
 test "a reference has 1 to 100 characters" {
   with_firm(firm => {
     _ = (firm.ask("A", 1000), firm.place())
