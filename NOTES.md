@@ -57,9 +57,10 @@ None.
 - A cancellation that's refused with `no_room` names the first day that would have no room.
 - An order's `requested` leaves out withdrawn requests, so if one shared in a fill, `filled` may exceed it.
   Such a request still counts toward the order's limits.
-- A new fill's or confirmation's reference has 1 to 100 characters, with no control character and no white
-  space at either end, as Unicode defines those. Otherwise it's compared exactly, so "X1" isn't "x1". One
-  that an earlier build stored stays as it is, and its row can still be read, cancelled, voided and restored.
+- A new fill's or confirmation's reference has 1 to 100 characters, with no control character, no
+  Default_Ignorable_Code_Point and no white space at either end, as Unicode defines those. One that an earlier
+  build stored stays as it is, and its row can still be read, cancelled, voided and restored, but a file that
+  has it gets 400.
 - A fill's reference is used once in an order, even if the fill is cancelled. Its replacement needs another.
 - Nothing is allocated until a trader says so, and until then the unfilled report doesn't count a fill.
   A fill for a day that's already allocated is allocated at once, with `late_fill` corrections.

@@ -147,6 +147,11 @@ A broker's reference stands for one trade at a time. If the broker uses it again
 confirmation's order, day or fund, the file is refused until the one in force is voided. A voided confirmation
 no longer confirms its trade, and isn't reported if it disagrees.
 
+A new fill's or confirmation's reference gets 400 if it's padded, or has a control character or an invisible one
+(a Default_Ignorable_Code_Point in Unicode). Other references that look alike still count as different, such as
+"x1" and "X1", a Latin "x" and a Cyrillic one, or "é" as one character and as two. A fill that's sent under both
+is recorded twice.
+
 A file doesn't say when it was issued. So an old version that was never loaded counts as new, and replaces a
 later one, which then has to be restored.
 

@@ -515,7 +515,17 @@ test "a confirmation that was stored with a padded reference can be read, voided
   })
 }
 
-test "a fill that was stored with a padded reference can be read and cancelled" {
+test "so can one whose reference has an invisible character" {
+  with_old_confirmations("('c1', 1000, false), (chr(65279) || 'c1', 1000, false)", firm => {
+    expect firm.void(2).status() == 204 and firm.lines("/reports/disagreements", "id") == ["1"]
+    expect firm.restore(2).status() == 204
+    for path in ["/confirmations", "/reports/disagreements"] {
+      expect firm.operations.get(path).text_at("items.1.reference") == "\u{feff}c1"
+    }
+  })
+}
+
+test "a fill that was stored with padding or an invisible character can be read and cancelled" {
   history: Sql = """
     insert into fund values ('A', 'Fund A', 1);
     insert into block_order (symbol, side, broker, lot_size, time_zone, placed_at, placed_by)
@@ -524,11 +534,14 @@ test "a fill that was stored with a padded reference can be read and cancelled" 
     values ('A', 'ACME', 'buy', 500, '2027-02-26Z', 1, 1);
     insert into trading_day values (1, '2027-02-26');
     insert into fill (order_id, reference, shares, price, executed_at, trade_date, recorded_by)
-    values (1, 'x1 ', 100, 10, '2027-02-26 12:00Z', '2027-02-26', 1)
+    values (1, 'x1 ', 100, 10, '2027-02-26 12:00Z', '2027-02-26', 1),
+      (1, 'x1' || chr(8203), 100, 10, '2027-02-26 12:00Z', '2027-02-26', 1)
     """
   with_upgraded_server(Migrations.steps[..16], history, () => {
     tom = hire("tom", "trader")
-    expect tom.get("/orders/1/fills").text_at("items.0.reference") == "x1 "
-    expect tom.post("/fills/1/cancel", "").text_at("reference") == "x1 "
+    for index, reference in ["x1 ", "x1\u{200b}"] {
+      expect tom.get("/orders/1/fills").text_at("items.{index}.reference") == reference
+      expect tom.post("/fills/{index + 1}/cancel", "").text_at("reference") == reference
+    }
   })
 }

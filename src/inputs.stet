@@ -18,14 +18,18 @@ fn is_code(text: Str) -> Bool {
 pub type Code = Text where is_code(it), "must be 1 to 32 capital letters, digits or . - _ &"
 
 fn is_reference(text: Str) -> Bool {
-  1 <= text.char_count() <= 100 and unicode.trim(text) == text and not text.has_controls()
+  1 <= text.char_count() <= 100
+    and unicode.trim(text) == text
+    and not text.has_controls()
+    and not text.chars.any(unicode.is_default_ignorable)
 }
 
-// A broker's own name for a fill or a confirmation. It can't be padded, so that "x1" and "x1 "
-// can't end up as two fills. One that an earlier build stored may be, so read those as Text.
+// A broker's own name for a fill or a confirmation. It can't have padding or an invisible
+// character, so that "x1" and "x1 " can't end up as two fills. One that an earlier build stored may
+// have, so read those as Text.
 pub type Reference = Text
   where is_reference(it),
-    "must be 1 to 100 characters, with no control character and no white space at either end"
+    "must be 1 to 100 characters, with no control or invisible character and no white space at either end"
 
 pub type Side = buy | sell
 pub Side is Json
