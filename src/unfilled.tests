@@ -37,3 +37,19 @@ test "a fund's oldest request is filled first" {
     expect unfilled(firm, "?limit=1&after={next}") == ["3 working 0 300"]
   })
 }
+
+test "a closed order is unallocated until its fill is allocated or cancelled" {
+  is_cancelled = each(false, true)
+  with_firm(firm => {
+    _ = (firm.ask("A", 500), firm.place(), firm.fill("x1", 300))
+    expect unfilled(firm) == ["1 working 0 500"]
+
+    _ = firm.trader.post("/orders/1/close", "")
+    expect unfilled(firm) == ["1 unallocated 0 500"]
+    expect unfilled(firm, "?status=unallocated") == ["1 unallocated 0 500"]
+    expect unfilled(firm, "?status=closed") == []
+
+    _ = if is_cancelled { firm.cancel(1) } else { firm.allocate(1) }
+    expect unfilled(firm) == [if is_cancelled { "1 closed 0 500" } else { "1 closed 300 200" }]
+  })
+}
