@@ -433,6 +433,7 @@ fn History.compare(edit self, query: Str) {
   expect @listed<model.Correction>("/reports/corrections", query) == @books.corrections
   expect @listed<model.Unfilled>("/reports/unfilled", query) == @books.unfilled()
   expect @listed<Allocation>("/reports/unconfirmed", query) == @books.unconfirmed()
+  if @books.unfilled().any(row => row.status == "unallocated") { @seen.add("unallocated") }
 
   disagreements = @books.disagreements()
   expect @listed<Finding>("/reports/disagreements", query) == disagreements
@@ -517,7 +518,7 @@ test "longer histories agree too, and reach each kind of refusal, correction and
     "already_cancelled already_open closed has_fills in_order overfilled repeated_reference",
     "late_fill late_fill_later_day cancelled_fill cancelled_fill_later_day withdrawn_from_order",
     "fill_before_withdrawal replaced stale reference_in_use restored same_shares_recharged",
-    "changed_terms changed_terms_once_closed same_terms withdrawn_before_order",
+    "changed_terms changed_terms_once_closed same_terms withdrawn_before_order unallocated",
     "agreement tolerated no_allocation duplicate broker symbol side shares price cost commission fee net",
   ] {
     for name in names.words() { expect seen.has(name) }

@@ -274,6 +274,10 @@ pub fn Books.correct(edit self, before: [Allocation], fill_id: Int?, reason: Str
   count
 }
 
+fn Books.has_allocated_all(self, order: Order) -> Bool {
+  @allocations_in(order).sum(row => row.shares) == @fills_in(order.id).sum(fill => fill.shares)
+}
+
 pub fn Books.unfilled(self) -> List<Unfilled> {
   var held = Map<(Int, Text), Int>(), report = List<Unfilled>()
   for allocation in @allocations() {
@@ -288,7 +292,8 @@ pub fn Books.unfilled(self) -> List<Unfilled> {
     if allocated == request.shares { continue }
     status = match @orders.first_where(order => request.order_id == order.id) {
       none => "waiting"
-      some(order) => if order.closed_at is none { "working" } else { "closed" }
+      some(order) if order.closed_at is none => "working"
+      some(order) => if @has_allocated_all(order) { "closed" } else { "unallocated" }
     }
 
     unfilled = request.shares - allocated

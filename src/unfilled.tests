@@ -1,5 +1,5 @@
 import keys
-import server/scenarios
+import server/scenarios { move_clock }
 import ./main { Firm, test_keys, with_firm }
 
 with scenarios, Keys, keys.KeyChecks = test_keys()
@@ -51,5 +51,33 @@ test "a closed order is unallocated until its fill is allocated or cancelled" {
 
     _ = if is_cancelled { firm.cancel(1) } else { firm.allocate(1) }
     expect unfilled(firm) == [if is_cancelled { "1 closed 0 500" } else { "1 closed 300 200" }]
+  })
+}
+
+// A manager asks again for whatever a closed row lacks.
+test "an order's rows say closed just if allocating would give none of them more" {
+  fills = [each("none", "standing", "cancelled"), each("none", "standing", "cancelled")]
+  (days_allocated, is_recorded_late) = (each(0..=2), each(false, true))
+  with_firm(firm => {
+    _ = (firm.ask("A", 500), firm.ask("B", 50), firm.place())
+    monday = Clock.now()
+    move_clock(24h)
+    if days_allocated > 0 { _ = firm.allocate(days_allocated) }
+    if is_recorded_late { _ = firm.trader.post("/orders/1/close", "") }
+    for day, kind in fills {
+      if kind == "none" { continue }
+      id = firm.fill("x{day}", 100, at: monday + 24h * day).int_at("id")
+      if kind == "cancelled" { _ = firm.cancel(id) }
+    }
+
+    // The next order's fill has no say in it.
+    _ = (firm.trader.post("/orders/1/close", ""), firm.ask("A", 500), firm.place())
+    expect firm.fill("y1", 100, order_id: 2).status() == 201
+
+    path = "/reports/unfilled?order_id=1"
+    (statuses, figures) = (firm.lines(path, "status"), firm.lines(path, "unfilled"))
+    _ = firm.allocate(2)
+    status = if firm.lines(path, "unfilled") == figures { "closed" } else { "unallocated" }
+    expect statuses == [status, status] and firm.lines(path, "status") == ["closed", "closed"]
   })
 }
