@@ -27,6 +27,7 @@ None.
 13. A change of terms that's refused leaves everything as it was.
 14. A call with a field or a parameter that its route doesn't take is refused, and changes nothing. Only
     `/healthz` takes any.
+15. The unfilled report never says `closed` of an order that has a standing fill still to be allocated.
 
 ## Other rules
 - A request's time is the server's, and is later than every fill already recorded for its order. A

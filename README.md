@@ -139,8 +139,12 @@ and `after`, which is the last page's `next`. A field with no value is left out.
 | `/orders/:id/fills` | `trade_date` |
 | `/allocations` | `order_id`, `fund`, `trade_date` |
 | `/confirmations`, `/reports/disagreements`, `/reports/tolerated`, `/reports/unconfirmed` | `order_id`, `trade_date` |
-| `/reports/unfilled` | `fund`, `symbol`, `order_id`, `status` (`waiting`, `working` or `closed`) |
+| `/reports/unfilled` | `fund`, `symbol`, `order_id`, `status` (`waiting`, `working`, `unallocated` or `closed`) |
 | `/reports/corrections` | `order_id`, `fill_id`, `fund` |
+
+An unfilled request is `waiting` for an order, `working` in an open one, or left over from one that's `closed`. Its
+figures count only what has been allocated. So while a closed order has a standing fill on a day that isn't
+allocated, all of its rows are `unallocated`, and a manager should wait before asking again.
 
 ## Limits
 A broker's reference stands for one trade at a time. If the broker uses it again for another, or amends a

@@ -13,7 +13,8 @@ pub fn add_routes(edit router: http.Router<Text>) {
 }
 
 // A request waits for an order, is being worked in an open one, or was left when its order closed.
-type Status = waiting | working | closed
+// While a closed order has fills to allocate, its requests may still get shares.
+type Status = waiting | working | unallocated | closed
 Status is Json
 Status is Row
 
@@ -31,24 +32,34 @@ data Unfilled is Json, Row {
 }
 
 // Shares are allocated to a fund, and count toward its oldest request first.
-fn unfilled_requests() -> sql.Rows<Unfilled> {
-  """
+//
+// Two conditions are only for speed. That on the order's `stage` rules requests out before their
+// allocations are added up, and the first on `missing.count` does before their fills are looked up.
+fn unfilled_requests(wanted: Status?) -> sql.Rows<Unfilled> {
+  stage: Status? = if wanted is some(:unallocated) { :closed } else { wanted }
+  rows: sql.Rows<Unfilled> = """
     with queued as not materialized (
-      select request.*,
+      select request.*, block_order.allocated_through,
         case when order_id is null then 'waiting'
           when block_order.closed_at is null then 'working'
-          else 'closed' end as status,
+          else 'closed' end as stage,
         sum(shares) over (partition by order_id, fund, request.symbol order by asked_at, request.id) as asked_so_far
       from {access.requests()} left join {access.orders()} on block_order.id = order_id
       where withdrawn_at is null)
-    select id as request_id, fund, symbol, side, order_id, status, asked_at, shares,
+    select id as request_id, fund, symbol, side, order_id, asked_at, shares,
+      case when stage = 'closed' and missing.count > 0 and exists (
+          select 1 from {access.fills()}
+          where fill.order_id = queued.order_id and fill.cancelled_at is null
+            and fill.trade_date > coalesce(queued.allocated_through, '-infinity'))
+        then 'unallocated' else stage end as status,
       shares - missing.count as allocated, missing.count as unfilled
     from queued, lateral (
       select least(queued.shares, queued.asked_so_far - coalesce(sum(allocation.shares), 0))::bigint as count
       from {access.allocations()}
       where allocation.order_id = queued.order_id and allocation.fund = queued.fund) missing
-    where missing.count > 0
+    where missing.count > 0 and ({stage}::text is null or stage = {stage})
     """
+  if wanted is some(status) { rows.where("status = {status}") } else { rows }
 }
 
 data Filter is http.Query {
@@ -64,10 +75,9 @@ fn list_unfilled(
   filter: Filter,
   paging: Paging,
 ) -> Page<Unfilled> {
-  var rows = unfilled_requests()
+  var rows = unfilled_requests(filter.status)
   if filter.fund is some(fund) { rows = rows.where("fund = {fund}") }
   if filter.symbol is some(symbol) { rows = rows.where("symbol = {symbol}") }
   if filter.order_id is some(order_id) { rows = rows.where("order_id = {order_id}") }
-  if filter.status is some(status) { rows = rows.where("status = {status}") }
   db.page<Unfilled>(rows, "request_id", paging.page())
 }
