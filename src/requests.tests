@@ -10,13 +10,25 @@ test "a manager asks and withdraws only for their own funds" {
   with_firm(firm => {
     other = Firm { ..firm, manager: hire("bo", "manager") }
     expect firm.ask("A", 500).status() == 201
-    expect other.ask("A", 500).status() == 403 and firm.ask("NOSUCH", 500).status() == 403
+    expect other.ask("A", 500).status() == 403
     expect other.manager.post("/requests/1/withdraw", "").status() == 404
 
     // The fund's requests go with it to its new manager.
     expect admin().put("/funds/A/manager", `{"manager_id":5}`).status() == 200
     expect firm.manager.post("/requests/1/withdraw", "").status() == 404
     expect other.manager.post("/requests/1/withdraw", "").is_time_near("withdrawn_at", 0s)
+  })
+}
+
+test "a request for a fund that doesn't exist says so" {
+  with_firm(firm => {
+    mistyped = firm.ask("NOPE", 500)
+    expect mistyped.status() == 400 and mistyped.text_at("field") == "fund"
+    expect mistyped.text_at("error") == "fund: there's no such fund"
+
+    expect Firm { ..firm, manager: hire("bo", "manager") }.ask("A", 500).status() == 403
+    expect Firm { ..firm, manager: firm.trader }.ask("NOPE", 500).status() == 403
+    expect firm.lines("/requests", "id") == []
   })
 }
 
