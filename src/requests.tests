@@ -32,6 +32,27 @@ test "a request for a fund that doesn't exist says so" {
   })
 }
 
+test "a manager is forbidden a fund only if another may ask for it, and an unknown one is named" {
+  with_firm(firm => {
+    managers = [firm, Firm { ..firm, manager: hire("bo", "manager") }]
+    _ = admin().put("/funds/B/manager", `{"manager_id":5}`)
+    for fund in firm.lines("/funds", "code") {
+      expect managers.map(one => one.ask(fund, 1).status()).sorted() == [201, 403]
+    }
+
+    // The larger size would be refused anyway, since the order has no room for it.
+    for fund in ["D", "AB", "A.", "ACME", "a", ""] {
+      for shares in [1, 1_000_000_000] {
+        for reply in managers.map(one => one.ask(fund, shares)) {
+          expect reply.status() == 400 and reply.text_at("field") == "fund"
+        }
+      }
+    }
+
+    expect firm.lines("/requests", "fund") == ["A", "B", "C"]
+  })
+}
+
 test "a trader takes a request out of an order, unless there has been a fill since" {
   with_firm(firm => {
     _ = (firm.ask("A", 500), firm.place(), firm.fill("x1", 100), firm.ask("B", 50_000))
