@@ -30,6 +30,7 @@ None.
 15. The unfilled report never says `closed` of an order that has a standing fill still to be allocated.
 
 ## Other rules
+- A manager's request for a fund that doesn't exist gets 400, naming `fund`. One for another's fund gets 403.
 - A request's time is the server's, and is later than every fill already recorded for its order. A
   request shares in a fill at the very same instant that's recorded afterward.
 - A fund that asks partway through a day gets shares only from the later fills, but pays the whole day's

@@ -235,7 +235,7 @@ The database doesn't check proportions, lots, or who gets the leftovers.
 - Which terms a change replaces, who and when it records, and that it leaves other orders alone.
 - Loading, voiding and restoring confirmations.
 - The reports, including the checks of confirmations and their tolerances.
-- Refusing a field or a parameter that a route doesn't take.
+- Refusing an unknown fund, and a field or a parameter that a route doesn't take.
 - The roles, races and crashes.
 
 src/history.tests takes drawn histories through the routes, with several orders and days, midday requests,
@@ -243,5 +243,6 @@ withdrawals, late and cancelled fills, full orders, changing terms, confirmation
 step it compares the allocations and all five reports with a slow model (src/model.tests), and checks that a
 confirmation that differs is on exactly one of its two reports. src/confirmations.tests draws files,
 voids and restores, and checks that no file does anything twice, and that only a void leaves a trade
-unconfirmed. test/largest.py runs the largest order through the built server, and test/bad_files.py the
-largest files of wrong confirmations.
+unconfirmed. src/requests.tests draws requests, withdrawals and fills, and checks that it makes no difference
+when the order is entered. src/extras.tests sends every route what it doesn't take. test/largest.py runs the
+largest order through the built server, and test/bad_files.py the largest files of wrong confirmations.

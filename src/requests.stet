@@ -79,6 +79,9 @@ fn time_of_asking(edit tx: Tx, order_id: Int?) -> Moment {
 
 // It joins the stock's open order, if there is one.
 fn ask(manager: Manager, edit tx: Tx, _: BodyOnly, new: NewRequest) -> Created<Request> {
+  fund = tx.one<Text>("select code from {access.funds()} where code = {new.fund}")
+  _ = error.check_field("fund", fund, "there's no such fund")
+
   order_id = tx.one<Int>("""
     select id from {access.orders()}
     where symbol = {new.symbol} and side = {new.side} and closed_at is null
