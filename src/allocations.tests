@@ -75,6 +75,14 @@ test "each day with a fill pays the minimum, and its odd cent goes to whoever as
   })
 }
 
+test "a fee is worked out from the cost once that's rounded" {
+  with_firm(firm => {
+    _ = (firm.ask("A", 1), firm.place_on(`"fee_per_million":25`))
+    _ = (firm.fill("x1", 1, "199.995"), firm.allocate(1))
+    expect firm.lines("/allocations", "cost fee net") == ["200.00 0.01 200.01"]
+  })
+}
+
 test "the dearest terms fit the largest order at the highest price" {
   with_firm(firm => {
     _ = firm.ask("A", 1_000_000_000)

@@ -3,7 +3,7 @@ import json { Json }
 import keys
 import random
 import tasks
-import server/scenarios
+import server/scenarios { move_clock }
 import ./main { Firm, confirmation, stating, test_keys, with_firm, with_two_days }
 
 with scenarios, Keys, keys.KeyChecks = test_keys()
@@ -215,6 +215,21 @@ test "operations staff can put a replaced or a voided version back in force" {
 
     _ = firm.void(1)
     expect firm.restore(2).status() == 204 and firm.disagreements() == ["c1 [cost]"]
+  })
+}
+
+test "a refused file names its first reference in use, and a void that's undone leaves no trace" {
+  with_firm(firm => {
+    _ = firm.load([confirmation("d1", "A"), confirmation("d2", "B")])
+    first_loaded = all_versions(firm)
+    refusal = firm.load([confirmation("d2", "C"), confirmation("d1", "C")])
+    expect refusal.status() == 409 and refusal.text_at("code") == "reference_in_use"
+    expect refusal.contains(`"d2" is in use by confirmation 2,`)
+
+    expect firm.void(1).status() == 204
+    move_clock(1h)
+    expect firm.restore(1).status() == 204
+    expect all_versions(firm) == first_loaded and not first_loaded.contains("voided_at")
   })
 }
 

@@ -74,6 +74,22 @@ test "a fill that's cancelled before it's allocated needs no corrections, and fr
   })
 }
 
+test "a fill that's cut and recorded again goes to the same requests, and not to a later one" {
+  with_firm(firm => {
+    _ = (firm.ask("A", 500), firm.ask("B", 500), firm.place())
+    executed_at = Clock.now()
+    _ = (firm.fill("x1", 400, at: executed_at), firm.allocate(1), firm.ask("C", 5000))
+    _ = (firm.cancel(1), firm.fill("x2", 300, at: executed_at))
+    expect firm.lines("/allocations", "fund shares cost") == ["A 200 2000.00", "B 100 1000.00"]
+    expect firm.lines("/reports/corrections", "reason fund old_shares new_shares") == [
+      "cancelled_fill A 200 0",
+      "cancelled_fill B 200 0",
+      "late_fill A 0 200",
+      "late_fill B 0 100",
+    ]
+  })
+}
+
 const ten_or_a_cent_each: Str = `"commission_per_share":0.01,"minimum_commission":10`
 
 test "a sale's net may be negative, and a late fill corrects its charges" {

@@ -40,6 +40,15 @@ test "a list refuses a filter that it doesn't have" {
   })
 }
 
+test "an empty filter lists everything, and one that's given twice is refused" {
+  with_firm(firm => {
+    _ = (firm.ask("A", 100), firm.ask("B", 100), firm.place())
+    _ = (firm.fill("x1", 200), firm.allocate(1))
+    expect firm.lines("/allocations?fund=", "fund") == ["A", "B"]
+    expect is_refused_for(firm.manager.get("/allocations?fund=A&fund=B"), "fund")
+  })
+}
+
 // A good call to a route, with every query parameter that the route takes. `id` is for its path.
 data GoodCall { by: TestClient, route: Text, id: Text = "1", query: Text = "", body: Text = "" }
 

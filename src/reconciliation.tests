@@ -196,3 +196,20 @@ test "the tolerance is that of the order's broker, and excuses no other problem"
     expect firm.tolerated() == []
   })
 }
+
+test "a confirmation moves between the reports as its day is allocated and its terms change" {
+  with_firm(firm => {
+    _ = (firm.ask("A", 100), firm.place_on(`"commission_per_share":0.01`), firm.fill("x1", 100))
+    _ = (firm.tolerate("0.50"), firm.load([stating(confirmation("c1", "A"), `"commission":1`)]))
+    expect firm.disagreements() == ["c1 [no_allocation]"] and firm.tolerated() == []
+    _ = firm.allocate(1)
+    expect firm.disagreements() == [] and firm.tolerated() == []
+
+    _ = firm.change_terms(`"commission_per_share":0.015`)
+    expect firm.disagreements() == [] and firm.tolerated() == ["c1 -0.50"]
+    _ = firm.change_terms(`"commission_per_share":0.0151`)
+    expect firm.disagreements() == ["c1 [commission]"] and firm.tolerated() == []
+    _ = firm.change_terms(`"commission_per_share":0.01`)
+    expect firm.disagreements() == [] and firm.tolerated() == []
+  })
+}

@@ -224,6 +224,18 @@ test "a cancellation is refused if it would leave shares for a fund that had wit
   })
 }
 
+test "a late fill is refused if its leftover lot would go to a fund that then has no room" {
+  with_firm(firm => {
+    _ = (firm.ask("A", 500), firm.ask("B", 500), firm.place())
+    both_stood_at = Clock.now()
+    _ = (firm.trader.post("/orders/1/requests/2/withdraw", ""), firm.fill("x1", 500))
+    late = firm.fill("x2", 100, at: both_stood_at)
+    expect late.status() == 409 and late.text_at("code") == "overfilled"
+    _ = firm.allocate(1)
+    expect firm.lines("/allocations", "fund shares") == ["A 500"]
+  })
+}
+
 test "a request can't be backdated" {
   with_firm(firm => {
     body = `{"fund":"A","symbol":"ACME","side":"buy","shares":1,"asked_at":"2027-01-01T00:00:00Z"}`

@@ -54,6 +54,18 @@ test "a closed order is unallocated until its fill is allocated or cancelled" {
   })
 }
 
+test "only a trader takes a request out of an order that closed with no fills" {
+  with_firm(firm => {
+    _ = (firm.ask("A", 500), firm.place(), firm.trader.post("/orders/1/close", ""))
+    expect unfilled(firm) == ["1 closed 0 500"]
+    by_manager = firm.manager.post("/requests/1/withdraw", "")
+    expect by_manager.status() == 409 and by_manager.text_at("code") == "in_order"
+
+    expect firm.trader.post("/orders/1/requests/1/withdraw", "").status() == 200
+    expect unfilled(firm) == [] and firm.trader.get("/orders/1").int_at("requested") == 0
+  })
+}
+
 // A manager asks again for whatever a closed row lacks.
 test "an order's rows say closed just if allocating would give none of them more" {
   fills = [each("none", "standing", "cancelled"), each("none", "standing", "cancelled")]
