@@ -347,7 +347,6 @@ test "a fund's second request doesn't cover shares from before it was made" {
 }
 
 test "a database from before these rules takes them on, and its allocations can be corrected" {
-  first_release = Migrations.steps[..16]
   history: Sql = """
     insert into fund values ('A', 'Fund A', 1);
     insert into block_order (symbol, side, broker, lot_size, time_zone, placed_at, placed_by)
@@ -367,7 +366,6 @@ test "a database from before these rules takes them on, and its allocations can 
 }
 
 test "what was stored before there were charges has none, and a net equal to its cost" {
-  before_charges = Migrations.steps[..28]
   history: Sql = """
     insert into fund values ('A', 'Fund A', 1);
     insert into block_order (symbol, side, broker, lot_size, time_zone, placed_at, placed_by, allocated_through)
@@ -422,7 +420,7 @@ test "a request that an earlier build left out of a fill stays out" {
     with allocated as (update block_order set allocated_through = '2027-03-01')
     insert into allocation values (1, '2027-02-26', 'A', 400, 10, 4000)
     """
-  with_upgraded_server(Migrations.steps[..16], history, () => {
+  with_upgraded_server(first_release, history, () => {
     tom = hire("tom", "trader")
     firm = Firm { manager: tom, trader: tom, operations: tom }
     expect firm.fill("x2", 101).text_at("code") == "overfilled"
@@ -457,7 +455,7 @@ test "a request that an earlier build left out of an order joins no later one" {
     values ('A', 'ACME', 'buy', 500, '2027-02-22Z', 1, '2027-02-23Z'),
       ('B', 'ACME', 'buy', 500, '2027-02-26Z', 1, '2027-02-27Z')
     """
-  with_upgraded_server(Migrations.steps[..28], history, () => {
+  with_upgraded_server(before_charges, history, () => {
     tom = hire("tom", "trader")
     firm = Firm { manager: tom, trader: tom, operations: tom }
     expect firm.place().int_at("id") == 5 and firm.lines("/requests?order_id=5", "fund") == ["B"]
@@ -472,7 +470,7 @@ test "a request that an earlier build left out of an order joins no later one" {
 
 test "the first admin loses a stored token, and can't be given another" {
   give_token: Sql = "update account set token_hash = sha256('token') where id = 1"
-  with_upgraded_server(Migrations.steps[..16], give_token, () => {
+  with_upgraded_server(first_release, give_token, () => {
     expect is_refused("token_is_setting", [give_token])
   })
 }
@@ -487,7 +485,7 @@ fn with_old_confirmations(rows: Sql, scene: fn(Firm)) {
       10, cost, 1, case when is_voided then now() end
     from (values {rows}) old (reference, cost, is_voided)
     """
-  with_upgraded_server(Migrations.steps[..16], history, () => {
+  with_upgraded_server(first_release, history, () => {
     olga = hire("olga", "operations")
     scene(Firm { manager: olga, trader: olga, operations: olga })
   })
@@ -537,7 +535,7 @@ test "a fill that was stored with padding or an invisible character can be read 
     values (1, 'x1 ', 100, 10, '2027-02-26 12:00Z', '2027-02-26', 1),
       (1, 'x1' || chr(8203), 100, 10, '2027-02-26 12:00Z', '2027-02-26', 1)
     """
-  with_upgraded_server(Migrations.steps[..16], history, () => {
+  with_upgraded_server(first_release, history, () => {
     tom = hire("tom", "trader")
     for index, reference in ["x1 ", "x1\u{200b}"] {
       expect tom.get("/orders/1/fills").text_at("items.{index}.reference") == reference

@@ -38,7 +38,8 @@ data Request is Json, Row {
 data NewRequest is Json { fund: Code, symbol: Code, side: Side, shares: Quantity }
 
 // The requests that take part in an order, or wait for one. A withdrawn one takes part only if a
-// fill turns out to have happened while it stood.
+// fill turns out to have happened while it stood. One that an earlier build left out of such a fill
+// `was_passed_over`, and stays out so that its order's allocations don't change (database.stet).
 pub fn taking_part() -> sql.Rows<Requests> {
   access.requests().where("""
     withdrawn_at is null or (not was_passed_over and exists (
