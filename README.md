@@ -179,7 +179,7 @@ are being filled. So allocate fewer days at a time, and cancel or change terms w
 
 ## What's proved, checked and tested
 **Proved** of the calculation that turns an order's terms, requests and fills into allocations, over any number
-of days (`allocate` in src/replay.stet). A division is a day's pool of fills, or one part of it if step 1 cuts
+of days (src/calculation.stet). A division is a day's pool of fills, or one part of it if step 1 cuts
 it. A fund's open demand is its standing requests, less all that it has had from the order.
 - The calculation refuses the fills exactly when some division has more shares than the open demand, and it
   names the first such day. So it always refuses if more had been filled than asked for. It never refuses if,

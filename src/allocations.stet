@@ -11,15 +11,21 @@ import server/row
 import server/verbs { Verbs }
 import ./access { Allocations, Trader }
 import ./amounts { Money, PerShare }
+import ./calculation { NoRoom }
 import ./changes { Change, Slot }
 import ./extras { BodyOnly, QueryOnly }
 import ./inputs { Code, Paging }
 import ./ledger { Allocation }
 import ./orders { Order }
+import ./refusals
 import ./replay
 
+// For the routes that bring an order's allocations up to date. They're enough for one with 1,000
+// funds a day for two years.
+pub const replay_limits = http.Options { cpu: 20s, memory: 1 << 30, time_limit: 5m }
+
 pub fn add_routes(edit router: http.Router<Text>) {
-  router.with(replay.limits, group => group.change("POST /orders/:id/allocate", allocate))
+  router.with(replay_limits, group => group.change("POST /orders/:id/allocate", allocate))
   router.read("GET /allocations", list_allocations)
 }
 
@@ -134,8 +140,8 @@ fn allocate(trader: Trader, edit tx: Tx, id: Int, _: BodyOnly, days: Days) -> Or
       trader,
       Order { ..order, allocated_through: days.through },
       since,
-    ) catch replay.NoRoom(_) {
-      fail replay.overfilled()
+    ) catch NoRoom(_) {
+      fail refusals.overfilled()
     }
   }
 

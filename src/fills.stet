@@ -10,15 +10,17 @@ import server/row
 import server/row_ids { Id }
 import server/verbs { Verbs }
 import ./access { Fills, Trader }
+import ./allocations
 import ./amounts { Price, Quantity }
+import ./calculation { NoRoom }
 import ./corrections
 import ./extras { BodyOnly, PathOnly, QueryOnly }
 import ./inputs { Paging, Reference }
 import ./orders { Order }
-import ./replay
+import ./refusals
 
 pub fn add_routes(edit router: http.Router<Text>) {
-  router.with(replay.limits, group => {
+  router.with(allocations.replay_limits, group => {
     group.change("POST /orders/:id/fills", record)
     group.change("POST /fills/:id/cancel", cancel)
   })
@@ -64,8 +66,8 @@ fn check_fits(edit tx: Tx, order: Order, executed_at: Moment) {
     fail error.conflict("The order had been closed by then.", code: "closed")
   }
 
-  first_asked_at = bounds.first_asked_at else fail replay.overfilled()
-  if executed_at < first_asked_at { fail replay.overfilled() }
+  first_asked_at = bounds.first_asked_at else fail refusals.overfilled()
+  if executed_at < first_asked_at { fail refusals.overfilled() }
   if bounds.fills >= max_fills_per_order {
     fail error.conflict("An order holds at most 50,000 fills.", code: "order_full")
   }
@@ -89,8 +91,8 @@ fn record(trader: Trader, edit tx: Tx, id: Int, _: BodyOnly, new: NewFill) -> Cr
 
   // This also refuses a fill that can't be allocated, without waiting for the end of its day.
   cause = corrections.Cause { fill_id: fill.id.value, trade_date, reason: :late_fill }
-  count = corrections.reallocate(edit tx, trader, order, cause) catch replay.NoRoom(_) {
-    fail replay.overfilled()
+  count = corrections.reallocate(edit tx, trader, order, cause) catch NoRoom(_) {
+    fail refusals.overfilled()
   }
 
   Created(Outcome { fill: Flat(fill), corrections: count })
@@ -108,12 +110,8 @@ fn cancel(trader: Trader, edit tx: Tx, id: Int, _: PathOnly) -> Outcome {
     """))
   order = orders.get(edit tx, fill.order_id)
   cause = corrections.Cause { fill_id: id, trade_date: fill.trade_date, reason: :cancelled_fill }
-  count = corrections.reallocate(edit tx, trader, order, cause) catch replay.NoRoom(no_room) {
-    fail error.with_sentence(
-      error.conflict(code: "no_room"),
-      `Without that fill, a later one on {day} would have shares that no fund was waiting for.`,
-      [("day", "{no_room.trade_date}")],
-    )
+  count = corrections.reallocate(edit tx, trader, order, cause) catch NoRoom(no_room) {
+    fail refusals.no_room_to_cancel(no_room.trade_date)
   }
 
   Outcome { fill: Flat(fill), corrections: count }

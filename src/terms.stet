@@ -4,14 +4,18 @@ import server/db { Tx }
 import server/http
 import server/verbs { Verbs }
 import ./access { Trader }
+import ./allocations
+import ./calculation { NoRoom }
 import ./charges { Terms }
 import ./corrections
 import ./extras { BodyOnly }
 import ./orders { Order }
-import ./replay
 
 pub fn add_routes(edit router: http.Router<Text>) {
-  router.with(replay.limits, group => group.change("POST /orders/:id/terms", change_terms))
+  router.with(
+    allocations.replay_limits,
+    group => group.change("POST /orders/:id/terms", change_terms),
+  )
 }
 
 fn change_terms(
@@ -44,7 +48,7 @@ fn recharge(edit tx: Tx, trader: Trader, order: Order) {
     else return
 
   cause = corrections.Cause { fill_id: none, trade_date: first_day, reason: :changed_terms }
-  _ = corrections.reallocate(edit tx, trader, order, cause) catch replay.NoRoom(_) {
+  _ = corrections.reallocate(edit tx, trader, order, cause) catch NoRoom(_) {
     panic("the stored fills had room, and terms have no say in that")
   }
 }

@@ -1,5 +1,5 @@
-// Lemmas for the claims in replay.stet, and the terms that only its helpers' claims use.
-part of replay
+// Lemmas for the claims in calculation.stet, and the terms that only its helpers' claims use.
+part of calculation
 
 // True if a day's allocations take the funds from one set of standings to the next.
 spec fn leads_to(before: [Standing], day: [Allocation], after: [Standing]) -> Bool {
