@@ -37,7 +37,7 @@ Once it's up, this takes an order from the requests to a correction:
     api $OLGA /reports/disagreements    # c1 now has the wrong shares, price and cost
 
 ## How a day is divided
-1. The day's fills are pooled. If a request arrives or is withdrawn between two fills, the pool is cut
+1. The day's fills are divided together. If a request arrives or is withdrawn between two fills, the day is cut
    there, and each part is divided only by the demand that was open when it happened.
 2. Each fund's exact proportion is rounded down to whole lots.
 3. The leftover lots go one each to the funds that rounding has shorted most over the order so far, once
@@ -179,8 +179,8 @@ are being filled. So allocate fewer days at a time, and cancel or change terms w
 
 ## What's proved, checked and tested
 **Proved** of the calculation that turns an order's terms, requests and fills into allocations, over any number
-of days (src/calculation.stet). A division is a day's pool of fills, or one part of it if step 1 cuts
-it. A fund's open demand is its standing requests, less all that it has had from the order.
+of days (src/calculation.stet). A division is a day's fills, or one part of them if step 1 cuts
+them. A fund's open demand is its standing requests, less all that it has had from the order.
 - The calculation refuses the fills exactly when some division has more shares than the open demand, and it
   names the first such day. So it always refuses if more had been filled than asked for. It never refuses if,
   at each fill, the standing requests covered all that had been filled.

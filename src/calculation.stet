@@ -36,17 +36,17 @@ pub fn allocate_order(
 
   // The fills are refused exactly when some division has more shares than the demand then open, and
   // the refusal gives the first day that has one.
-  claim succeeds == every k in 0..days.size { has_room(lot, asks, days, k) }
+  claim succeeds == every k in 0..days.size { order_has_room_on(lot, asks, days, k) }
   claim if fails NoRoom { trade_date } { is_first_without_room(lot, asks, days, trade_date) }
 
   // However shares are divided, they're refused if at some point more had been filled than asked
   // for, and only if more had been filled than the requests that still stood.
   claim if succeeds {
-    every count in 1..=fills.size { fits(asks, fills, count) }
+    every count in 1..=fills.size { is_total_within_asked(asks, fills, count) }
   }
 
   claim if fails {
-    any count in 1..=fills.size { not is_covered(asks, fills, count) }
+    any count in 1..=fills.size { not is_total_within_standing(asks, fills, count) }
   }
 
   // There's an allocation only for a fund that asked, on a wanted day that had fills.
@@ -158,14 +158,14 @@ fn allocate_days(
   fills: [StoredFill],
 ) -> List<List<Allocation>> {
   spec days = fills.chunks_by(fill => fill.trade_date)
-  claim succeeds == every k in 0..days.size { has_room(lot, asks, days, k) }
+  claim succeeds == every k in 0..days.size { order_has_room_on(lot, asks, days, k) }
   claim if fails NoRoom { trade_date } { is_first_without_room(lot, asks, days, trade_date) }
   claim if succeeds {
-    every count in 1..=fills.size { fits(asks, fills, count) }
+    every count in 1..=fills.size { is_total_within_asked(asks, fills, count) }
   }
 
   claim if fails {
-    any count in 1..=fills.size { not is_covered(asks, fills, count) }
+    any count in 1..=fills.size { not is_total_within_standing(asks, fills, count) }
   }
 
   claim if succeeds {
@@ -186,8 +186,8 @@ fn allocate_days(
       == funds_in(asks).map(fund => asks_of(asks, fund))
     invariant book.positions.sum(position => position.allocated)
       == fills[..done].sum(fill => fill.shares)
-    invariant every k in 0..at { has_room(lot, asks, days, k) }
-    invariant every count in 1..=done { fits(asks, fills, count) }
+    invariant every k in 0..at { order_has_room_on(lot, asks, days, k) }
+    invariant every count in 1..=done { is_total_within_asked(asks, fills, count) }
     invariant every moment: Moment {
       ledger.not_asked_by(book.positions, moment)
         <= days[..at].sum(earlier => ledger.filled_after(as_fills(earlier), moment))
@@ -205,7 +205,7 @@ fn allocate_days(
     prove days_fills == as_fills(days[at]) and days[..at + 1][..at] == days[..at]
     prove done + day.size <= fills.size and day == fills[done..done + day.size]
     prove days[at + 1..] == fills[done + day.size..].chunks_by(fill => fill.trade_date)
-    proof day_fits(asks, fills, done, day.size, book.positions)
+    proof day_totals_agree(asks, fills, done, day.size, book.positions)
     spec opening = book.positions
     days_allocations = book.allocate_day(days_fills, terms) catch ledger.Overfilled(_) {
       fail NoRoom { trade_date: day[0].trade_date }

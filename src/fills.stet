@@ -51,7 +51,7 @@ data NewFill is Json { reference: Reference, shares: Quantity, price: Price, exe
 
 data Bounds is Row { now: Moment, first_asked_at: Moment?, fills: Int }
 
-fn check_fits(edit tx: Tx, order: Order, executed_at: Moment) {
+fn check_time_and_count(edit tx: Tx, order: Order, executed_at: Moment) {
   bounds = row.required(tx.one<Bounds>("""
     select now(),
       (select min(asked_at) from {access.requests()} where order_id = {order.id}) as first_asked_at,
@@ -75,7 +75,7 @@ fn check_fits(edit tx: Tx, order: Order, executed_at: Moment) {
 
 fn record(trader: Trader, edit tx: Tx, id: Int, _: BodyOnly, new: NewFill) -> Created<Outcome> {
   order = orders.get(edit tx, id)
-  check_fits(edit tx, order, new.executed_at)
+  check_time_and_count(edit tx, order, new.executed_at)
 
   trade_date = order.trade_date_at(new.executed_at)
   tx.execute("""

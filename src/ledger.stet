@@ -1,15 +1,16 @@
 // Allocates an order's fills to its funds, one day at a time.
 //
-// A day is cut into rounds wherever a request arrives or is withdrawn between two fills. Each
-// round's shares are divided by the demand that was open when it began, so a fund has no part in an
-// earlier round. The whole day is then priced at one average, and charged on the order's terms.
+// A division is a run of a day's fills whose shares are divided together. A new one begins wherever
+// a request arrives or is withdrawn between two fills. Each goes by the demand that was open when
+// it began, so a fund has no part in an earlier one. The whole day is then priced at one average,
+// and charged on the order's terms.
 import ./amounts { Money, PerShare, Quantity, max_shares }
 import ./charges { Terms }
 import ./lots { Claimant, per_share }
 import ./pricing { Fill }
 import ./standings {
-  Standing, after_day, after_fills, after_round, has_change, has_room, has_room_for_day,
-  open_demand, pool_size,
+  Standing, after_day, after_fills, after_division, has_change, has_room_for_fills,
+  has_room_for_day, open_demand, fills_in_first_division,
 }
 
 pub data Ask { shares: Quantity, asked_at: Moment, withdrawn_at: Moment? = none }
@@ -161,10 +162,10 @@ spec fn has_divided(before: [Position], after: [Position], shares: Int, moment: 
     }
 }
 
-fn Ledger.divide_round(edit self, shares: Int, began_at: Moment) {
+fn Ledger.make_division(edit self, shares: Int, began_at: Moment) {
   claim if succeeds { has_divided(old @positions, @positions, shares, began_at) }
   claim if succeeds {
-    standings_of(@positions) == after_round(standings_of(old @positions), @lot, shares, began_at)
+    standings_of(@positions) == after_division(standings_of(old @positions), @lot, shares, began_at)
   }
 
   claim fails == (shares > open_demand(standings_of(old @positions), began_at))
@@ -230,8 +231,9 @@ fn Ledger.next_change(self, after: Moment) -> Moment? {
 }
 
 // How many of the first fills happened before the demand next changed.
-fn Ledger.round_size(self, fills: [Fill]) -> Int {
-  claim 1 <= result <= fills.size and result == pool_size(standings_of(@positions), fills)
+fn Ledger.division_size(self, fills: [Fill]) -> Int {
+  claim 1 <= result <= fills.size
+    and result == fills_in_first_division(standings_of(@positions), fills)
   claim every i in 0..result {
     not has_change(standings_of(@positions), fills[0].executed_at, fills[i].executed_at)
   }
@@ -305,7 +307,7 @@ pub fn Ledger.allocate_day(edit self, fills: [Fill], terms: Terms) -> List<Alloc
     invariant 0 <= start <= fills.size
     invariant after_fills(standings_of(@positions), @lot, fills[start..])
       == after_day(standings_of(old @positions), @lot, fills)
-    invariant has_room(standings_of(@positions), @lot, fills[start..])
+    invariant has_room_for_fills(standings_of(@positions), @lot, fills[start..])
       == has_room_for_day(standings_of(old @positions), @lot, fills)
     invariant has_added_today(old @positions, @positions)
     invariant every position in @positions { was_wanted(position, fills) }
@@ -325,8 +327,8 @@ pub fn Ledger.allocate_day(edit self, fills: [Fill], terms: Terms) -> List<Alloc
         <= not_asked_by(old @positions, moment) + filled_after(fills[..start], moment)
     }
 
-    end = start + @round_size(fills[start..])
-    round = fills[start..end]
+    end = start + @division_size(fills[start..])
+    division = fills[start..end]
     spec before = @positions
     prove every moment: Moment {
       demand_by(before, moment) == demand_by(old @positions, moment)
@@ -344,26 +346,28 @@ pub fn Ledger.allocate_day(edit self, fills: [Fill], terms: Terms) -> List<Alloc
     }
 
     prove fills[..end].sum(fill => fill.shares)
-      == fills[..start].sum(fill => fill.shares) + round.sum(fill => fill.shares)
+      == fills[..start].sum(fill => fill.shares) + division.sum(fill => fill.shares)
     prove every i in start..end {
       fills[..i + 1].sum(fill => fill.shares) <= fills[..end].sum(fill => fill.shares)
     }
 
     prove all_standing_at(old @positions, fills[end - 1].executed_at)
-      == all_standing_at(before, round[0].executed_at)
-    prove fills[start..][..end - start] == round and fills[start..][end - start..] == fills[end..]
-    @divide_round(round.sum(fill => fill.shares), round[0].executed_at)
-    prove every fill in round { fill.executed_at >= round[0].executed_at }
-    prove fills[..end] == fills[..start] + round
+      == all_standing_at(before, division[0].executed_at)
+    prove fills[start..][..end - start] == division
+      and fills[start..][end - start..] == fills[end..]
+    @make_division(division.sum(fill => fill.shares), division[0].executed_at)
+    prove every fill in division { fill.executed_at >= division[0].executed_at }
+    prove fills[..end] == fills[..start] + division
     prove every moment: Moment {
-      not_asked_by(@positions, moment) <= not_asked_by(before, moment) + filled_after(round, moment)
+      not_asked_by(@positions, moment)
+        <= not_asked_by(before, moment) + filled_after(division, moment)
     } by {
-      round_is_timely(before, @positions, round, round[0].executed_at, moment)
+      division_is_timely(before, @positions, division, division[0].executed_at, moment)
     }
 
     prove every moment: Moment {
       filled_after(fills[..end], moment)
-        == filled_after(fills[..start], moment) + filled_after(round, moment)
+        == filled_after(fills[..start], moment) + filled_after(division, moment)
     }
 
     prove every position in @positions {
@@ -404,16 +408,16 @@ fn price_day(shares: [Int], fills: [Fill], terms: Terms) -> List<Allocation> {
   })
 }
 
-// A round that began by `moment` only meets demand from by then, and a later one has only later
+// A division that began by `moment` only meets demand from by then, and a later one has only later
 // fills.
-proof fn round_is_timely(
+proof fn division_is_timely(
   before: [Position],
   after: [Position],
-  round: [Fill],
+  division: [Fill],
   began_at: Moment,
   moment: Moment,
 ) {
-  require has_divided(before, after, round.sum(fill => fill.shares), began_at)
-  require every fill in round { fill.executed_at >= began_at }
-  claim not_asked_by(after, moment) <= not_asked_by(before, moment) + filled_after(round, moment)
+  require has_divided(before, after, division.sum(fill => fill.shares), began_at)
+  require every fill in division { fill.executed_at >= began_at }
+  claim not_asked_by(after, moment) <= not_asked_by(before, moment) + filled_after(division, moment)
 }

@@ -15,7 +15,7 @@ fn Ledger.shares_for(edit self, fills: [Fill]) -> List<Int> {
   @allocate_day(fills, Terms {}).map(allocation => allocation.shares)
 }
 
-test "a day's fills are pooled, and everyone pays their average" {
+test "a day's fills are divided together, and everyone pays their average" {
   var ledger = Ledger(100, [asking([(2000, 0)]), asking([(1000, 0)])])
   expect ledger.allocate_day([fill(100, 1, 10), fill(200, 2, 13)], Terms {}) == [
     Allocation { shares: 200, price: 12, cost: 2400, commission: 0, fee: 0 },

@@ -18,8 +18,8 @@ pub fn allocations(edit tx: Tx, order: Order, since: Date) -> Map<Slot, Allocati
     where order_id = {order.id} order by asked_at, id
     """)
 
-  // A late fill can bring back a request whose room has since been taken.
-  requests.check_size(asks.size, asks.sum(ask => ask.shares))
+  // A late fill can bring back a withdrawn request, and so take the order past its size limit.
+  requests.check_order_size(asks.size, asks.sum(ask => ask.shares))
   fills = tx.all<StoredFill>("""
     select trade_date, shares, price, executed_at from {access.fills()}
     where order_id = {order.id} and cancelled_at is null order by executed_at

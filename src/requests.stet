@@ -50,7 +50,7 @@ pub fn taking_part() -> sql.Rows<Requests> {
 }
 
 // Refuses a change that would make the combined order too large.
-pub fn check_size(requests: Int, shares: Int) {
+pub fn check_order_size(requests: Int, shares: Int) {
   if requests > max_requests_per_order or shares > max_shares {
     fail error.conflict(
       "An order holds at most 1,000 requests and a billion shares.",
@@ -61,12 +61,12 @@ pub fn check_size(requests: Int, shares: Int) {
 
 data Combined is Row { requests: Int, shares: Int }
 
-fn check_room(edit tx: Tx, new: NewRequest, order_id: Int?) {
+fn check_order_size_with(edit tx: Tx, new: NewRequest, order_id: Int?) {
   combined = row.required(tx.one<Combined>("""
     select count(*) as requests, coalesce(sum(shares), 0)::bigint as shares from {taking_part()}
     where symbol = {new.symbol} and side = {new.side} and order_id is not distinct from {order_id}
     """))
-  check_size(combined.requests + 1, combined.shares + new.shares)
+  check_order_size(combined.requests + 1, combined.shares + new.shares)
 }
 
 // A request counts as later than every fill that's already recorded, even if it raced with one or
@@ -87,7 +87,7 @@ fn ask(manager: Manager, edit tx: Tx, _: BodyOnly, new: NewRequest) -> Created<R
     select id from {access.orders()}
     where symbol = {new.symbol} and side = {new.side} and closed_at is null
     """)
-  check_room(edit tx, new, order_id)
+  check_order_size_with(edit tx, new, order_id)
   asked_at = time_of_asking(edit tx, order_id)
   Created(row.required(tx.execute_one<Request>("""
     insert into {access.own_requests(manager)} (fund, symbol, side, shares, order_id, asked_at, asked_by)

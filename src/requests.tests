@@ -40,7 +40,7 @@ test "a manager is forbidden a fund only if another may ask for it, and an unkno
       expect managers.map(one => one.ask(fund, 1).status()).sorted() == [201, 403]
     }
 
-    // The larger size would be refused anyway, since the order has no room for it.
+    // The larger size would be refused anyway, since it would make the order too large.
     for fund in ["D", "AB", "A.", "ACME", "a", ""] {
       for shares in [1, 1_000_000_000] {
         for reply in managers.map(one => one.ask(fund, shares)) {
@@ -186,7 +186,7 @@ test "what a withdrawn request got counts toward the one that replaced it" {
   })
 }
 
-test "a withdrawn request that has shared in a fill takes up room in its order" {
+test "a withdrawn request that has shared in a fill counts toward its order's size" {
   with_firm(firm => {
     _ = (firm.ask("A", 1_000_000_000), firm.place())
     executed_at = Clock.now()

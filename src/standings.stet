@@ -17,7 +17,7 @@ pub spec fn demand_at(fund: Standing, moment: Moment) -> Demand {
 }
 
 // Divides some shares by the demand that's open at `moment`.
-pub spec fn after_round(funds: [Standing], lot: Int, shares: Int, moment: Moment) -> [Standing] {
+pub spec fn after_division(funds: [Standing], lot: Int, shares: Int, moment: Moment) -> [Standing] {
   demands = funds.map(fund => demand_at(fund, moment))
   total = demands.sum(demand => demand.wanted)
   parts = lots.fair_parts(shares, lot, demands)
@@ -37,8 +37,8 @@ pub spec fn has_change(funds: [Standing], after: Moment, by: Moment) -> Bool {
   }
 }
 
-// Fills are pooled until a request arrives or is withdrawn.
-pub spec fn pool_size(funds: [Standing], fills: [Fill]) -> Int {
+// A division goes on until a request arrives or is withdrawn.
+pub spec fn fills_in_first_division(funds: [Standing], fills: [Fill]) -> Int {
   claim if fills.size > 0 { 1 <= result <= fills.size }
 
   first = fills.first() else return 0
@@ -50,9 +50,9 @@ pub spec fn after_fills(funds: [Standing], lot: Int, fills: [Fill]) -> [Standing
   claim result.size == funds.size
 
   first = fills.first() else return funds
-  size = pool_size(funds, fills)
-  pooled = fills[..size].sum(fill => fill.shares)
-  after_fills(after_round(funds, lot, pooled, first.executed_at), lot, fills[size..])
+  size = fills_in_first_division(funds, fills)
+  shares = fills[..size].sum(fill => fill.shares)
+  after_fills(after_division(funds, lot, shares, first.executed_at), lot, fills[size..])
 }
 
 // Only `today` starts again each day.
@@ -64,17 +64,21 @@ pub spec fn open_demand(funds: [Standing], moment: Moment) -> Int {
   funds.map(fund => demand_at(fund, moment)).sum(demand => demand.wanted)
 }
 
-// True if none of these fills' divisions has more shares than the demand that's then open.
-pub spec fn has_room(funds: [Standing], lot: Int, fills: [Fill]) -> Bool {
+// Room is open demand. This is true if none of these fills' divisions has more shares than that.
+pub spec fn has_room_for_fills(funds: [Standing], lot: Int, fills: [Fill]) -> Bool {
   decreases fills.size
 
   first = fills.first() else return true
-  size = pool_size(funds, fills)
-  pooled = fills[..size].sum(fill => fill.shares)
-  pooled <= open_demand(funds, first.executed_at)
-    and has_room(after_round(funds, lot, pooled, first.executed_at), lot, fills[size..])
+  size = fills_in_first_division(funds, fills)
+  shares = fills[..size].sum(fill => fill.shares)
+  shares <= open_demand(funds, first.executed_at)
+    and has_room_for_fills(
+      after_division(funds, lot, shares, first.executed_at),
+      lot,
+      fills[size..],
+    )
 }
 
 pub spec fn has_room_for_day(funds: [Standing], lot: Int, fills: [Fill]) -> Bool {
-  has_room(funds.map(fund => Standing { ..fund, today: 0 }), lot, fills)
+  has_room_for_fills(funds.map(fund => Standing { ..fund, today: 0 }), lot, fills)
 }

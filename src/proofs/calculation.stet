@@ -92,7 +92,7 @@ proof fn each_is_counted_once(asks: [StoredAsk], funds: [Text], moment: Moment) 
 }
 
 // The ledger's test of one day is the order's test of that day's fills.
-proof fn day_fits(
+proof fn day_totals_agree(
   asks: [StoredAsk],
   fills: [StoredFill],
   done: Int,
@@ -106,9 +106,9 @@ proof fn day_fits(
 
   spec day = as_fills(fills[done..done + size])
   claim ledger.overfills(positions, day)
-    == any count in done + 1..=done + size { not fits(asks, fills, count) }
+    == any count in done + 1..=done + size { not is_total_within_asked(asks, fills, count) }
   claim ledger.is_covered(positions, day)
-    == every count in done + 1..=done + size { is_covered(asks, fills, count) }
+    == every count in done + 1..=done + size { is_total_within_standing(asks, fills, count) }
 
   prove every moment: Moment {
     ledger.demand_by(positions, moment) == asked_in_all(asks, moment)
@@ -118,13 +118,13 @@ proof fn day_fits(
   }
 
   prove every i in 0..size {
-    fits(asks, fills, done + i + 1)
+    is_total_within_asked(asks, fills, done + i + 1)
       == (positions.sum(position => position.allocated) + day[..i + 1].sum(fill => fill.shares)
         <= ledger.demand_by(positions, day[i].executed_at))
   }
 
   prove every i in 0..size {
-    is_covered(asks, fills, done + i + 1)
+    is_total_within_standing(asks, fills, done + i + 1)
       == (positions.sum(position => position.allocated) + day[..i + 1].sum(fill => fill.shares)
         <= ledger.all_standing_at(positions, day[i].executed_at))
   }

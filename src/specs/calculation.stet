@@ -33,7 +33,7 @@ spec fn standings_after(lot: Int, asks: [StoredAsk], days: [List<StoredFill>]) -
 }
 
 // True if each division of `days[k]` fits the demand that the earlier ones have left open.
-spec fn has_room(lot: Int, asks: [StoredAsk], days: [List<StoredFill>], k: Int) -> Bool {
+spec fn order_has_room_on(lot: Int, asks: [StoredAsk], days: [List<StoredFill>], k: Int) -> Bool {
   not (0 <= k < days.size)
     or standings.has_room_for_day(standings_after(lot, asks, days[..k]), lot, as_fills(days[k]))
 }
@@ -47,8 +47,8 @@ spec fn is_first_without_room(
   any k, day in days {
     day.size > 0
       and day[0].trade_date == trade_date
-      and not has_room(lot, asks, days, k)
-      and every earlier in 0..k { has_room(lot, asks, days, earlier) }
+      and not order_has_room_on(lot, asks, days, k)
+      and every earlier in 0..k { order_has_room_on(lot, asks, days, earlier) }
   }
 }
 
@@ -88,7 +88,7 @@ spec fn asked_in_all(asks: [StoredAsk], moment: Moment) -> Int {
 }
 
 // True if the first `count` fills come to no more than had been asked for by the last of them.
-spec fn fits(asks: [StoredAsk], fills: [StoredFill], count: Int) -> Bool {
+spec fn is_total_within_asked(asks: [StoredAsk], fills: [StoredFill], count: Int) -> Bool {
   not (1 <= count <= fills.size)
     or fills[..count].sum(fill => fill.shares) <= asked_in_all(asks, fills[count - 1].executed_at)
 }
@@ -101,8 +101,8 @@ spec fn standing_in_all(asks: [StoredAsk], moment: Moment) -> Int {
   })
 }
 
-// The same as `fits`, of just the requests that hadn't been withdrawn by then.
-spec fn is_covered(asks: [StoredAsk], fills: [StoredFill], count: Int) -> Bool {
+// The same as `is_total_within_asked`, of just the requests that hadn't been withdrawn by then.
+spec fn is_total_within_standing(asks: [StoredAsk], fills: [StoredFill], count: Int) -> Bool {
   not (1 <= count <= fills.size)
     or fills[..count].sum(fill => fill.shares)
       <= standing_in_all(asks, fills[count - 1].executed_at)
