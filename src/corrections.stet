@@ -20,12 +20,20 @@ pub fn add_routes(edit router: http.Router<Text>) {
   router.read("GET /reports/corrections", list_corrections)
 }
 
-pub type Reason = cancelled_fill | late_fill | changed_terms
+type Reason = cancelled_fill | late_fill | changed_terms
 Reason is Json
 Reason is Row
 
-// The fill that has changed, and its day. New terms have no fill, and count from the first day.
-pub data Cause { fill_id: Int?, trade_date: Date, reason: Reason }
+pub type Cause = cancelled_fill(fill_id: Int) | late_fill(fill_id: Int) | changed_terms
+
+// A correction stores its cause in these two columns.
+fn Cause.reason_and_fill_id(self) -> (Reason, Int?) {
+  match self {
+    :cancelled_fill(fill_id) => (:cancelled_fill, fill_id)
+    :late_fill(fill_id) => (:late_fill, fill_id)
+    :changed_terms => (:changed_terms, none)
+  }
+}
 
 // A fund with no allocation has 0 shares, at no price, and no charges.
 data Correction is Json, Row {
@@ -47,12 +55,13 @@ data Correction is Json, Row {
 }
 
 fn correction_for(order: Order, cause: Cause, slot: Slot, change: Change) -> Correction {
+  (reason, fill_id) = cause.reason_and_fill_id()
   Correction {
     order_id: order.id.value,
     trade_date: slot.trade_date,
     fund: slot.fund,
-    fill_id: cause.fill_id,
-    reason: cause.reason,
+    fill_id,
+    reason,
     old_shares: change.before?.shares else 0,
     old_price: change.before?.price,
     old_cost: change.before?.cost else 0,
@@ -66,10 +75,10 @@ fn correction_for(order: Order, cause: Cause, slot: Slot, change: Change) -> Cor
   }
 }
 
-// Call this after any change to an order's fills or terms. Returns how many corrections that called
-// for.
-pub fn reallocate(edit tx: Tx, trader: Trader, order: Order, cause: Cause) -> Int {
-  changed = allocations.bring_up_to_date(edit tx, trader, order, since: cause.trade_date)
+// Call this after any change to an order's fills or terms. `since` is the first day that it can
+// have changed. Returns how many corrections it called for.
+pub fn reallocate(edit tx: Tx, trader: Trader, order: Order, cause: Cause, since: Date) -> Int {
+  changed = allocations.bring_up_to_date(edit tx, trader, order, since)
   needed = changed
     .map((slot, change) => correction_for(order, cause, slot, change))
     .sorted_by(correction => (correction.trade_date, correction.fund[..]))

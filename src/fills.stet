@@ -13,7 +13,7 @@ import ./access { Fills, Trader }
 import ./allocations
 import ./amounts { Price, Quantity }
 import ./calculation { NoRoom }
-import ./corrections
+import ./corrections { Cause }
 import ./extras { BodyOnly, PathOnly, QueryOnly }
 import ./inputs { Paging, Reference }
 import ./orders { Order }
@@ -90,8 +90,8 @@ fn record(trader: Trader, edit tx: Tx, id: Int, _: BodyOnly, new: NewFill) -> Cr
     else fail error.conflict("The order has a fill with that reference.", code: "already_recorded")
 
   // This also refuses a fill that can't be allocated, without waiting for the end of its day.
-  cause = corrections.Cause { fill_id: fill.id.value, trade_date, reason: :late_fill }
-  count = corrections.reallocate(edit tx, trader, order, cause) catch NoRoom(_) {
+  cause = Cause.late_fill(fill.id.value)
+  count = corrections.reallocate(edit tx, trader, order, cause, since: trade_date) catch NoRoom(_) {
     fail refusals.overfilled()
   }
 
@@ -109,8 +109,8 @@ fn cancel(trader: Trader, edit tx: Tx, id: Int, _: PathOnly) -> Outcome {
     where id = {id} returning *
     """))
   order = orders.get(edit tx, fill.order_id)
-  cause = corrections.Cause { fill_id: id, trade_date: fill.trade_date, reason: :cancelled_fill }
-  count = corrections.reallocate(edit tx, trader, order, cause) catch NoRoom(no_room) {
+  (cause, since) = (Cause.cancelled_fill(id), fill.trade_date)
+  count = corrections.reallocate(edit tx, trader, order, cause, since) catch NoRoom(no_room) {
     fail refusals.no_room_to_cancel(no_room.trade_date)
   }
 

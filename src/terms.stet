@@ -47,8 +47,8 @@ fn recharge(edit tx: Tx, trader: Trader, order: Order) {
     """)
     else return
 
-  cause = corrections.Cause { fill_id: none, trade_date: first_day, reason: :changed_terms }
-  _ = corrections.reallocate(edit tx, trader, order, cause) catch NoRoom(_) {
+  cause = corrections.Cause.changed_terms
+  _ = corrections.reallocate(edit tx, trader, order, cause, since: first_day) catch NoRoom(_) {
     panic("the stored fills had room, and terms have no say in that")
   }
 }
