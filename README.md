@@ -244,5 +244,5 @@ step it compares the allocations and all five reports with a slow model (src/mod
 confirmation that differs is on exactly one of its two reports. src/confirmations.tests draws files,
 voids and restores, and checks that no file does anything twice, and that only a void leaves a trade
 unconfirmed. src/requests.tests draws requests, withdrawals and fills, and checks that it makes no difference
-when the order is entered. src/extras.tests sends every route what it doesn't take. test/largest.py runs the
+when the order is entered. src/refuse_unknown.tests sends every route what it doesn't take. test/largest.py runs the
 largest order through the built server, and test/bad_files.py the largest files of wrong confirmations.

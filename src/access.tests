@@ -3,6 +3,7 @@ import server/access_test { Customer }
 import server/request_search
 import server/scenarios { anonymous, fill_in_path, served_routes }
 import ./main { Firm, admin, confirmation, hire, test_keys, with_firm, with_token }
+import ./refuse_unknown { list_calls }
 
 with scenarios, Keys, keys.KeyChecks = test_keys()
 
@@ -64,6 +65,9 @@ fn work_an_order(name: Str) -> Customer {
   _ = firm.change_terms(`"commission_per_share":0.01,"minimum_commission":2,"fee_per_million":27.8`)
   _ = (firm.cancel(1), firm.void(1), firm.restore(1), firm.tolerate("0.50"))
   _ = firm.trader.post("/orders/1/requests/{firm.ask("B", 1).int_at("id")}/withdraw", "")
+
+  // The search can't tell from a ListQuery what a list's parameters are, so it's shown them.
+  for call in list_calls() { _ = call.send(call.query, "") }
   Customer { people: [firm.trader, firm.manager, firm.operations, admin()] }
 }
 

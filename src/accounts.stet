@@ -7,8 +7,8 @@ import server/db { Page, Tx }
 import server/http
 import server/verbs { Verbs }
 import ./access { Admin, Role }
-import ./extras { BodyOnly, NoFilter, PathOnly, QueryOnly }
-import ./inputs { Name, Paging }
+import ./inputs { Name }
+import ./refuse_unknown { BodyOnly, ListQuery, NoFilter, PathOnly }
 
 pub fn add_routes(edit router: http.Router<Text>) {
   // A token is never stored, so a retry can't be sent the same one.
@@ -58,6 +58,6 @@ fn revoke_token(admin: Admin, edit tx: Tx, id: Int, _: PathOnly) {
   tx.must_change("update {access.accounts_for(admin)} set token_hash = null where id = {id}")
 }
 
-fn list_accounts(admin: Admin, _: QueryOnly<NoFilter>, paging: Paging) -> Page<Account> {
-  db.page<Account>(access.accounts_for(admin), "id", paging.page())
+fn list_accounts(admin: Admin, query: ListQuery<NoFilter>) -> Page<Account> {
+  db.page<Account>(access.accounts_for(admin), "id", query.page())
 }

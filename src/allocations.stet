@@ -13,11 +13,11 @@ import ./access { Allocations, Trader }
 import ./amounts { Money, PerShare }
 import ./calculation { NoRoom }
 import ./changes { Change, Slot }
-import ./extras { BodyOnly, QueryOnly }
-import ./inputs { Code, Paging }
+import ./inputs { Code }
 import ./ledger { Allocation }
 import ./orders { Order }
 import ./refusals
+import ./refuse_unknown { BodyOnly, ListQuery }
 import ./replay
 
 // For the routes that bring an order's allocations up to date. They're enough for one with 1,000
@@ -150,15 +150,10 @@ fn allocate(trader: Trader, edit tx: Tx, id: Int, _: BodyOnly, days: Days) -> Or
 
 data Filter is http.Query { order_id: Int? = none, fund: Code? = none, trade_date: Date? = none }
 
-fn list_allocations(
-  _: SignedIn<Text>,
-  _: QueryOnly<Filter>,
-  filter: Filter,
-  paging: Paging,
-) -> Page<Listed> {
+fn list_allocations(_: SignedIn<Text>, query: ListQuery<Filter>) -> Page<Listed> {
   var rows = access.allocations()
-  if filter.order_id is some(order_id) { rows = rows.where("order_id = {order_id}") }
-  if filter.fund is some(fund) { rows = rows.where("fund = {fund}") }
-  if filter.trade_date is some(trade_date) { rows = rows.where("trade_date = {trade_date}") }
-  db.page<Listed>(with_nets(rows), "order_id, trade_date, fund", paging.page())
+  if query.filter.order_id is some(order_id) { rows = rows.where("order_id = {order_id}") }
+  if query.filter.fund is some(fund) { rows = rows.where("fund = {fund}") }
+  if query.filter.trade_date is some(trade_date) { rows = rows.where("trade_date = {trade_date}") }
+  db.page<Listed>(with_nets(rows), "order_id, trade_date, fund", query.page())
 }

@@ -9,8 +9,8 @@ import server/http { SignedIn }
 import server/verbs { Verbs }
 import ./access { Operations }
 import ./amounts { Money, Price, Quantity }
-import ./extras { BodyOnly, PathOnly, QueryOnly }
-import ./inputs { Code, Paging, Reference, Side }
+import ./inputs { Code, Reference, Side }
+import ./refuse_unknown { BodyOnly, ListQuery, PathOnly }
 
 pub fn add_routes(edit router: http.Router<Text>) {
   router.with(http.Options { max_body: 8 << 20, cpu: 5s }, group => {
@@ -212,14 +212,9 @@ fn restore(staff: Operations, edit tx: Tx, id: Int, _: PathOnly) {
 
 data Filter is http.Query { order_id: Int? = none, trade_date: Date? = none }
 
-fn list_confirmations(
-  _: SignedIn<Text>,
-  _: QueryOnly<Filter>,
-  filter: Filter,
-  paging: Paging,
-) -> Page<Stored> {
+fn list_confirmations(_: SignedIn<Text>, query: ListQuery<Filter>) -> Page<Stored> {
   var rows = versions()
-  if filter.order_id is some(order_id) { rows = rows.where("order_id = {order_id}") }
-  if filter.trade_date is some(trade_date) { rows = rows.where("trade_date = {trade_date}") }
-  db.page<Stored>(rows, "id", paging.page())
+  if query.filter.order_id is some(order_id) { rows = rows.where("order_id = {order_id}") }
+  if query.filter.trade_date is some(trade_date) { rows = rows.where("trade_date = {trade_date}") }
+  db.page<Stored>(rows, "id", query.page())
 }

@@ -12,9 +12,9 @@ import ./access { Trader }
 import ./allocations
 import ./amounts { Money, PerShare }
 import ./changes { Change, Slot }
-import ./extras { QueryOnly }
-import ./inputs { Code, Paging }
+import ./inputs { Code }
 import ./orders { Order }
+import ./refuse_unknown { ListQuery }
 
 pub fn add_routes(edit router: http.Router<Text>) {
   router.read("GET /reports/corrections", list_corrections)
@@ -98,12 +98,7 @@ data Listed is Json, Row {
 
 data Filter is http.Query { order_id: Int? = none, fill_id: Int? = none, fund: Code? = none }
 
-fn list_corrections(
-  _: SignedIn<Text>,
-  _: QueryOnly<Filter>,
-  filter: Filter,
-  paging: Paging,
-) -> Page<Listed> {
+fn list_corrections(_: SignedIn<Text>, query: ListQuery<Filter>) -> Page<Listed> {
   var rows: sql.Rows<Listed> = """
     select *, new_shares - old_shares as shares_change, new_cost - old_cost as cost_change,
       new_net - old_net as net_change
@@ -113,8 +108,8 @@ fn list_corrections(
         net_of(block_order.side, new_cost, new_commission, new_fee) as new_net
       from {access.corrections()} join {access.orders()} on block_order.id = correction.order_id) netted
     """
-  if filter.order_id is some(order_id) { rows = rows.where("order_id = {order_id}") }
-  if filter.fill_id is some(fill_id) { rows = rows.where("fill_id = {fill_id}") }
-  if filter.fund is some(fund) { rows = rows.where("fund = {fund}") }
-  db.page<Listed>(rows, "id", paging.page())
+  if query.filter.order_id is some(order_id) { rows = rows.where("order_id = {order_id}") }
+  if query.filter.fill_id is some(fill_id) { rows = rows.where("fill_id = {fill_id}") }
+  if query.filter.fund is some(fund) { rows = rows.where("fund = {fund}") }
+  db.page<Listed>(rows, "id", query.page())
 }

@@ -14,10 +14,10 @@ import ./allocations
 import ./amounts { Price, Quantity }
 import ./calculation { NoRoom }
 import ./corrections { Cause }
-import ./extras { BodyOnly, PathOnly, QueryOnly }
-import ./inputs { Paging, Reference }
+import ./inputs { Reference }
 import ./orders { Order }
 import ./refusals
+import ./refuse_unknown { BodyOnly, ListQuery, PathOnly }
 
 pub fn add_routes(edit router: http.Router<Text>) {
   router.with(allocations.replay_limits, group => {
@@ -119,15 +119,8 @@ fn cancel(trader: Trader, edit tx: Tx, id: Int, _: PathOnly) -> Outcome {
 
 data Filter is http.Query { trade_date: Date? = none }
 
-fn list_fills(
-  _: SignedIn<Text>,
-  edit tx: Tx,
-  id: Int,
-  _: QueryOnly<Filter>,
-  filter: Filter,
-  paging: Paging,
-) -> Page<Fill> {
+fn list_fills(_: SignedIn<Text>, edit tx: Tx, id: Int, query: ListQuery<Filter>) -> Page<Fill> {
   var rows = access.fills().where("order_id = {orders.get(edit tx, id).id}")
-  if filter.trade_date is some(trade_date) { rows = rows.where("trade_date = {trade_date}") }
-  tx.page<Fill>(rows, "executed_at, id", paging.page())
+  if query.filter.trade_date is some(trade_date) { rows = rows.where("trade_date = {trade_date}") }
+  tx.page<Fill>(rows, "executed_at, id", query.page())
 }

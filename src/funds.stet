@@ -7,8 +7,8 @@ import server/http { Created, SignedIn }
 import server/row_ids { Id }
 import server/verbs { Verbs }
 import ./access { Admin, Funds, Role }
-import ./extras { BodyOnly, NoFilter, QueryOnly }
-import ./inputs { Code, Name, Paging }
+import ./inputs { Code, Name }
+import ./refuse_unknown { BodyOnly, ListQuery, NoFilter }
 
 pub fn add_routes(edit router: http.Router<Text>) {
   router.change("POST /funds", add_fund)
@@ -46,6 +46,6 @@ fn hand_over(admin: Admin, edit tx: Tx, code: Code, _: BodyOnly, new: NewManager
     """))
 }
 
-fn list_funds(_: SignedIn<Text>, _: QueryOnly<NoFilter>, paging: Paging) -> Page<Fund> {
-  db.page<Fund>(access.funds(), "code", paging.page())
+fn list_funds(_: SignedIn<Text>, query: ListQuery<NoFilter>) -> Page<Fund> {
+  db.page<Fund>(access.funds(), "code", query.page())
 }

@@ -2,7 +2,6 @@
 import json { Json }
 import sql { Row }
 import unicode
-import server/owned
 
 pub type Name = Text where 1 <= it.char_count() <= 100
 
@@ -34,6 +33,3 @@ pub type Reference = Text
 pub type Side = buy | sell
 pub Side is Json
 pub Side is Row
-
-// A list's `after` and `limit`, from the query string.
-pub type Paging = owned.Wanted<1000>

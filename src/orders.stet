@@ -12,8 +12,8 @@ import server/verbs { Verbs }
 import ./access { Orders, Trader }
 import ./amounts { Quantity }
 import ./charges { Terms }
-import ./extras { BodyOnly, PathOnly, QueryOnly }
-import ./inputs { Code, Paging, Side }
+import ./inputs { Code, Side }
+import ./refuse_unknown { BodyOnly, ListQuery, PathOnly }
 
 pub fn add_routes(edit router: http.Router<Text>) {
   router.change("POST /orders", place)
@@ -112,14 +112,9 @@ fn show_order(_: SignedIn<Text>, edit tx: Tx, id: Int, _: PathOnly) -> Order { g
 
 data Filter is http.Query { symbol: Code? = none, open: Bool? = none }
 
-fn list_orders(
-  _: SignedIn<Text>,
-  _: QueryOnly<Filter>,
-  filter: Filter,
-  paging: Paging,
-) -> Page<Order> {
+fn list_orders(_: SignedIn<Text>, query: ListQuery<Filter>) -> Page<Order> {
   var rows = with_totals()
-  if filter.symbol is some(symbol) { rows = rows.where("symbol = {symbol}") }
-  if filter.open is some(open) { rows = rows.where("(closed_at is null) = {open}") }
-  db.page<Order>(rows, "id", paging.page())
+  if query.filter.symbol is some(symbol) { rows = rows.where("symbol = {symbol}") }
+  if query.filter.open is some(open) { rows = rows.where("(closed_at is null) = {open}") }
+  db.page<Order>(rows, "id", query.page())
 }

@@ -12,8 +12,7 @@ import ./access
 import ./allocations
 import ./amounts { Money, PerShare }
 import ./confirmations { Confirmation }
-import ./extras { QueryOnly }
-import ./inputs { Paging }
+import ./refuse_unknown { ListQuery }
 
 pub fn add_routes(edit router: http.Router<Text>) {
   router.read("GET /reports/disagreements", list_disagreements)
@@ -100,48 +99,34 @@ fn compared(filter: Filter) -> sql.Rows<Disagreement> {
   rows
 }
 
-fn list_disagreements(
-  _: SignedIn<Text>,
-  _: QueryOnly<Filter>,
-  filter: Filter,
-  paging: Paging,
-) -> Page<Disagreement> {
-  db.page<Disagreement>(compared(filter).where("cardinality(problems) > 0"), "id", paging.page())
+fn list_disagreements(_: SignedIn<Text>, query: ListQuery<Filter>) -> Page<Disagreement> {
+  rows = compared(query.filter).where("cardinality(problems) > 0")
+  db.page<Disagreement>(rows, "id", query.page())
 }
 
 // The differences that are too small to be a problem, but still have to be booked.
-fn list_tolerated(
-  _: SignedIn<Text>,
-  _: QueryOnly<Filter>,
-  filter: Filter,
-  paging: Paging,
-) -> Page<Tolerated> {
+fn list_tolerated(_: SignedIn<Text>, query: ListQuery<Filter>) -> Page<Tolerated> {
   rows: sql.Rows<Tolerated> = """
-    select *, net - allocated_net as net_difference from {compared(filter)}
+    select *, net - allocated_net as net_difference from {compared(query.filter)}
     where cardinality(problems) = 0 and (price, cost, commission, fee, net)
       <> (allocated_price, allocated_cost, allocated_commission, allocated_fee, allocated_net)
     """
-  db.page<Tolerated>(rows, "id", paging.page())
+  db.page<Tolerated>(rows, "id", query.page())
 }
 
 // The allocations that the broker has said nothing about.
-fn list_unconfirmed(
-  _: SignedIn<Text>,
-  _: QueryOnly<Filter>,
-  filter: Filter,
-  paging: Paging,
-) -> Page<allocations.Listed> {
+fn list_unconfirmed(_: SignedIn<Text>, query: ListQuery<Filter>) -> Page<allocations.Listed> {
   var rows = access.allocations().where("""
     not exists (
       select 1 from {access.confirmations()} said
       where said.order_id = allocation.order_id and said.trade_date = allocation.trade_date
         and said.fund = allocation.fund and said.voided_at is null)
     """)
-  if filter.order_id is some(order_id) { rows = rows.where("order_id = {order_id}") }
-  if filter.trade_date is some(trade_date) { rows = rows.where("trade_date = {trade_date}") }
+  if query.filter.order_id is some(order_id) { rows = rows.where("order_id = {order_id}") }
+  if query.filter.trade_date is some(trade_date) { rows = rows.where("trade_date = {trade_date}") }
   db.page<allocations.Listed>(
     allocations.with_nets(rows),
     "order_id, trade_date, fund",
-    paging.page(),
+    query.page(),
   )
 }

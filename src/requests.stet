@@ -9,8 +9,8 @@ import server/row_ids { Id }
 import server/verbs { Verbs }
 import ./access { Manager, Requests, Trader }
 import ./amounts { Quantity, max_shares }
-import ./extras { BodyOnly, PathOnly, QueryOnly }
-import ./inputs { Code, Paging, Side }
+import ./inputs { Code, Side }
+import ./refuse_unknown { BodyOnly, ListQuery, PathOnly }
 
 pub fn add_routes(edit router: http.Router<Text>) {
   router.change("POST /requests", ask)
@@ -145,15 +145,10 @@ fn mark_withdrawn(
 
 data Filter is http.Query { fund: Code? = none, symbol: Code? = none, order_id: Int? = none }
 
-fn list_requests(
-  _: SignedIn<Text>,
-  _: QueryOnly<Filter>,
-  filter: Filter,
-  paging: Paging,
-) -> Page<Request> {
+fn list_requests(_: SignedIn<Text>, query: ListQuery<Filter>) -> Page<Request> {
   var rows = access.requests()
-  if filter.fund is some(fund) { rows = rows.where("fund = {fund}") }
-  if filter.symbol is some(symbol) { rows = rows.where("symbol = {symbol}") }
-  if filter.order_id is some(order_id) { rows = rows.where("order_id = {order_id}") }
-  db.page<Request>(rows, "id", paging.page())
+  if query.filter.fund is some(fund) { rows = rows.where("fund = {fund}") }
+  if query.filter.symbol is some(symbol) { rows = rows.where("symbol = {symbol}") }
+  if query.filter.order_id is some(order_id) { rows = rows.where("order_id = {order_id}") }
+  db.page<Request>(rows, "id", query.page())
 }

@@ -8,8 +8,8 @@ import ./allocations
 import ./calculation { NoRoom }
 import ./charges { Terms }
 import ./corrections
-import ./extras { BodyOnly }
 import ./orders { Order }
+import ./refuse_unknown { BodyOnly }
 
 pub fn add_routes(edit router: http.Router<Text>) {
   router.with(

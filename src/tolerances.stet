@@ -5,8 +5,8 @@ import server/http { SignedIn }
 import server/verbs { Verbs }
 import ./access { Operations }
 import ./amounts { Money }
-import ./extras { BodyOnly, PathOnly }
 import ./inputs { Code }
+import ./refuse_unknown { BodyOnly, PathOnly }
 
 pub fn add_routes(edit router: http.Router<Text>) {
   router.change("PUT /brokers/:code/tolerance", set_tolerance)

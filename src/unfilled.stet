@@ -5,8 +5,8 @@ import server/db { Page }
 import server/http { SignedIn }
 import server/verbs { Verbs }
 import ./access
-import ./extras { QueryOnly }
-import ./inputs { Code, Paging, Side }
+import ./inputs { Code, Side }
+import ./refuse_unknown { ListQuery }
 
 pub fn add_routes(edit router: http.Router<Text>) {
   router.read("GET /reports/unfilled", list_unfilled)
@@ -69,15 +69,10 @@ data Filter is http.Query {
   status: Status? = none,
 }
 
-fn list_unfilled(
-  _: SignedIn<Text>,
-  _: QueryOnly<Filter>,
-  filter: Filter,
-  paging: Paging,
-) -> Page<Unfilled> {
-  var rows = unfilled_requests(filter.status)
-  if filter.fund is some(fund) { rows = rows.where("fund = {fund}") }
-  if filter.symbol is some(symbol) { rows = rows.where("symbol = {symbol}") }
-  if filter.order_id is some(order_id) { rows = rows.where("order_id = {order_id}") }
-  db.page<Unfilled>(rows, "request_id", paging.page())
+fn list_unfilled(_: SignedIn<Text>, query: ListQuery<Filter>) -> Page<Unfilled> {
+  var rows = unfilled_requests(query.filter.status)
+  if query.filter.fund is some(fund) { rows = rows.where("fund = {fund}") }
+  if query.filter.symbol is some(symbol) { rows = rows.where("symbol = {symbol}") }
+  if query.filter.order_id is some(order_id) { rows = rows.where("order_id = {order_id}") }
+  db.page<Unfilled>(rows, "request_id", query.page())
 }

@@ -50,7 +50,7 @@ test "an empty filter lists everything, and one that's given twice is refused" {
 }
 
 // A good call to a route, with every query parameter that the route takes. `id` is for its path.
-data GoodCall { by: TestClient, route: Text, id: Text = "1", query: Text = "", body: Text = "" }
+pub data GoodCall { by: TestClient, route: Text, id: Text = "1", query: Text = "", body: Text = "" }
 
 // Each write succeeds once those before it have been made. A new route has to be added here.
 fn good_calls(firm: Firm) -> List<GoodCall> {
@@ -92,6 +92,11 @@ fn good_calls(firm: Firm) -> List<GoodCall> {
     GoodCall { by: manager, route: "GET /orders/:id" },
   ]
 
+  calls + list_calls()
+}
+
+pub fn list_calls() -> List<GoodCall> {
+  var calls = List<GoodCall>()
   for (paths, filters) in [
     ("/accounts /funds", ""),
     ("/requests", "&fund=A&symbol=ACME&order_id=1"),
@@ -111,7 +116,7 @@ fn good_calls(firm: Firm) -> List<GoodCall> {
   calls
 }
 
-fn GoodCall.send(self, query: Str, body: Str) -> Reply {
+pub fn GoodCall.send(self, query: Str, body: Str) -> Reply {
   [method, pattern] = @route.words().list() else panic("a route is a method and a path")
   @by.call(method, "{fill_in_path(pattern, [@id])[0]}?{query}", body)
 }

@@ -1,12 +1,13 @@
-// The library ignores a query parameter or a body that a handler doesn't read, so a caller would
-// get something other than what they asked for. Every handler takes one of these three inputs,
-// which refuse such extras. It goes after the path's values, and before any other input.
+// Refuses a query parameter or a body that a route doesn't take. The library would ignore those, so
+// a caller would get something other than what they asked for. Every handler takes one of these
+// three inputs, after the path's values and before any other.
 import error
 import format
 import json
 import url
+import server/db
 import server/http
-import ./inputs { Paging }
+import server/owned
 
 // For a route that reads nothing but its path.
 pub data PathOnly {}
@@ -31,20 +32,26 @@ pub BodyOnly is http.Input {
   }
 }
 
-// For a list, which reads its paging and the filter F from the query.
-pub data QueryOnly<F> {}
+// A list's `after` and `limit`, from the query string.
+type Paging = owned.Wanted<1000>
+
+// For a list. It reads the filter F and the paging from the query, which may have nothing else.
+pub data ListQuery<F> { filter: F, paging: Paging }
 pub data NoFilter is http.Query {}
 
 const parameters<Q: http.Query>: List<Str> = format.names_of<Q, http.InQuery>()
 
-pub QueryOnly<F: http.Query> is http.Input {
+pub ListQuery<F: http.Query + http.Input> is http.Input {
   source = :request
-  fn read(request: http.Request, _name: Str) -> QueryOnly<F> {
+  fn read(request: http.Request, _name: Str) -> ListQuery<F> {
     check_query(request, allowed: parameters<F> + parameters<Paging>)
     check_no_body(request)
-    QueryOnly<F> {}
+    sent = request.any_sent()
+    ListQuery<F> { filter: sent.read<F>(), paging: sent.read<Paging>() }
   }
 }
+
+pub fn ListQuery.page(self) -> db.PageRequest { @paging.page() }
 
 fn check_query(request: http.Request, allowed: [Str]) {
   (_, query) = request.target().cut('?')
