@@ -31,35 +31,53 @@ data Unfilled is Json, Row {
   unfilled: Int,
 }
 
+type HasStatus {}
+
+// Says which rows of `unfilled_requests` have a status. It's used both to show one and to filter.
+fn has_status(status: Status) -> sql.Fragment<HasStatus> {
+  match status {
+    :waiting => "queued.order_id is null"
+    :working => "queued.order_id is not null and queued.closed_at is null"
+    :unallocated => "queued.closed_at is not null and pending.may_get_more"
+    :closed => "queued.closed_at is not null and not pending.may_get_more"
+  }
+}
+
 // Shares are allocated to a fund, and count toward its oldest request first.
 //
-// Two conditions are only for speed. That on the order's `stage` rules requests out before their
-// allocations are added up, and the first on `missing.count` does before their fills are looked up.
+// Two choices are for speed. The status is filtered in here, so that Postgres can rule requests out
+// before it adds up their allocations. And `may_get_more` tests `missing.count` first, so that it
+// needn't look up the fills of a request that's complete.
 fn unfilled_requests(wanted: Status?) -> sql.Rows<Unfilled> {
-  stage: Status? = if wanted is some(:unallocated) { :closed } else { wanted }
-  rows: sql.Rows<Unfilled> = """
+  is_wanted: sql.Fragment<HasStatus> = if wanted is some(status) {
+    has_status(status)
+  } else {
+    "true"
+  }
+
+  """
     with queued as not materialized (
-      select request.*, block_order.allocated_through,
-        case when order_id is null then 'waiting'
-          when block_order.closed_at is null then 'working'
-          else 'closed' end as stage,
+      select request.*, block_order.closed_at, block_order.allocated_through,
         sum(shares) over (partition by order_id, fund, request.symbol order by asked_at, request.id) as asked_so_far
       from {access.requests()} left join {access.orders()} on block_order.id = order_id
       where withdrawn_at is null)
     select id as request_id, fund, symbol, side, order_id, asked_at, shares,
-      case when stage = 'closed' and missing.count > 0 and exists (
-          select 1 from {access.fills()}
-          where fill.order_id = queued.order_id and fill.cancelled_at is null
-            and fill.trade_date > coalesce(queued.allocated_through, '-infinity'))
-        then 'unallocated' else stage end as status,
+      case when {has_status(:waiting)} then 'waiting'
+        when {has_status(:working)} then 'working'
+        when {has_status(:unallocated)} then 'unallocated'
+        else 'closed' end as status,
       shares - missing.count as allocated, missing.count as unfilled
     from queued, lateral (
       select least(queued.shares, queued.asked_so_far - coalesce(sum(allocation.shares), 0))::bigint as count
       from {access.allocations()}
-      where allocation.order_id = queued.order_id and allocation.fund = queued.fund) missing
-    where missing.count > 0 and ({stage}::text is null or stage = {stage})
+      where allocation.order_id = queued.order_id and allocation.fund = queued.fund) missing,
+    lateral (
+      select missing.count > 0 and exists (
+        select 1 from {access.fills()}
+        where fill.order_id = queued.order_id and fill.cancelled_at is null
+          and fill.trade_date > coalesce(queued.allocated_through, '-infinity')) as may_get_more) pending
+    where missing.count > 0 and {is_wanted}
     """
-  if wanted is some(status) { rows.where("status = {status}") } else { rows }
 }
 
 data Filter is http.Query {

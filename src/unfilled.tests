@@ -38,6 +38,20 @@ test "a fund's oldest request is filled first" {
   })
 }
 
+test "each status picks out just its own rows" {
+  with_firm(firm => {
+    _ = (firm.ask("A", 500), firm.place(), firm.trader.post("/orders/1/close", ""))
+    _ = (firm.ask("A", 500), firm.place(), firm.fill("x1", 100, order_id: 2))
+    _ = (firm.trader.post("/orders/2/close", ""), firm.ask("A", 500), firm.place())
+    _ = (firm.fill("x1", 100, order_id: 3), firm.ask("A", 500, "sell"))
+    statuses: List<Text> = ["closed", "unallocated", "working", "waiting"]
+    expect firm.lines("/reports/unfilled", "status") == statuses
+    for index, status in statuses {
+      expect unfilled(firm, "?status={status}") == ["{index + 1} {status} 0 500"]
+    }
+  })
+}
+
 test "a closed order is unallocated until its fill is allocated or cancelled" {
   is_cancelled = each(false, true)
   with_firm(firm => {
