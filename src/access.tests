@@ -59,12 +59,12 @@ fn work_an_order(name: Str) -> Customer {
     _ = admin().put("/funds/{fund}/manager", "\{\"manager_id\":{manager_id}}")
   }
 
-  _ = firm.manager.post("/requests/{firm.ask("A", 1, "sell").int_at("id")}/withdraw", "")
+  _ = firm.withdraw(firm.ask("A", 1, "sell").int_at("id"))
   _ = (firm.ask("A", 300), firm.place(), firm.fill("{name} 1", 150), firm.ask("B", 200))
   _ = (firm.fill("{name} 2", 100), firm.allocate(1), firm.load([confirmation(name, "A")]))
   _ = firm.change_terms(`"commission_per_share":0.01,"minimum_commission":2,"fee_per_million":27.8`)
   _ = (firm.cancel(1), firm.void(1), firm.restore(1), firm.tolerate("0.50"))
-  _ = firm.trader.post("/orders/1/requests/{firm.ask("B", 1).int_at("id")}/withdraw", "")
+  _ = firm.withdraw_from_order(firm.ask("B", 1).int_at("id"))
 
   // The search can't tell from a ListQuery what a list's parameters are, so it's shown them.
   for call in list_calls() { _ = call.send(call.query, "") }

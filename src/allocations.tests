@@ -55,7 +55,7 @@ test "a day's charges are split by shares, and added to a buy or taken from a sa
   (side, net_of_a, net_of_b) = each(("buy", "6031.67", "3015.83"), ("sell", "6016.33", "3008.17"))
   with_firm(firm => {
     _ = (firm.ask("A", 7000, side), firm.ask("B", 3000, side))
-    _ = firm.place_on(`"commission_per_share":0.0125,"fee_per_million":27.80`, side)
+    _ = firm.place(side, terms: `"commission_per_share":0.0125,"fee_per_million":27.80`)
     _ = (firm.fill("x1", 500, "10.00"), firm.fill("x2", 400, "10.09"), firm.allocate(1))
     expect firm.lines(
       each("/allocations", "/reports/unconfirmed"),
@@ -66,7 +66,7 @@ test "a day's charges are split by shares, and added to a buy or taken from a sa
 
 test "each day with a fill pays the minimum, and its odd cent goes to whoever asked first" {
   with_firm(firm => {
-    _ = (firm.ask("C", 500), firm.ask("A", 500), firm.place_on(`"minimum_commission":0.05`))
+    _ = (firm.ask("C", 500), firm.ask("A", 500), firm.place(terms: `"minimum_commission":0.05`))
     _ = firm.fill("x1", 200)
     move_clock(48h)
     _ = (firm.fill("x2", 100), firm.allocate(3))
@@ -77,7 +77,7 @@ test "each day with a fill pays the minimum, and its odd cent goes to whoever as
 
 test "a fee is worked out from the cost once that's rounded" {
   with_firm(firm => {
-    _ = (firm.ask("A", 1), firm.place_on(`"fee_per_million":25`))
+    _ = (firm.ask("A", 1), firm.place(terms: `"fee_per_million":25`))
     _ = (firm.fill("x1", 1, "199.995"), firm.allocate(1))
     expect firm.lines("/allocations", "cost fee net") == ["200.00 0.01 200.01"]
   })
@@ -86,7 +86,7 @@ test "a fee is worked out from the cost once that's rounded" {
 test "the dearest terms fit the largest order at the highest price" {
   with_firm(firm => {
     _ = firm.ask("A", 1_000_000_000)
-    _ = firm.place_on(`"commission_per_share":100,"fee_per_million":100000`)
+    _ = firm.place(terms: `"commission_per_share":100,"fee_per_million":100000`)
     _ = (firm.fill("x1", 1_000_000_000, "10000000"), firm.allocate(1))
     expect firm.lines("/allocations", "net") == ["11000100000000000.00"]
     _ = firm.cancel(1)

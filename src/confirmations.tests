@@ -4,7 +4,7 @@ import keys
 import random
 import tasks
 import server/scenarios { move_clock }
-import ./main { Firm, confirmation, stating, test_keys, with_firm, with_two_days }
+import ./main { Firm, confirmation, is_refused_for, stating, test_keys, with_firm, with_two_days }
 
 with scenarios, Keys, keys.KeyChecks = test_keys()
 
@@ -26,7 +26,7 @@ test "a file with a bad or a repeated confirmation isn't loaded at all" {
     good = confirmation("c1", "A")
     expect firm.load([good, confirmation("c1", "B")]).text_at("code") == "repeated_reference"
     bad = confirmation("c2", "B").replace("1000.00", "1000.001")
-    expect firm.load([good, bad]).text_at("field") == "confirmations[1].cost"
+    expect is_refused_for(firm.load([good, bad]), "confirmations[1].cost")
     expect firm.lines("/confirmations", "id") == [] and firm.load([]).int_at("added") == 0
   })
 }
@@ -34,7 +34,7 @@ test "a file with a bad or a repeated confirmation isn't loaded at all" {
 test "a file with a stray space in a reference isn't loaded at all" {
   with_two_days(firm => {
     reply = firm.load([confirmation("c1 ", "A"), confirmation("c3", "B")])
-    expect reply.status() == 400 and reply.text_at("field") == "confirmations[0].reference"
+    expect is_refused_for(reply, "confirmations[0].reference")
     expect firm.lines("/confirmations", "id") == []
   })
 }
@@ -139,7 +139,7 @@ test "a bad charge or net is refused by its name" {
       ("net", `"commission":50000000000000000,"fee":50000000000000000`),
     ] {
       reply = firm.load([confirmation("c1", "A"), stating(confirmation("c2", "B"), members)])
-      expect reply.status() == 400 and reply.text_at("field") == "confirmations[1].{field}"
+      expect is_refused_for(reply, "confirmations[1].{field}")
     }
 
     expect firm.lines("/confirmations", "id") == []
@@ -150,7 +150,7 @@ test "the largest charges and nets are stored and reported" {
   with_two_days(firm => {
     most = "92233720368547758.07"
     said = stating(confirmation("c1", "A"), "\"commission\":{most},\"fee\":{most}")
-    expect firm.load([said.replace("buy", "sell")]).text_at("field") == "confirmations[0].net"
+    expect is_refused_for(firm.load([said.replace("buy", "sell")]), "confirmations[0].net")
     _ = firm.load([stating(said.replace("1000.00", "1"), "\"net\":-{most}")])
     expect firm.lines("/reports/disagreements", "commission fee net") == ["{most} {most} -{most}"]
   })

@@ -55,7 +55,7 @@ test "a cancellation corrects later days, but not earlier ones, even once the or
       move_clock(24h)
     }
 
-    _ = (firm.trader.post("/orders/1/close", ""), firm.cancel(2))
+    _ = (firm.close(), firm.cancel(2))
     expect corrections(firm) == [
       "cancelled_fill 2027-03-02 B 100 0 -100 -1000.00",
       "cancelled_fill 2027-03-03 B 0 100 100 1000.00",
@@ -95,7 +95,11 @@ const ten_or_a_cent_each: Str = `"commission_per_share":0.01,"minimum_commission
 test "a sale's net may be negative, and a late fill corrects its charges" {
   with_firm(firm => {
     for fund in ["A", "B", "C"] { _ = firm.ask(fund, 1000, "sell") }
-    _ = (firm.place_on(ten_or_a_cent_each, "sell"), firm.fill("x1", 300, "0.01"), firm.allocate(1))
+    _ = (
+      firm.place("sell", terms: ten_or_a_cent_each),
+      firm.fill("x1", 300, "0.01"),
+      firm.allocate(1),
+    )
     fields = "shares cost commission net"
     expect firm.lines("/allocations", fields)
       == ["100 1.00 3.34 -2.34", "100 1.00 3.33 -2.33", "100 1.00 3.33 -2.33"]
@@ -109,7 +113,7 @@ test "a sale's net may be negative, and a late fill corrects its charges" {
 
 test "a fund gets a correction even if only its commission changes" {
   with_firm(firm => {
-    _ = (firm.ask("A", 1000), firm.ask("B", 1000), firm.place_on(ten_or_a_cent_each))
+    _ = (firm.ask("A", 1000), firm.ask("B", 1000), firm.place(terms: ten_or_a_cent_each))
     _ = (firm.fill("x1", 100), firm.fill("x2", 100), firm.allocate(1))
     expect firm.lines("/allocations", "shares commission") == ["100 5.00", "100 5.00"]
 

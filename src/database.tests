@@ -202,7 +202,7 @@ test "a day's charges are what its terms give, and every fund has its part of ea
   with_firm(firm => {
     // These come to 0.045 and 0.015.
     _ = (firm.ask("A", 600), firm.ask("B", 300))
-    _ = firm.place_on(`"commission_per_share":0.00015,"fee_per_million":5`)
+    _ = firm.place(terms: `"commission_per_share":0.00015,"fee_per_million":5`)
     _ = firm.fill("x1", 300)
     commissions = ("0.03", "0.02")
     fees = ("0.01", "0.01")
@@ -226,7 +226,7 @@ test "a day's charges are what its terms give, and every fund has its part of ea
 test "a charge's odd cent can't move to another fund without corrections" {
   with_firm(firm => {
     _ = (firm.ask("A", 100), firm.ask("B", 100))
-    _ = firm.place_on(`"minimum_commission":0.01,"fee_per_million":5`)
+    _ = firm.place(terms: `"minimum_commission":0.01,"fee_per_million":5`)
     _ = (firm.fill("x1", 200), firm.allocate(1))
     expect is_unmatched(["update allocation set commission = 0.01 - commission"])
     expect is_unmatched(["update allocation set fee = 0.01 - fee"])
@@ -286,7 +286,7 @@ fn was_not_asked_for(statements: [Sql]) -> Bool {
 test "a fund has no more than it asked for in that order" {
   with_firm(firm => {
     _ = (firm.ask("A", 100), firm.ask("B", 300), firm.ask("C", 200, "sell"), firm.place())
-    _ = firm.trader.post("/orders/1/requests/{firm.ask("C", 200).int_at("id")}/withdraw", "")
+    _ = firm.withdraw_from_order(firm.ask("C", 200).int_at("id"))
     _ = firm.fill("x1", 200)
     expect was_not_asked_for(first_day([("C", 200, "10", "2000")]))
     expect was_not_asked_for(first_day([("A", 101, "10", "1010"), ("B", 99, "10", "990")]))
@@ -328,7 +328,7 @@ test "a withdrawn request covers no more than was filled while it stood" {
   with_firm(firm => {
     _ = (firm.ask("A", 900), firm.ask("B", 900), firm.place())
     executed_at = Clock.now()
-    _ = firm.trader.post("/orders/1/requests/2/withdraw", "")
+    _ = firm.withdraw_from_order(2)
     _ = (firm.fill("x1", 100, at: executed_at), firm.fill("x2", 100, at: executed_at))
     _ = (firm.cancel(2), firm.fill("x3", 100))
     expect was_not_asked_for(first_day([("A", 99, "10", "990"), ("B", 101, "10", "1010")]))
@@ -431,7 +431,7 @@ test "a request that an earlier build left out of a fill stays out" {
 
 test "an order can't leave a waiting request behind, even a withdrawn one" {
   with_firm(firm => {
-    _ = (firm.ask("A", 500), firm.manager.post("/requests/1/withdraw", ""))
+    _ = (firm.ask("A", 500), firm.withdraw(1))
     _ = (firm.ask("A", 500, "sell"), firm.ask("A", 500, symbol: "OTHER"))
     place: Sql = """
       insert into block_order (id, symbol, side, broker, lot_size, time_zone, placed_at, placed_by)

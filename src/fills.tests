@@ -2,7 +2,7 @@ import keys
 import tasks
 import time
 import server/scenarios { move_clock, wait }
-import ./main { test_keys, with_firm, with_two_days }
+import ./main { is_refused_for, test_keys, with_firm, with_two_days }
 
 with scenarios, Keys, keys.KeyChecks = test_keys()
 
@@ -30,8 +30,7 @@ test "a fill is recorded once, and only if there was demand for it at the time" 
 test "a stray space doesn't get a fill recorded twice" {
   with_two_days(firm => {
     for reference in ["x1 ", " x1", " ", `x1\n`] {
-      reply = firm.fill(reference, 100)
-      expect reply.status() == 400 and reply.text_at("field") == "reference"
+      expect is_refused_for(firm.fill(reference, 100), "reference")
     }
 
     expect firm.trader.get("/orders/1").int_at("filled") == 400
@@ -41,7 +40,7 @@ test "a stray space doesn't get a fill recorded twice" {
 
 test "a fill's time and price have to be possible" {
   with_firm(firm => {
-    _ = (firm.ask("A", 300), firm.place("America/New_York"))
+    _ = (firm.ask("A", 300), firm.place(time_zone: "America/New_York"))
     expect firm.fill("x", 1, at: Clock.now() + 1m).text_at("code") == "in_future"
     expect firm.fill("x", 1, at: time.parse("0000-01-01T00:00:00Z")).status() == 409
     for price in ["0", "-1", "1.0000001", "10000000.01"] {
@@ -54,7 +53,7 @@ test "a closed order takes only the fills that happened before it closed" {
   with_firm(firm => {
     _ = (firm.ask("A", 300), firm.place())
     earlier = Clock.now()
-    _ = firm.trader.post("/orders/1/close", "")
+    _ = firm.close()
     wait(1s)
     expect firm.fill("x1", 100).text_at("code") == "closed"
     expect firm.fill("x1", 100, at: earlier).status() == 201
@@ -63,7 +62,7 @@ test "a closed order takes only the fills that happened before it closed" {
 
 test "a fill belongs to the day that it was in its market" {
   with_firm(firm => {
-    _ = (firm.ask("A", 300), firm.place("Australia/Sydney"))
+    _ = (firm.ask("A", 300), firm.place(time_zone: "Australia/Sydney"))
     expect firm.fill("x1", 100).text_at("trade_date") == "2027-03-01"
     move_clock(5h)
     expect firm.fill("x2", 100).text_at("trade_date") == "2027-03-02"

@@ -88,17 +88,15 @@ fn History.withdraw(edit self) {
   if @books.requests.is_empty() { return }
   index = max(@books.requests.size - 1 - @rng.below(4), 0)
   request = copy @books.requests[index]
-  var path = "/requests/{request.id}/withdraw", client = copy @firm.manager, refusal: Str? = none
-  if request.order_id is some(order_id) {
-    refusal = "in_order"
-    if @rng.below(4) > 0 {
-      (path, client) = ("/orders/{order_id}{path}", @firm.trader)
+  (reply, refusal): (Reply, Str?) = match request.order_id {
+    some(order_id) if @rng.below(4) > 0 => {
       has_fills = @books.fills_in(order_id).any(fill => fill.executed_at >= request.asked_at)
-      refusal = if has_fills { "has_fills" } else { none }
+      (@firm.withdraw_from_order(request.id, order_id), if has_fills { "has_fills" } else { none })
     }
+    some(_) => (@firm.withdraw(request.id), "in_order")
+    none => (@firm.withdraw(request.id), none)
   }
 
-  reply = client.post(path, "")
   if not @is_accepted(reply, if request.withdrawn_at is none { refusal } else { none }) { return }
 
   @books.requests[index].withdrawn_at = request.withdrawn_at else time_at(reply, "withdrawn_at")
@@ -118,14 +116,8 @@ fn History.place(edit self, stock: Stock) {
   lot = [1, 5, 10, 10][@rng.below(4)]
   (zone, ahead_of_utc) = if @rng.below(2) == 0 { ("UTC", 0h) } else { ("Asia/Tokyo", 9h) }
   terms = draw_terms(edit @amounts)
-  body = json.object()
-    .put("symbol", stock.symbol)
-    .put("side", stock.side)
-    .put("broker", "BRK")
-    .put("commission_per_share", terms.commission_per_share)
-    .put("minimum_commission", terms.minimum_commission)
-    .put("fee_per_million", terms.fee_per_million)
-  reply = @firm.trader.post("/orders", body.put("lot_size", lot).put("time_zone", zone).finish())
+  members = json.encode(terms).trim_prefix(`{`).trim_suffix(`}`)
+  reply = @firm.place(stock.side, stock.symbol, lot, zone, terms: members)
   is_open = @books.orders.any(order => order.stock == stock and order.closed_at is none)
   if not @is_accepted(reply, if is_open { "already_open" } else { none }) { return }
 
@@ -141,7 +133,7 @@ fn History.place(edit self, stock: Stock) {
 fn History.close(edit self) {
   if @books.orders.is_empty() { return }
   edit order = @books.orders[@rng.below(@books.orders.size)]
-  reply = @firm.trader.post("/orders/{order.id}/close", "")
+  reply = @firm.close(order.id)
   order.closed_at = order.closed_at else time_at(reply, "closed_at")
 }
 

@@ -1,7 +1,7 @@
 import keys
 import random
 import server/scenarios
-import ./main { confirmation, test_keys, with_firm }
+import ./main { confirmation, is_refused_for, test_keys, with_firm }
 
 with scenarios, Keys, keys.KeyChecks = test_keys()
 
@@ -25,8 +25,8 @@ test "a reference is taken just if it has no controls, and no white space at its
       (fill, file) = (firm.fill(reference, 1), firm.load([confirmation(reference, "A")]))
       is_padded = spaces.contains(codes[0]) or spaces.contains(codes[codes.size - 1])
       if is_padded or codes.any(code => controls.contains(code)) {
-        expect fill.status() == 400 and fill.text_at("field") == "reference"
-        expect file.status() == 400 and file.text_at("field") == "confirmations[0].reference"
+        expect is_refused_for(fill, "reference")
+        expect is_refused_for(file, "confirmations[0].reference")
       } else {
         expect (fill.status(), file.int_at("added"))
           == if taken.has(reference) { (409, 0) } else { (201, 1) }
@@ -67,8 +67,8 @@ test "each range of invisible characters is refused anywhere, and its neighbors 
       for hidden in [first, (first + last) / 2, last].map(character) {
         for reference in ["{hidden}x1", "x{hidden}1", "x1{hidden}", "{hidden}"] {
           (fill, file) = (firm.fill(reference, 1), firm.load([confirmation(reference, "A")]))
-          expect fill.status() == 400 and fill.text_at("field") == "reference"
-          expect file.status() == 400 and file.text_at("field") == "confirmations[0].reference"
+          expect is_refused_for(fill, "reference")
+          expect is_refused_for(file, "confirmations[0].reference")
         }
       }
 
@@ -95,8 +95,7 @@ test "an invisible character doesn't get a fill or a confirmation recorded twice
   with_firm(firm => {
     _ = (firm.ask("A", 1000), firm.place(), firm.fill("x1", 100))
     for reference in ["x1\u{200b}", "\u{feff}x1", "x\u{ad}1"] {
-      reply = firm.fill(reference, 100)
-      expect reply.status() == 400 and reply.text_at("field") == "reference"
+      expect is_refused_for(firm.fill(reference, 100), "reference")
     }
 
     for reference in ["x 1", "約定1"] { expect firm.fill(reference, 100).status() == 201 }

@@ -32,6 +32,10 @@ pub fn hire(name: Str, role: Str) -> TestClient {
   with_token(name, admin().post("/accounts", body).text_at("token"))
 }
 
+pub fn is_refused_for(reply: Reply, field: Str) -> Bool {
+  reply.status() == 400 and reply.text_at("field") == field
+}
+
 // One manager runs the funds A, B and C.
 pub data Firm { manager: TestClient, trader: TestClient, operations: TestClient }
 
@@ -57,21 +61,38 @@ pub fn Firm.ask(self, fund: Str, shares: Int, side: Str = "buy", symbol: Str = "
   @manager.post("/requests", body.put("shares", shares).finish())
 }
 
-// Places an order to buy ACME in lots of 100.
-pub fn Firm.place(self, time_zone: Str = "UTC") -> Reply {
-  body = json.object().put("symbol", "ACME").put("side", "buy").put("broker", "BRK")
-  @trader.post("/orders", body.put("lot_size", 100).put("time_zone", time_zone).finish())
+// By the fund's manager, while the request waits.
+pub fn Firm.withdraw(self, request_id: Int) -> Reply {
+  @manager.post("/requests/{request_id}/withdraw", "")
 }
 
-// The same, on some terms, which are written as members of a JSON object.
-pub fn Firm.place_on(self, terms: Str, side: Str = "buy") -> Reply {
-  @trader.post(
-    "/orders",
-    "\{\"symbol\":\"ACME\",\"side\":\"{side}\",\"broker\":\"BRK\",\"lot_size\":100,{terms}}",
-  )
+// By a trader, once it's in an order.
+pub fn Firm.withdraw_from_order(self, request_id: Int, order_id: Int = 1) -> Reply {
+  @trader.post("/orders/{order_id}/requests/{request_id}/withdraw", "")
 }
 
-// Changes the first order's terms, which are written in the same way.
+// Places an order with the broker BRK. Its terms are written as members of a JSON object, so that a
+// test can send bad ones.
+pub fn Firm.place(
+  self,
+  side: Str = "buy",
+  symbol: Str = "ACME",
+  lot_size: Int = 100,
+  time_zone: Str? = none,
+  terms: Str = "",
+) -> Reply {
+  var members: List<Text> = [
+    "\"symbol\":\"{symbol}\",\"side\":\"{side}\",\"broker\":\"BRK\",\"lot_size\":{lot_size}",
+  ]
+
+  if time_zone is some(zone) { members.push("\"time_zone\":\"{zone}\"") }
+  if not terms.is_empty() { members.push(terms) }
+  @trader.post("/orders", "\{{members.join(",")}}")
+}
+
+pub fn Firm.close(self, order_id: Int = 1) -> Reply { @trader.post("/orders/{order_id}/close", "") }
+
+// Changes the first order's terms, which are written as for `place`.
 pub fn Firm.change_terms(self, members: Str) -> Reply {
   @trader.post("/orders/1/terms", "\{{members}}")
 }

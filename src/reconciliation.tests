@@ -72,7 +72,7 @@ test "a commission on an order with no terms is reported, with both nets" {
 
 test "the allocation's net is by the order's side, and a missing one by the confirmation's" {
   with_firm(firm => {
-    _ = (firm.ask("A", 100, "sell"), firm.place_on(`"minimum_commission":5`, "sell"))
+    _ = (firm.ask("A", 100, "sell"), firm.place("sell", terms: `"minimum_commission":5`))
     _ = (firm.fill("x1", 100), firm.allocate(1))
     said = stating(confirmation("c1", "A"), `"commission":5`)
     _ = firm.load([said])
@@ -114,7 +114,11 @@ test "confirmations that agreed are reported once a fill is cancelled" {
 // A has 20,000 shares and B 10,000, at 10.006667 and a commission of a cent each.
 fn with_rounded_price(scene: fn(Firm)) {
   with_firm(firm => {
-    _ = (firm.ask("A", 20_000), firm.ask("B", 10_000), firm.place_on(`"commission_per_share":0.01`))
+    _ = (
+      firm.ask("A", 20_000),
+      firm.ask("B", 10_000),
+      firm.place(terms: `"commission_per_share":0.01`),
+    )
     _ = (firm.fill("x1", 10_000, "10.00"), firm.fill("x2", 20_000, "10.01"), firm.allocate(1))
     expect firm.lines("/allocations", "price cost commission")
       == ["10.006667 200133.33 200.00", "10.006667 100066.67 100.00"]
@@ -199,7 +203,7 @@ test "the tolerance is that of the order's broker, and excuses no other problem"
 
 test "a confirmation moves between the reports as its day is allocated and its terms change" {
   with_firm(firm => {
-    _ = (firm.ask("A", 100), firm.place_on(`"commission_per_share":0.01`), firm.fill("x1", 100))
+    _ = (firm.ask("A", 100), firm.place(terms: `"commission_per_share":0.01`), firm.fill("x1", 100))
     _ = (firm.tolerate("0.50"), firm.load([stating(confirmation("c1", "A"), `"commission":1`)]))
     expect firm.disagreements() == ["c1 [no_allocation]"] and firm.tolerated() == []
     _ = firm.allocate(1)

@@ -1,13 +1,9 @@
 import keys
 import server/scenarios { Reply, TestClient, anonymous, fill_in_path, move_clock, served_routes }
 import server/test_db
-import ./main { Firm, admin, confirmation, stating, test_keys, with_firm }
+import ./main { Firm, admin, confirmation, is_refused_for, stating, test_keys, with_firm }
 
 with scenarios, Keys, keys.KeyChecks = test_keys()
-
-fn is_refused_for(reply: Reply, field: Str) -> Bool {
-  reply.status() == 400 and reply.text_at("field") == field
-}
 
 test "asking to cancel part of a fill cancels none of it" {
   with_firm(firm => {

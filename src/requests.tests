@@ -2,7 +2,7 @@ import keys
 import random
 import tasks
 import server/scenarios { move_clock }
-import ./main { Firm, admin, hire, test_keys, with_firm }
+import ./main { Firm, admin, hire, is_refused_for, test_keys, with_firm }
 
 with scenarios, Keys, keys.KeyChecks = test_keys()
 
@@ -11,19 +11,19 @@ test "a manager asks and withdraws only for their own funds" {
     other = Firm { ..firm, manager: hire("bo", "manager") }
     expect firm.ask("A", 500).status() == 201
     expect other.ask("A", 500).status() == 403
-    expect other.manager.post("/requests/1/withdraw", "").status() == 404
+    expect other.withdraw(1).status() == 404
 
     // The fund's requests go with it to its new manager.
     expect admin().put("/funds/A/manager", `{"manager_id":5}`).status() == 200
-    expect firm.manager.post("/requests/1/withdraw", "").status() == 404
-    expect other.manager.post("/requests/1/withdraw", "").is_time_near("withdrawn_at", 0s)
+    expect firm.withdraw(1).status() == 404
+    expect other.withdraw(1).is_time_near("withdrawn_at", 0s)
   })
 }
 
 test "a request for a fund that doesn't exist says so" {
   with_firm(firm => {
     mistyped = firm.ask("NOPE", 500)
-    expect mistyped.status() == 400 and mistyped.text_at("field") == "fund"
+    expect is_refused_for(mistyped, "fund")
     expect mistyped.text_at("error") == "fund: there's no such fund"
 
     expect Firm { ..firm, manager: hire("bo", "manager") }.ask("A", 500).status() == 403
@@ -44,7 +44,7 @@ test "a manager is forbidden a fund only if another may ask for it, and an unkno
     for fund in ["D", "AB", "A.", "ACME", "a", ""] {
       for shares in [1, 1_000_000_000] {
         for reply in managers.map(one => one.ask(fund, shares)) {
-          expect reply.status() == 400 and reply.text_at("field") == "fund"
+          expect is_refused_for(reply, "fund")
         }
       }
     }
@@ -56,9 +56,9 @@ test "a manager is forbidden a fund only if another may ask for it, and an unkno
 test "a trader takes a request out of an order, unless there has been a fill since" {
   with_firm(firm => {
     _ = (firm.ask("A", 500), firm.place(), firm.fill("x1", 100), firm.ask("B", 50_000))
-    expect firm.trader.post("/orders/1/requests/1/withdraw", "").text_at("code") == "has_fills"
-    expect firm.trader.post("/orders/2/requests/2/withdraw", "").status() == 404
-    expect firm.trader.post("/orders/1/requests/2/withdraw", "").status() == 200
+    expect firm.withdraw_from_order(1).text_at("code") == "has_fills"
+    expect firm.withdraw_from_order(2, order_id: 2).status() == 404
+    expect firm.withdraw_from_order(2).status() == 200
 
     expect firm.fill("x2", 401).text_at("code") == "overfilled"
     _ = (firm.fill("x2", 400), firm.allocate(1))
@@ -70,7 +70,7 @@ test "a withdrawn request shares in a fill from while it stood, though that's re
   with_firm(firm => {
     _ = (firm.ask("A", 500), firm.ask("B", 500), firm.place())
     executed_at = Clock.now()
-    expect firm.trader.post("/orders/1/requests/2/withdraw", "").status() == 200
+    expect firm.withdraw_from_order(2).status() == 200
     expect firm.fill("x1", 600, at: executed_at).status() == 201
 
     // The rest of B's request stays withdrawn.
@@ -86,7 +86,7 @@ fn with_early_withdrawal(scene: fn(Firm, Moment)) {
   with_firm(firm => {
     _ = (firm.ask("A", 500), firm.ask("B", 500))
     both_stood_at = Clock.now()
-    withdrawn_at = firm.manager.post("/requests/2/withdraw", "").text_at("withdrawn_at")
+    withdrawn_at = firm.withdraw(2).text_at("withdrawn_at")
     expect firm.place().int_at("requested") == 500
     scene(firm, both_stood_at)
     expect firm.lines("/requests?fund=B", "order_id withdrawn_at") == ["1 {withdrawn_at}"]
@@ -112,7 +112,7 @@ test "a request that's withdrawn before its order is entered makes room in that 
     _ = firm.allocate(1)
     expect firm.lines("/allocations", "fund shares cost") == ["A 300 3000.00", "B 300 3000.00"]
 
-    _ = (firm.trader.post("/orders/1/close", ""), firm.place())
+    _ = (firm.close(), firm.place())
     in_second = firm.fill("y1", 100, at: both_stood_at, order_id: 2)
     expect in_second.status() == 409 and in_second.text_at("code") == "overfilled"
   })
@@ -120,7 +120,7 @@ test "a request that's withdrawn before its order is entered makes room in that 
 
 test "a request that's withdrawn before its order is entered has no say in later fills" {
   with_firm(firm => {
-    _ = (firm.ask("B", 100_000), firm.manager.post("/requests/1/withdraw", ""))
+    _ = (firm.ask("B", 100_000), firm.withdraw(1))
     _ = (firm.ask("A", 500), firm.ask("B", 500), firm.place())
     _ = (firm.fill("x1", 300), firm.allocate(1))
     expect firm.lines("/allocations", "fund shares") == ["A 200", "B 100"]
@@ -133,7 +133,7 @@ test "when an order is entered makes no difference to who gets its fills" (seed:
   set_time_limit(5m)
   with_firm(firm => {
     var rng = random.new(seed), pairs = List<(Int, Int)>(), fills = List<(Int, Moment)>()
-    _ = firm.trader.post("/orders", `{"symbol":"EARLY","side":"buy","broker":"BRK","lot_size":100}`)
+    _ = firm.place(symbol: "EARLY")
     for _ in 0..12 {
       if pairs.is_empty() or rng.below(3) == 0 {
         (fund, shares) = (["A", "B", "C"][rng.below(3)], 50 * (1 + rng.below(10)))
@@ -141,8 +141,8 @@ test "when an order is entered makes no difference to who gets its fills" (seed:
         pairs.push((early_id, firm.ask(fund, shares).int_at("id")))
       } else if rng.below(2) == 0 {
         (early_id, late_id) = pairs[rng.below(pairs.size)]
-        expect firm.trader.post("/orders/1/requests/{early_id}/withdraw", "").status() == 200
-        expect firm.manager.post("/requests/{late_id}/withdraw", "").status() == 200
+        expect firm.withdraw_from_order(early_id).status() == 200
+        expect firm.withdraw(late_id).status() == 200
       } else {
         fills.push((50 * (1 + rng.below(6)), Clock.now()))
       }
@@ -169,7 +169,7 @@ test "a fund can't leave a fill while the broker cancels and rebooks it" {
     _ = (firm.ask("A", 500), firm.ask("B", 500), firm.place())
     executed_at = Clock.now()
     _ = (firm.fill("x1", 400, "50", at: executed_at), firm.allocate(1), firm.cancel(1))
-    expect firm.trader.post("/orders/1/requests/2/withdraw", "").status() == 200
+    expect firm.withdraw_from_order(2).status() == 200
     _ = firm.fill("x2", 400, "50.01", at: executed_at)
     expect firm.lines("/allocations", "fund shares") == ["A 200", "B 200"]
   })
@@ -179,7 +179,7 @@ test "what a withdrawn request got counts toward the one that replaced it" {
   with_firm(firm => {
     _ = (firm.ask("A", 50_000), firm.place())
     executed_at = Clock.now()
-    _ = (firm.trader.post("/orders/1/requests/1/withdraw", ""), firm.ask("A", 500))
+    _ = (firm.withdraw_from_order(1), firm.ask("A", 500))
     _ = (firm.fill("x1", 400, at: executed_at), firm.allocate(1))
     expect firm.lines("/reports/unfilled", "request_id unfilled") == ["2 100"]
     expect firm.fill("x2", 101).text_at("code") == "overfilled"
@@ -190,10 +190,10 @@ test "a withdrawn request that has shared in a fill counts toward its order's si
   with_firm(firm => {
     _ = (firm.ask("A", 1_000_000_000), firm.place())
     executed_at = Clock.now()
-    _ = (firm.trader.post("/orders/1/requests/1/withdraw", ""), firm.ask("B", 1))
+    _ = (firm.withdraw_from_order(1), firm.ask("B", 1))
     expect firm.fill("x1", 100, at: executed_at).text_at("code") == "order_full"
 
-    _ = firm.trader.post("/orders/1/requests/2/withdraw", "")
+    _ = firm.withdraw_from_order(2)
     expect firm.fill("x1", 100, at: executed_at).status() == 201
     expect firm.ask("B", 1).text_at("code") == "order_full"
   })
@@ -204,7 +204,7 @@ test "a cancellation is refused if it would leave shares for a fund that had wit
     _ = (firm.ask("A", 500), firm.ask("B", 500), firm.place())
     monday = Clock.now()
     move_clock(27h)
-    _ = firm.trader.post("/orders/1/requests/2/withdraw", "")
+    _ = firm.withdraw_from_order(2)
     _ = (firm.fill("x1", 10, at: monday), firm.fill("x2", 100, at: monday + 24h))
     move_clock(2h)
     too_many = firm.fill("x3", 491)
@@ -228,7 +228,7 @@ test "a late fill is refused if its leftover lot would go to a fund that then ha
   with_firm(firm => {
     _ = (firm.ask("A", 500), firm.ask("B", 500), firm.place())
     both_stood_at = Clock.now()
-    _ = (firm.trader.post("/orders/1/requests/2/withdraw", ""), firm.fill("x1", 500))
+    _ = (firm.withdraw_from_order(2), firm.fill("x1", 500))
     late = firm.fill("x2", 100, at: both_stood_at)
     expect late.status() == 409 and late.text_at("code") == "overfilled"
     _ = firm.allocate(1)
@@ -251,7 +251,7 @@ test "the requests for one order come to at most a billion shares" {
     expect firm.ask("B", 1).text_at("code") == "order_full"
     expect firm.ask("B", 1, "sell").status() == 201
 
-    _ = firm.manager.post("/requests/1/withdraw", "")
+    _ = firm.withdraw(1)
     expect firm.ask("B", 1).status() == 201
     expect firm.trader.get("/requests?fund=B&symbol=ACME").int_at("items.size") == 2
   })
@@ -271,7 +271,7 @@ test "a request that's withdrawn as an earlier fill comes in shares in it, which
     _ = (firm.ask("A", 500), firm.ask("B", 500), firm.place(), firm.allocate(1))
     executed_at = Clock.now()
     statuses = simulate(only: [], () => tasks.map_index(2, i => match i {
-      0 => firm.trader.post("/orders/1/requests/2/withdraw", "").status()
+      0 => firm.withdraw_from_order(2).status()
       else => firm.fill("x1", 200, at: executed_at).status()
     }))
 
@@ -286,7 +286,7 @@ test "a request that's withdrawn as its order is entered shares in a fill, which
     _ = (firm.ask("A", 500), firm.ask("B", 500))
     executed_at = Clock.now()
     statuses = simulate(only: [], () => tasks.map_index(2, i => match i {
-      0 => firm.manager.post("/requests/2/withdraw", "").status()
+      0 => firm.withdraw(2).status()
       else => firm.place().status()
     }))
 

@@ -1,7 +1,9 @@
 import keys
 import tasks
 import server/scenarios { anonymous, move_clock }
-import ./main { Firm, admin, confirmation, hire, stating, test_keys, with_firm, with_two_days }
+import ./main {
+  Firm, admin, confirmation, hire, is_refused_for, stating, test_keys, with_firm, with_two_days,
+}
 
 with scenarios, Keys, keys.KeyChecks = test_keys()
 
@@ -11,7 +13,7 @@ fn terms_shown(firm: Firm) -> List<Text> {
 
 test "a term that's given replaces the order's own, and the others stay" {
   with_firm(firm => {
-    placed = firm.place_on(`"commission_per_share":0.125,"fee_per_million":27.80`)
+    placed = firm.place(terms: `"commission_per_share":0.125,"fee_per_million":27.80`)
     expect placed.status() == 201 and not placed.contains("terms_changed")
 
     move_clock(1h)
@@ -30,7 +32,7 @@ test "a term that's given replaces the order's own, and the others stay" {
 test "terms that were left out apply to a fill that's already recorded" {
   with_firm(firm => {
     for fund in ["A", "B", "C"] { _ = firm.ask(fund, 1000, "sell") }
-    _ = firm.trader.post("/orders", `{"symbol":"ACME","side":"sell","broker":"BRK","lot_size":100}`)
+    _ = firm.place("sell")
     _ = firm.fill("x1", 300, "20.00")
     _ = (firm.change_terms(`"commission_per_share":0.01,"minimum_commission":10`), firm.allocate(1))
     expect firm.lines("/allocations", "shares cost commission net")
@@ -41,9 +43,9 @@ test "terms that were left out apply to a fill that's already recorded" {
 
 test "a closed order takes new terms, and stays closed" {
   with_firm(firm => {
-    _ = firm.place_on(`"commission_per_share":0.02,"minimum_commission":25`)
+    _ = firm.place(terms: `"commission_per_share":0.02,"minimum_commission":25`)
     _ = (firm.ask("A", 1000), firm.fill("x1", 400))
-    closed_at = firm.trader.post("/orders/1/close", "").text_at("closed_at")
+    closed_at = firm.close().text_at("closed_at")
     reply = firm.change_terms(`"minimum_commission":0`)
     expect reply.status() == 200 and reply.text_at("closed_at") == closed_at
 
@@ -57,7 +59,7 @@ test "a closed order takes new terms, and stays closed" {
 test "an order shows its latest change of terms, and the same terms again are no change" {
   with_firm(firm => {
     second = Firm { ..firm, trader: hire("tina", "trader") }
-    placed = firm.place_on(`"commission_per_share":0.01`)
+    placed = firm.place(terms: `"commission_per_share":0.01`)
     for same in ["", `"commission_per_share":0.010`] {
       reply = firm.change_terms(same)
       expect reply.status() == 200 and reply.body == placed.body
@@ -77,7 +79,7 @@ test "an order shows its latest change of terms, and the same terms again are no
 
 test "a bad term, a null or another field is refused by its name, and changes nothing" {
   with_firm(firm => {
-    placed = firm.place_on(`"commission_per_share":0.01`)
+    placed = firm.place(terms: `"commission_per_share":0.01`)
     for (field, values) in [
       ("commission_per_share", "-0.01 100.000001 0.0000001 0.01000000000000000001 null"),
       ("minimum_commission", `-0.01 1000000.01 0.001 null true {} []`),
@@ -94,8 +96,7 @@ test "a bad term, a null or another field is refused by its name, and changes no
       }
 
       for value in values.words() {
-        reply = firm.change_terms("\"{good}\":0.02,\"{field}\":{value}")
-        expect reply.status() == 400 and reply.text_at("field") == field
+        expect is_refused_for(firm.change_terms("\"{good}\":0.02,\"{field}\":{value}"), field)
       }
     }
 
@@ -158,7 +159,7 @@ test "new terms correct every allocated day, and its confirmations are checked a
 
 test "only an allocation whose charges change is corrected, each time that they do" {
   with_firm(firm => {
-    _ = (firm.ask("C", 500), firm.ask("A", 500), firm.place_on(`"commission_per_share":0.01`))
+    _ = (firm.ask("C", 500), firm.ask("A", 500), firm.place(terms: `"commission_per_share":0.01`))
     _ = (firm.fill("x1", 200), firm.allocate(1))
     for minimum in ["2", "2.01", "2.01", "0"] {
       expect firm.change_terms("\"minimum_commission\":{minimum}").status() == 200

@@ -1,7 +1,7 @@
 import keys
 import tasks
 import server/scenarios
-import ./main { Firm, test_keys, with_firm }
+import ./main { Firm, is_refused_for, test_keys, with_firm }
 
 with scenarios, Keys, keys.KeyChecks = test_keys()
 
@@ -24,11 +24,10 @@ test "a broker's tolerance is 0 until it's set, and needs no order" {
 test "a bad amount, a bad code or a trader changes no tolerance" {
   with_firm(firm => {
     for amount in ["0.001", "-0.01", "1000.01", "null"] {
-      reply = firm.tolerate(amount)
-      expect reply.status() == 400 and reply.text_at("field") == "amount"
+      expect is_refused_for(firm.tolerate(amount), "amount")
     }
 
-    expect firm.operations.put("/brokers/BRK/tolerance", `{}`).text_at("field") == "amount"
+    expect is_refused_for(firm.operations.put("/brokers/BRK/tolerance", `{}`), "amount")
     expect firm.tolerate("1", "brk").status() == 404
     expect firm.trader.put("/brokers/BRK/tolerance", `{"amount":1}`).status() == 403
     expect tolerance_of(firm, "BRK") == `{"amount":0.00}`

@@ -10,13 +10,13 @@ fn unfilled(firm: Firm, filter: Str = "") -> List<Text> {
 
 test "a request is reported until it's filled, and again if the fill is cancelled" {
   with_firm(firm => {
-    _ = (firm.ask("A", 200), firm.ask("B", 300), firm.manager.post("/requests/2/withdraw", ""))
+    _ = (firm.ask("A", 200), firm.ask("B", 300), firm.withdraw(2))
     expect unfilled(firm) == ["1 waiting 0 200"]
 
     _ = (firm.place(), firm.fill("x1", 150), firm.allocate(1))
     expect unfilled(firm) == ["1 working 150 50"]
 
-    _ = (firm.fill("x2", 50), firm.trader.post("/orders/1/close", ""))
+    _ = (firm.fill("x2", 50), firm.close())
     expect unfilled(firm) == []
 
     _ = firm.cancel(1)
@@ -40,9 +40,9 @@ test "a fund's oldest request is filled first" {
 
 test "each status picks out just its own rows" {
   with_firm(firm => {
-    _ = (firm.ask("A", 500), firm.place(), firm.trader.post("/orders/1/close", ""))
+    _ = (firm.ask("A", 500), firm.place(), firm.close())
     _ = (firm.ask("A", 500), firm.place(), firm.fill("x1", 100, order_id: 2))
-    _ = (firm.trader.post("/orders/2/close", ""), firm.ask("A", 500), firm.place())
+    _ = (firm.close(2), firm.ask("A", 500), firm.place())
     _ = (firm.fill("x1", 100, order_id: 3), firm.ask("A", 500, "sell"))
     statuses: List<Text> = ["closed", "unallocated", "working", "waiting"]
     expect firm.lines("/reports/unfilled", "status") == statuses
@@ -58,7 +58,7 @@ test "a closed order is unallocated until its fill is allocated or cancelled" {
     _ = (firm.ask("A", 500), firm.place(), firm.fill("x1", 300))
     expect unfilled(firm) == ["1 working 0 500"]
 
-    _ = firm.trader.post("/orders/1/close", "")
+    _ = firm.close()
     expect unfilled(firm) == ["1 unallocated 0 500"]
     expect unfilled(firm, "?status=unallocated") == ["1 unallocated 0 500"]
     expect unfilled(firm, "?status=closed") == []
@@ -70,12 +70,12 @@ test "a closed order is unallocated until its fill is allocated or cancelled" {
 
 test "only a trader takes a request out of an order that closed with no fills" {
   with_firm(firm => {
-    _ = (firm.ask("A", 500), firm.place(), firm.trader.post("/orders/1/close", ""))
+    _ = (firm.ask("A", 500), firm.place(), firm.close())
     expect unfilled(firm) == ["1 closed 0 500"]
-    by_manager = firm.manager.post("/requests/1/withdraw", "")
+    by_manager = firm.withdraw(1)
     expect by_manager.status() == 409 and by_manager.text_at("code") == "in_order"
 
-    expect firm.trader.post("/orders/1/requests/1/withdraw", "").status() == 200
+    expect firm.withdraw_from_order(1).status() == 200
     expect unfilled(firm) == [] and firm.trader.get("/orders/1").int_at("requested") == 0
   })
 }
@@ -89,7 +89,7 @@ test "an order's rows say closed just if allocating would give none of them more
     monday = Clock.now()
     move_clock(24h)
     if days_allocated > 0 { _ = firm.allocate(days_allocated) }
-    if is_recorded_late { _ = firm.trader.post("/orders/1/close", "") }
+    if is_recorded_late { _ = firm.close() }
     for day, kind in fills {
       if kind == "none" { continue }
       id = firm.fill("x{day}", 100, at: monday + 24h * day).int_at("id")
@@ -97,7 +97,7 @@ test "an order's rows say closed just if allocating would give none of them more
     }
 
     // The next order's fill has no say in it.
-    _ = (firm.trader.post("/orders/1/close", ""), firm.ask("A", 500), firm.place())
+    _ = (firm.close(), firm.ask("A", 500), firm.place())
     expect firm.fill("y1", 100, order_id: 2).status() == 201
 
     path = "/reports/unfilled?order_id=1"
