@@ -4,7 +4,7 @@ import keys
 import random
 import tasks
 import server/scenarios { move_clock }
-import ./main { Firm, confirmation, is_refused_for, stating, test_keys, with_firm, with_two_days }
+import ./main { Firm, confirmation, is_refused_for, test_keys, with_firm, with_two_days }
 
 with scenarios, Keys, keys.KeyChecks = test_keys()
 
@@ -13,7 +13,7 @@ test "a file can be loaded again, and an amended confirmation replaces the earli
     (first, second) = (confirmation("c1", "A"), confirmation("c2", "B"))
     expect firm.load([first, second]).body == `{"added":2,"replaced":0,"unchanged":0,"stale":[]}`
 
-    again = [first, second.replace("1000.00", "999"), first.replace("BRK", "OTHER")]
+    again = [first, confirmation("c2", "B", cost: "999"), confirmation("c1", "A", broker: "OTHER")]
     expect firm.load(again).body == `{"added":1,"replaced":1,"unchanged":1,"stale":[]}`
     expect firm.lines("/confirmations?order_id=1&trade_date=2027-03-01", "broker reference cost")
       == ["BRK c1 1000.00", "BRK c2 1000.00", "BRK c2 999.00", "OTHER c1 1000.00"]
@@ -25,7 +25,7 @@ test "a file with a bad or a repeated confirmation isn't loaded at all" {
   with_firm(firm => {
     good = confirmation("c1", "A")
     expect firm.load([good, confirmation("c1", "B")]).text_at("code") == "repeated_reference"
-    bad = confirmation("c2", "B").replace("1000.00", "1000.001")
+    bad = confirmation("c2", "B", cost: "1000.001")
     expect is_refused_for(firm.load([good, bad]), "confirmations[1].cost")
     expect firm.lines("/confirmations", "id") == [] and firm.load([]).int_at("added") == 0
   })
@@ -55,7 +55,7 @@ test "a file that two people load at once is loaded once" {
   })
 }
 
-fn at_1050(said: Str) -> Text { said.replace("1000.00", "1050.00") }
+fn at_1050(reference: Str, fund: Str) -> Text { confirmation(reference, fund, cost: "1050.00") }
 
 fn is_unconfirmed(firm: Firm, fund: Str) -> Bool {
   firm.lines("/reports/unconfirmed?trade_date=2027-03-01", "fund").has(fund)
@@ -65,7 +65,7 @@ test "an old file doesn't undo an amendment, and the rest of it loads" {
   with_two_days(firm => {
     first = confirmation("c1", "A")
     loaded = firm.load([first])
-    expect firm.load([at_1050(first)]).int_at("replaced") == 1
+    expect firm.load([at_1050("c1", "A")]).int_at("replaced") == 1
     expect firm.disagreements() == ["c1 [cost]"]
 
     again = firm.load([first, confirmation("c3", "B")])
@@ -83,7 +83,7 @@ test "an old file doesn't undo a void" {
     expect is_unconfirmed(firm, "A")
     expect again.body == `{"added":0,"replaced":0,"unchanged":0,"stale":[1]}`
 
-    expect firm.load([at_1050(first)]).int_at("added") == 1
+    expect firm.load([at_1050("c1", "A")]).int_at("added") == 1
     expect firm.disagreements() == ["c1 [cost]"]
   })
 }
@@ -91,20 +91,19 @@ test "an old file doesn't undo a void" {
 test "a stale confirmation is known by its values, and listed in the file's order" {
   with_firm(firm => {
     (first, second) = (confirmation("c1", "A"), confirmation("c2", "B"))
-    _ = (firm.load([first, second]), firm.load([at_1050(first), at_1050(second)]))
-    respelled = first.replace("1000.00", "1000").replace("10.00", "10.0")
+    _ = (firm.load([first, second]), firm.load([at_1050("c1", "A"), at_1050("c2", "B")]))
+    respelled = confirmation("c1", "A", price: "10.0", cost: "1000")
     expect firm.load([second, respelled]).json_at("stale") == "[2,1]"
   })
 }
 
 test "a missing net is worked out from the confirmation's own side and figures" {
   with_firm(firm => {
-    charges = `"commission":1000,"fee":0.25`
     _ = firm.load([
       confirmation("c1", "A"),
-      stating(confirmation("c2", "A"), charges),
-      stating(confirmation("c3", "A").replace("buy", "sell"), charges),
-      stating(confirmation("c4", "A"), `"fee":1,"net":-7`),
+      confirmation("c2", "A", commission: "1000", fee: "0.25"),
+      confirmation("c3", "A", side: "sell", commission: "1000", fee: "0.25"),
+      confirmation("c4", "A", fee: "1", net: "-7"),
     ])
     expect firm.lines("/confirmations", "commission fee net")
       == ["0.00 0.00 1000.00", "1000.00 0.25 2000.25", "1000.00 0.25 -0.25", "0.00 1.00 -7.00"]
@@ -115,30 +114,36 @@ test "charges count when versions are compared, and leaving one out is giving it
   with_two_days(firm => {
     first = confirmation("c1", "A")
     _ = firm.load([first])
-    expect firm.load([stating(first, `"commission":0,"fee":0,"net":1000`)]).int_at("unchanged") == 1
-    expect firm.load([stating(first, `"commission":5`)]).int_at("replaced") == 1
+    in_full = confirmation("c1", "A", commission: "0", fee: "0", net: "1000")
+    expect firm.load([in_full]).int_at("unchanged") == 1
+    expect firm.load([confirmation("c1", "A", commission: "5")]).int_at("replaced") == 1
     expect firm.load([first]).json_at("stale") == "[1]"
 
-    for members in [`"fee":5`, `"net":1005`, `"commission":5,"net":1000`] {
-      expect firm.load([stating(first, members)]).int_at("replaced") == 1
+    for amended in [
+      confirmation("c1", "A", fee: "5"),
+      confirmation("c1", "A", net: "1005"),
+      confirmation("c1", "A", commission: "5", net: "1000"),
+    ] {
+      expect firm.load([amended]).int_at("replaced") == 1
     }
 
-    expect firm.load([stating(first, `"commission":5,"net":1005`)]).json_at("stale") == "[2]"
+    with_its_net = confirmation("c1", "A", commission: "5", net: "1005")
+    expect firm.load([with_its_net]).json_at("stale") == "[2]"
   })
 }
 
 test "a bad charge or net is refused by its name" {
   with_firm(firm => {
-    for (field, members) in [
-      ("commission", `"commission":-0.01`),
-      ("commission", `"commission":0.001`),
-      ("fee", `"fee":-1`),
-      ("fee", `"fee":1e30`),
-      ("net", `"net":1000.001`),
-      ("net", `"commission":92233720368547758.07`),
-      ("net", `"commission":50000000000000000,"fee":50000000000000000`),
+    for (field, bad) in [
+      ("commission", confirmation("c2", "B", commission: "-0.01")),
+      ("commission", confirmation("c2", "B", commission: "0.001")),
+      ("fee", confirmation("c2", "B", fee: "-1")),
+      ("fee", confirmation("c2", "B", fee: "1e30")),
+      ("net", confirmation("c2", "B", net: "1000.001")),
+      ("net", confirmation("c2", "B", commission: "92233720368547758.07")),
+      ("net", confirmation("c2", "B", commission: "50000000000000000", fee: "50000000000000000")),
     ] {
-      reply = firm.load([confirmation("c1", "A"), stating(confirmation("c2", "B"), members)])
+      reply = firm.load([confirmation("c1", "A"), bad])
       expect is_refused_for(reply, "confirmations[1].{field}")
     }
 
@@ -149,19 +154,20 @@ test "a bad charge or net is refused by its name" {
 test "the largest charges and nets are stored and reported" {
   with_two_days(firm => {
     most = "92233720368547758.07"
-    said = stating(confirmation("c1", "A"), "\"commission\":{most},\"fee\":{most}")
-    expect is_refused_for(firm.load([said.replace("buy", "sell")]), "confirmations[0].net")
-    _ = firm.load([stating(said.replace("1000.00", "1"), "\"net\":-{most}")])
+    sale = confirmation("c1", "A", side: "sell", commission: most, fee: most)
+    expect is_refused_for(firm.load([sale]), "confirmations[0].net")
+    _ = firm.load([confirmation("c1", "A", cost: "1", commission: most, fee: most, net: "-{most}")])
     expect firm.lines("/reports/disagreements", "commission fee net") == ["{most} {most} -{most}"]
   })
 }
 
-fn on_day_2(said: Str) -> Text { said.replace("03-01", "03-02") }
-
 test "a reference can't be used for another trade until its confirmation is voided" {
   with_two_days(firm => {
-    first = at_1050(confirmation("c2", "B"))
-    file = [on_day_2(confirmation("c4", "A")), on_day_2(confirmation("c2", "B"))]
+    first = at_1050("c2", "B")
+    file = [
+      confirmation("c4", "A", trade_date: "2027-03-02"),
+      confirmation("c2", "B", trade_date: "2027-03-02"),
+    ]
     _ = firm.load([first])
     refusal = firm.load(file)
     expect firm.disagreements() == ["c2 [cost]"] and firm.lines("/confirmations", "id") == ["1"]
@@ -202,7 +208,7 @@ fn all_versions(firm: Firm) -> Text { firm.operations.get("/confirmations").body
 test "operations staff can put a replaced or a voided version back in force" {
   with_two_days(firm => {
     first = confirmation("c1", "A")
-    _ = (firm.load([first]), firm.load([at_1050(first)]))
+    _ = (firm.load([first]), firm.load([at_1050("c1", "A")]))
     expect firm.trader.post("/confirmations/1/restore", "").status() == 403
     expect firm.restore(3).status() == 404 and firm.disagreements() == ["c1 [cost]"]
 
@@ -211,7 +217,7 @@ test "operations staff can put a replaced or a voided version back in force" {
     restored = all_versions(firm)
     expect firm.restore(1).status() == 204 and all_versions(firm) == restored
     expect firm.load([first]).int_at("unchanged") == 1
-    expect firm.load([at_1050(first)]).json_at("stale") == "[2]"
+    expect firm.load([at_1050("c1", "A")]).json_at("stale") == "[2]"
 
     _ = firm.void(1)
     expect firm.restore(2).status() == 204 and firm.disagreements() == ["c1 [cost]"]
@@ -235,10 +241,10 @@ test "a refused file names its first reference in use, and a void that's undone 
 
 test "two restores and a load that race leave one version in force" {
   with_two_days(firm => {
-    first = confirmation("c1", "A")
-    _ = (firm.load([first.replace("1000.00", "1")]), firm.load([at_1050(first)]), firm.void(2))
+    _ = firm.load([confirmation("c1", "A", cost: "1")])
+    _ = (firm.load([at_1050("c1", "A")]), firm.void(2))
     statuses = simulate(only: [], () => tasks.map_index(3, i => match i {
-      0 => firm.load([first.replace("1000.00", "2")]).status()
+      0 => firm.load([confirmation("c1", "A", cost: "2")]).status()
       else => firm.restore(i).status()
     }))
 
@@ -248,31 +254,32 @@ test "two restores and a load that race leave one version in force" {
 
 // ## What must never happen, over drawn files that keep using the same few references
 
+fn mostly<T>(edit rng: random.Rng, take usual: T, take other: T) -> T {
+  if rng.below(9) == 0 { other } else { usual }
+}
+
 // Each field is now and then another value, so that versions may differ in any one of them.
 fn draw_file(edit rng: random.Rng) -> List<Text> {
   var file = List<Text>()
   for reference in ["c1", "c2", "c3"] {
     if rng.below(2) == 0 { continue }
-    var said = confirmation(reference, "A")
-    for (usual, other) in [
-      ("BRK", "RIVAL"),
-      (`"order_id":1`, `"order_id":2`),
-      ("03-01", "03-02"),
-      (`"A"`, `"B"`),
-      ("ACME", "ACNE"),
-      ("buy", "sell"),
-      (`"shares":100`, `"shares":101`),
-      ("10.00", "10.000001"),
-      ("1000.00", "1050"),
-    ] {
-      if rng.below(9) == 0 { said = said.replace(usual, other) }
-    }
-
-    for member in [`"commission":1`, `"fee":1`, `"net":1001`] {
-      if rng.below(9) == 0 { said = stating(said, member) }
-    }
-
-    file.push(said)
+    file.push(
+      confirmation(
+        reference,
+        fund: mostly(edit rng, "A", "B"),
+        broker: mostly(edit rng, "BRK", "RIVAL"),
+        order_id: mostly(edit rng, 1, 2),
+        trade_date: mostly(edit rng, "2027-03-01", "2027-03-02"),
+        symbol: mostly(edit rng, "ACME", "ACNE"),
+        side: mostly(edit rng, "buy", "sell"),
+        shares: mostly(edit rng, 100, 101),
+        price: mostly(edit rng, "10.00", "10.000001"),
+        cost: mostly(edit rng, "1000.00", "1050"),
+        commission: mostly<Str?>(edit rng, none, "1"),
+        fee: mostly<Str?>(edit rng, none, "1"),
+        net: mostly<Str?>(edit rng, none, "1001"),
+      )
+    )
   }
 
   file

@@ -133,15 +133,32 @@ pub fn Firm.allocations(self) -> List<Text> {
 
 pub fn Firm.cancel(self, fill_id: Int) -> Reply { @trader.post("/fills/{fill_id}/cancel", "") }
 
-// A confirmation of 100 shares at 10.00, from the first order's first day.
-pub fn confirmation(reference: Str, fund: Str) -> Text {
-  template = `{"broker":"BRK","reference":"REF","order_id":1,"trade_date":"2027-03-01",`
-    + `"fund":"FUND","symbol":"ACME","side":"buy","shares":100,"price":10.00,"cost":1000.00}`
-  template.replace("REF", reference).replace("FUND", fund)
-}
+// A confirmation as JSON, which by default is of 100 shares at 10.00, from the first order's first
+// day. Its amounts are text, so that a test can spell them as it likes, or send bad ones.
+pub fn confirmation(
+  reference: Str,
+  fund: Str,
+  broker: Str = "BRK",
+  order_id: Int = 1,
+  trade_date: Str = "2027-03-01",
+  symbol: Str = "ACME",
+  side: Str = "buy",
+  shares: Int = 100,
+  price: Str = "10.00",
+  cost: Str = "1000.00",
+  commission: Str? = none,
+  fee: Str? = none,
+  net: Str? = none,
+) -> Text {
+  var members = "\"broker\":\"{broker}\",\"reference\":\"{reference}\",\"order_id\":{order_id}"
+    + ",\"trade_date\":\"{trade_date}\",\"fund\":\"{fund}\",\"symbol\":\"{symbol}\""
+    + ",\"side\":\"{side}\",\"shares\":{shares},\"price\":{price},\"cost\":{cost}"
+  for (name, amount) in [("commission", commission), ("fee", fee), ("net", net)] {
+    if amount is some(given) { members += ",\"{name}\":{given}" }
+  }
 
-// Adds some members to a confirmation.
-pub fn stating(said: Str, members: Str) -> Text { said.replace("}", ",{members}}") }
+  "\{{members}}"
+}
 
 pub fn Firm.load(self, confirmations: [Text]) -> Reply {
   @operations.post("/confirmations", "\{\"confirmations\":[{confirmations.join(",")}]}")

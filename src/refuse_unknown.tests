@@ -1,7 +1,7 @@
 import keys
 import server/scenarios { Reply, TestClient, anonymous, fill_in_path, move_clock, served_routes }
 import server/test_db
-import ./main { Firm, admin, confirmation, is_refused_for, stating, test_keys, with_firm }
+import ./main { Firm, admin, confirmation, is_refused_for, test_keys, with_firm }
 
 with scenarios, Keys, keys.KeyChecks = test_keys()
 
@@ -51,7 +51,8 @@ pub data GoodCall { by: TestClient, route: Text, id: Text = "1", query: Text = "
 // Each write succeeds once those before it have been made. A new route has to be added here.
 fn good_calls(firm: Firm) -> List<GoodCall> {
   Firm { manager, trader, operations } = firm
-  stock = `{"symbol":"ACME","side":"buy"}`
+  request = `{"fund":"C","symbol":"ACME","side":"buy","shares":5}`
+  order = `{"symbol":"ACME","side":"buy","broker":"BRK","lot_size":1}`
   fill = `{"reference":"x1","shares":100,"price":10,"executed_at":"2027-03-01T10:00:00Z"}`
   var calls: List<GoodCall> = [
     GoodCall { by: admin(), route: "POST /accounts", body: `{"name":"bo","role":"manager"}` },
@@ -59,17 +60,9 @@ fn good_calls(firm: Firm) -> List<GoodCall> {
     GoodCall { by: admin(), route: "DELETE /accounts/:id/token", id: "5" },
     GoodCall { by: admin(), route: "POST /funds", body: `{"code":"D","name":"D","manager_id":2}` },
     GoodCall { by: admin(), route: "PUT /funds/:code/manager", id: "D", body: `{"manager_id":5}` },
-    GoodCall {
-      by: manager,
-      route: "POST /requests",
-      body: stating(stock, `"fund":"C","shares":5`),
-    },
+    GoodCall { by: manager, route: "POST /requests", body: request },
     GoodCall { by: manager, route: "POST /requests/:id/withdraw", id: "2" },
-    GoodCall {
-      by: trader,
-      route: "POST /orders",
-      body: stating(stock, `"broker":"BRK","lot_size":1`),
-    },
+    GoodCall { by: trader, route: "POST /orders", body: order },
     GoodCall { by: trader, route: "POST /orders/:order_id/requests/:id/withdraw" },
     GoodCall { by: trader, route: "POST /orders/:id/fills", body: fill },
     GoodCall { by: trader, route: "POST /orders/:id/allocate", body: `{"through":"2027-03-01"}` },

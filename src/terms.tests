@@ -2,7 +2,7 @@ import keys
 import tasks
 import server/scenarios { anonymous, move_clock }
 import ./main {
-  Firm, admin, confirmation, hire, is_refused_for, stating, test_keys, with_firm, with_two_days,
+  Firm, admin, confirmation, hire, is_refused_for, test_keys, with_firm, with_two_days,
 }
 
 with scenarios, Keys, keys.KeyChecks = test_keys()
@@ -136,7 +136,7 @@ test "only a trader changes terms, and only those of an order that exists" {
 test "new terms correct every allocated day, and its confirmations are checked against them" {
   with_two_days(firm => {
     before = firm.allocations()
-    _ = firm.load([stating(confirmation("c1", "A"), `"commission":1.25`), confirmation("c2", "B")])
+    _ = firm.load([confirmation("c1", "A", commission: "1.25"), confirmation("c2", "B")])
     expect firm.disagreements() == ["c1 [commission]"]
 
     move_clock(24h)
