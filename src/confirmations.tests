@@ -31,14 +31,6 @@ test "a file with a bad or a repeated confirmation isn't loaded at all" {
   })
 }
 
-test "a file with a stray space in a reference isn't loaded at all" {
-  with_two_days(firm => {
-    reply = firm.load([confirmation("c1 ", "A"), confirmation("c3", "B")])
-    expect is_refused_for(reply, "confirmations[0].reference")
-    expect firm.lines("/confirmations", "id") == []
-  })
-}
-
 test "a voided confirmation's reference can be used again" {
   with_firm(firm => {
     _ = firm.load([confirmation("c1", "A")])

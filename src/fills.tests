@@ -2,7 +2,7 @@ import keys
 import tasks
 import time
 import server/scenarios { move_clock, wait }
-import ./main { is_refused_for, test_keys, with_firm, with_two_days }
+import ./main { test_keys, with_firm }
 
 with scenarios, Keys, keys.KeyChecks = test_keys()
 
@@ -24,17 +24,6 @@ test "a fill is recorded once, and only if there was demand for it at the time" 
     expect firm.fill("x2", 200, at: earlier).status() == 201
     expect firm.manager.get("/orders/1").int_at("filled") == 1000
     expect firm.manager.get("/orders/1/fills").text_at("items.0.reference") == "x2"
-  })
-}
-
-test "a stray space doesn't get a fill recorded twice" {
-  with_two_days(firm => {
-    for reference in ["x1 ", " x1", " ", `x1\n`] {
-      expect is_refused_for(firm.fill(reference, 100), "reference")
-    }
-
-    expect firm.trader.get("/orders/1").int_at("filled") == 400
-    expect firm.fill("X1", 100).status() == 201 and firm.fill("x 1", 100).status() == 201
   })
 }
 

@@ -1,9 +1,55 @@
+// Which references a new fill or confirmation may have.
 import keys
 import random
 import server/scenarios
-import ./main { confirmation, is_refused_for, test_keys, with_firm }
+import ./main { confirmation, is_refused_for, test_keys, with_firm, with_two_days }
 
 with scenarios, Keys, keys.KeyChecks = test_keys()
+
+test "a reference has 1 to 100 characters" {
+  with_firm(firm => {
+    _ = (firm.ask("A", 1000), firm.place())
+    for (size, statuses) in [(0, (400, 400)), (100, (201, 200)), (101, (400, 400))] {
+      reference = "é".repeat(size)
+      (fill, file) = (firm.fill(reference, 1), firm.load([confirmation(reference, "A")]))
+      expect (fill.status(), file.status()) == statuses
+    }
+  })
+}
+
+test "a stray space doesn't get a fill recorded twice" {
+  with_two_days(firm => {
+    for reference in ["x1 ", " x1", " ", `x1\n`] {
+      expect is_refused_for(firm.fill(reference, 100), "reference")
+    }
+
+    expect firm.trader.get("/orders/1").int_at("filled") == 400
+    expect firm.fill("X1", 100).status() == 201 and firm.fill("x 1", 100).status() == 201
+  })
+}
+
+test "a file with a stray space in a reference isn't loaded at all" {
+  with_two_days(firm => {
+    reply = firm.load([confirmation("c1 ", "A"), confirmation("c3", "B")])
+    expect is_refused_for(reply, "confirmations[0].reference")
+    expect firm.lines("/confirmations", "id") == []
+  })
+}
+
+test "an invisible character doesn't get a fill or a confirmation recorded twice" {
+  with_firm(firm => {
+    _ = (firm.ask("A", 1000), firm.place(), firm.fill("x1", 100))
+    for reference in ["x1\u{200b}", "\u{feff}x1", "x\u{ad}1"] {
+      expect is_refused_for(firm.fill(reference, 100), "reference")
+    }
+
+    for reference in ["x 1", "約定1"] { expect firm.fill(reference, 100).status() == 201 }
+    expect firm.lines("/orders", "filled") == ["300"]
+
+    expect firm.load([confirmation("c1", "A"), confirmation("\u{feff}c2", "A")]).status() == 400
+    expect firm.lines("/confirmations", "id") == []
+  })
+}
 
 // These are from Unicode's tables, and are written as JSON escapes them.
 const spaces = "0020 00a0 1680 2000 2003 200a 2028 2029 202f 205f 3000"
@@ -77,31 +123,5 @@ test "each range of invisible characters is refused anywhere, and its neighbors 
         expect firm.load([confirmation(reference, "A")]).int_at("added") == 1
       }
     }
-  })
-}
-
-test "a reference has 1 to 100 characters" {
-  with_firm(firm => {
-    _ = (firm.ask("A", 1000), firm.place())
-    for (size, statuses) in [(0, (400, 400)), (100, (201, 200)), (101, (400, 400))] {
-      reference = "é".repeat(size)
-      (fill, file) = (firm.fill(reference, 1), firm.load([confirmation(reference, "A")]))
-      expect (fill.status(), file.status()) == statuses
-    }
-  })
-}
-
-test "an invisible character doesn't get a fill or a confirmation recorded twice" {
-  with_firm(firm => {
-    _ = (firm.ask("A", 1000), firm.place(), firm.fill("x1", 100))
-    for reference in ["x1\u{200b}", "\u{feff}x1", "x\u{ad}1"] {
-      expect is_refused_for(firm.fill(reference, 100), "reference")
-    }
-
-    for reference in ["x 1", "約定1"] { expect firm.fill(reference, 100).status() == 201 }
-    expect firm.lines("/orders", "filled") == ["300"]
-
-    expect firm.load([confirmation("c1", "A"), confirmation("\u{feff}c2", "A")]).status() == 400
-    expect firm.lines("/confirmations", "id") == []
   })
 }
