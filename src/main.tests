@@ -17,8 +17,8 @@ pub fn test_keys() -> FakeKeys {
 pub fn with_server(scene: fn()) { test_db.run(main, database.Migrations.steps, scene) }
 
 // The server starts on a database that has had only some of its migrations, and has rows already.
-pub fn with_upgraded_server(migrated: [db.Step], rows: Sql, scene: fn()) {
-  test_db.run(main, migrated, inserts: [rows], scene)
+pub fn with_upgraded_server(migrated: [db.Step], rows: [Sql], scene: fn(Firm)) {
+  test_db.run(main, migrated, inserts: rows, () => scene(hire_firm()))
 }
 
 pub fn with_token(name: Str, token: Str) -> TestClient {
@@ -36,17 +36,21 @@ pub fn is_refused_for(reply: Reply, field: Str) -> Bool {
   reply.status() == 400 and reply.text_at("field") == field
 }
 
-// One manager runs the funds A, B and C.
 pub data Firm { manager: TestClient, trader: TestClient, operations: TestClient }
 
+// Their accounts are 2, 3 and 4.
+fn hire_firm() -> Firm {
+  Firm {
+    manager: hire("ann", "manager"),
+    trader: hire("tom", "trader"),
+    operations: hire("olga", "operations"),
+  }
+}
+
+// The manager runs the funds A, B and C.
 pub fn with_firm(scene: fn(Firm)) {
   with_server(() => {
-    firm = Firm {
-      manager: hire("ann", "manager"),
-      trader: hire("tom", "trader"),
-      operations: hire("olga", "operations"),
-    }
-
+    firm = hire_firm()
     for code in ["A", "B", "C"] {
       fund = json.object().put("code", code).put("name", "Fund {code}").put("manager_id", 2)
       expect admin().post("/funds", fund.finish()).status() == 201
