@@ -31,6 +31,43 @@ pub fn is_unmatched(statements: [Sql]) -> Bool {
 pub const cancel_all: Sql = "update fill set cancelled_at = now()"
 const restore_all: Sql = "update fill set cancelled_at = null"
 
+// Adds or replaces a fund's allocation on the first order's first day. The cost is 10 a share,
+// unless it's given.
+fn give(
+  fund: Str,
+  shares: Int,
+  price: Str = "10",
+  cost: Str? = none,
+  commission: Str = "0",
+  fee: Str = "0",
+) -> Sql {
+  """
+    insert into allocation (order_id, trade_date, fund, shares, price, cost, commission, fee)
+    values (1, '2027-03-01', {fund}, {shares}, {price}::text::numeric,
+      coalesce({cost}::text::numeric, {shares * 10}), {commission}::text::numeric, {fee}::text::numeric)
+    on conflict (order_id, trade_date, fund)
+    do update set shares = excluded.shares, price = excluded.price, cost = excluded.cost,
+      commission = excluded.commission, fee = excluded.fee
+    """
+}
+
+// Allocates that day for the first time, which takes no corrections.
+fn first_day(allocations: [Sql]) -> List<Sql> {
+  mark: Sql = "update block_order set allocated_through = '2027-03-01'"
+  [mark] + allocations
+}
+
+// A correction of a fund's shares on that day, at a price of 10.
+fn correct(fund: Str, before: Int, after: Int) -> Sql {
+  """
+    insert into correction (order_id, trade_date, fund, fill_id, reason,
+      old_shares, old_price, old_cost, new_shares, new_price, new_cost)
+    select 1, '2027-03-01', {fund}, 1, 'late_fill',
+      was, case when was > 0 then 10 end, was * 10, becomes, case when becomes > 0 then 10 end, becomes * 10
+    from (select {before}::bigint as was, {after}::bigint as becomes) shares
+    """
+}
+
 test "the database refuses a day that doesn't add up, and a change with no correction" {
   with_firm(firm => {
     _ = (firm.ask("A", 600), firm.ask("B", 300), firm.place())
@@ -42,9 +79,7 @@ test "the database refuses a day that doesn't add up, and a change with no corre
     expect is_refused("day_adds_up", ["update fill set price = 10.0001"])
     expect is_refused("day_adds_up", ["update fill set cancelled_at = now() where id = 1"])
     expect is_refused("day_adds_up", ["update block_order set allocated_through = null"])
-    expect is_refused("day_adds_up", [
-      "insert into allocation values (1, '2027-03-01', 'C', 1, 10, 0)",
-    ])
+    expect is_refused("day_adds_up", [give("C", 1, cost: "0")])
 
     expect is_unmatched(["update allocation set shares = 600 - shares"])
     expect is_unmatched([cancel_all, "delete from allocation"])
@@ -57,25 +92,6 @@ test "the database refuses a day that doesn't add up, and a change with no corre
     // The tally wouldn't see this, but a table that a rule reads can't be truncated.
     expect refusal(["truncate allocation", cancel_all]) is not none
   })
-}
-
-// These two are for the first order's first day, at a price of 10.
-fn give(fund: Str, shares: Int) -> Sql {
-  """
-    insert into allocation values (1, '2027-03-01', {fund}, {shares}, 10, {shares * 10})
-    on conflict (order_id, trade_date, fund)
-    do update set shares = excluded.shares, cost = excluded.cost
-    """
-}
-
-fn correct(fund: Str, before: Int, after: Int) -> Sql {
-  """
-    insert into correction (order_id, trade_date, fund, fill_id, reason,
-      old_shares, old_price, old_cost, new_shares, new_price, new_cost)
-    select 1, '2027-03-01', {fund}, 1, 'late_fill',
-      was, case when was > 0 then 10 end, was * 10, becomes, case when becomes > 0 then 10 end, becomes * 10
-    from (select {before}::bigint as was, {after}::bigint as becomes) shares
-    """
 }
 
 test "an earlier correction doesn't cover a second change with the same figures" {
@@ -145,33 +161,20 @@ test "an allocated day stays allocated" {
   })
 }
 
-// Allocates the first order's first day by hand. Each row is a fund, its shares, price and cost.
-fn first_day(rows: [(Str, Int, Str, Str)]) -> List<Sql> {
-  var statements: List<Sql> = ["update block_order set allocated_through = '2027-03-01'"]
-  for (fund, shares, price, cost) in rows {
-    statements.push("""
-      insert into allocation
-      values (1, '2027-03-01', {fund}, {shares}, {price}::text::numeric, {cost}::text::numeric)
-      """)
-  }
-
-  statements
-}
-
 test "every fund has the day's average price, and its part of the cost" {
   with_firm(firm => {
     _ = (firm.ask("A", 600), firm.ask("B", 300), firm.place())
     _ = (firm.fill("x1", 100, "10"), firm.fill("x2", 200, "10.01"))
     for rows in [
-      [("A", 200, "77", "2001.33"), ("B", 100, "10.006667", "1000.67")],
-      [("A", 200, "10.006666", "2001.33"), ("B", 100, "10.006666", "1000.67")],
-      [("A", 200, "10.006668", "2001.33"), ("B", 100, "10.006668", "1000.67")],
-      [("A", 200, "10.006667", "2001.32"), ("B", 100, "10.006667", "1000.68")],
+      [give("A", 200, "77", "2001.33"), give("B", 100, "10.006667", "1000.67")],
+      [give("A", 200, "10.006666", "2001.33"), give("B", 100, "10.006666", "1000.67")],
+      [give("A", 200, "10.006668", "2001.33"), give("B", 100, "10.006668", "1000.67")],
+      [give("A", 200, "10.006667", "2001.32"), give("B", 100, "10.006667", "1000.68")],
     ] {
       expect is_refused("day_has_one_price", first_day(rows))
     }
 
-    right = [("A", 200, "10.006667", "2001.33"), ("B", 100, "10.006667", "1000.67")]
+    right = [give("A", 200, "10.006667", "2001.33"), give("B", 100, "10.006667", "1000.67")]
     expect refusal(first_day(right)) is none
 
     // The day's cost is still the same to the cent, but its average price isn't.
@@ -182,22 +185,18 @@ test "every fund has the day's average price, and its part of the cost" {
 test "a price that's halfway between two millionths goes up" {
   with_firm(firm => {
     _ = (firm.ask("A", 2), firm.place(), firm.fill("x1", 1, "10"), firm.fill("x2", 1, "10.000001"))
-    expect is_refused("day_has_one_price", first_day([("A", 2, "10", "20")]))
+    expect is_refused("day_has_one_price", first_day([give("A", 2)]))
     expect firm.allocate(1).status() == 200
     expect firm.allocations() == ["2027-03-01 A 2 10.000001 20.00"]
   })
 }
 
-// Allocates 200 shares to A and 100 to B by hand. The pairs are their commissions and their fees.
+// A has 200 shares and B 100. The pairs are their commissions and their fees.
 fn charge(commissions: (Str, Str), fees: (Str, Str)) -> List<Sql> {
-  [
-    "update block_order set allocated_through = '2027-03-01'",
-    """
-      insert into allocation values
-        (1, '2027-03-01', 'A', 200, 10, 2000, {commissions.0}::text::numeric, {fees.0}::text::numeric),
-        (1, '2027-03-01', 'B', 100, 10, 1000, {commissions.1}::text::numeric, {fees.1}::text::numeric)
-      """,
-  ]
+  first_day([
+    give("A", 200, commission: commissions.0, fee: fees.0),
+    give("B", 100, commission: commissions.1, fee: fees.1),
+  ])
 }
 
 test "a day's charges are what its terms give, and every fund has its part of each" {
@@ -290,9 +289,9 @@ test "a fund has no more than it asked for in that order" {
     _ = (firm.ask("A", 100), firm.ask("B", 300), firm.ask("C", 200, "sell"), firm.place())
     _ = firm.withdraw_from_order(firm.ask("C", 200).int_at("id"))
     _ = firm.fill("x1", 200)
-    expect was_not_asked_for(first_day([("C", 200, "10", "2000")]))
-    expect was_not_asked_for(first_day([("A", 101, "10", "1010"), ("B", 99, "10", "990")]))
-    expect refusal(first_day([("A", 100, "10", "1000"), ("B", 100, "10", "1000")])) is none
+    expect was_not_asked_for(first_day([give("C", 200)]))
+    expect was_not_asked_for(first_day([give("A", 101), give("B", 99)]))
+    expect refusal(first_day([give("A", 100), give("B", 100)])) is none
 
     // Nor can the request be changed afterward.
     expect was_not_asked_for(["update request set shares = 99 where id = 1"])
@@ -312,10 +311,10 @@ test "funds that asked during the day have no more between them than the later f
     _ = (firm.ask("C", 900), firm.fill("x2", 200), firm.fill("x3", 100), firm.cancel(3))
     move_clock(24h)
     _ = firm.fill("x4", 500)
-    b = ("B", 100, "10", "1000")
-    c = ("C", 100, "10", "1000")
-    expect was_not_asked_for(first_day([("A", 299, "10", "2990"), ("B", 101, "10", "1010"), c]))
-    expect refusal(first_day([("A", 300, "10", "3000"), b, c])) is none
+    b = give("B", 100)
+    c = give("C", 100)
+    expect was_not_asked_for(first_day([give("A", 299), give("B", 101), c]))
+    expect refusal(first_day([give("A", 300), b, c])) is none
 
     // A request shares in a fill at the same instant, but not in one just before.
     asked_at: Sql = "(select asked_at from request where id = 3)"
@@ -333,8 +332,8 @@ test "a withdrawn request covers no more than was filled while it stood" {
     _ = firm.withdraw_from_order(2)
     _ = (firm.fill("x1", 100, at: executed_at), firm.fill("x2", 100, at: executed_at))
     _ = (firm.cancel(2), firm.fill("x3", 100))
-    expect was_not_asked_for(first_day([("A", 99, "10", "990"), ("B", 101, "10", "1010")]))
-    expect refusal(first_day([("A", 100, "10", "1000"), ("B", 100, "10", "1000")])) is none
+    expect was_not_asked_for(first_day([give("A", 99), give("B", 101)]))
+    expect refusal(first_day([give("A", 100), give("B", 100)])) is none
   })
 }
 
@@ -343,8 +342,8 @@ test "a fund's second request doesn't cover shares from before it was made" {
     _ = (firm.ask("A", 100), firm.ask("B", 900), firm.place(), firm.fill("x1", 200))
     move_clock(24h)
     _ = (firm.ask("A", 900), firm.fill("x2", 500))
-    expect was_not_asked_for(first_day([("A", 200, "10", "2000")]))
-    expect refusal(first_day([("A", 100, "10", "1000"), ("B", 100, "10", "1000")])) is none
+    expect was_not_asked_for(first_day([give("A", 200)]))
+    expect refusal(first_day([give("A", 100), give("B", 100)])) is none
   })
 }
 
