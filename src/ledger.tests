@@ -1,4 +1,5 @@
 import ./amounts { Price }
+import ./model { Divider, Fund }
 
 fn hour(n: Int) -> Moment { Moment.epoch() + 1h * n }
 
@@ -62,77 +63,47 @@ test "a small fund isn't passed over every day" {
   expect days.map(shares => shares[1]) == [0, 0, 0, 0, 100, 0, 0, 0, 0, 0]
 }
 
-// ## A slow model, written from the rules and sharing no code with the ledger
+// ## Drawn orders
 
-type FundNumber = Int where 0 <= it <= 3
+const fund_count = 4
+
+type FundNumber = Int where 0 <= it < fund_count
 type AskSize = Int where 1 <= it <= 60
 type FillSize = Int where 1 <= it <= 25
 type LotSize = Int where 1 <= it <= 10
 type Step = ask(FundNumber, AskSize) | fill(FillSize) | next_day
 
-pub data ModelFund { open: Int = 0, today: Int = 0, shorted: Int = 0 }
-pub data Model { lot: Int, funds: List<ModelFund>, undivided: Int = 0 }
-
-fn Model.give_one(edit self, fund: Int) {
-  @funds[fund].open -= 1
-  @funds[fund].today += 1
-  @funds[fund].shorted -= 1_000_000_000
-  @undivided -= 1
-}
-
-pub fn Model.divide(edit self) {
-  if @undivided == 0 { return }
-  (shares, demand) = (@undivided, @funds.sum(fund => fund.open))
-  for index in 0..@funds.size {
-    @funds[index].shorted += shares * @funds[index].open * 1_000_000_000 / demand
-    var part = shares * @funds[index].open / demand
-    while part > 0 and (@funds[index].today + part) % @lot != 0 { part -= 1 }
-    for _ in 0..part { @give_one(index) }
-  }
-
-  var waiting: List<Int> = [0, 1, 2, 3]
-  while @undivided > 0 {
-    first = waiting.min_by(index => (@funds[index].today % @lot == 0, -@funds[index].shorted))
-    next = first else panic("one turn each is enough")
-    waiting.retain(index => index != next)
-    while @undivided > 0 and @funds[next].open > 0 {
-      @give_one(next)
-      if @funds[next].today % @lot == 0 { break }
-    }
-  }
-}
-
 test "the ledger agrees with a slow model" (lot: LotSize, steps: List<Step>) {
   // The ledger is told of every request at the start, and the model only as each arrives.
-  var asks = List.filled(4, List<Ask>())
+  var asks = List.filled(fund_count, List<Ask>())
   for at, step in steps {
     if step is :ask(fund, shares) { asks[fund].push(Ask { shares, asked_at: hour(at) }) }
   }
 
   var ledger = Ledger(lot, asks), fills = List<Fill>()
-  var model = Model { lot, funds: List.filled(4, ModelFund {}) }
+  var divider = Divider { lot, funds: List.filled(fund_count, Fund {}) }
   for at, step in steps + [Step.next_day] {
     match step {
       :ask(fund, shares) => {
-        model.divide()
-        model.funds[fund].open += shares
+        divider.divide()
+        divider.funds[fund].open += shares
       }
       :fill(shares) => {
-        if model.undivided + shares > model.funds.sum(fund => fund.open) {
+        if divider.undivided + shares > divider.funds.sum(fund => fund.open) {
           var overfilled = copy ledger
           expect overfilled.allocate_day(fills + [fill(shares, at)], Terms {}) fails Overfilled {}
           continue
         }
 
         fills.push(fill(shares, at))
-        model.undivided += shares
+        divider.undivided += shares
       }
       :next_day => {
         if fills.is_empty() { continue }
-        model.divide()
-        expect ledger.shares_for(fills) == model.funds.map(fund => fund.today)
+        divider.divide()
+        expect ledger.shares_for(fills) == divider.funds.map(fund => fund.today)
         fills.clear()
-        for edit fund in model.funds { fund.today = 0 }
+        for edit fund in divider.funds { fund.today = 0 }
       }
     }
   }
@@ -142,7 +113,7 @@ test "whole lots in make whole lots out, however the fills are cut" (
   lot: LotSize,
   steps: List<Step>,
 ) {
-  var asks = List.filled(4, List<Ask>()), fills = List<Fill>(), asked = 0, filled = 0
+  var asks = List.filled(fund_count, List<Ask>()), fills = List<Fill>(), asked = 0, filled = 0
   for at, step in steps {
     match step {
       :ask(fund, lots_wanted) => {
@@ -166,7 +137,7 @@ test "whole lots in make whole lots out, however the fills are cut" (
 test "terms change nobody's shares, price or cost" (
   terms: Terms,
   lot: LotSize,
-  asked: [AskSize; 4],
+  asked: [AskSize; fund_count],
   days: List<(FillSize, Price)>,
 ) {
   var plain = Ledger(lot, asked.map(shares => asking([(100 * shares, 0)])))

@@ -1,8 +1,8 @@
 // A slow model of the whole service, written from SPEC.md and NOTES.md. It keeps plain lists, and
-// works every answer out afresh. history.tests compares the server with it.
+// works every answer out afresh, with none of the program's code. history.tests compares the server
+// with it, and ledger.tests compares the ledger with its Divider.
 import json { Json }
 import time { Date }
-import ./ledger { Model, ModelFund }
 
 pub type Millionths = Decimal(6)
 pub type Cents = Decimal(2)
@@ -151,6 +151,44 @@ pub fn Books.fills_in(self, order_id: Int) -> List<Fill> {
   @fills.filter(fill => fill.order_id == order_id and not fill.is_cancelled)
 }
 
+// ## Dividing an order's fills
+
+// `shorted` is in billionths of a share.
+pub data Fund { open: Int = 0, today: Int = 0, shorted: Int = 0 }
+
+// Hands out shares one at a time, to any number of funds, which are in the order that they asked.
+// `undivided` is what has been filled since the last division.
+pub data Divider { lot: Int, funds: List<Fund> = [], undivided: Int = 0 }
+
+fn Divider.give_one(edit self, fund: Int) {
+  @funds[fund].open -= 1
+  @funds[fund].today += 1
+  @funds[fund].shorted -= 1_000_000_000
+  @undivided -= 1
+}
+
+pub fn Divider.divide(edit self) {
+  if @undivided == 0 { return }
+  (shares, demand) = (@undivided, @funds.sum(fund => fund.open))
+  for index in 0..@funds.size {
+    @funds[index].shorted += shares * @funds[index].open * 1_000_000_000 / demand
+    var part = shares * @funds[index].open / demand
+    while part > 0 and (@funds[index].today + part) % @lot != 0 { part -= 1 }
+    for _ in 0..part { @give_one(index) }
+  }
+
+  var waiting = List.filled_by(@funds.size, index => index)
+  while @undivided > 0 {
+    first = waiting.min_by(index => (@funds[index].today % @lot == 0, -@funds[index].shorted))
+    next = first else panic("one turn each is enough")
+    waiting.retain(index => index != next)
+    while @undivided > 0 and @funds[next].open > 0 {
+      @give_one(next)
+      if @funds[next].today % @lot == 0 { break }
+    }
+  }
+}
+
 // The cents that rounding down leaves over go to those who lost most by it.
 fn split_cents(cents: Int, shares: [Int]) -> List<Int> {
   var parts = shares.map(own => cents * own / shares.sum())
@@ -169,29 +207,30 @@ fn sign_of(side: Str) -> Int {
 // none if there wasn't the demand for some fill.
 pub fn Order.divide(self, requests: [Request], fills: [Fill]) -> List<Allocation>? {
   var funds = List<Text>(), allocations = List<Allocation>(), standing = List<Request>()
-  var division = Model { lot: @lot, funds: List.filled(4, ModelFund {}) }
+  var divider = Divider { lot: @lot }
   in_order = fills.sorted_by(fill => fill.executed_at)
   for trade_date, day in in_order.group_by(fill => @date_at(fill.executed_at)) {
     for fill in day {
       now_standing = requests.filter(request => request.stands_at(fill.executed_at))
       if now_standing != standing {
-        division.divide()
+        divider.divide()
         standing = now_standing
         for request in standing { funds.push_unique(request.fund) }
+        divider.funds.grow_to(funds.size, Fund {})
         for index, fund in funds {
           asked = standing.filter(request => request.fund == fund).sum(request => request.shares)
           held = allocations.filter(earlier => earlier.fund == fund).sum(earlier => earlier.shares)
-          division.funds[index].open = max(asked - held - division.funds[index].today, 0)
+          divider.funds[index].open = max(asked - held - divider.funds[index].today, 0)
         }
       }
 
-      division.undivided += fill.shares
-      if division.undivided > division.funds.sum(fund => fund.open) { return none }
+      divider.undivided += fill.shares
+      if divider.undivided > divider.funds.sum(fund => fund.open) { return none }
     }
 
-    division.divide()
-    shares = division.funds.map(fund => fund.today)
-    for edit fund in division.funds { fund.today = 0 }
+    divider.divide()
+    shares = divider.funds.map(fund => fund.today)
+    for edit fund in divider.funds { fund.today = 0 }
 
     value = day.sum(fill => fill.shares * fill.price.units)
     price = Millionths.units((2 * value + shares.sum()) / (2 * shares.sum()))
@@ -219,6 +258,19 @@ pub fn Order.divide(self, requests: [Request], fills: [Fill]) -> List<Allocation
   allocations
 }
 
+test "the model divides among as many funds as have asked" {
+  (stock, at) = (Stock { symbol: "ACME", side: "buy" }, Moment.epoch())
+  terms = Terms { commission_per_share: 0, minimum_commission: 0, fee_per_million: 0 }
+  order = Order { id: 1, stock, lot: 10, terms, ahead_of_utc: 0h }
+  requests = List.filled_by(6, id => {
+    Request { id, fund: "F{id}", stock, shares: 30, asked_at: at, order_id: 1 }
+  })
+
+  fill = Fill { id: 1, order_id: 1, shares: 110, price: 10, executed_at: at }
+  divided = order.divide(requests, [fill]) else []
+  expect divided.map(allocation => allocation.shares) == [20, 20, 20, 20, 20, 10]
+}
+
 // The first day on which some fill has shares that no fund was waiting for.
 pub fn Order.day_without_room(self, requests: [Request], fills: [Fill]) -> Date? {
   days = fills.map(fill => @date_at(fill.executed_at))
@@ -228,6 +280,8 @@ pub fn Order.day_without_room(self, requests: [Request], fills: [Fill]) -> Date?
     })
     .min()
 }
+
+// ## Allocations, corrections and unfilled requests
 
 fn Books.allocations_in(self, order: Order) -> List<Allocation> {
   through = order.through else return []
@@ -302,6 +356,8 @@ pub fn Books.unfilled(self) -> List<Unfilled> {
 
   report
 }
+
+// ## Confirmations
 
 // Those in force, oldest first.
 pub fn Books.confirmations(self) -> List<Confirmation> {
