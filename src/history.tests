@@ -15,21 +15,11 @@ with scenarios, Keys, keys.KeyChecks = test_keys()
 data History {
   firm: Firm,
   rng: random.Rng,
-  // For charges and tolerances, so that they don't change a seed's steps.
-  amounts: random.Rng,
-  revisions: random.Rng,  // The same, for changes of terms.
   books: Books = Books {},
   seen: Set<Text> = Set(),  // The things that have happened, to show that the histories reach them.
 }
 
-fn History.new(firm: Firm, seed: u64) -> History {
-  History {
-    firm,
-    rng: random.new(seed),
-    amounts: random.new(~seed),
-    revisions: random.new(seed ^ 0xffff),
-  }
-}
+fn History.new(firm: Firm, seed: u64) -> History { History { firm, rng: random.new(seed) } }
 
 fn History.pick<T: Copy + Owned>(edit self, choices: [T]) -> T? {
   if choices.is_empty() { none } else { choices[@rng.below(choices.size)] }
@@ -104,18 +94,18 @@ fn History.withdraw(edit self) {
 }
 
 // Each term is now and then 0, and the minimum is about what a day's shares come to.
-fn draw_terms(edit rng: random.Rng) -> Terms {
+fn History.draw_terms(edit self) -> Terms {
   Terms {
-    commission_per_share: Millionths.units(min(rng.below(4), 1) * rng.below(50_000)),
-    minimum_commission: Cents.units(min(rng.below(4), 1) * rng.below(150)),
-    fee_per_million: Cents.units(min(rng.below(4), 1) * rng.below(500_000)),
+    commission_per_share: Millionths.units(min(@rng.below(4), 1) * @rng.below(50_000)),
+    minimum_commission: Cents.units(min(@rng.below(4), 1) * @rng.below(150)),
+    fee_per_million: Cents.units(min(@rng.below(4), 1) * @rng.below(500_000)),
   }
 }
 
 fn History.place(edit self, stock: Stock) {
   lot = [1, 5, 10, 10][@rng.below(4)]
   (zone, ahead_of_utc) = if @rng.below(2) == 0 { ("UTC", 0h) } else { ("Asia/Tokyo", 9h) }
-  terms = draw_terms(edit @amounts)
+  terms = @draw_terms()
   members = json.encode(terms).trim_prefix(`{`).trim_suffix(`}`)
   reply = @firm.place(stock.side, stock.symbol, lot, zone, terms: members)
   is_open = @books.orders.any(order => order.stock == stock and order.closed_at is none)
@@ -130,29 +120,28 @@ fn History.place(edit self, stock: Stock) {
   }
 }
 
-fn History.close(edit self) {
-  if @books.orders.is_empty() { return }
-  edit order = @books.orders[@rng.below(@books.orders.size)]
+fn History.close(edit self, index: Int) {
+  edit order = @books.orders[index]
   reply = @firm.close(order.id)
   order.closed_at = order.closed_at else time_at(reply, "closed_at")
 }
 
 // Each term is left out half of the time.
 fn History.change_terms(edit self) {
-  (index, drawn) = (@revisions.below(@books.orders.size), draw_terms(edit @revisions))
+  (index, drawn) = (@rng.below(@books.orders.size), @draw_terms())
   order = copy @books.orders[index]
   var terms = order.terms, body = json.object()
-  if @revisions.below(2) == 0 {
+  if @rng.below(2) == 0 {
     terms.commission_per_share = drawn.commission_per_share
     body = body.put("commission_per_share", drawn.commission_per_share)
   }
 
-  if @revisions.below(2) == 0 {
+  if @rng.below(2) == 0 {
     terms.minimum_commission = drawn.minimum_commission
     body = body.put("minimum_commission", drawn.minimum_commission)
   }
 
-  if @revisions.below(2) == 0 {
+  if @rng.below(2) == 0 {
     terms.fee_per_million = drawn.fee_per_million
     body = body.put("fee_per_million", drawn.fee_per_million)
   }
@@ -222,6 +211,15 @@ fn History.record(edit self, order: Order, shares: Int, executed_at: Moment) {
   if requests.any(request => request.withdrawn_at is not none and request.stands_at(executed_at)) {
     @seen.add("fill_before_withdrawal")
   }
+}
+
+// Records a fill of all that the funds are waiting for, after trying one of a share more.
+fn History.fill_to_the_brim(edit self, order: Order) {
+  (requests, fills) = (@books.requests_in(order.id), @books.fills_in(order.id))
+  var next = Fill { id: 0, order_id: order.id, shares: 1, price: 10, executed_at: Clock.now() }
+  while order.divide(requests, fills + [next]) is not none { next.shares += 1 }
+  @record(order, next.shares, next.executed_at)
+  if next.shares > 1 { @record(order, next.shares - 1, next.executed_at) }
 }
 
 fn History.cancel(edit self, index: Int) {
@@ -297,6 +295,7 @@ fn History.draw_confirmation(edit self) -> Confirmation? {
     net,
   }
 
+  // It may be wrong about the trade, about a charge and about the net, each by a draw of its own.
   off_by = [-1, 1][@rng.below(2)]
   match @rng.below(18) {
     0 => said.broker = "RIVAL"
@@ -311,22 +310,22 @@ fn History.draw_confirmation(edit self) -> Confirmation? {
     else => {}
   }
 
-  slip = Cents.units([-2, -1, 1, 2][@amounts.below(4)])
-  match @amounts.below(12) {
+  slip = Cents.units([-2, -1, 1, 2][@rng.below(4)])
+  match @rng.below(12) {
     0 => said.commission = (commission + slip).abs()
     1 => said.fee = (fee + slip).abs()
     else => {}
   }
 
-  if @amounts.below(3) == 0 { said.net = said.implied_net() }
-  if @amounts.below(4) == 0 { said.net += slip }
+  if @rng.below(3) == 0 { said.net = said.implied_net() }
+  if @rng.below(4) == 0 { said.net += slip }
   said
 }
 
 // Half of the time, it leaves out whatever it may.
 fn History.write_out(edit self, said: Confirmation) -> Text {
   var text = json.encode(said)
-  if @amounts.below(2) == 0 { return text }
+  if @rng.below(2) == 0 { return text }
   for member in [`,"commission":0.00`, `,"fee":0.00`, ",\"net\":{said.implied_net()}"] {
     text = text.replace(member, "")
   }
@@ -371,27 +370,27 @@ fn History.restore(edit self) {
 
 // A confirmation's slips are of a cent or two.
 fn History.tolerate(edit self) {
-  broker = ["BRK", "BRK", "RIVAL"][@amounts.below(3)]
-  amount = Cents.units([0, 1, 2, 100_000][@amounts.below(4)])
+  broker = ["BRK", "BRK", "RIVAL"][@rng.below(3)]
+  amount = Cents.units([0, 1, 2, 100_000][@rng.below(4)])
   expect @firm.tolerate("{amount}", broker).status() == 204
   @books.tolerances[broker] = amount
 }
 
 fn History.take_step(edit self) {
-  if @amounts.below(6) == 0 { @tolerate() }
-  if @revisions.below(12) == 0 { @change_terms() }
-  match @rng.below(49) {
+  match @rng.below(61) {
     0..=7 => @ask(@pick_stock())
     8..=10 => @withdraw()
     11..=12 => @place(@pick_stock())
-    13 => if @rng.below(2) == 0 { @close() }
+    13 => if @rng.below(2) == 0 { @close(@rng.below(@books.orders.size)) }
     14..=22 => @fill(is_late: false)
     23..=27 => @fill(is_late: true)
     28..=30 => if not @books.fills.is_empty() { @cancel(@rng.below(@books.fills.size)) }
     31..=34 => @allocate()
-    35..=39 => @confirm()
-    40..=41 => @void()
-    42..=43 => @restore()
+    35..=38 => @change_terms()
+    39..=43 => @confirm()
+    44..=45 => @void()
+    46..=47 => @restore()
+    48..=55 => @tolerate()
     else => move_clock([7h, 24h][@rng.below(2)])
   }
 }
@@ -477,6 +476,12 @@ fn History.compare_by_day(self) {
   }
 }
 
+// ## Histories
+
+fn expect_reached(seen: Set<Text>, lines: [Str]) {
+  expect lines.flat_map(line => line.words().list()).filter(name => not seen.has(name)) == []
+}
+
 // Returns the names of what happened.
 fn run_history(seed: u64, steps: Int) -> Set<Text> {
   var seen = Set<Text>()
@@ -491,6 +496,10 @@ fn run_history(seed: u64, steps: Int) -> Set<Text> {
 
     history.compare("limit=2")
     history.compare_by_day()
+
+    // An order seldom closes by chance while it has fills to allocate.
+    for index in 0..history.books.orders.size { history.close(index) }
+    history.compare("limit=1000")
     seen = history.seen
   })
 
@@ -499,31 +508,20 @@ fn run_history(seed: u64, steps: Int) -> Set<Text> {
 
 test "the server agrees with the model after each step of a history" (seed: u64) {
   set_time_limit(10m)
-  _ = run_history(seed, steps: 60)
+  _ = run_history(seed, steps: 75)
 }
 
 test "longer histories agree too, and reach each kind of refusal, correction and disagreement" {
   set_time_limit(10m)
   var seen = Set<Text>()
-  for seed in 1..=5 { seen.add_all(run_history(u64(seed), steps: 150)) }
-  for names in [
+  for seed in 1..=5 { seen.add_all(run_history(u64(seed), steps: 187)) }
+  expect_reached(seen, [
     "already_cancelled already_open closed has_fills in_order overfilled repeated_reference",
     "late_fill late_fill_later_day cancelled_fill cancelled_fill_later_day withdrawn_from_order",
     "fill_before_withdrawal replaced stale reference_in_use restored same_shares_recharged",
     "changed_terms changed_terms_once_closed same_terms withdrawn_before_order unallocated",
     "agreement tolerated no_allocation duplicate broker symbol side shares price cost commission fee net",
-  ] {
-    for name in names.words() { expect seen.has(name) }
-  }
-}
-
-// Records a fill of all that the funds are waiting for, after trying one of a share more.
-fn History.fill_to_the_brim(edit self, order: Order) {
-  (requests, fills) = (@books.requests_in(order.id), @books.fills_in(order.id))
-  var next = Fill { id: 0, order_id: order.id, shares: 1, price: 10, executed_at: Clock.now() }
-  while order.divide(requests, fills + [next]) is not none { next.shares += 1 }
-  @record(order, next.shares, next.executed_at)
-  if next.shares > 1 { @record(order, next.shares - 1, next.executed_at) }
+  ])
 }
 
 // A request is withdrawn, and then small fills turn up from while it stood. Each is cancelled with
@@ -566,5 +564,13 @@ test "full orders reach a refused cancellation, for a fill on its own day and on
   set_time_limit(10m)
   var seen = Set<Text>()
   for seed in 1..=20 { seen.add_all(run_full_order(u64(seed))) }
-  expect seen.has("no_room_same_day") and seen.has("no_room_later")
+
+  // Few seeds reach no_room, and these two reach a kind each. If a change to the draws loses one,
+  // look for another among the first few hundred.
+  for seed in [58, 99] { seen.add_all(run_full_order(u64(seed))) }
+  expect_reached(seen, [
+    "no_room no_room_same_day no_room_later overfilled in_order withdrawn_from_order",
+    "fill_before_withdrawal late_fill cancelled_fill cancelled_fill_later_day",
+    "changed_terms same_terms same_shares_recharged",
+  ])
 }
