@@ -42,8 +42,6 @@ README.md explains the words that these use.
   fill from while it stood is recorded afterward, the fund gets its part of that, and the rest stays withdrawn.
   Those shares count toward the fund's other requests in the order, even later ones. The request then counts toward
   the order's limits, but not toward its `requested`, which `filled` may exceed.
-- An order holds at most 1,000 requests, a billion shares and 50,000 fills, a price is at most ten million, and a
-  file has at most 10,000 confirmations.
 
 ### Fills and divisions
 - A fill may be earlier than its order, back to the first request, so a mistyped date in that range isn't caught.
@@ -79,8 +77,8 @@ README.md explains the words that these use.
 - A restored confirmation keeps its id and its `loaded_at`, and no longer has a `voided_at`.
 
 ### Accounts and codes
-- An account has one role, and an admin can't trade. The first admin's only token is the `ADMIN_TOKEN` setting, so
-  the routes refuse to replace or revoke it.
+- An admin can't trade. The first admin's only token is the `ADMIN_TOKEN` setting, so the routes refuse to
+  replace or revoke it.
 - Codes for funds, stocks and brokers are in capitals.
 
 ### What an earlier build stored
