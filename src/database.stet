@@ -14,6 +14,14 @@
 //   confirmation   A version of what a broker says. It's in force unless it has a `voided_at`.
 //   tolerance      How far a broker's figures may be out.
 //
+// Besides the rules below, these constraints are in force:
+//
+//   one_open_order     A stock has one open order for each side.
+//   recorded_once      A fill's reference is used once in an order.
+//   loaded_once        A broker's reference has one confirmation in force.
+//   names_its_fill     A correction has a fill, unless it's for new terms.
+//   token_is_setting   The first admin has no stored token.
+//
 // A request `was_passed_over` if it's withdrawn, and an earlier build left it out of something that
 // it would have a part in today. It stays out, so that an upgrade changes nobody's shares. No route
 // sets that column. Two migrations did:

@@ -9,8 +9,8 @@ import ./charges { Terms }
 import ./lots { Claimant, per_share }
 import ./pricing { Fill }
 import ./standings {
-  Standing, after_day, after_fills, after_division, has_change, has_room_for_fills,
-  has_room_for_day, open_demand, fills_in_first_division,
+  Standing, after_day, after_division, after_fills, fills_in_first_division, has_change,
+  has_room_for_day, has_room_for_fills, open_demand,
 }
 
 pub data Ask { shares: Quantity, asked_at: Moment, withdrawn_at: Moment? = none }

@@ -90,8 +90,7 @@ fn place(trader: Trader, edit tx: Tx, _: BodyOnly, new: NewOrder) -> Created<Ord
     else fail error.conflict("That stock already has an open order.", code: "already_open")
 
   // The withdrawn ones join too, since the order may have been phoned in while they stood. One
-  // that `was_passed_over` had waited for an earlier build's order, and not this one
-  // (database.stet).
+  // that `was_passed_over` waited for an earlier build's order, so it doesn't (database.stet).
   tx.execute("""
     update {access.requests_for(trader)} set order_id = {id}
     where symbol = {new.symbol} and side = {new.side} and order_id is null and not was_passed_over

@@ -84,6 +84,7 @@ fn good_calls(firm: Firm) -> List<GoodCall> {
   calls + list_calls()
 }
 
+// The request search in access.tests starts from these too.
 pub fn list_calls() -> List<GoodCall> {
   var calls = List<GoodCall>()
   for (paths, filters) in [
