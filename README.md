@@ -199,8 +199,9 @@ An order holds at most 1,000 requests, a billion shares and 50,000 fills. A pric
 has at most 10,000 confirmations.
 
 Allocating, cancelling and changing terms take time for each fund on each day that they reach. With 1,000 funds over
-20 days, each takes about a second. Over two years, slow/longest.sh has taken up to 80 s to allocate, 52 s to cancel
-the first fill and 93 s to change terms, in about 550 MB. Such a call may use 1 GB and five minutes.
+20 days, each takes a second or two. Over two years, slow/longest.sh has taken up to 80 s to allocate, 52 s to cancel
+the first fill and 93 s to change terms, in about 550 MB. On a slower machine those took 84 s, 68 s and 117 s. Such a
+call may use 1 GB and five minutes.
 
 A large order and the other orders can get each other's calls refused with 503, which saves nothing. While other
 orders were being filled, two of three changes of terms got 503 with 990 funds over just 20 days. So allocate fewer
