@@ -59,8 +59,8 @@ def wait_until_up():
 
 
 @contextmanager
-def running():
-    server = subprocess.Popen([os.environ["PROGRAM"]], env={**os.environ, "ADMIN_TOKEN": ADMIN},
+def running(**settings):
+    server = subprocess.Popen([os.environ["PROGRAM"]], env={**os.environ, "ADMIN_TOKEN": ADMIN, **settings},
                               stderr=open("server.log", "w"))
     try:
         wait_until_up()
