@@ -2,7 +2,7 @@
 """Reads the unfilled report's first page in a firm with a long history. Set ORDERS for a longer one."""
 import os
 
-from old_orders import vacuum_and_analyze, write_history
+from old_orders import analyze, vacuum, write_history
 from service import ADMIN, running, timed
 from statements import check_hardly_compiled, overheard_database, plans_of_last
 
@@ -25,7 +25,8 @@ def check_page(query, expected, has_next):
 
 def run():
     write_history(ORDERS)
-    vacuum_and_analyze()
+    vacuum()
+    analyze()
     check_page("&fund=F3&status=closed", rows(range(10, 10_001, 10), "closed", 100, funds=[3]), True)
     check_page("&status=closed", rows(range(10, 1001, 10), "closed", 100), True)
     check_page("&status=waiting", [], False)

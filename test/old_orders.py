@@ -41,5 +41,9 @@ def write_history(orders):
         """)
 
 
-def vacuum_and_analyze():
-    sql(f"vacuum analyze {', '.join(TABLES)}")
+def vacuum():
+    sql(f"vacuum {', '.join(TABLES)}")
+
+
+def analyze():
+    sql(f"analyze {', '.join(TABLES)}")
