@@ -41,6 +41,23 @@ def write_history(orders):
         """)
 
 
+def write_large_order():
+    """Adds a closed order for BIG, whose 1,000 requests got all of their shares from 3,000 fills."""
+    write("""
+        insert into fund select 'G' || f, 'Fund', 1 from generate_series(1, 1000) f;
+        insert into block_order (symbol, side, broker, lot_size, time_zone, placed_at, placed_by, closed_at, allocated_through)
+          values ('BIG', 'buy', 'BRK', 1, 'UTC', '2026-12-01 10:00Z', 1, '2026-12-01 11:00Z', '2026-12-01');
+        create temporary table big as select id, placed_at as at, allocated_through as day from block_order where symbol = 'BIG';
+        insert into request (fund, symbol, side, shares, asked_at, asked_by, order_id)
+          select 'G' || f, 'BIG', 'buy', 3, at, 1, id from big, generate_series(1, 1000) f;
+        insert into trading_day select id, day from big;
+        insert into fill (order_id, reference, shares, price, executed_at, trade_date, recorded_by)
+          select id, n, 1, 10, at + n * interval '1s', day, 1 from big, generate_series(1, 3000) n;
+        insert into allocation (order_id, trade_date, fund, shares, price, cost)
+          select id, day, 'G' || f, 3, 10, 30 from big, generate_series(1, 1000) f
+        """)
+
+
 def vacuum():
     sql(f"vacuum {', '.join(TABLES)}")
 

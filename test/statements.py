@@ -79,6 +79,15 @@ def plans_of_last(word):
         for kind in ("custom", "generic")]
 
 
+def rows_read(plan, table):
+    def under(node):
+        each_time = node["Actual Rows"] + node.get("Rows Removed by Filter", 0)
+        own = each_time * node["Actual Loops"] if node.get("Relation Name") == table else 0
+        return own + sum(map(under, node.get("Plans", [])))
+
+    return under(plan["Plan"])
+
+
 def check_hardly_compiled(plan, call):
     """Postgres compiles a statement that it expects to be costly, again at every call."""
     compiling = plan["JIT"]["Timing"]["Total"] if "JIT" in plan else 0
