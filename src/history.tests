@@ -476,6 +476,15 @@ fn History.compare_by_day(self) {
   }
 }
 
+// An unfilled request is listed under just the status that it shows.
+fn History.compare_by_status(self) {
+  unfilled = @books.unfilled()
+  for status in ["waiting", "working", "unallocated", "closed"] {
+    expect @listed<model.Unfilled>("/reports/unfilled", "status={status}")
+      == unfilled.filter(row => row.status == status)
+  }
+}
+
 // ## Histories
 
 fn expect_reached(seen: Set<Text>, lines: [Str]) {
@@ -496,10 +505,12 @@ fn run_history(seed: u64, steps: Int) -> Set<Text> {
 
     history.compare("limit=2")
     history.compare_by_day()
+    history.compare_by_status()
 
     // An order seldom closes by chance while it has fills to allocate.
     for index in 0..history.books.orders.size { history.close(index) }
     history.compare("limit=1000")
+    history.compare_by_status()
     seen = history.seen
   })
 

@@ -102,6 +102,10 @@ test "an order's rows say closed just if allocating would give none of them more
 
     path = "/reports/unfilled?order_id=1"
     (statuses, figures) = (firm.lines(path, "status"), firm.lines(path, "unfilled"))
+    for wanted in ["unallocated", "closed"] {
+      expect firm.lines("{path}&status={wanted}", "status") == statuses.filter(s => s == wanted)
+    }
+
     _ = firm.allocate(2)
     status = if firm.lines(path, "unfilled") == figures { "closed" } else { "unallocated" }
     expect statuses == [status, status] and firm.lines(path, "status") == ["closed", "closed"]
