@@ -136,6 +136,7 @@ pub fn orders_for(_: Trader) -> sql.Writable<Orders, sql.Everyone> { Orders.rows
 pub type Days {}
 Days is tables.Shared { name = "trading_day" }
 
+pub fn days() -> sql.Rows<Days> { Days.rows().read_only() }
 pub fn days_for(_: Trader) -> sql.Writable<Days, sql.Everyone> { Days.rows() }
 
 pub type Fills {}

@@ -43,14 +43,32 @@ fn has_status(status: Status) -> sql.Fragment<HasStatus> {
   }
 }
 
+// This is true of every row, but Postgres expects it of 1 in 200. Postgres prices a request's
+// lookups as if each went to disk, so it would otherwise think the report worth compiling (JIT),
+// which can take longer than running it, at every call. Turning `jit` off needs a transaction,
+// whose round trips would slow the report on one order or stock.
+const discourage_compiling: Sql = "queued.id + 0 = queued.id"
+
+// A `true` or a `false` in the statement's text, so that no plan has to allow for the other.
+type Constant {}
+
 // Shares are allocated to a fund, and count toward its oldest request first.
 //
-// Two choices are for speed. The status is filtered in here, so that Postgres can rule requests out
-// before it adds up their allocations. And `may_get_more` tests `missing.count` first, so that it
-// needn't look up the fills of a request that's complete.
+// Three more choices are for speed, and test/unfilled_filters.py checks them.
+// - The status is filtered in here, so that Postgres can rule requests out before any lookup.
+// - Few orders have a day that isn't allocated. So when `unallocated` is wanted, `having` looks for
+//   one before the allocations are added up.
+// - Looking up an order's fills may read them all. So that's only done for a request that's short,
+//   and `offset 0` keeps Postgres from doing it sooner, or twice.
 fn unfilled_requests(wanted: Status?) -> sql.Rows<Unfilled> {
   is_wanted: sql.Fragment<HasStatus> = if wanted is some(status) {
     has_status(status)
+  } else {
+    "true"
+  }
+
+  keeps_allocated_orders: sql.Fragment<Constant> = if wanted is some(:unallocated) {
+    "false"
   } else {
     "true"
   }
@@ -70,13 +88,18 @@ fn unfilled_requests(wanted: Status?) -> sql.Rows<Unfilled> {
     from queued, lateral (
       select least(queued.shares, queued.asked_so_far - coalesce(sum(allocation.shares), 0))::bigint as count
       from {access.allocations()}
-      where allocation.order_id = queued.order_id and allocation.fund = queued.fund) missing,
+      where allocation.order_id = queued.order_id and allocation.fund = queued.fund
+      having ({keeps_allocated_orders} or exists (
+        select 1 from {access.days()}
+        where trading_day.order_id = queued.order_id
+          and trading_day.trade_date > coalesce(queued.allocated_through, '-infinity')))) missing,
     lateral (
-      select missing.count > 0 and exists (
+      select missing.count > 0 and queued.closed_at is not null and exists (
         select 1 from {access.fills()}
         where fill.order_id = queued.order_id and fill.cancelled_at is null
-          and fill.trade_date > coalesce(queued.allocated_through, '-infinity')) as may_get_more) pending
-    where missing.count > 0 and {is_wanted}
+          and fill.trade_date > coalesce(queued.allocated_through, '-infinity')) as may_get_more
+      offset 0) pending
+    where missing.count > 0 and {is_wanted} and {discourage_compiling}
     """
 }
 
