@@ -22,7 +22,8 @@ README.md explains the words that these use.
    reports, disagreements or tolerated.
 8. A file that has loaded once changes nothing when it's loaded again, whatever has happened since.
 9. Loading or restoring a confirmation never takes another trade's confirmation out of force.
-10. The unfilled report never says `closed` of an order that has a standing fill still to be allocated.
+10. The unfilled report never says `closed` of an order that has a standing fill still to be allocated. It lists a
+    row under a status exactly when the row shows that status.
 11. Only a fund's own manager asks for it, only traders record fills or change an order's terms, and only
     operations staff load, void or restore confirmations, or set a tolerance.
 12. A call with a field or a parameter that its route doesn't take is refused, and changes nothing. There are two

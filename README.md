@@ -209,8 +209,9 @@ days at a time, and cancel a large order's fills or change its terms when the de
 
 A report with no filter reads the firm's whole history. With a million confirmations, each page of the disagreements
 or the tolerated took about 2.5 s, against 0.1 s for one day's. With a million old requests, the unfilled report
-took about 9 s, against 0.3 s for one fund's. In a new database, loading an old file again has timed out when all
-10,000 of its confirmations were for one trade. It was quick a minute later, once Postgres had analyzed the table.
+took about 4 s, against 0.6 s for one of ten funds' and 2 ms for `waiting`. In a new database, loading an old file
+again has timed out when all 10,000 of its confirmations were for one trade. It was quick a minute later, once
+Postgres had analyzed the table.
 
 ### What can't be put right
 An order's lot size, time zone and broker can't be changed, so check them before you place it. It keeps its requests
@@ -296,14 +297,18 @@ The database doesn't check proportions, lots, or who gets the leftovers.
 - An unknown fund is refused, and so is a field or a parameter that a route doesn't take.
 - Each route is open only to its role, and the rules hold when calls race or the server crashes.
 - A database from an earlier build is upgraded with its figures unchanged.
+- On a long history, with any filter, the unfilled report reads the fills only of requests that are short, and
+  Postgres spends at most a tenth of the call compiling it. The second rests on Postgres's estimates, and was tested
+  on version 15 with its default settings.
 
 Besides examples, the tests send random histories of orders, withdrawals, fills, terms and confirmations through the
 routes. After each step, they compare the allocations and the reports with those of a slow model that shares no code
 with the service.
 
 ## Working on it
-`stet test` runs the tests, and `stet prove` checks the proofs. `stet test --scripts` also takes the largest order
-and the largest files through the built server. NOTES.md has the rules that must always hold, and the finer ones.
+`stet test` runs the tests, and `stet prove` checks the proofs. `stet test --scripts` also takes the largest order,
+the largest files and a long history through the built server, and slow/ has longer runs. NOTES.md has the rules that
+must always hold, and the finer ones.
 
 | To find | Look in src/ at |
 |-|-|
